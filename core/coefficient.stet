@@ -1,0 +1,74 @@
+// What the package needs of a number type, and the types that work out of the box.
+
+import big
+
+// The arithmetic that a plan is evaluated in. It should follow the usual laws, including
+// a * b == b * a, since a plan reorders and regroups its operations.
+pub trait Ring: Copy + Owned {
+  zero() -> Self
+  plus(self, other: Self) -> Self
+  minus(self, other: Self) -> Self
+  times(self, other: Self) -> Self
+}
+
+// A type that a polynomial's coefficients can have.
+pub trait Coefficient: Ring {
+  type Identity: Key + Ordered + Copy + Owned
+
+  one() -> Self
+
+  // Two coefficients have the same identity exactly when they're the same number. Identities are
+  // used for sorting and hashing, so their order needn't be that of the numbers.
+  identity(self) -> Self.Identity
+
+  // Returns the sum, or none if it would be rounded or wouldn't fit.
+  exact_sum(self, other: Self) -> Self? {
+    sum = @plus(other)
+    if is_same(sum.minus(self), other) and is_same(sum.minus(other), self) { sum } else { none }
+  }
+}
+
+pub fn is_same<T: Coefficient>(a: T, b: T) -> Bool { a.identity() == b.identity() }
+
+pub fn is_zero<T: Coefficient>(number: T) -> Bool { is_same(number, T.zero()) }
+
+pub Int is Ring, Coefficient {
+  fn zero() -> Int { 0 }
+  fn one() -> Int { 1 }
+  fn plus(self, other: Int) -> Int { self + other }
+  fn minus(self, other: Int) -> Int { self - other }
+  fn times(self, other: Int) -> Int { self * other }
+  fn identity(self) -> Int { self }
+  fn exact_sum(self, other: Int) -> Int? { @checked_add(other) }
+}
+
+pub big.Integer is Ring, Coefficient {
+  fn zero() -> big.Integer { big.Integer.from_int(0) }
+  fn one() -> big.Integer { big.Integer.from_int(1) }
+  fn plus(self, other: big.Integer) -> big.Integer { @add(other) }
+  fn minus(self, other: big.Integer) -> big.Integer { @sub(other) }
+  fn times(self, other: big.Integer) -> big.Integer { @mul(other) }
+  fn identity(self) -> (Bool, List<u64>) { (@negative, @magnitude.limbs) }
+}
+
+pub F64 is Ring, Coefficient {
+  fn zero() -> F64 { 0.0 }
+  fn one() -> F64 { 1.0 }
+  fn plus(self, other: F64) -> F64 { self + other }
+  fn minus(self, other: F64) -> F64 { self - other }
+  fn times(self, other: F64) -> F64 { self * other }
+
+  // The two zeros are one number, though their bits differ.
+  fn identity(self) -> u64 {
+    if self == 0.0 { 0 } else { @bits() }
+  }
+}
+
+pub F32 is Ring, Coefficient {
+  fn zero() -> F32 { 0.0 }
+  fn one() -> F32 { 1.0 }
+  fn plus(self, other: F32) -> F32 { self + other }
+  fn minus(self, other: F32) -> F32 { self - other }
+  fn times(self, other: F32) -> F32 { self * other }
+  fn identity(self) -> u64 { F64(self).identity() }
+}

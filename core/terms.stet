@@ -1,0 +1,40 @@
+// Polynomials as callers write them: lists of terms.
+
+import ./coefficient { Coefficient, is_zero }
+
+// A coefficient times a power of each variable. With the variables x, y and z, the term 3x²z has
+// the exponents [2, 0, 1].
+pub data Term<T: Owned> { coefficient: T, exponents: List<u32> }
+
+pub fn Term.new(take coefficient: T, take exponents: List<u32>) -> Term<T> {
+  Term { coefficient, exponents }
+}
+
+// Sorts terms by their exponents, and then by their coefficients. Only equal terms tie, so the
+// result keeps no trace of the order that they came in.
+pub fn in_standard_order<T: Coefficient>(terms: [Term<T>]) -> List<Term<T>> {
+  terms.sorted_by(term => (term.exponents, term.coefficient.identity()))
+}
+
+// Returns the terms in standard order, with like terms added up and zeros left out. Like terms
+// stay apart if adding them would round or overflow.
+pub fn collect<T: Coefficient>(terms: [Term<T>]) -> List<Term<T>> {
+  sorted = in_standard_order(terms)
+  var collected = List<Term<T>>()
+  for alike in sorted.chunks_by(term => term.exponents[..]) {
+    if exact_total(alike) is some(total) {
+      collected.push(Term(total, alike[0].exponents))
+    } else {
+      collected.extend(alike)
+    }
+  }
+
+  collected.retain(term => not is_zero(term.coefficient))
+  collected
+}
+
+fn exact_total<T: Coefficient>(terms: [Term<T>]) -> T? {
+  var total = terms[0].coefficient
+  for term in terms[1..] { total = try total.exact_sum(term.coefficient) }
+  total
+}
