@@ -4,11 +4,38 @@
 pub module
 
 import ./core/coefficient
+import ./core/one_by_one
+import ./core/steps
 import ./core/terms
 
 pub trait Ring = coefficient.Ring
 pub trait Coefficient = coefficient.Coefficient
 pub type Term<T: Owned> = terms.Term<T>
+pub type Plan<T: Owned> = steps.Plan<T>
+pub type Step = steps.Step
+pub type Counts = steps.Counts
+pub type WrongValueCount = steps.WrongValueCount
+
+// A term doesn't have one exponent for each variable. Both positions count from 0.
+pub data WrongExponentCount { polynomial: Size, term: Size }
+
+WrongExponentCount is Shown {
+  fn text(self) -> Text {
+    "term {@term} of polynomial {@polynomial} doesn't have one exponent for each variable"
+  }
+}
+
+// Returns one plan that evaluates all of the polynomials.
+pub fn plan<T: Coefficient>(variable_count: Size, polynomials: [List<Term<T>>]) -> Plan<T>
+    fails WrongExponentCount {
+  for index, polynomial in polynomials {
+    if polynomial.find_where(term => term.exponents.size != variable_count) is some(term) {
+      fail WrongExponentCount { polynomial: index, term }
+    }
+  }
+
+  one_by_one.plan(variable_count, polynomials.map(terms.in_standard_order))
+}
 
 // Returns the terms sorted by their exponents, with like terms added up and zeros left out. Like
 // terms stay apart if adding them would round or overflow.

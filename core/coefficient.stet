@@ -26,11 +26,25 @@ pub trait Coefficient: Ring {
     sum = @plus(other)
     if is_same(sum.minus(self), other) and is_same(sum.minus(other), self) { sum } else { none }
   }
+
+  // Returns minus this number if it's negative, and otherwise none. A plan then subtracts where it
+  // would have added, so 3 and -3 share their work. The default only knows about -1.
+  opposite_if_negative(self) -> Self? {
+    is_minus_one = not is_one(self) and is_same(self, Self.zero().minus(Self.one()))
+    if is_minus_one { Self.one() } else { none }
+  }
 }
 
 pub fn is_same<T: Coefficient>(a: T, b: T) -> Bool { a.identity() == b.identity() }
 
 pub fn is_zero<T: Coefficient>(number: T) -> Bool { is_same(number, T.zero()) }
+
+pub fn is_one<T: Coefficient>(number: T) -> Bool { is_same(number, T.one()) }
+
+// Returns whether the number is negative, and the number without its sign.
+pub fn split_sign<T: Coefficient>(number: T) -> (Bool, T) {
+  if number.opposite_if_negative() is some(opposite) { (true, opposite) } else { (false, number) }
+}
 
 pub Int is Ring, Coefficient {
   fn zero() -> Int { 0 }
@@ -40,6 +54,11 @@ pub Int is Ring, Coefficient {
   fn times(self, other: Int) -> Int { self * other }
   fn identity(self) -> Int { self }
   fn exact_sum(self, other: Int) -> Int? { @checked_add(other) }
+
+  // The least Int has no opposite, so it keeps its sign.
+  fn opposite_if_negative(self) -> Int? {
+    if Int.min_value() < self < 0 { -self } else { none }
+  }
 }
 
 pub big.Integer is Ring, Coefficient {
@@ -49,6 +68,9 @@ pub big.Integer is Ring, Coefficient {
   fn minus(self, other: big.Integer) -> big.Integer { @sub(other) }
   fn times(self, other: big.Integer) -> big.Integer { @mul(other) }
   fn identity(self) -> (Bool, List<u64>) { (@negative, @magnitude.limbs) }
+  fn opposite_if_negative(self) -> big.Integer? {
+    if @negative { @neg() } else { none }
+  }
 }
 
 pub F64 is Ring, Coefficient {
@@ -57,6 +79,10 @@ pub F64 is Ring, Coefficient {
   fn plus(self, other: F64) -> F64 { self + other }
   fn minus(self, other: F64) -> F64 { self - other }
   fn times(self, other: F64) -> F64 { self * other }
+
+  fn opposite_if_negative(self) -> F64? {
+    if self < 0.0 { -self } else { none }
+  }
 
   // The two zeros are one number, though their bits differ.
   fn identity(self) -> u64 {
@@ -70,5 +96,10 @@ pub F32 is Ring, Coefficient {
   fn plus(self, other: F32) -> F32 { self + other }
   fn minus(self, other: F32) -> F32 { self - other }
   fn times(self, other: F32) -> F32 { self * other }
+
+  fn opposite_if_negative(self) -> F32? {
+    if self < 0.0 { -self } else { none }
+  }
+
   fn identity(self) -> u64 { F64(self).identity() }
 }

@@ -1,0 +1,79 @@
+// Evaluating the terms one by one: what that costs, and a plan that costs no more.
+
+import ./coefficient { Coefficient, is_one, is_zero, split_sign }
+import ./steps { Counts, Plan, Slot }
+import ./terms { Term }
+import ./writer { Signed, Writer }
+
+// Counts the work if each term is evaluated by itself. Powers come from repeated squaring, a
+// coefficient of 1 or -1 is free, and a term whose coefficient is 0 is skipped.
+pub fn count<T: Coefficient>(polynomials: [List<Term<T>>]) -> Counts {
+  var multiplications = 0, additions = 0
+  for polynomial in polynomials {
+    for term in polynomial { multiplications += term_multiplications(term) }
+    additions += max(polynomial.count(term => not is_zero(term.coefficient)) - 1, 0)
+  }
+
+  Counts { multiplications, additions }
+}
+
+fn term_multiplications<T: Coefficient>(term: Term<T>) -> Int {
+  if is_zero(term.coefficient) { return 0 }
+
+  var factors = if is_one(split_sign(term.coefficient).1) { 0 } else { 1 }, for_powers = 0
+  for exponent in term.exponents {
+    if exponent == 0 { continue }
+    factors += 1
+    for_powers += squaring_multiplications(exponent)
+  }
+
+  for_powers + max(factors - 1, 0)
+}
+
+fn squaring_multiplications(exponent: u32) -> Int {
+  var rest = exponent, multiplications = 0
+  while rest > 1 {
+    multiplications += 1 + Int(rest % 2)
+    rest /= 2
+  }
+
+  multiplications
+}
+
+// Returns a plan that follows the terms as they stand, and only skips work that repeats.
+pub fn plan<T: Coefficient>(variable_count: Size, polynomials: [List<Term<T>>]) -> Plan<T> {
+  var writer = Writer<T>.new(variable_count), results = List<Signed>()
+  for polynomial in polynomials { results.push(write_polynomial(edit writer, polynomial)) }
+  writer.finish(results, count(polynomials))
+}
+
+fn write_polynomial<T: Coefficient>(edit writer: Writer<T>, polynomial: [Term<T>]) -> Signed {
+  var addends = List<Signed>()
+  for term in polynomial {
+    if not is_zero(term.coefficient) { addends.push(write_term(edit writer, term)) }
+  }
+
+  writer.sum(addends)
+}
+
+fn write_term<T: Coefficient>(edit writer: Writer<T>, term: Term<T>) -> Signed {
+  var factors = List<Slot>()
+  for variable, exponent in term.exponents {
+    if exponent > 0 { factors.push(write_power(edit writer, variable, exponent)) }
+  }
+
+  (is_negative, magnitude) = split_sign(term.coefficient)
+  if not is_one(magnitude) { factors.push(writer.constant(magnitude)) }
+  Signed { slot: writer.product(factors), is_negative }
+}
+
+fn write_power<T: Coefficient>(edit writer: Writer<T>, variable: Size, exponent: u32) -> Slot {
+  if exponent <= 1 { return writer.variable(variable) }
+
+  half = write_power(edit writer, variable, exponent / 2)
+  square = writer.multiply(half, half)
+  if exponent % 2 == 0 { return square }
+
+  base = writer.variable(variable)
+  writer.multiply(square, base)
+}

@@ -1,0 +1,72 @@
+// Writes a plan's steps. Asking for a step that's already there returns its slot, so equal work is
+// only done once, even for different outputs.
+
+import ./coefficient { Coefficient }
+import ./steps { Counts, Plan, Slot, Step, new_plan }
+
+pub type Writer<T: Coefficient> {
+  variable_count: Size,
+  constants: List<T> = [],
+  constant_indexes: Map<T.Identity, Size> = Map(),
+  steps: List<Step> = [],
+  slots: Map<Step, Slot> = Map(),
+}
+
+// A slot's value, or its opposite. Signs are carried along until a subtraction can absorb them.
+pub data Signed { slot: Slot, is_negative: Bool }
+
+pub fn Writer.new(variable_count: Size) -> Writer<T> { Writer { variable_count } }
+
+pub fn Writer.variable(edit self, index: Size) -> Slot { @write(:variable(index)) }
+
+pub fn Writer.constant(edit self, value: T) -> Slot {
+  index = @constant_indexes.get_or_insert(value.identity(), @constants.size)
+  if index == @constants.size { @constants.push(value) }
+  @write(:constant(index))
+}
+
+pub fn Writer.multiply(edit self, a: Slot, b: Slot) -> Slot {
+  @write(:multiply(min(a, b), max(a, b)))
+}
+
+// The product of no factors is 1.
+pub fn Writer.product(edit self, factors: [Slot]) -> Slot {
+  var product = factors.first() else return @constant(T.one())
+  for factor in factors[1..] { product = @multiply(product, factor) }
+  product
+}
+
+// The sum of no addends is 0.
+pub fn Writer.sum(edit self, addends: [Signed]) -> Signed {
+  var sum = addends.first() else return Signed { slot: @constant(T.zero()), is_negative: false }
+  for addend in addends[1..] { sum = @add(sum, addend) }
+  sum
+}
+
+fn Writer.add(edit self, a: Signed, b: Signed) -> Signed {
+  step: Step = if a.is_negative == b.is_negative {
+    :add(min(a.slot, b.slot), max(a.slot, b.slot))
+  } else if b.is_negative {
+    :subtract(a.slot, b.slot)
+  } else {
+    :subtract(b.slot, a.slot)
+  }
+
+  Signed { slot: @write(step), is_negative: a.is_negative and b.is_negative }
+}
+
+pub fn Writer.finish(take self, results: [Signed], before: Counts) -> Plan<T> {
+  var writer = take self, outputs = List<Slot>()
+  for signed in results {
+    outputs.push(if signed.is_negative { writer.write(:negate(signed.slot)) } else { signed.slot })
+  }
+
+  new_plan(writer.variable_count, writer.constants, writer.steps, outputs, before)
+}
+
+fn Writer.write(edit self, step: Step) -> Slot {
+  if @slots.get(step) is some(slot) { return slot }
+  @slots[step] = @steps.size
+  @steps.push(step)
+  @steps.size - 1
+}

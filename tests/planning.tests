@@ -1,0 +1,44 @@
+// Examples of the package's calls, as a user sees them.
+
+import horner { Counts, Term, WrongExponentCount, WrongValueCount }
+
+test "a plan evaluates each polynomial" {
+  plan = horner.plan(2, [[Term(3, [2, 1]), Term(-1, [0, 1]), Term(7, [0, 0])], [Term(-1, [1, 0])]])
+  expect plan.evaluate([2, 5]) == [62, -2]
+  expect plan.map(number => F64(number)).evaluate([0.5, 2.0]) == [6.5, -0.5]
+}
+
+test "the count before is of squaring, with 1, -1 and 0 free" {
+  terms: List<Term<Int>> = [
+    Term(5, [7, 2]),
+    Term(-1, [8, 0]),
+    Term(1, [1, 1]),
+    Term(9, [0, 0]),
+    Term(0, [5, 5]),
+  ]
+  expect horner.plan(2, [terms, []]).before == Counts { multiplications: 7 + 3 + 1, additions: 3 }
+}
+
+test "constants and empty polynomials take no work" {
+  plan = horner.plan(0, [[], [Term(1, [])], [Term(-4, [])], [Term(0, [])]])
+  expect plan.evaluate([]) == [0, 1, -4, 0]
+  expect "{plan.after()}" == "0 multiplications and 0 additions"
+  expect horner.plan<Int>(3, []).evaluate([1, 2, 3]).is_empty()
+}
+
+test "x + x isn't made into a multiplication" {
+  expect horner.plan(1, [[Term(1, [1]), Term(1, [1])]]).after().multiplications == 0
+}
+
+test "a term or a point of the wrong size is refused" {
+  for exponents in [List.filled(1, u32(1)), List.filled(3, u32(1))] {
+    expect horner.plan(2, [
+      [],
+      [Term(1, [0, 0]), Term(1, [0, 1]), Term(1, exponents)],
+    ]) fails WrongExponentCount { polynomial: 1, term: 2 }
+  }
+
+  plan = horner.plan(2, [[Term(1, [1, 0])]])
+  expect plan.evaluate([1]) fails WrongValueCount { expected: 2, given: 1 }
+  expect plan.evaluate([1, 2, 3]) fails WrongValueCount { expected: 2, given: 3 }
+}
