@@ -4,6 +4,7 @@
 pub module
 
 import ./core/coefficient
+import ./core/expansion
 import ./core/one_by_one
 import ./core/steps
 import ./core/terms
@@ -34,8 +35,16 @@ pub fn plan<T: Coefficient>(variable_count: Size, polynomials: [List<Term<T>>]) 
     }
   }
 
-  one_by_one.plan(variable_count, polynomials.map(terms.in_standard_order))
+  found = one_by_one.plan(variable_count, polynomials.map(terms.in_standard_order))
+  if not expansion.expands_to(found, polynomials) {
+    panic("the plan doesn't expand to its terms: is the coefficient type's arithmetic exact?")
+  }
+
+  found
 }
+
+// Multiplies a plan back out. Each polynomial comes back as `collect` would return it.
+pub fn expand<T: Coefficient>(planned: Plan<T>) -> List<List<Term<T>>> { expansion.expand(planned) }
 
 // Returns the terms sorted by their exponents, with like terms added up and zeros left out. Like
 // terms stay apart if adding them would round or overflow.

@@ -19,17 +19,15 @@ pub fn in_standard_order<T: Coefficient>(terms: [Term<T>]) -> List<Term<T>> {
 // Returns the terms in standard order, with like terms added up and zeros left out. Like terms
 // stay apart if adding them would round or overflow.
 pub fn collect<T: Coefficient>(terms: [Term<T>]) -> List<Term<T>> {
-  sorted = in_standard_order(terms)
+  sorted = in_standard_order(terms.filter(term => not is_zero(term.coefficient)))
   var collected = List<Term<T>>()
   for alike in sorted.chunks_by(term => term.exponents[..]) {
-    if exact_total(alike) is some(total) {
-      collected.push(Term(total, alike[0].exponents))
-    } else {
-      collected.extend(alike)
+    match exact_total(alike) {
+      some(total) => if not is_zero(total) { collected.push(Term(total, alike[0].exponents)) }
+      none => collected.extend(alike)
     }
   }
 
-  collected.retain(term => not is_zero(term.coefficient))
   collected
 }
 

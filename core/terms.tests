@@ -30,3 +30,9 @@ test "collecting ignores the order, and a second time changes nothing" (drawn: [
       == once.map(term => (term.coefficient.bits(), term.exponents))
   }
 }
+
+// Adding 0 to a NaN isn't exact, so a zero that stayed in would keep these two apart.
+test "a zero doesn't affect whether like terms are added" {
+  nan = 0.0 / 0.0
+  expect collect([Term(0.0, [1]), Term(nan, [1]), Term(nan, [1])]).size == 1
+}

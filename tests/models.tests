@@ -1,0 +1,81 @@
+// Slow and obvious versions of the rules, which share no code with the package.
+
+import horner { Coefficient, Plan, Ring, Step, Term }
+
+// A user's own type: the integers modulo a prime. It gives only the members that it has to.
+pub data Residue { value: Int }
+
+const prime = 1_000_000_007
+
+pub fn residue(number: Int) -> Residue { Residue { value: number.floor_mod(prime) } }
+
+pub Residue is Ring, Coefficient {
+  fn zero() -> Residue { residue(0) }
+  fn one() -> Residue { residue(1) }
+  fn plus(self, other: Residue) -> Residue { residue(@value + other.value) }
+  fn minus(self, other: Residue) -> Residue { residue(@value - other.value) }
+  fn times(self, other: Residue) -> Residue { residue(@value * other.value) }
+  fn identity(self) -> Int { @value }
+}
+
+pub fn value_at(terms: [Term<Int>], point: [Residue]) -> Residue {
+  var total = residue(0)
+  for term in terms {
+    var product = residue(term.coefficient)
+    for variable, exponent in term.exponents {
+      for bit in 0..32 {
+        if (exponent >> bit) & 1 == 0 { continue }
+        var square = point[variable]
+        for _ in 0..bit { square = square.times(square) }
+        product = product.times(square)
+      }
+    }
+
+    total = total.plus(product)
+  }
+
+  total
+}
+
+// The total coefficient of each monomial, in a type that can't overflow here.
+pub fn coefficients_of(terms: [Term<Int>]) -> Map<List<u32>, i128> {
+  var totals = Map<List<u32>, i128>()
+  for term in terms {
+    totals.get_or_insert(term.exponents, 0) += i128(term.coefficient)
+  }
+
+  totals.retain((_, total) => total != 0)
+  totals
+}
+
+// Each factor of a term after its first takes a multiplication.
+pub fn one_by_one_cost(term: Term<Int>) -> Int {
+  if term.coefficient == 0 { return 0 }
+
+  var factors = if term.coefficient is 1 | -1 { 0 } else { 1 }
+  for exponent in term.exponents {
+    if exponent > 0 { factors += exponent.bit_width() + exponent.count_ones() - 1 }
+  }
+
+  max(factors - 1, 0)
+}
+
+fn operands(step: Step) -> List<Int> {
+  match step {
+    :variable(_) | :constant(_) => []
+    :add(a, b) | :subtract(a, b) | :multiply(a, b) => [a, b]
+    :negate(a) => [a]
+  }
+}
+
+// Whether each step uses only earlier ones, is needed, and is there just once.
+pub fn is_tidy(plan: Plan<Int>) -> Bool {
+  var used = Set<Int>()
+  for slot in plan.outputs { used.add(slot) }
+  for slot, step in plan.steps {
+    if operands(step).any(operand => operand >= slot) { return false }
+    used.extend(operands(step))
+  }
+
+  used.size == plan.steps.size and Set.of(plan.steps).size == plan.steps.size
+}

@@ -1,0 +1,63 @@
+// Tries the rules in NOTES.md on generated polynomials.
+
+import horner { Term }
+import random
+import ./models { coefficients_of, is_tidy, one_by_one_cost, residue, value_at }
+
+fn expect_rules(variable_count: Size, polynomials: [List<Term<Int>>], seed: Int) {
+  var rng = random.new(seed)
+  plan = horner.plan(variable_count, polynomials)
+  expect horner.expand(plan).map(coefficients_of) == polynomials.map(coefficients_of)
+  expect is_tidy(plan)
+
+  expect plan.before.multiplications == polynomials.sum(terms => terms.sum(one_by_one_cost))
+  expect plan.after().multiplications <= plan.before.multiplications
+
+  point = List.filled_by(variable_count, _ => residue(rng.below(1 << 40)))
+  expect plan.map(residue).evaluate(point) == polynomials.map(terms => value_at(terms, point))
+
+  var shuffled = copy polynomials
+  for edit terms in shuffled { rng.shuffle(edit terms) }
+  again = horner.plan(variable_count, shuffled)
+  expect (again.steps, again.constants, again.outputs) == (plan.steps, plan.constants, plan.outputs)
+  expect again.before == plan.before
+}
+
+type Small = Int where -6 <= it <= 6
+type Low = u32 where it <= 3
+
+test "the rules hold when terms have much in common" (drawn: [List<(Small, [Low; 3])>], seed: Int) {
+  polynomials = drawn.map(terms => terms.map(((number, exponents)) => {
+    Term<Int>(number, exponents.map(exponent => u32(exponent)))
+  }))
+
+  expect_rules(3, polynomials, seed)
+}
+
+test "the rules hold for any coefficients and exponents" (drawn: [(Int, u32, u32)], seed: Int) {
+  expect_rules(2, [drawn.map(((number, x, y)) => Term(number, [x, y]))], seed)
+}
+
+test "the rules hold at the ends of the ranges" {
+  numbers = [Int.min_value(), Int.min_value() + 1, -1, 2, Int.max_value()]
+  (a, b) = (numbers[each(0..5)], numbers[each(0..5)])
+  top: u32 = 0xffff_ffff
+  terms: List<Term<Int>> = [Term(a, [top, 1]), Term(b, [top, 0]), Term(a, [1, 1]), Term(b, [1, 0])]
+  expect_rules(2, [terms, terms + terms[..1], terms[1..3].list()], 1)
+}
+
+test "floats come back bit for bit" (drawn: [(F64, [Low; 3])]) {
+  terms = drawn.map(((number, exponents)) => Term(number, exponents.map(exponent => u32(exponent))))
+  expect horner.expand(horner.plan(3, [terms]))[0].map(in_bits)
+    == horner.collect(terms).map(in_bits)
+}
+
+fn in_bits(term: Term<F64>) -> Term<u64> { Term(term.coefficient.bits(), term.exponents) }
+
+test "a user's own type comes back exactly" (drawn: [(Small, [Low; 3])]) {
+  terms = drawn.map(((number, exponents)) => {
+    Term(residue(number), exponents.map(exponent => u32(exponent)))
+  })
+
+  expect horner.expand(horner.plan(3, [terms])) == [horner.collect(terms)]
+}
