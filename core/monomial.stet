@@ -38,3 +38,26 @@ pub fn product(a: [Power], b: [Power]) -> Monomial {
   powers.extend(b[next..])
   powers
 }
+
+pub fn has_variable(powers: [Power], variable: Size) -> Bool {
+  powers.any(power => power.variable == variable)
+}
+
+fn exponent_of(powers: [Power], variable: Size) -> Int {
+  powers.first_where(power => power.variable == variable)?.exponent else 0
+}
+
+// Reduces `powers` to the greatest monomial that divides both.
+pub fn keep_common(edit powers: Monomial, other: [Power]) {
+  for edit power in powers {
+    power.exponent = min(power.exponent, exponent_of(other, power.variable))
+  }
+
+  powers.retain(power => power.exponent > 0)
+}
+
+// The divisor has to divide `powers`.
+pub fn divide(edit powers: Monomial, divisor: [Power]) {
+  for edit power in powers { power.exponent -= exponent_of(divisor, power.variable) }
+  powers.retain(power => power.exponent > 0)
+}

@@ -59,21 +59,10 @@ fn write_polynomial<T: Coefficient>(edit writer: Writer<T>, polynomial: [Term<T>
 fn write_term<T: Coefficient>(edit writer: Writer<T>, term: Term<T>) -> Signed {
   var factors = List<Slot>()
   for variable, exponent in term.exponents {
-    if exponent > 0 { factors.push(write_power(edit writer, variable, exponent)) }
+    if exponent > 0 { factors.push(writer.power(variable, exponent)) }
   }
 
   (is_negative, magnitude) = split_sign(term.coefficient)
   if not is_one(magnitude) { factors.push(writer.constant(magnitude)) }
   Signed { slot: writer.product(factors), is_negative }
-}
-
-fn write_power<T: Coefficient>(edit writer: Writer<T>, variable: Size, exponent: u32) -> Slot {
-  if exponent <= 1 { return writer.variable(variable) }
-
-  half = write_power(edit writer, variable, exponent / 2)
-  square = writer.multiply(half, half)
-  if exponent % 2 == 0 { return square }
-
-  base = writer.variable(variable)
-  writer.multiply(square, base)
 }

@@ -16,6 +16,9 @@ pub type Step =
 // A subtraction counts as an addition, and a change of sign isn't counted.
 pub data Counts { multiplications: Int, additions: Int }
 
+// Fewer multiplications win, and additions break a tie.
+Counts is Ordered
+
 Counts is Shown {
   fn text(self) -> Text {
     "{@multiplications.with_noun("multiplication")} and {@additions.with_noun("addition")}"

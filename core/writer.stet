@@ -15,6 +15,10 @@ pub type Writer<T: Coefficient> {
 // A slot's value, or its opposite. Signs are carried along until a subtraction can absorb them.
 pub data Signed { slot: Slot, is_negative: Bool }
 
+pub fn Signed.negated_if(self, condition: Bool) -> Signed {
+  Signed { slot: @slot, is_negative: @is_negative != condition }
+}
+
 pub fn Writer.new(variable_count: Size) -> Writer<T> { Writer { variable_count } }
 
 pub fn Writer.variable(edit self, index: Size) -> Slot { @write(:variable(index)) }
@@ -27,6 +31,20 @@ pub fn Writer.constant(edit self, value: T) -> Slot {
 
 pub fn Writer.multiply(edit self, a: Slot, b: Slot) -> Slot {
   @write(:multiply(min(a, b), max(a, b)))
+}
+
+// Raises a variable to a power, by repeated squaring.
+pub fn Writer.power(edit self, variable: Size, exponent: u32) -> Slot {
+  require exponent > 0
+
+  if exponent == 1 { return @variable(variable) }
+
+  half = @power(variable, exponent / 2)
+  square = @multiply(half, half)
+  if exponent % 2 == 0 { return square }
+
+  base = @variable(variable)
+  @multiply(square, base)
 }
 
 // The product of no factors is 1.

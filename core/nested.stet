@@ -1,0 +1,73 @@
+// Makes the nested plan, by factoring the polynomials and then writing their brackets as steps.
+
+import ./coefficient { Coefficient }
+import ./nesting { BracketId, Nesting, Product }
+import ./numbers { Numbers }
+import ./steps { Counts, Plan, Slot }
+import ./sums
+import ./terms { Term }
+import ./writer { Signed, Writer }
+
+type NestedWriter<T: Coefficient> {
+  writer: Writer<T>,
+  pool: Numbers<T>,
+  written: Map<BracketId, Signed> = Map(),
+}
+
+pub fn plan<T: Coefficient>(
+  variable_count: Size,
+  polynomials: [List<Term<T>>],
+  before: Counts,
+) -> Plan<T> {
+  var pool = Numbers<T>.new()
+  nested = nesting.nest(polynomials.map(each => sums.from_terms(terms.collect(each), edit pool)))
+
+  var out = NestedWriter { writer: Writer<T>.new(variable_count), pool }
+  out.write_brackets(nested)
+  results = nested.outputs.map(output => {
+    if output is some(product) { out.write_product(product) } else { out.writer.sum([]) }
+  })
+
+  out.writer.finish(results, before)
+}
+
+fn NestedWriter.write_brackets(edit self, nested: Nesting) {
+  // An output such as -x(a - b) would end with a negation, which x(b - a) doesn't need.
+  var turned = Set<BracketId>()
+  for output in nested.outputs {
+    if output is some(product) and product.common.scalar.is_negative {
+      if product.brackets.first() is some(id) { turned.add(id) }
+    }
+  }
+
+  // Smaller brackets go first, since larger ones use them.
+  ids = List.filled_by(nested.brackets.size, id => id)
+  for id in ids.sorted_by(id => nested.brackets[id].term_count) {
+    addends = nested.brackets[id].products.map(product => {
+      @write_product(product).negated_if(turned.has(id))
+    })
+
+    @written[id] = @writer.sum(addends).negated_if(turned.has(id))
+  }
+}
+
+// The powers come first, so that products with the same powers share that part.
+fn NestedWriter.write_product(edit self, product: Product) -> Signed {
+  scalar = product.common.scalar
+  var factors = List<Slot>(), is_negative = scalar.is_negative
+  for power in product.common.powers {
+    factors.push(@writer.power(power.variable, u32(power.exponent)))
+  }
+
+  for id in product.brackets {
+    bracket = @written.get(id) else panic("a bracket is written before those that hold it")
+    factors.push(bracket.slot)
+    is_negative = is_negative != bracket.is_negative
+  }
+
+  if scalar.magnitude != numbers.one {
+    factors.push(@writer.constant(@pool.value(scalar.magnitude)))
+  }
+
+  Signed { slot: @writer.product(factors), is_negative }
+}

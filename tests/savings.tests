@@ -1,0 +1,45 @@
+// Polynomials whose best form is known, and how close the planner comes.
+
+import horner { Counts, Term }
+
+// Reads terms such as "3xxy -z 7", in which each letter is a variable.
+fn parse(text: Str) -> List<Term<Int>> {
+  text.words().map(word => {
+    number = word.trim_chars(ascii_set("abcdefghijklmnopqrstuvwxyz"))
+    coefficient = match number {
+      "" => 1
+      "-" => -1
+      else => number.to_int() else panic("not a number: {number}")
+    }
+
+    Term(coefficient, List.filled_by(26, at => u32(word.bytes.count(letter => letter == 'a' + at))))
+  })
+}
+
+// Returns the plan's multiplications and additions.
+fn cost(polynomials: [Str]) -> (Int, Int) {
+  Counts { multiplications, additions } = horner.plan(26, polynomials.map(parse)).after()
+  (multiplications, additions)
+}
+
+test "one variable gets Horner's rule" {
+  expect cost(["2 3x 5xx 7xxx 11xxxx"]) == (4, 4)
+  expect cost(["2 3xx 5xxxx 7xxxxxx"]) == (4, 3)
+}
+
+test "common factors are pulled out" {
+  expect cost(["abx aby abz"]) == (2, 2)
+  expect cost(["5x -5y 5z 2w"]) == (2, 3)
+  expect cost(["xy xxyy xxxyyy"]) == (3, 2)
+}
+
+test "like terms are collected first" { expect cost(["2xy 3xy ab -ab"]) == (2, 0) }
+
+test "outputs share a bracket, whatever its sign" {
+  expect cost(["xab -xcd", "ycd -yab"]) == (4, 1)
+}
+
+test "a sign is absorbed by a subtraction where there is one" {
+  plan = horner.plan(26, [parse(each("xa -xb", "xb -xa"))])
+  expect not plan.steps.any(step => step is :negate(_))
+}
