@@ -1,6 +1,8 @@
 // Makes the nested plan, by factoring the polynomials and then writing their brackets as steps.
 
+import ./chains
 import ./coefficient { Coefficient }
+import ./monomial { Power }
 import ./nesting { BracketId, Nesting, Product }
 import ./numbers { Numbers }
 import ./steps { Counts, Plan, Slot }
@@ -11,6 +13,7 @@ import ./writer { Signed, Writer }
 type NestedWriter<T: Coefficient> {
   writer: Writer<T>,
   pool: Numbers<T>,
+  powers: Map<Power, Slot> = Map(),
   written: Map<BracketId, Signed> = Map(),
 }
 
@@ -23,12 +26,31 @@ pub fn plan<T: Coefficient>(
   nested = nesting.nest(polynomials.map(each => sums.from_terms(terms.collect(each), edit pool)))
 
   var out = NestedWriter { writer: Writer<T>.new(variable_count), pool }
+  out.write_powers(nested)
   out.write_brackets(nested)
   results = nested.outputs.map(output => {
     if output is some(product) { out.write_product(product) } else { out.writer.sum([]) }
   })
 
   out.writer.finish(results, before)
+}
+
+// Each variable gets one chain of powers, for all of the outputs together.
+fn NestedWriter.write_powers(edit self, nested: Nesting) {
+  needed = nested.powers().sorted_by(power => power.variable)
+  for powers in needed.chunks_by(power => power.variable) {
+    variable = powers[0].variable
+    @powers[Power { variable, exponent: 1 }] = @writer.variable(variable)
+    for link in chains.chain(powers.map(power => power.exponent)) {
+      left = @slot_of(Power { variable, exponent: link.left })
+      right = @slot_of(Power { variable, exponent: link.right })
+      @powers[Power { variable, exponent: link.exponent() }] = @writer.multiply(left, right)
+    }
+  }
+}
+
+fn NestedWriter.slot_of(self, power: Power) -> Slot {
+  @powers.get(power) else panic("a power is written before it's used")
 }
 
 fn NestedWriter.write_brackets(edit self, nested: Nesting) {
@@ -54,11 +76,8 @@ fn NestedWriter.write_brackets(edit self, nested: Nesting) {
 // The powers come first, so that products with the same powers share that part.
 fn NestedWriter.write_product(edit self, product: Product) -> Signed {
   scalar = product.common.scalar
-  var factors = List<Slot>(), is_negative = scalar.is_negative
-  for power in product.common.powers {
-    factors.push(@writer.power(power.variable, u32(power.exponent)))
-  }
-
+  var factors = product.common.powers.map(power => @slot_of(power))
+  var is_negative = scalar.is_negative
   for id in product.brackets {
     bracket = @written.get(id) else panic("a bracket is written before those that hold it")
     factors.push(bracket.slot)

@@ -1,5 +1,6 @@
 // Factors sums into nested brackets. A bracket that turns up twice is only factored once.
 
+import ./monomial { Power }
 import ./sums { Addend, Sum }
 
 pub type BracketId = Size
@@ -12,6 +13,20 @@ pub data Bracket { term_count: Size, products: List<Product> }
 
 // An output is none if its polynomial is 0.
 pub data Nesting { brackets: List<Bracket>, outputs: List<Product?> }
+
+// Returns each power that some product has as a factor.
+pub fn Nesting.powers(self) -> List<Power> {
+  var powers = Set<Power>()
+  for output in @outputs {
+    if output is some(product) { powers.extend(product.common.powers) }
+  }
+
+  for bracket in @brackets {
+    for product in bracket.products { powers.extend(product.common.powers) }
+  }
+
+  powers.keys()
+}
 
 // A list of work stands in for recursion, since the depth can be as great as the degree.
 type Nester { ids: Map<Sum, BracketId> = Map(), waiting: Deque<Sum> = Deque() }

@@ -43,3 +43,7 @@ test "a sign is absorbed by a subtraction where there is one" {
   plan = horner.plan(26, [parse(each("xa -xb", "xb -xa"))])
   expect not plan.steps.any(step => step is :negate(_))
 }
+
+test "outputs share a chain of powers" {
+  expect cost(["xx", "xxx", "xxxxx", "xxxxxxxx", "xxxxxxxxxxxxx"]) == (5, 0)
+}
