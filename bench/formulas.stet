@@ -1,0 +1,133 @@
+// Expanded formulas of the kinds that the package is meant for.
+
+import horner { Term }
+import random
+
+pub type Polynomial = List<Term<Int>>
+pub data Formula { name: Text, variable_count: Size, outputs: List<Polynomial> }
+
+fn constant(variable_count: Size, number: Int) -> Polynomial {
+  [Term(number, List.filled(variable_count, u32(0)))]
+}
+
+fn variable(variable_count: Size, index: Int) -> Polynomial {
+  [Term(1, List.filled_by(variable_count, at => u32(Int(at == index))))]
+}
+
+pub fn product(left: Polynomial, right: Polynomial) -> Polynomial {
+  horner.collect(left.flat_map(a => right.map(b => {
+    exponents = List.filled_by(a.exponents.size, at => a.exponents[at] + b.exponents[at])
+    Term(a.coefficient * b.coefficient, exponents)
+  })))
+}
+
+fn scaled(terms: Polynomial, factor: Int) -> Polynomial {
+  terms.map(term => Term(term.coefficient * factor, term.exponents))
+}
+
+pub fn determinant(size: Int) -> Formula {
+  outputs: List<Polynomial> = [minor(size, List.filled_by(size, column => column))]
+  Formula { name: "{size}x{size} determinant", variable_count: size * size, outputs }
+}
+
+fn minor(size: Int, columns: [Int]) -> Polynomial {
+  decreases columns.size
+
+  if columns.is_empty() { return constant(size * size, 1) }
+
+  var terms = Polynomial()
+  for at, column in columns {
+    entry = variable(size * size, (size - columns.size) * size + column)
+    rest = minor(size, columns[..at] + columns[at + 1..])
+    terms += scaled(product(entry, rest), if at % 2 == 0 { 1 } else { -1 })
+  }
+
+  terms
+}
+
+// The position and orientation of an arm's hand. Each joint has a cosine, a sine and a length, and
+// is at right angles to the one before.
+pub fn robot_arm(joints: Int) -> Formula {
+  count = 3 * joints
+  var outputs = List<Polynomial>()
+  for axis in 0..3 {
+    var x = constant(count, Int(axis == 0)), y = constant(count, Int(axis == 1))
+    var z = constant(count, Int(axis == 2)), position = Polynomial()
+    for joint in 0..joints {
+      (cos, sin) = (variable(count, 3 * joint), variable(count, 3 * joint + 1))
+      across = product(x, sin) + scaled(product(y, cos), -1)
+      x = product(x, cos) + product(y, sin)
+      y = replace(edit z, across)
+      position += product(x, variable(count, 3 * joint + 2))
+    }
+
+    outputs.extend([x, y, z, position])
+  }
+
+  Formula { name: "{joints}-joint robot arm", variable_count: count, outputs }
+}
+
+// A bicubic Bézier patch, in u, v and its 16 control points.
+pub fn bezier_patch() -> Formula {
+  var terms = Polynomial()
+  for at in 0..16 {
+    weight = product(bernstein(0, at / 4), bernstein(1, at % 4))
+    terms += product(weight, variable(18, 2 + at))
+  }
+
+  Formula { name: "Bézier patch", variable_count: 18, outputs: [terms] }
+}
+
+fn bernstein(parameter: Int, index: Int) -> Polynomial {
+  t = variable(18, parameter)
+  var terms = constant(18, if index is 0 | 3 { 1 } else { 3 })
+  for _ in 0..index { terms = product(terms, t) }
+  for _ in index..3 { terms = product(terms, constant(18, 1) + scaled(t, -1)) }
+  terms
+}
+
+// Every term up to a degree, with unrelated coefficients, as a least-squares fit has.
+pub fn fitted(variable_count: Size, degree: Int) -> Formula {
+  var rng = random.new(1), linear = constant(variable_count, 1), terms = copy linear
+  for index in 0..variable_count { linear += variable(variable_count, index) }
+  for _ in 0..degree {
+    terms = product(terms, linear).map(term => Term(1, term.exponents))
+  }
+
+  for edit term in terms { term.coefficient = rng.between(2, 1 << 40) }
+  Formula { name: "degree {degree} fit in {variable_count}", variable_count, outputs: [terms] }
+}
+
+pub fn random_terms(
+  edit rng: random.Rng,
+  variable_count: Size,
+  term_count: Size,
+  degree: Int,
+) -> Polynomial {
+  horner.collect(List.filled_by(term_count, _ => {
+    var exponents = List.filled(variable_count, u32(0))
+    for _ in 0..rng.between(1, degree) { exponents[rng.below(variable_count)] += 1 }
+    Term(rng.between(1, 9) * (2 * rng.below(2) - 1), exponents)
+  }))
+}
+
+pub fn scattered(variable_count: Size, term_count: Size, degree: Int) -> Formula {
+  var rng = random.new(2)
+  outputs: List<Polynomial> = [random_terms(edit rng, variable_count, term_count, degree)]
+  Formula { name: "random, degree {degree} in {variable_count}", variable_count, outputs }
+}
+
+// A sum of products, each of three brackets of four terms.
+pub fn hidden_products(variable_count: Size, count: Int) -> Formula {
+  var rng = random.new(3), terms = Polynomial()
+  for _ in 0..count {
+    var expanded = constant(variable_count, 1)
+    for _ in 0..3 {
+      expanded = product(expanded, random_terms(edit rng, variable_count, 4, 2))
+    }
+
+    terms += expanded
+  }
+
+  Formula { name: "{count} hidden products", variable_count, outputs: [horner.collect(terms)] }
+}
