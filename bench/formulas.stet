@@ -30,6 +30,7 @@ pub fn determinant(size: Int) -> Formula {
   Formula { name: "{size}x{size} determinant", variable_count: size * size, outputs }
 }
 
+// allow(deep-input): it goes one level deeper for each column.
 fn minor(size: Int, columns: [Int]) -> Polynomial {
   decreases columns.size
 

@@ -61,3 +61,22 @@ pub fn divide(edit powers: Monomial, divisor: [Power]) {
   for edit power in powers { power.exponent -= exponent_of(divisor, power.variable) }
   powers.retain(power => power.exponent > 0)
 }
+
+// A hash that's only used to guide the search, so a collision can't make a plan wrong. A product's
+// hash is the sum of its factors' hashes.
+pub fn hash(powers: [Power]) -> u64 {
+  var total: u64 = 0
+  for power in powers {
+    total = total +% u64(power.exponent) *% scramble(u64(power.variable) + 1)
+  }
+
+  total
+}
+
+// This is the SplitMix64 finalizer.
+pub fn scramble(seed: u64) -> u64 {
+  var bits = seed *% 0x9e37_79b9_7f4a_7c15
+  bits = (bits ^ (bits >> 30)) *% 0xbf58_476d_1ce4_e5b9
+  bits = (bits ^ (bits >> 27)) *% 0x94d0_49bb_1331_11eb
+  bits ^ (bits >> 31)
+}

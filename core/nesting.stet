@@ -1,6 +1,7 @@
 // Factors sums into nested brackets. A bracket that turns up twice is only factored once.
 
 import ./monomial { Power }
+import ./splits
 import ./sums { Addend, Sum }
 
 pub type BracketId = Size
@@ -28,37 +29,64 @@ pub fn Nesting.powers(self) -> List<Power> {
   powers.keys()
 }
 
-// A list of work stands in for recursion, since the depth can be as great as the degree.
-type Nester { ids: Map<Sum, BracketId> = Map(), waiting: Deque<Sum> = Deque() }
+// A sum that's still to be factored, and the size of the last one around it that was searched.
+data Job { sum: Sum, searched_size: Size? }
+
+// A list of jobs stands in for recursion, since the depth can be as great as the degree.
+type Nester {
+  ids: Map<Sum, BracketId> = Map(),
+  hashes: Set<u64> = Set(),
+  jobs: Deque<Job> = Deque(),
+}
 
 pub fn nest(take polynomials: List<Sum>) -> Nesting {
   var nester = Nester {}, outputs = List<Product?>(), brackets = List<Bracket>()
   for sum in take polynomials {
-    outputs.push(if sum.is_empty() { none } else { nester.product(sum) })
+    outputs.push(if sum.is_empty() { none } else { nester.product(sum, none) })
   }
 
-  // Sums wait in the order of their ids.
-  while nester.waiting.pop_front() is some(sum) { brackets.push(nester.factor(sum)) }
+  // Jobs wait in the order of their ids.
+  while nester.jobs.pop_front() is some(job) { brackets.push(nester.factor(job)) }
   Nesting { brackets, outputs }
 }
 
-fn Nester.factor(edit self, take sum: Sum) -> Bracket {
-  term_count = sum.size
-  var products = List<Product>()
-  for group in sums.horner_groups(sum) { products.push(@product(group)) }
+// A search takes far longer than the plain Horner rule, and one that's repeated on nearly the same
+// terms seldom finds more. So the next waits until an eighth of them have gone.
+fn Job.is_worth_searching(self) -> Bool {
+  searched = @searched_size else return true
+  @sum.size <= searched - searched / 8
+}
+
+fn Nester.factor(edit self, take whole: Job) -> Bracket {
+  term_count = whole.sum.size
+  var job = take whole, products = List<Product>()
+  while splits.repeated_variables(job.sum).first() is some(commonest) {
+    split = if job.is_worth_searching() {
+      job.searched_size = job.sum.size
+      splits.best(job.sum, @hashes)
+    } else {
+      splits.by_variable(replace(edit job.sum, []), commonest)
+    }
+
+    products.push(@product(split.group, job.searched_size))
+    job.sum = split.rest
+  }
+
+  for group in sums.horner_groups(job.sum) { products.push(@product(group, none)) }
   Bracket { term_count, products }
 }
 
-fn Nester.product(edit self, take group: Sum) -> Product {
+fn Nester.product(edit self, take group: Sum, searched_size: Size?) -> Product {
   var inside = take group
   common = sums.pull_common_factor(edit inside)
-  Product { common, brackets: if inside.size > 1 { [@bracket(inside)] } else { [] } }
+  Product { common, brackets: if inside.size > 1 { [@bracket(inside, searched_size)] } else { [] } }
 }
 
-fn Nester.bracket(edit self, take sum: Sum) -> BracketId {
+fn Nester.bracket(edit self, take sum: Sum, searched_size: Size?) -> BracketId {
   if @ids.get(sum) is some(id) { return id }
   id = @ids.size
   @ids[sum] = id
-  @waiting.push_back(sum)
+  @hashes.add(sums.hash(sum))
+  @jobs.push_back(Job { sum, searched_size })
   id
 }

@@ -88,3 +88,14 @@ pub fn horner_groups(take sum: Sum) -> List<Sum> {
 
   groups
 }
+
+// Like a monomial's hash, this only guides the search.
+pub fn hash(sum: [Addend]) -> u64 {
+  var total: u64 = 0
+  for addend in sum {
+    scalar = 2 * u64(addend.scalar.magnitude) + u64(addend.scalar.is_negative)
+    total = monomial.scramble(total +% monomial.hash(addend.powers)) +% scalar
+  }
+
+  total
+}

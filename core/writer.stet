@@ -36,6 +36,7 @@ pub fn Writer.multiply(edit self, a: Slot, b: Slot) -> Slot {
 // Raises a variable to a power, by repeated squaring.
 pub fn Writer.power(edit self, variable: Size, exponent: u32) -> Slot {
   require exponent > 0
+  decreases exponent
 
   if exponent == 1 { return @variable(variable) }
 

@@ -47,3 +47,12 @@ test "a sign is absorbed by a subtraction where there is one" {
 test "outputs share a chain of powers" {
   expect cost(["xx", "xxx", "xxxxx", "xxxxxxxx", "xxxxxxxxxxxxx"]) == (5, 0)
 }
+
+test "a coefficient goes before the variables if that saves more" {
+  expect cost(["3ax 3bx 3cy 3dy 5e"]) == (4, 4)
+}
+
+test "a variable is preferred if it leaves a bracket that's already needed" {
+  expect cost(["ua ub", "ax bx ay"]) == (3, 2)
+  expect cost(["ux uy", "ax bx ay"]) == (3, 2)
+}
