@@ -6,6 +6,7 @@ pub module
 import ./core/coefficient
 import ./core/expansion
 import ./core/nested
+import ./core/nesting
 import ./core/one_by_one
 import ./core/steps
 import ./core/terms
@@ -40,11 +41,13 @@ pub fn plan<T: Coefficient>(variable_count: Size, polynomials: [List<Term<T>>]) 
 }
 
 fn plan_sorted<T: Coefficient>(variable_count: Size, polynomials: [List<Term<T>>]) -> Plan<T> {
-  plain = one_by_one.plan(variable_count, polynomials)
-  factored = nested.plan(variable_count, polynomials, plain.before)
-
   // Factoring can lose. For instance, x + x collects to 2x, which takes a multiplication.
-  found = if plain.after() < factored.after() { plain } else { factored }
+  var found = one_by_one.plan(variable_count, polynomials)
+  for method in nesting.Method.all {
+    factored = nested.plan(variable_count, polynomials, method, found.before)
+    if factored.after() <= found.after() { found = factored }
+  }
+
   if not expansion.expands_to(found, polynomials) {
     panic("the plan doesn't expand to its terms: is the coefficient type's arithmetic exact?")
   }

@@ -56,6 +56,10 @@ pub fn keep_common(edit powers: Monomial, other: [Power]) {
   powers.retain(power => power.exponent > 0)
 }
 
+pub fn is_divisible(powers: [Power], divisor: [Power]) -> Bool {
+  divisor.all(power => exponent_of(powers, power.variable) >= power.exponent)
+}
+
 // The divisor has to divide `powers`.
 pub fn divide(edit powers: Monomial, divisor: [Power]) {
   for edit power in powers { power.exponent -= exponent_of(divisor, power.variable) }

@@ -20,10 +20,12 @@ type NestedWriter<T: Coefficient> {
 pub fn plan<T: Coefficient>(
   variable_count: Size,
   polynomials: [List<Term<T>>],
+  method: nesting.Method,
   before: Counts,
 ) -> Plan<T> {
   var pool = Numbers<T>.new()
-  nested = nesting.nest(polynomials.map(each => sums.from_terms(terms.collect(each), edit pool)))
+  collected = polynomials.map(each => sums.from_terms(terms.collect(each), edit pool))
+  nested = nesting.nest(collected, method)
 
   var out = NestedWriter { writer: Writer<T>.new(variable_count), pool }
   out.write_powers(nested)

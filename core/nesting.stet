@@ -29,18 +29,23 @@ pub fn Nesting.powers(self) -> List<Power> {
   powers.keys()
 }
 
+// A search judges each sum by itself, so it can miss the brackets that the plain Horner rule would
+// have shared among many, as it does the minors of a determinant. So both are worth trying.
+pub type Method = plain_horner | search
+
 // A sum that's still to be factored, and the size of the last one around it that was searched.
 data Job { sum: Sum, searched_size: Size? }
 
 // A list of jobs stands in for recursion, since the depth can be as great as the degree.
 type Nester {
+  method: Method,
   ids: Map<Sum, BracketId> = Map(),
   hashes: Set<u64> = Set(),
   jobs: Deque<Job> = Deque(),
 }
 
-pub fn nest(take polynomials: List<Sum>) -> Nesting {
-  var nester = Nester {}, outputs = List<Product?>(), brackets = List<Bracket>()
+pub fn nest(take polynomials: List<Sum>, method: Method) -> Nesting {
+  var nester = Nester { method }, outputs = List<Product?>(), brackets = List<Bracket>()
   for sum in take polynomials {
     outputs.push(if sum.is_empty() { none } else { nester.product(sum, none) })
   }
@@ -60,7 +65,7 @@ fn Job.is_worth_searching(self) -> Bool {
 fn Nester.factor(edit self, take whole: Job) -> Bracket {
   term_count = whole.sum.size
   var job = take whole, products = List<Product>()
-  while splits.repeated_variables(job.sum).first() is some(commonest) {
+  while @method == :search and splits.repeated_variables(job.sum).first() is some(commonest) {
     split = if job.is_worth_searching() {
       job.searched_size = job.sum.size
       splits.best(job.sum, @hashes)
@@ -68,7 +73,15 @@ fn Nester.factor(edit self, take whole: Job) -> Bracket {
       splits.by_variable(replace(edit job.sum, []), commonest)
     }
 
-    products.push(@product(split.group, job.searched_size))
+    if split.bracket is some(bracket) {
+      job.searched_size = none  // Where there was one bracket, there are often more.
+      var product = @product(split.group, none)
+      product.brackets.push(@bracket(bracket, none))
+      products.push(product)
+    } else {
+      products.push(@product(split.group, job.searched_size))
+    }
+
     job.sum = split.rest
   }
 

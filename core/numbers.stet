@@ -24,3 +24,10 @@ pub fn Numbers.scalar(edit self, number: T) -> Scalar {
   if magnitude == @values.size { @values.push(value) }
   Scalar { is_negative, magnitude }
 }
+
+// Returns none if the divisor isn't known to go into the number exactly.
+pub fn quotient(number: Scalar, divisor: Scalar) -> Scalar? {
+  is_negative = number.is_negative != divisor.is_negative
+  if divisor.magnitude == one { return Scalar { is_negative, magnitude: number.magnitude } }
+  if divisor.magnitude == number.magnitude { Scalar { is_negative, magnitude: one } } else { none }
+}

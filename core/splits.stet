@@ -2,6 +2,7 @@
 // plain Horner rule, and counting the operations that result. Counting only what a candidate saves
 // at once would favor those that spoil larger savings later.
 
+import ./brackets
 import ./monomial
 import ./numbers { NumberId }
 import ./steps { Counts }
@@ -11,8 +12,9 @@ import ./sums { Addend, Sum }
 const variable_candidates = 4
 const coefficient_candidates = 2
 
-// A sum, written as group + rest. The group's addends have a common factor.
-pub data Split { group: Sum, rest: Sum }
+// A sum, written as bracket * group + rest. With no bracket, it's group + rest, and the group's
+// addends have a common factor.
+pub data Split { bracket: Sum? = none, group: Sum, rest: Sum }
 
 // `planned` has the hashes of the brackets that the plan already has, which cost nothing more.
 pub fn best(sum: Sum, planned: Set<u64>) -> Split {
@@ -23,6 +25,11 @@ pub fn best(sum: Sum, planned: Set<u64>) -> Split {
 
   for magnitude in repeated_magnitudes(sum).first_items(coefficient_candidates) {
     candidates.push(split_where(sum, addend => addend.scalar.magnitude == magnitude))
+  }
+
+  for division in take brackets.find(sum) {
+    brackets.Division { divisor, quotient, remainder } = take division
+    candidates.push(Split { bracket: divisor, group: quotient, rest: remainder })
   }
 
   if candidates.size == 1 { return candidates.remove(0) }
@@ -61,7 +68,7 @@ fn repeated_magnitudes(sum: [Addend]) -> List<NumberId> {
 // The running cost of one candidate. Brackets and monomials are only charged for once.
 type Estimate {
   planned: read Set<u64>,
-  brackets: Set<u64> = Set(),
+  sums: Set<u64> = Set(),
   monomials: Set<u64> = Set(),
   waiting: List<Sum> = [],
   cost: Counts = Counts { multiplications: 0, additions: 0 },
@@ -70,6 +77,11 @@ type Estimate {
 fn estimate(split: Split, planned: Set<u64>) -> Counts {
   var total = Estimate { planned }
   total.charge_product(split.group)
+  if split.bracket is some(bracket) {
+    total.cost.multiplications += 1
+    total.charge_bracket(bracket)
+  }
+
   total.charge_groups(split.rest)
   while total.waiting.pop() is some(sum) {
     total.charge_groups(sum)
@@ -110,5 +122,5 @@ fn Estimate.charge_monomial(edit self, powers: [monomial.Power]) {
 
 fn Estimate.charge_bracket(edit self, take sum: Sum) {
   hash = sums.hash(sum)
-  if not @planned.has(hash) and @brackets.add(hash) { @waiting.push(sum) }
+  if not @planned.has(hash) and @sums.add(hash) { @waiting.push(sum) }
 }

@@ -1,6 +1,7 @@
 // Polynomials whose best form is known, and how close the planner comes.
 
 import horner { Counts, Term }
+import ../bench/formulas
 
 // Reads terms such as "3xxy -z 7", in which each letter is a variable.
 fn parse(text: Str) -> List<Term<Int>> {
@@ -55,4 +56,19 @@ test "a coefficient goes before the variables if that saves more" {
 test "a variable is preferred if it leaves a bracket that's already needed" {
   expect cost(["ua ub", "ax bx ay"]) == (3, 2)
   expect cost(["ux uy", "ax bx ay"]) == (3, 2)
+}
+
+test "a bracketed sum is pulled out" {
+  expect cost(["ax ay bx by"]) == (1, 2)
+  expect cost(["ax -ay az -bx by -bz cx -cy cz w"]) == (1, 5)
+  expect cost(["ax ay bx by 3cu 3cv 5du 5dv"]) == (4, 5)
+  expect cost(["1 a b ab c ac bc abc"]) == (2, 3)
+}
+
+test "terms that nearly make a product are left alone" { expect cost(["ax ay bx -by"]) == (2, 3) }
+
+// Working out each minor once takes n(2^(n - 1) - 1) multiplications.
+test "a determinant's minors are shared" {
+  formula = formulas.determinant(5)
+  expect horner.plan(formula.variable_count, formula.outputs).after().multiplications == 5 * 15
 }
