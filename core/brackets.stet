@@ -6,8 +6,9 @@
 //
 // Each term of a product has to be a term of the sum, so x² - y² isn't seen as (x + y)(x - y).
 
+import ./coefficient { Coefficient }
 import ./monomial
-import ./numbers { Scalar }
+import ./numbers { Numbers, Scalar }
 import ./sums { Addend, Sum }
 
 // How many of the commonest ratios are followed up.
@@ -26,26 +27,47 @@ pub data Division { divisor: Sum, quotient: Sum, remainder: Sum }
 // that couldn't be added do, only the first is listed, and the others stay out of any bracket.
 type Dividend { addends: [Addend], hashes: List<u64>, positions: Map<u64, Size> }
 
-data Ratio { monomials: u64, first: Scalar, second: Scalar }
+data Ratio<Identity> { monomials: u64, magnitudes: (Identity, Identity), signs_differ: Bool }
 data Pairs { count: Int, first: Size, second: Size }
 
-pub fn find(sum: [Addend]) -> List<Division> {
+pub fn find<T: Coefficient>(sum: [Addend], edit pool: Numbers<T>) -> List<Division> {
   var found = List<Division>(), tried = Set<u64>()
   if sum.size < 4 { return found }
 
   dividend = Dividend(sum)
-  for pairs in dividend.repeated_ratios().first_items(guess_count) {
+  for pairs in dividend.repeated_ratios(pool).first_items(guess_count) {
     var guess: Sum = [sum[pairs.first], sum[pairs.second]]
-    for _ in 0..2 {
+
+    // The third pass is for the first bracket again, since only the quotient keeps a common factor.
+    for _ in 0..3 {
+      if in_lowest_terms(guess, edit pool) is some(lowest) { guess = lowest }
       _ = sums.pull_common_factor(edit guess)
       if not tried.add(sums.hash(guess)) { break }
-      division = dividend.divide(guess) else break
+      division = dividend.divide(guess, edit pool) else break
       guess = copy division.quotient
       found.push(division)
     }
   }
 
   found
+}
+
+// Divides a sum by its coefficients' common factor, or returns none if that can't be done exactly.
+// A coefficient of 1 is free, so a sum that has one is best left as it is.
+fn in_lowest_terms<T: Coefficient>(sum: [Addend], edit pool: Numbers<T>) -> Sum? {
+  if sum.any(addend => addend.scalar.magnitude == numbers.one) { return none }
+
+  var magnitude = sum[0].scalar.magnitude, lowest = Sum()
+  for addend in sum[1..] {
+    magnitude = pool.common_factor(magnitude, addend.scalar.magnitude)
+  }
+
+  for addend in sum {
+    scalar = try pool.quotient(addend.scalar, Scalar { is_negative: false, magnitude })
+    lowest.push(Addend { scalar, powers: addend.powers })
+  }
+
+  lowest
 }
 
 fn Dividend.new(addends: [Addend]) -> Dividend {
@@ -56,13 +78,20 @@ fn Dividend.new(addends: [Addend]) -> Dividend {
 }
 
 // Returns the ratios that several pairs are in, commonest first, each with one such pair.
-fn Dividend.repeated_ratios(self) -> List<Pairs> {
+fn Dividend.repeated_ratios<T: Coefficient>(self, pool: Numbers<T>) -> List<Pairs> {
   listed = @positions.values()
   neighbors = max(pair_budget / listed.size, min_neighbors)
-  var ratios = Map<Ratio, Pairs>()
+  var ratios = Map<Ratio<T.Identity>, Pairs>()
   for at, first in listed {
     for second in listed[at + 1..].first_items(neighbors) {
-      ratios.get_or_insert(@ratio(first, second), Pairs { count: 0, first, second }).count += 1
+      (a, b) = (@addends[first].scalar, @addends[second].scalar)
+      ratio = Ratio {
+        monomials: @hashes[second] -% @hashes[first],
+        magnitudes: pool.ratio(a.magnitude, b.magnitude),
+        signs_differ: a.is_negative != b.is_negative,
+      }
+
+      ratios.get_or_insert(ratio, Pairs { count: 0, first, second }).count += 1
     }
   }
 
@@ -70,23 +99,8 @@ fn Dividend.repeated_ratios(self) -> List<Pairs> {
   ratios.values().sorted_by(pairs => -pairs.count)
 }
 
-fn Dividend.ratio(self, first: Size, second: Size) -> Ratio {
-  (a, b) = (@addends[first].scalar, @addends[second].scalar)
-  (left, right) = if a.magnitude == b.magnitude {
-    (numbers.one, numbers.one)
-  } else {
-    (a.magnitude, b.magnitude)
-  }
-
-  Ratio {
-    monomials: @hashes[second] -% @hashes[first],
-    first: Scalar { is_negative: false, magnitude: left },
-    second: Scalar { is_negative: a.is_negative != b.is_negative, magnitude: right },
-  }
-}
-
 // Returns none unless the divisor goes in at least twice. No addend is used more than once.
-fn Dividend.divide(self, divisor: Sum) -> Division? {
+fn Dividend.divide<T: Coefficient>(self, divisor: Sum, edit pool: Numbers<T>) -> Division? {
   offsets = divisor.map(addend => monomial.hash(addend.powers) -% monomial.hash(divisor[0].powers))
   var is_used = List.filled(@addends.size, false), quotient = Sum(), multiples = List<Size>()
   for hash, _ in @positions {
@@ -98,7 +112,7 @@ fn Dividend.divide(self, divisor: Sum) -> Division? {
     }
 
     if multiples.size < divisor.size { continue }
-    quotient.push(@common_quotient(multiples, divisor) else continue)
+    quotient.push(@common_quotient(multiples, divisor, edit pool) else continue)
     for position in multiples { is_used[position] = true }
   }
 
@@ -114,19 +128,24 @@ fn Dividend.divide(self, divisor: Sum) -> Division? {
 
 // Returns what the divisor has to be multiplied by to give exactly the addends at these positions.
 // The hashes only suggested them, so this is what decides.
-fn Dividend.common_quotient(self, multiples: [Size], divisor: [Addend]) -> Addend? {
-  factor = try quotient_of(@addends[multiples[0]], divisor[0])
+fn Dividend.common_quotient<T: Coefficient>(
+  self,
+  multiples: [Size],
+  divisor: [Addend],
+  edit pool: Numbers<T>,
+) -> Addend? {
+  factor = try quotient_of(@addends[multiples[0]], divisor[0], edit pool)
   for at in 1..divisor.size {
-    if quotient_of(@addends[multiples[at]], divisor[at]) != factor { return none }
+    if quotient_of(@addends[multiples[at]], divisor[at], edit pool) != factor { return none }
   }
 
   factor
 }
 
-fn quotient_of(addend: Addend, divisor: Addend) -> Addend? {
+fn quotient_of<T: Coefficient>(addend: Addend, divisor: Addend, edit pool: Numbers<T>) -> Addend? {
   if not monomial.is_divisible(addend.powers, divisor.powers) { return none }
 
-  scalar = try numbers.quotient(addend.scalar, divisor.scalar)
+  scalar = try pool.quotient(addend.scalar, divisor.scalar)
   var powers = copy addend.powers
   monomial.divide(edit powers, divisor.powers)
   Addend { scalar, powers }

@@ -33,6 +33,16 @@ pub trait Coefficient: Ring {
     is_minus_one = not is_one(self) and is_same(self, Self.zero().minus(Self.one()))
     if is_minus_one { Self.one() } else { none }
   }
+
+  // The last two let a plan see that 2a + 4b and 3a + 6b are multiples of one bracket. They're
+  // given numbers whose sign has been taken off, and never 0.
+
+  // Returns a number that goes into both exactly, ideally their greatest common divisor. Where
+  // every division is exact, as with fractions, it can be `self`.
+  common_factor(self, _other: Self) -> Self { Self.one() }
+
+  // Returns the number that gives exactly this one when multiplied by the divisor, if there is one.
+  exact_quotient(self, _divisor: Self) -> Self? { none }
 }
 
 pub fn is_same<T: Coefficient>(a: T, b: T) -> Bool { a.identity() == b.identity() }
@@ -59,6 +69,14 @@ pub Int is Ring, Coefficient {
   fn opposite_if_negative(self) -> Int? {
     if Int.min_value() < self < 0 { -self } else { none }
   }
+
+  fn common_factor(self, other: Int) -> Int {
+    if self > 0 and other > 0 { @gcd(other) } else { 1 }
+  }
+
+  fn exact_quotient(self, divisor: Int) -> Int? {
+    if self > 0 and divisor > 0 and self % divisor == 0 { self / divisor } else { none }
+  }
 }
 
 pub big.Integer is Ring, Coefficient {
@@ -68,8 +86,18 @@ pub big.Integer is Ring, Coefficient {
   fn minus(self, other: big.Integer) -> big.Integer { @sub(other) }
   fn times(self, other: big.Integer) -> big.Integer { @mul(other) }
   fn identity(self) -> (Bool, List<u64>) { (@negative, @magnitude.limbs) }
+
   fn opposite_if_negative(self) -> big.Integer? {
     if @negative { @neg() } else { none }
+  }
+
+  fn common_factor(self, other: big.Integer) -> big.Integer {
+    big.Integer.from_sign_and_magnitude(false, @magnitude.gcd(other.magnitude))
+  }
+
+  fn exact_quotient(self, divisor: big.Integer) -> big.Integer? {
+    division = try @div_rem_truncated(divisor)
+    if division.remainder.is_zero() { division.quotient } else { none }
   }
 }
 
@@ -88,6 +116,17 @@ pub F64 is Ring, Coefficient {
   fn identity(self) -> u64 {
     if self == 0.0 { 0 } else { @bits() }
   }
+
+  fn common_factor(self, other: F64) -> F64 {
+    (some(a), some(b)) = (in_units(self), in_units(other)) else return 1.0
+    F64(a.gcd(b)) / F64(units_in_one)
+  }
+
+  fn exact_quotient(self, divisor: F64) -> F64? {
+    quotient = self / divisor
+    product = i128(try in_units(quotient)) * i128(try in_units(divisor))
+    if product == i128(try in_units(self)) * units_in_one { quotient } else { none }
+  }
 }
 
 pub F32 is Ring, Coefficient {
@@ -102,4 +141,18 @@ pub F32 is Ring, Coefficient {
   }
 
   fn identity(self) -> u64 { F64(self).identity() }
+
+  // An exact factor has no more significant bits than the number does, so these lose nothing.
+  fn common_factor(self, other: F32) -> F32 { F32(F64(self).common_factor(F64(other))) }
+  fn exact_quotient(self, divisor: F32) -> F32? { F32(try F64(self).exact_quotient(F64(divisor))) }
+}
+
+// A float is only split into factors if it's a modest multiple of 1/256, such as 6 or 0.375. Every
+// float has exact factors, but those of 0.1 are useless, and extreme ones could overflow.
+const units_in_one = 256
+
+fn in_units(number: F64) -> Int? {
+  scaled = number * F64(units_in_one)
+  units = try scaled.to_int(1, 1 << 40)
+  if F64(units) == scaled { units } else { none }
 }

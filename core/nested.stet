@@ -25,7 +25,7 @@ pub fn plan<T: Coefficient>(
 ) -> Plan<T> {
   var pool = Numbers<T>.new()
   collected = polynomials.map(each => sums.from_terms(terms.collect(each), edit pool))
-  nested = nesting.nest(collected, method)
+  nested = nesting.nest(collected, method, edit pool)
 
   var out = NestedWriter { writer: Writer<T>.new(variable_count), pool }
   out.write_powers(nested)

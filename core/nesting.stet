@@ -1,6 +1,8 @@
 // Factors sums into nested brackets. A bracket that turns up twice is only factored once.
 
+import ./coefficient { Coefficient }
 import ./monomial { Power }
+import ./numbers { Numbers }
 import ./splits
 import ./sums { Addend, Sum }
 
@@ -44,14 +46,18 @@ type Nester {
   jobs: Deque<Job> = Deque(),
 }
 
-pub fn nest(take polynomials: List<Sum>, method: Method) -> Nesting {
+pub fn nest<T: Coefficient>(
+  take polynomials: List<Sum>,
+  method: Method,
+  edit pool: Numbers<T>,
+) -> Nesting {
   var nester = Nester { method }, outputs = List<Product?>(), brackets = List<Bracket>()
   for sum in take polynomials {
     outputs.push(if sum.is_empty() { none } else { nester.product(sum, none) })
   }
 
   // Jobs wait in the order of their ids.
-  while nester.jobs.pop_front() is some(job) { brackets.push(nester.factor(job)) }
+  while nester.jobs.pop_front() is some(job) { brackets.push(nester.factor(job, edit pool)) }
   Nesting { brackets, outputs }
 }
 
@@ -62,13 +68,13 @@ fn Job.is_worth_searching(self) -> Bool {
   @sum.size <= searched - searched / 8
 }
 
-fn Nester.factor(edit self, take whole: Job) -> Bracket {
+fn Nester.factor<T: Coefficient>(edit self, take whole: Job, edit pool: Numbers<T>) -> Bracket {
   term_count = whole.sum.size
   var job = take whole, products = List<Product>()
   while @method == :search and splits.repeated_variables(job.sum).first() is some(commonest) {
     split = if job.is_worth_searching() {
       job.searched_size = job.sum.size
-      splits.best(job.sum, @hashes)
+      splits.best(job.sum, @hashes, edit pool)
     } else {
       splits.by_variable(replace(edit job.sum, []), commonest)
     }

@@ -3,8 +3,9 @@
 // at once would favor those that spoil larger savings later.
 
 import ./brackets
+import ./coefficient { Coefficient }
 import ./monomial
-import ./numbers { NumberId }
+import ./numbers { NumberId, Numbers }
 import ./steps { Counts }
 import ./sums { Addend, Sum }
 
@@ -17,7 +18,7 @@ const coefficient_candidates = 2
 pub data Split { bracket: Sum? = none, group: Sum, rest: Sum }
 
 // `planned` has the hashes of the brackets that the plan already has, which cost nothing more.
-pub fn best(sum: Sum, planned: Set<u64>) -> Split {
+pub fn best<T: Coefficient>(sum: Sum, planned: Set<u64>, edit pool: Numbers<T>) -> Split {
   var candidates = List<Split>()
   for variable in repeated_variables(sum).first_items(variable_candidates) {
     candidates.push(by_variable(sum, variable))
@@ -27,7 +28,7 @@ pub fn best(sum: Sum, planned: Set<u64>) -> Split {
     candidates.push(split_where(sum, addend => addend.scalar.magnitude == magnitude))
   }
 
-  for division in take brackets.find(sum) {
+  for division in take brackets.find(sum, edit pool) {
     brackets.Division { divisor, quotient, remainder } = take division
     candidates.push(Split { bracket: divisor, group: quotient, rest: remainder })
   }

@@ -1,7 +1,9 @@
 // Tries the rules in NOTES.md on generated polynomials.
 
-import horner { Term }
+import big
+import horner { Coefficient, Term }
 import random
+import ../bench/formulas
 import ./models { coefficients_of, is_tidy, one_by_one_cost, residue, value_at }
 
 fn expect_rules(variable_count: Size, polynomials: [List<Term<Int>>], seed: Int) {
@@ -60,4 +62,44 @@ test "a user's own type comes back exactly" (drawn: [(Small, [Low; 3])]) {
   })
 
   expect horner.expand(horner.plan(3, [terms])) == [horner.collect(terms)]
+}
+
+// Random terms seldom have brackets in them, so these are made by multiplying some out.
+fn hidden_products(seed: Int) -> List<Term<Int>> {
+  var rng = random.new(seed), terms = List<Term<Int>>()
+  for _ in 0..rng.between(1, 3) {
+    var product = formulas.random_terms(edit rng, 6, 1, 2)
+    for _ in 0..rng.between(1, 3) {
+      product = formulas.product(product, formulas.random_terms(edit rng, 6, rng.between(2, 3), 3))
+    }
+
+    terms += product
+  }
+
+  terms
+}
+
+test "the rules hold for sums of products" (seed: Int, other: Int) {
+  expect_rules(6, [hidden_products(seed), hidden_products(other)], seed)
+}
+
+test "sums of products come back exactly in every type" (seed: Int) {
+  terms = hidden_products(seed)
+  expect_exact(terms, big.Integer.from_int(3).pow(50), number => big.Integer.from_int(number))
+  expect_exact(terms, residue(5), residue)
+  for scale in [1.0, 0.125, 0.1, 1e300, 5e-324] {
+    expect_exact(terms, scale, number => F64(number))
+  }
+
+  expect_exact(terms, F32(0.375), number => F32(number))
+  expect_exact(terms, 1.0, number => if number % 3 == 0 {
+    F64(number) / 10.0
+  } else {
+    F64(number) / 4.0
+  })
+}
+
+fn expect_exact<T: Coefficient + Equal>(terms: [Term<Int>], scale: T, convert: fn(Int) -> T) {
+  scaled = terms.map(term => Term(convert(term.coefficient).times(scale), term.exponents))
+  expect horner.expand(horner.plan(6, [scaled])) == [horner.collect(scaled)]
 }

@@ -72,3 +72,19 @@ test "a determinant's minors are shared" {
   formula = formulas.determinant(5)
   expect horner.plan(formula.variable_count, formula.outputs).after().multiplications == 5 * 15
 }
+
+test "brackets are found through their multiples" {
+  // These are (2a + 3b)(5x + 7y), (6a + 10b)(x + y) and (2a + 4b + 3c)(x - 2y).
+  expect cost(["10ax 14ay 15bx 21by"]) == (5, 2)
+  expect cost(["6ax 6ay 10bx 10by"]) == (3, 2)
+  expect cost(["2ax -4ay 4bx -8by 3cx -6cy"]) == (5, 3)
+}
+
+test "float brackets are only found where the product is exact" {
+  terms = parse("10ax 14ay 15bx 21by")
+  eighths = terms.map(term => Term(F32(term.coefficient) / 8.0, term.exponents))
+  expect horner.plan(26, [eighths]).after() == Counts { multiplications: 5, additions: 2 }
+
+  hundredths = terms.map(term => Term(F64(term.coefficient) / 100.0, term.exponents))
+  expect horner.plan(26, [hundredths]).after() == Counts { multiplications: 6, additions: 3 }
+}
