@@ -1,8 +1,11 @@
-// Prints what planning saves on some typical formulas, and how long it takes. With the argument
-// "large", the formulas have thousands of terms.
+// Prints what planning saves on some typical formulas, and how long planning and evaluating take.
+// With the argument "large", the formulas have thousands of terms.
 
 import horner
+import random
 import ./formulas { Formula }
+
+const point_count = 100_000
 
 fn typical() -> List<Formula> {
   [
@@ -40,7 +43,29 @@ fn report(formula: Formula) {
     "{formula.name}: {formula.outputs.sum(terms => terms.size)} terms, planned in {planning.ms()} ms"
   )
   Console.print("  {plan.before} become {plan.after()}")
+  time_evaluation(plan.map(number => F64(number)))
 }
+
+fn time_evaluation(plan: horner.Plan<F64>) {
+  var rng = random.new(0), total = 0.0
+  points = List.filled_by(point_count * plan.variable_count, _ => 0.9 + rng.float() / 10.0)
+
+  start = Clock.monotonic()
+  for point in points.chunks(plan.variable_count) { total += plan.evaluate(point)[0] }
+  middle = Clock.monotonic()
+  results = plan.evaluate_many(point_count, points)
+  end = Clock.monotonic()
+
+  // Using the results keeps the compiler from dropping the work.
+  if total != results.chunks(plan.outputs.size).map(outputs => outputs[0]).sum() {
+    panic("the evaluators disagree")
+  }
+
+  (singly, together) = (nanoseconds_each(middle - start), nanoseconds_each(end - middle))
+  Console.print("  a point takes {singly} ns by itself, or {together} ns among many")
+}
+
+fn nanoseconds_each(time: Duration) -> Int { time.micros() * 1000 / point_count }
 
 fn main() {
   for formula in if Env.args().any(word => word == "large") { large() } else { typical() } {

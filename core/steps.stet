@@ -33,11 +33,11 @@ pub type Plan<T: Owned> {
   pub readonly before: Counts,       // This is what evaluating the terms one by one would take.
 }
 
-pub data WrongValueCount { expected: Int, given: Size }
+pub data WrongValueCount { expected: i128, given: Size }
 
 WrongValueCount is Shown {
   fn text(self) -> Text {
-    "the plan needs {@expected.with_noun("value")}, but was given {@given}"
+    "the plan was given {@given.with_noun("value")}, but needs {@expected}"
   }
 }
 
@@ -78,6 +78,60 @@ pub fn Plan.evaluate<T: Ring>(self, point: [T]) -> List<T> fails WrongValueCount
   }
 
   @outputs.map(slot => values[slot])
+}
+
+// How many points `evaluate_many` takes through each step together.
+const lanes = 32
+
+// Evaluates many points, several times faster than one at a time and with the same results. The
+// points lie one after another in `points`, and so do their outputs in the result.
+pub fn Plan.evaluate_many<T: Ring>(self, point_count: Size, points: [T]) -> List<T>
+    fails WrongValueCount {
+  expected = i128(point_count) * i128(@variable_count)
+  if i128(points.size) != expected { fail WrongValueCount { expected, given: points.size } }
+
+  var results = List<T>(), rows = List.filled(@steps.size * lanes, T.zero())
+  for slot, step in @steps {
+    if step is :constant(index) { rows[slot * lanes..][..lanes].fill(@constants[index]) }
+  }
+
+  in_blocks = point_count - point_count % lanes
+  for first in 0..in_blocks by lanes {
+    @evaluate_block(points[first * @variable_count..], edit rows)
+    for lane in 0..lanes {
+      for slot in @outputs { results.push(rows[slot * lanes + lane]) }
+    }
+  }
+
+  // The last few aren't padded into a block, since a made-up point could overflow.
+  for at in in_blocks..point_count {
+    results.append(@evaluate(points[at * @variable_count..][..@variable_count]))
+  }
+
+  results
+}
+
+// Each step has a row, with a value for each point. The constants' rows are already filled in.
+simd fn Plan.evaluate_block<T: Ring>(self, points: [T], edit rows: [T]) {
+  for slot, step in @steps {
+    start = slot * lanes
+    match step {
+      :variable(index) => for lane in 0..lanes {
+        rows[start + lane] = points[lane * @variable_count + index]
+      }
+      :constant(_) => {}
+      :add(a, b) => combine(rows[..start], a, b, edit rows[start..], (x, y) => x.plus(y))
+      :subtract(a, b) => combine(rows[..start], a, b, edit rows[start..], (x, y) => x.minus(y))
+      :multiply(a, b) => combine(rows[..start], a, b, edit rows[start..], (x, y) => x.times(y))
+      :negate(a) => combine(rows[..start], a, a, edit rows[start..], (x, _) => T.zero().minus(x))
+    }
+  }
+}
+
+inline fn combine<T: Ring>(done: [T], a: Slot, b: Slot, edit rest: [T], operation: fn(T, T) -> T) {
+  (left, right) = (done[a * lanes..][..lanes], done[b * lanes..][..lanes])
+  edit row = rest[..lanes]
+  for lane in 0..lanes { row[lane] = operation(left[lane], right[lane]) }
 }
 
 // Returns the same plan with each constant converted, so that it can be evaluated in another type.

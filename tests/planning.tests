@@ -1,5 +1,6 @@
 // Examples of the package's calls, as a user sees them.
 
+import big
 import horner { Counts, Term, WrongExponentCount, WrongValueCount }
 
 test "a plan evaluates each polynomial" {
@@ -41,4 +42,13 @@ test "a term or a point of the wrong size is refused" {
   plan = horner.plan(2, [[Term(1, [1, 0])]])
   expect plan.evaluate([1]) fails WrongValueCount { expected: 2, given: 1 }
   expect plan.evaluate([1, 2, 3]) fails WrongValueCount { expected: 2, given: 3 }
+  expect plan.evaluate_many(2, [1, 2, 3]) fails WrongValueCount { expected: 4, given: 3 }
+  expect plan.evaluate_many(1, [1, 2, 3]) fails WrongValueCount { expected: 2, given: 3 }
+}
+
+test "many points can be evaluated in a type that owns memory, or with no variables" {
+  plan = horner.plan(1, [[Term(1, [70]), Term(-1, [0])]]).map(big.Integer.from_int)
+  points = List.filled_by(40, big.Integer.from_int)
+  expect plan.evaluate_many(40, points) == points.map(x => x.pow(70).sub_int(1))
+  expect horner.plan(0, [[Term(7, [])]]).evaluate_many(40, []) == List.filled(40, 7)
 }

@@ -103,3 +103,12 @@ fn expect_exact<T: Coefficient + Equal>(terms: [Term<Int>], scale: T, convert: f
   scaled = terms.map(term => Term(convert(term.coefficient).times(scale), term.exponents))
   expect horner.expand(horner.plan(6, [scaled])) == [horner.collect(scaled)]
 }
+
+test "evaluating many points gives what evaluating each does" (seed: Int, point_count: u8) {
+  var rng = random.new(seed)
+  exact = horner.plan(6, [hidden_products(seed), [], [Term(-1, [0, 0, 0, 0, 0, 1])]])
+  plan = exact.map(number => F64(number))
+  points = List.filled_by(6 * Int(point_count), _ => rng.normal())
+  expect plan.evaluate_many(point_count, points)
+    == points.chunks(6).list().flat_map(point => plan.evaluate(point))
+}
