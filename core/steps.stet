@@ -138,3 +138,30 @@ inline fn combine<T: Ring>(done: [T], a: Slot, b: Slot, edit rest: [T], operatio
 pub fn Plan.map<T: Owned, U: Owned, E>(self, convert: fn(T) -> U fails E) -> Plan<U> fails E {
   new_plan(@variable_count, @constants.map(convert), @steps, @outputs, @before)
 }
+
+// Returns the plan as text, with a line for each operation and then one for each output.
+pub fn Plan.listing<T: Owned + Shown>(self, variable_names: [Str]) -> Text {
+  require variable_names.size == @variable_count
+
+  var names = List<Text>(), lines = List<Text>()
+  for step in @steps {
+    formula = match step {
+      :variable(index) => "{variable_names[index]}"
+      :constant(index) => "{@constants[index]}"
+      :add(a, b) => "{names[a]} + {names[b]}"
+      :subtract(a, b) => "{names[a]} - {names[b]}"
+      :multiply(a, b) => "{names[a]} * {names[b]}"
+      :negate(a) => "-{names[a]}"
+    }
+
+    if step is :variable(_) | :constant(_) {
+      names.push(formula)
+    } else {
+      names.push("t{lines.size}")
+      lines.push("t{lines.size} = {formula}")
+    }
+  }
+
+  for index, slot in @outputs { lines.push("out{index} = {names[slot]}") }
+  lines.join("\n")
+}

@@ -52,3 +52,8 @@ test "many points can be evaluated in a type that owns memory, or with no variab
   expect plan.evaluate_many(40, points) == points.map(x => x.pow(70).sub_int(1))
   expect horner.plan(0, [[Term(7, [])]]).evaluate_many(40, []) == List.filled(40, 7)
 }
+
+test "a listing shows a negation, and outputs that need no steps" {
+  plan = horner.plan(1, [[Term(-1, [1])], [Term(1, [1])], []])
+  expect plan.listing(["x"]) == "t0 = -x\nout0 = t0\nout1 = x\nout2 = 0"
+}
