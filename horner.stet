@@ -3,6 +3,7 @@
 
 pub module
 
+import ./core/baseline
 import ./core/coefficient
 import ./core/expansion
 import ./core/nested
@@ -31,25 +32,52 @@ WrongExponentCount is Shown {
 // Returns one plan that evaluates all of the polynomials.
 pub fn plan<T: Coefficient>(variable_count: Size, polynomials: [List<Term<T>>]) -> Plan<T>
     fails WrongExponentCount {
+  claim fails == polynomials.any(each => each.any(term => term.exponents.size != variable_count))
+  claim if succeeds { expansion.expands_to(result, polynomials) }
+  claim if succeeds {
+    steps.multiplications_in(result.steps) <= baseline.of_all(polynomials)
+  }
+
+  claim if succeeds {
+    result.before.multiplications == baseline.of_all(polynomials)
+  }
+
   for index, polynomial in polynomials {
     if polynomial.find_where(term => term.exponents.size != variable_count) is some(term) {
       fail WrongExponentCount { polynomial: index, term }
     }
   }
 
-  plan_sorted(variable_count, polynomials.map(terms.in_standard_order))
+  found = cheapest_plan(variable_count, each_in_standard_order(polynomials))
+  if not expansion.expands_to(found, polynomials) {
+    panic("the plan doesn't expand to its terms: is the coefficient type's arithmetic exact?")
+  }
+
+  found
 }
 
-fn plan_sorted<T: Coefficient>(variable_count: Size, polynomials: [List<Term<T>>]) -> Plan<T> {
+fn each_in_standard_order<T: Coefficient>(polynomials: [List<Term<T>>]) -> List<List<Term<T>>> {
+  claim baseline.of_all(result) == baseline.of_all(polynomials)
+
+  var sorted = List<List<Term<T>>>()
+  for done, polynomial in polynomials {
+    invariant baseline.of_all(sorted) == baseline.of_all(polynomials[..done])
+
+    sorted.push(terms.in_standard_order(polynomial))
+  }
+
+  sorted
+}
+
+fn cheapest_plan<T: Coefficient>(variable_count: Size, polynomials: [List<Term<T>>]) -> Plan<T> {
+  claim steps.multiplications_in(result.steps) <= baseline.of_all(polynomials)
+  claim result.before.multiplications == baseline.of_all(polynomials)
+
   // Factoring can lose. For instance, x + x collects to 2x, which takes a multiplication.
   var found = one_by_one.plan(variable_count, polynomials)
   for method in nesting.Method.all {
     factored = nested.plan(variable_count, polynomials, method, found.before)
     if factored.after() <= found.after() { found = factored }
-  }
-
-  if not expansion.expands_to(found, polynomials) {
-    panic("the plan doesn't expand to its terms: is the coefficient type's arithmetic exact?")
   }
 
   found

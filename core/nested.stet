@@ -23,6 +23,8 @@ pub fn plan<T: Coefficient>(
   method: nesting.Method,
   before: Counts,
 ) -> Plan<T> {
+  claim result.before == before
+
   var pool = Numbers<T>.new()
   collected = polynomials.map(each => sums.from_terms(terms.collect(each), edit pool))
   nested = nesting.nest(collected, method, edit pool)

@@ -1,13 +1,16 @@
 // Evaluating the terms one by one: what that costs, and a plan that costs no more.
 
+import ./baseline
 import ./coefficient { Coefficient, is_one, is_zero, split_sign }
-import ./steps { Counts, Plan, Slot }
+import ./steps { Counts, Plan, Slot, multiplications_in }
 import ./terms { Term }
 import ./writer { Signed, Writer }
 
 // Counts the work if each term is evaluated by itself. Powers come from repeated squaring, a
 // coefficient of 1 or -1 is free, and a term whose coefficient is 0 is skipped.
 pub fn count<T: Coefficient>(polynomials: [List<Term<T>>]) -> Counts {
+  claim result.multiplications == baseline.of_all(polynomials)
+
   var multiplications = 0, additions = 0
   for polynomial in polynomials {
     for term in polynomial { multiplications += term_multiplications(term) }
@@ -18,6 +21,8 @@ pub fn count<T: Coefficient>(polynomials: [List<Term<T>>]) -> Counts {
 }
 
 fn term_multiplications<T: Coefficient>(term: Term<T>) -> Int {
+  claim result == baseline.of_term(term)
+
   if is_zero(term.coefficient) { return 0 }
 
   var factors = if is_one(split_sign(term.coefficient).1) { 0 } else { 1 }, for_powers = 0
@@ -31,8 +36,12 @@ fn term_multiplications<T: Coefficient>(term: Term<T>) -> Int {
 }
 
 fn squaring_multiplications(exponent: u32) -> Int {
+  claim result == baseline.of_power(exponent)
+
   var rest = exponent, multiplications = 0
   while rest > 1 {
+    invariant multiplications + baseline.of_power(rest) == baseline.of_power(exponent)
+
     multiplications += 1 + Int(rest % 2)
     rest /= 2
   }
@@ -42,14 +51,27 @@ fn squaring_multiplications(exponent: u32) -> Int {
 
 // Returns a plan that follows the terms as they stand, and only skips work that repeats.
 pub fn plan<T: Coefficient>(variable_count: Size, polynomials: [List<Term<T>>]) -> Plan<T> {
+  claim multiplications_in(result.steps) <= baseline.of_all(polynomials)
+  claim result.before.multiplications == baseline.of_all(polynomials)
+
   var writer = Writer<T>.new(variable_count), results = List<Signed>()
-  for polynomial in polynomials { results.push(write_polynomial(edit writer, polynomial)) }
+  for done, polynomial in polynomials {
+    invariant writer.multiplications() <= baseline.of_all(polynomials[..done])
+
+    results.push(write_polynomial(edit writer, polynomial))
+  }
+
   writer.finish(results, count(polynomials))
 }
 
 fn write_polynomial<T: Coefficient>(edit writer: Writer<T>, polynomial: [Term<T>]) -> Signed {
+  claim writer.multiplications() <= (old writer).multiplications() + baseline.of_terms(polynomial)
+
   var addends = List<Signed>()
-  for term in polynomial {
+  for done, term in polynomial {
+    invariant writer.multiplications()
+      <= (old writer).multiplications() + baseline.of_terms(polynomial[..done])
+
     if not is_zero(term.coefficient) { addends.push(write_term(edit writer, term)) }
   }
 
@@ -57,8 +79,17 @@ fn write_polynomial<T: Coefficient>(edit writer: Writer<T>, polynomial: [Term<T>
 }
 
 fn write_term<T: Coefficient>(edit writer: Writer<T>, term: Term<T>) -> Signed {
+  require not is_zero(term.coefficient)
+  claim writer.multiplications() <= (old writer).multiplications() + baseline.of_term(term)
+
   var factors = List<Slot>()
   for variable, exponent in term.exponents {
+    spec done = term.exponents[..variable]
+
+    invariant factors.size == done.count(each => each > 0)
+    invariant writer.multiplications()
+      <= (old writer).multiplications() + done.sum(each => baseline.of_power(each))
+
     if exponent > 0 { factors.push(writer.power(variable, exponent)) }
   }
 

@@ -13,6 +13,10 @@ pub type Step =
   | multiply(Slot, Slot)
   | negate(Slot)
 
+pub spec fn multiplications_in(steps: [Step]) -> Int {
+  steps.count(step => step is :multiply(_, _))
+}
+
 // A subtraction counts as an addition, and a change of sign isn't counted.
 pub data Counts { multiplications: Int, additions: Int }
 
@@ -53,6 +57,8 @@ pub fn new_plan<T: Owned>(
 
 // Returns what evaluating the plan once takes.
 pub fn Plan.after(self) -> Counts {
+  claim result.multiplications == multiplications_in(@steps)
+
   Counts {
     multiplications: @steps.count(step => step is :multiply(_, _)),
     additions: @steps.count(step => step is :add(_, _) | :subtract(_, _)),

@@ -13,6 +13,8 @@ pub fn Term.new(take coefficient: T, take exponents: List<u32>) -> Term<T> {
 // Sorts terms by their exponents, and then by their coefficients. Only equal terms tie, so the
 // result keeps no trace of the order that they came in.
 pub fn in_standard_order<T: Coefficient>(terms: [Term<T>]) -> List<Term<T>> {
+  claim is_permutation(result, terms)
+
   terms.sorted_by(term => (term.exponents, term.coefficient.identity()))
 }
 

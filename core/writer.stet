@@ -1,8 +1,9 @@
 // Writes a plan's steps. Asking for a step that's already there returns its slot, so equal work is
 // only done once, even for different outputs.
 
+import ./baseline
 import ./coefficient { Coefficient }
-import ./steps { Counts, Plan, Slot, Step, new_plan }
+import ./steps { Counts, Plan, Slot, Step, multiplications_in, new_plan }
 
 pub type Writer<T: Coefficient> {
   variable_count: Size,
@@ -21,6 +22,8 @@ pub fn Signed.negated_if(self, condition: Bool) -> Signed {
 
 pub fn Writer.new(variable_count: Size) -> Writer<T> { Writer { variable_count } }
 
+pub spec fn Writer.multiplications(self) -> Int { multiplications_in(@steps) }
+
 pub fn Writer.variable(edit self, index: Size) -> Slot { @write(:variable(index)) }
 
 pub fn Writer.constant(edit self, value: T) -> Slot {
@@ -37,6 +40,7 @@ pub fn Writer.multiply(edit self, a: Slot, b: Slot) -> Slot {
 pub fn Writer.power(edit self, variable: Size, exponent: u32) -> Slot {
   require exponent > 0
   decreases exponent
+  claim @multiplications() <= (old self).multiplications() + baseline.of_power(exponent)
 
   if exponent == 1 { return @variable(variable) }
 
@@ -50,13 +54,22 @@ pub fn Writer.power(edit self, variable: Size, exponent: u32) -> Slot {
 
 // The product of no factors is 1.
 pub fn Writer.product(edit self, factors: [Slot]) -> Slot {
+  claim @multiplications() <= (old self).multiplications() + max(factors.size - 1, 0)
+
   var product = factors.first() else return @constant(T.one())
-  for factor in factors[1..] { product = @multiply(product, factor) }
+  for done, factor in factors[1..] {
+    invariant @multiplications() <= (old self).multiplications() + done
+
+    product = @multiply(product, factor)
+  }
+
   product
 }
 
 // The sum of no addends is 0.
 pub fn Writer.sum(edit self, addends: [Signed]) -> Signed {
+  claim @multiplications() == (old self).multiplications()
+
   var sum = addends.first() else return Signed { slot: @constant(T.zero()), is_negative: false }
   for addend in addends[1..] { sum = @add(sum, addend) }
   sum
@@ -75,6 +88,8 @@ fn Writer.add(edit self, a: Signed, b: Signed) -> Signed {
 }
 
 pub fn Writer.finish(take self, results: [Signed], before: Counts) -> Plan<T> {
+  claim multiplications_in(result.steps) == (old self).multiplications() and result.before == before
+
   var writer = take self, outputs = List<Slot>()
   for signed in results {
     outputs.push(if signed.is_negative { writer.write(:negate(signed.slot)) } else { signed.slot })

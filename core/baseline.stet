@@ -1,0 +1,26 @@
+// What evaluating terms one by one costs, in the words that the claims use. None of this is built.
+
+import ./coefficient { Coefficient, is_one, is_zero, split_sign }
+import ./terms { Term }
+
+// Squaring takes one multiplication for each binary digit after the first, and another if it's 1.
+pub spec fn of_power(exponent: Int) -> Int {
+  claim result >= 0
+
+  if exponent <= 1 { 0 } else { of_power(exponent / 2) + 1 + exponent % 2 }
+}
+
+// A term's factors are its powers, and its coefficient unless that's 1 or -1. Each has to be worked
+// out, and each after the first has to be multiplied in.
+pub spec fn of_term<T: Coefficient>(term: Term<T>) -> Int {
+  powers = term.exponents.count(exponent => exponent > 0)
+  factors = if is_one(split_sign(term.coefficient).1) { powers } else { powers + 1 }
+  if is_zero(term.coefficient) { return 0 }
+  term.exponents.sum(exponent => of_power(exponent)) + max(factors - 1, 0)
+}
+
+pub spec fn of_terms<T: Coefficient>(terms: [Term<T>]) -> Int { terms.sum(term => of_term(term)) }
+
+pub spec fn of_all<T: Coefficient>(polynomials: [List<Term<T>>]) -> Int {
+  polynomials.sum(terms => of_terms(terms))
+}
