@@ -35,6 +35,10 @@ pub fn plan<T: Coefficient>(variable_count: Size, polynomials: [List<Term<T>>]) 
   claim fails == polynomials.any(each => each.any(term => term.exponents.size != variable_count))
   claim if succeeds { expansion.expands_to(result, polynomials) }
   claim if succeeds {
+    identical(result, cheapest_plan(variable_count, each_in_standard_order(polynomials)))
+  }
+
+  claim if succeeds {
     steps.multiplications_in(result.steps) <= baseline.of_all(polynomials)
   }
 
@@ -58,6 +62,8 @@ pub fn plan<T: Coefficient>(variable_count: Size, polynomials: [List<Term<T>>]) 
 
 fn each_in_standard_order<T: Coefficient>(polynomials: [List<Term<T>>]) -> List<List<Term<T>>> {
   claim baseline.of_all(result) == baseline.of_all(polynomials)
+  claim result.size == polynomials.size
+  claim every at, each in polynomials { identical(result[at], terms.in_standard_order(each)) }
 
   var sorted = List<List<Term<T>>>()
   for done, polynomial in polynomials {
@@ -89,3 +95,19 @@ pub fn expand<T: Coefficient>(planned: Plan<T>) -> List<List<Term<T>>> { expansi
 // Returns the terms sorted by their exponents, with like terms added up and zeros left out. Like
 // terms stay apart if adding them would round or overflow.
 pub fn collect<T: Coefficient>(polynomial: [Term<T>]) -> List<Term<T>> { terms.collect(polynomial) }
+
+// Listing the same terms in a different order produces the same plan.
+pub proof fn order_is_ignored(variable_count: Size, a: [List<Term<Int>>], b: [List<Term<Int>>]) {
+  require a.size == b.size, every at in 0..a.size { is_permutation(a[at], b[at]) }
+  claim if plan(variable_count, a) returns first and plan(variable_count, b) returns second {
+    identical(first, second)
+  }
+
+  prove every at in 0..a.size {
+    identical(terms.in_standard_order(a[at]), terms.in_standard_order(b[at]))
+  } by {
+    terms.has_one_order(a[at], b[at])
+  }
+
+  prove identical(each_in_standard_order(a), each_in_standard_order(b))
+}

@@ -14,6 +14,7 @@ pub fn Term.new(take coefficient: T, take exponents: List<u32>) -> Term<T> {
 // result keeps no trace of the order that they came in.
 pub fn in_standard_order<T: Coefficient>(terms: [Term<T>]) -> List<Term<T>> {
   claim is_permutation(result, terms)
+  claim result.sorted((a, b) => comes_before(a, b))
 
   terms.sorted_by(term => (term.exponents, term.coefficient.identity()))
 }
@@ -37,4 +38,29 @@ fn exact_total<T: Coefficient>(terms: [Term<T>]) -> T? {
   var total = terms[0].coefficient
   for term in terms[1..] { total = try total.exact_sum(term.coefficient) }
   total
+}
+
+pub proof fn has_one_order(a: [Term<Int>], b: [Term<Int>]) {
+  require is_permutation(a, b)
+  claim identical(in_standard_order(a), in_standard_order(b))
+
+  (first, second) = (in_standard_order(a), in_standard_order(b))
+  prove is_permutation(first, second)
+  prove every at in 1..second.size {
+    comes_before(second[at - 1], second[at]) or identical(second[at - 1], second[at])
+  } by {
+    only_equal_terms_tie(second[at - 1], second[at])
+  }
+
+  permutation_sorted(first, second, (x, y) => comes_before(x, y))
+}
+
+proof fn only_equal_terms_tie(a: Term<Int>, b: Term<Int>) {
+  claim comes_before(a, b) or comes_before(b, a) or identical(a, b)
+
+  prove a.exponents < b.exponents or b.exponents < a.exponents or a.exponents == b.exponents
+}
+
+spec fn comes_before<T: Coefficient>(a: Term<T>, b: Term<T>) -> Bool {
+  (a.exponents, a.coefficient.identity()) < (b.exponents, b.coefficient.identity())
 }
