@@ -24,3 +24,9 @@ pub spec fn of_terms<T: Coefficient>(terms: [Term<T>]) -> Int { terms.sum(term =
 pub spec fn of_all<T: Coefficient>(polynomials: [List<Term<T>>]) -> Int {
   polynomials.sum(terms => of_terms(terms))
 }
+
+// The code and `of_term` use the same tests of a coefficient, so this says what those tests mean.
+pub proof fn free_coefficients(number: Int) {
+  claim is_zero(number) == (number == 0)
+  claim is_one(split_sign(number).1) == (number == 1 or number == -1)
+}

@@ -36,6 +36,18 @@ pub type Plan<T: Owned> {
   pub readonly outputs: List<Slot>,  // There's one for each polynomial, in the order given.
   pub readonly before: Counts,       // This is what evaluating the terms one by one would take.
 }
+  where every slot, step in steps { step.fits(slot, variable_count, constants.size) },
+    every slot in outputs { slot < steps.size }
+
+// Whether a step that's in this slot only refers to earlier steps, and to inputs that exist.
+fn Step.fits(self, slot: Slot, variable_count: Size, constant_count: Size) -> Bool {
+  match self {
+    :variable(index) => index < variable_count
+    :constant(index) => index < constant_count
+    :add(a, b) | :subtract(a, b) | :multiply(a, b) => a < slot and b < slot
+    :negate(a) => a < slot
+  }
+}
 
 pub data WrongValueCount { expected: i128, given: Size }
 
@@ -67,6 +79,9 @@ pub fn Plan.after(self) -> Counts {
 
 // Returns each polynomial's value at a point, which has a value for each variable.
 pub fn Plan.evaluate<T: Ring>(self, point: [T]) -> List<T> fails WrongValueCount {
+  claim fails == (point.size != @variable_count)
+  claim if succeeds { result.size == @outputs.size }
+
   if point.size != @variable_count {
     fail WrongValueCount { expected: @variable_count, given: point.size }
   }

@@ -1,0 +1,14 @@
+test "a step only fits after the steps that it uses, and with inputs that exist" {
+  expect Step.add(0, 2).fits(3, 0, 0) and Step.negate(2).fits(3, 0, 0)
+  expect Step.variable(1).fits(0, 2, 0) and Step.constant(1).fits(0, 0, 2)
+
+  misfits: List<Step> = [
+    :add(3, 0),
+    :subtract(0, 3),
+    :multiply(4, 4),
+    :negate(3),
+    :variable(2),
+    :constant(1),
+  ]
+  expect not misfits.any(step => step.fits(3, 2, 1))
+}
