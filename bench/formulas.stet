@@ -132,3 +132,12 @@ pub fn hidden_products(variable_count: Size, count: Int) -> Formula {
 
   Formula { name: "{count} hidden products", variable_count, outputs: [horner.collect(terms)] }
 }
+
+// Each term has all of the variables but one, as the derivative of a long product does.
+pub fn all_but_one(variable_count: Size) -> Formula {
+  terms = List.filled_by(variable_count, missing => {
+    Term(1, List.filled_by(variable_count, at => u32(at != missing)))
+  })
+
+  Formula { name: "all but one of {variable_count}", variable_count, outputs: [terms] }
+}

@@ -31,6 +31,7 @@ fn large() -> List<Formula> {
     formulas.scattered(20, 10_000, 10),
     formulas.scattered(500, 5000, 3),
     formulas.scattered(2, 3000, 5000),
+    formulas.all_but_one(500),
   ]
 }
 

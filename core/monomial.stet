@@ -43,26 +43,37 @@ pub fn has_variable(powers: [Power], variable: Size) -> Bool {
   powers.any(power => power.variable == variable)
 }
 
-fn exponent_of(powers: [Power], variable: Size) -> Int {
-  powers.first_where(power => power.variable == variable)?.exponent else 0
+// Reads a monomial's exponents for ascending variables, in one pass.
+type Reader { rest: [Power] }
+
+fn Reader.exponent_of(edit self, variable: Size) -> Int {
+  while @rest.first() is some(power) and power.variable <= variable {
+    @rest = @rest[1..]
+    if power.variable == variable { return power.exponent }
+  }
+
+  0
 }
 
 // Reduces `powers` to the greatest monomial that divides both.
 pub fn keep_common(edit powers: Monomial, other: [Power]) {
+  var reader = Reader { rest: other }
   for edit power in powers {
-    power.exponent = min(power.exponent, exponent_of(other, power.variable))
+    power.exponent = min(power.exponent, reader.exponent_of(power.variable))
   }
 
   powers.retain(power => power.exponent > 0)
 }
 
 pub fn is_divisible(powers: [Power], divisor: [Power]) -> Bool {
-  divisor.all(power => exponent_of(powers, power.variable) >= power.exponent)
+  var reader = Reader { rest: powers }
+  divisor.all(power => reader.exponent_of(power.variable) >= power.exponent)
 }
 
 // The divisor has to divide `powers`.
 pub fn divide(edit powers: Monomial, divisor: [Power]) {
-  for edit power in powers { power.exponent -= exponent_of(divisor, power.variable) }
+  var reader = Reader { rest: divisor }
+  for edit power in powers { power.exponent -= reader.exponent_of(power.variable) }
   powers.retain(power => power.exponent > 0)
 }
 

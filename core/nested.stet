@@ -77,10 +77,12 @@ fn NestedWriter.write_brackets(edit self, nested: Nesting) {
   }
 }
 
-// The powers come first, so that products with the same powers share that part.
+// The powers come first, so that products with the same powers share that part. They go from the
+// last variable down, since Horner's rule tends to pull out the first ones and leave the same
+// tails.
 fn NestedWriter.write_product(edit self, product: Product) -> Signed {
   scalar = product.common.scalar
-  var factors = product.common.powers.map(power => @slot_of(power))
+  var factors = product.common.powers.reversed().map(power => @slot_of(power))
   var is_negative = scalar.is_negative
   for id in product.brackets {
     bracket = @written.get(id) else panic("a bracket is written before those that hold it")

@@ -88,3 +88,8 @@ test "float brackets are only found where the product is exact" {
   hundredths = terms.map(term => Term(F64(term.coefficient) / 100.0, term.exponents))
   expect horner.plan(26, [hundredths]).after() == Counts { multiplications: 6, additions: 3 }
 }
+
+test "long products share their tails" {
+  formula = formulas.all_but_one(40)
+  expect horner.plan(40, formula.outputs).after().multiplications == 2 * (40 - 2)
+}
