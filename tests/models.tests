@@ -79,3 +79,36 @@ pub fn is_tidy(plan: Plan<Int>) -> Bool {
 
   used.size == plan.steps.size and Set.of(plan.steps).size == plan.steps.size
 }
+
+// The same numbers, as a type that tells the planner that every division is exact.
+pub data Fraction { residue: Residue }
+
+pub fn fraction(number: Int) -> Fraction { Fraction { residue: residue(number) } }
+
+pub Fraction is Ring, Coefficient {
+  fn zero() -> Fraction { fraction(0) }
+  fn one() -> Fraction { fraction(1) }
+  fn plus(self, other: Fraction) -> Fraction { Fraction { residue: @residue.plus(other.residue) } }
+
+  fn minus(self, other: Fraction) -> Fraction {
+    Fraction { residue: @residue.minus(other.residue) }
+  }
+
+  fn times(self, other: Fraction) -> Fraction {
+    Fraction { residue: @residue.times(other.residue) }
+  }
+
+  fn identity(self) -> Int { @residue.value }
+  fn common_factor(self, _other: Fraction) -> Fraction { self }
+
+  // By Fermat's little theorem, the inverse of x is x^(prime - 2).
+  fn exact_quotient(self, divisor: Fraction) -> Fraction? {
+    var quotient = self, square = divisor
+    for bit in 0..30 {
+      if ((prime - 2) >> bit) & 1 == 1 { quotient = quotient.times(square) }
+      square = square.times(square)
+    }
+
+    quotient
+  }
+}

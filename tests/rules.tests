@@ -4,7 +4,7 @@ import big
 import horner { Coefficient, Term }
 import random
 import ../bench/formulas
-import ./models { coefficients_of, is_tidy, one_by_one_cost, residue, value_at }
+import ./models { coefficients_of, fraction, is_tidy, one_by_one_cost, residue, value_at }
 
 fn expect_rules(variable_count: Size, polynomials: [List<Term<Int>>], seed: Int) {
   var rng = random.new(seed)
@@ -87,6 +87,7 @@ test "sums of products come back exactly in every type" (seed: Int) {
   terms = hidden_products(seed)
   expect_exact(terms, big.Integer.from_int(3).pow(50), number => big.Integer.from_int(number))
   expect_exact(terms, residue(5), residue)
+  expect_exact(terms, fraction(5), fraction)
   for scale in [1.0, 0.125, 0.1, 1e300, 5e-324] {
     expect_exact(terms, scale, number => F64(number))
   }
@@ -111,4 +112,19 @@ test "evaluating many points gives what evaluating each does" (seed: Int, point_
   points = List.filled_by(6 * Int(point_count), _ => rng.normal())
   expect plan.evaluate_many(point_count, points)
     == points.chunks(6).list().flat_map(point => plan.evaluate(point))
+}
+
+// These are large enough that the planner limits its search.
+test "the rules hold for formulas with hundreds of terms" {
+  set_time_limit(120s)
+  formula = match each(0..6) {
+    0 => formulas.robot_arm(8)
+    1 => formulas.bezier_patch()
+    2 => formulas.fitted(4, 7)
+    3 => formulas.hidden_products(20, 8)
+    4 => formulas.scattered(12, 500, 8)
+    else => formulas.scattered(2, 300, 200)
+  }
+
+  expect_rules(formula.variable_count, formula.outputs, 1)
 }

@@ -2,6 +2,7 @@
 
 import horner { Counts, Term }
 import ../bench/formulas
+import ./models { fraction }
 
 // Reads terms such as "3xxy -z 7", in which each letter is a variable.
 fn parse(text: Str) -> List<Term<Int>> {
@@ -92,4 +93,17 @@ test "float brackets are only found where the product is exact" {
 test "long products share their tails" {
   formula = formulas.all_but_one(40)
   expect horner.plan(40, formula.outputs).after().multiplications == 2 * (40 - 2)
+}
+
+test "a user's type that can divide gets its brackets found too" {
+  terms = parse("10ax 14ay 15bx 21by").map(term => Term(fraction(term.coefficient), term.exponents))
+
+  // Division lets one bracket have a coefficient of 1, which is free.
+  expect horner.plan(26, [terms]).after() == Counts { multiplications: 4, additions: 2 }
+}
+
+// Written as products, these would take about 150 multiplications. Horner's rule alone takes 609.
+test "products are recovered from hundreds of terms" {
+  formula = formulas.hidden_products(20, 8)
+  expect horner.plan(formula.variable_count, formula.outputs).after().multiplications <= 140
 }
