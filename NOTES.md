@@ -11,3 +11,14 @@
 4. The evaluator gives my polynomials' values, as far as my number type is exact.
 5. A step only uses steps that come before it, so I can run or translate them from top to bottom.
 6. The operation counts that I'm shown are the real ones.
+
+## Other rules
+- A subtraction counts as an addition, and a change of sign isn't counted.
+- Plans are compared by their multiplications, and then by their additions. So a plan may have more additions than the terms did.
+- The terms are left as they stand if that's cheaper. So x + x stays an addition, though it still expands to 2x.
+- An exponent is a u32, and x⁰ is 1 even where x is 0.
+- A polynomial with no terms is 0. A term whose coefficient is 0 or -0 is dropped, even where a variable is infinite.
+- Infinite and NaN coefficients are accepted, and all NaNs count as one number.
+- A float coefficient is only split into factors if it's a multiple of 1/256 and at most 2³². Others are only shared where they're equal, apart from their sign.
+- The order of the variables and of the polynomials can affect the plan. Only the order of the terms can't.
+- `listing` needs a name for each variable, and panics otherwise.
