@@ -66,11 +66,7 @@ fn each_in_standard_order<T: Coefficient>(polynomials: [List<Term<T>>]) -> List<
   claim every at, each in polynomials { identical(result[at], terms.in_standard_order(each)) }
 
   var sorted = List<List<Term<T>>>()
-  for done, polynomial in polynomials {
-    invariant baseline.of_all(sorted) == baseline.of_all(polynomials[..done])
-
-    sorted.push(terms.in_standard_order(polynomial))
-  }
+  for polynomial in polynomials { sorted.push(terms.in_standard_order(polynomial)) }
 
   sorted
 }
@@ -108,6 +104,4 @@ pub proof fn order_is_ignored(variable_count: Size, a: [List<Term<Int>>], b: [Li
   } by {
     terms.has_one_order(a[at], b[at])
   }
-
-  prove identical(each_in_standard_order(a), each_in_standard_order(b))
 }

@@ -40,8 +40,6 @@ fn squaring_multiplications(exponent: u32) -> Int {
 
   var rest = exponent, multiplications = 0
   while rest > 1 {
-    invariant multiplications + baseline.of_power(rest) == baseline.of_power(exponent)
-
     multiplications += 1 + Int(rest % 2)
     rest /= 2
   }

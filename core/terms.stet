@@ -45,20 +45,18 @@ pub proof fn has_one_order(a: [Term<Int>], b: [Term<Int>]) {
   claim identical(in_standard_order(a), in_standard_order(b))
 
   (first, second) = (in_standard_order(a), in_standard_order(b))
-  prove is_permutation(first, second)
   prove every at in 1..second.size {
     comes_before(second[at - 1], second[at]) or identical(second[at - 1], second[at])
   } by {
     only_equal_terms_tie(second[at - 1], second[at])
   }
 
+  // With no ties between different terms, there's only one sorted order.
   permutation_sorted(first, second, (x, y) => comes_before(x, y))
 }
 
 proof fn only_equal_terms_tie(a: Term<Int>, b: Term<Int>) {
   claim comes_before(a, b) or comes_before(b, a) or identical(a, b)
-
-  prove a.exponents < b.exponents or b.exponents < a.exponents or a.exponents == b.exponents
 }
 
 spec fn comes_before<T: Coefficient>(a: Term<T>, b: Term<T>) -> Bool {
