@@ -25,21 +25,52 @@ fn scaled(terms: Polynomial, factor: Int) -> Polynomial {
   terms.map(term => Term(term.coefficient * factor, term.exponents))
 }
 
+fn derivative(terms: Polynomial, index: Int) -> Polynomial {
+  var derived = terms.filter(term => term.exponents[index] > 0)
+  for edit term in derived {
+    term.coefficient *= term.exponents[index]
+    term.exponents[index] -= 1
+  }
+
+  derived
+}
+
+// Adds an output for each derivative by one of the first few variables.
+pub fn with_derivatives(formula: Formula, count: Size) -> Formula {
+  derived = formula.outputs.flat_map(terms => List.filled_by(count, at => derivative(terms, at)))
+  Formula { ..formula, name: "{formula.name}, and derivatives", outputs: formula.outputs + derived }
+}
+
 pub fn determinant(size: Int) -> Formula {
-  outputs: List<Polynomial> = [minor(size, List.filled_by(size, column => column))]
+  all = List.filled_by(size, at => at)
+  outputs: List<Polynomial> = [minor(size, all, all)]
   Formula { name: "{size}x{size} determinant", variable_count: size * size, outputs }
 }
 
+pub fn determinant_and_adjugate(size: Int) -> Formula {
+  all = List.filled_by(size, at => at)
+  var formula = determinant(size)
+  formula.name += " and adjugate"
+  for column in all {
+    for row in all {
+      terms = minor(size, all.filter(at => at != row), all.filter(at => at != column))
+      formula.outputs.push(scaled(terms, if (row + column) % 2 == 0 { 1 } else { -1 }))
+    }
+  }
+
+  formula
+}
+
 // allow(deep-input): it goes one level deeper for each column.
-fn minor(size: Int, columns: [Int]) -> Polynomial {
+fn minor(size: Int, rows: [Int], columns: [Int]) -> Polynomial {
   decreases columns.size
 
   if columns.is_empty() { return constant(size * size, 1) }
 
   var terms = Polynomial()
   for at, column in columns {
-    entry = variable(size * size, (size - columns.size) * size + column)
-    rest = minor(size, columns[..at] + columns[at + 1..])
+    entry = variable(size * size, rows[0] * size + column)
+    rest = minor(size, rows[1..], columns[..at] + columns[at + 1..])
     terms += scaled(product(entry, rest), if at % 2 == 0 { 1 } else { -1 })
   }
 
@@ -66,6 +97,23 @@ pub fn robot_arm(joints: Int) -> Formula {
   }
 
   Formula { name: "{joints}-joint robot arm", variable_count: count, outputs }
+}
+
+// The same, and how the position moves as each joint turns.
+pub fn robot_arm_and_jacobian(joints: Int) -> Formula {
+  var formula = robot_arm(joints)
+  formula.name += " and Jacobian"
+  for axis in 0..3 {
+    position = formula.outputs[4 * axis + 3]
+    for joint in 0..joints {
+      (cos, sin) = (3 * joint, 3 * joint + 1)
+      by_sin = product(derivative(position, sin), variable(3 * joints, cos))
+      by_cos = product(derivative(position, cos), variable(3 * joints, sin))
+      formula.outputs.push(by_sin + scaled(by_cos, -1))
+    }
+  }
+
+  formula
 }
 
 // A bicubic Bézier patch, in u, v and its 16 control points.
@@ -97,6 +145,27 @@ pub fn fitted(variable_count: Size, degree: Int) -> Formula {
 
   for edit term in terms { term.coefficient = rng.between(2, 1 << 40) }
   Formula { name: "degree {degree} fit in {variable_count}", variable_count, outputs: [terms] }
+}
+
+// The same in one variable, which is much quicker to make.
+pub fn series(term_count: Size) -> Formula {
+  var rng = random.new(4)
+  terms = List.filled_by(term_count, at => Term(rng.between(2, 1 << 40), [u32(at)]))
+  Formula { name: "series of {term_count}", variable_count: 1, outputs: [terms] }
+}
+
+// Gives each term an unrelated coefficient, of either sign.
+pub fn with_measured_coefficients(formula: Formula) -> Formula {
+  var rng = random.new(5)
+  outputs = formula.outputs.map(terms => terms.map(term => {
+    Term(rng.between(2, 1 << 40) * (2 * rng.below(2) - 1), term.exponents)
+  }))
+
+  Formula { ..formula, outputs }
+}
+
+pub fn Formula.in_floats(self, scale: F64) -> List<List<Term<F64>>> {
+  @outputs.map(terms => terms.map(term => Term(F64(term.coefficient) * scale, term.exponents)))
 }
 
 pub fn random_terms(
