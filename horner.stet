@@ -76,13 +76,13 @@ fn cheapest_plan<T: Coefficient>(variable_count: Size, polynomials: [List<Term<T
   claim result.before.multiplications == baseline.of_all(polynomials)
 
   // Factoring can lose. For instance, x + x collects to 2x, which takes a multiplication.
-  var found = one_by_one.plan(variable_count, polynomials)
+  var found = one_by_one.plan(polynomials)
   for method in nesting.Method.all {
-    factored = nested.plan(variable_count, polynomials, method, found.before)
-    if factored.after() <= found.after() { found = factored }
+    factored = nested.plan(polynomials, method)
+    if steps.count(factored.steps) <= steps.count(found.steps) { found = factored }
   }
 
-  found
+  steps.new_plan(variable_count, found, one_by_one.count(polynomials))
 }
 
 // Multiplies a plan back out. Each polynomial comes back as `collect` would return it.

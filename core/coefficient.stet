@@ -1,6 +1,7 @@
 // What the package needs of a number type, and the types that work out of the box.
 
 import big
+import ./lanes
 
 // The arithmetic that a plan is evaluated in. It should follow the usual laws, including
 // a * b == b * a, since a plan reorders and regroups its operations.
@@ -9,6 +10,11 @@ pub trait Ring: Copy + Owned {
   plus(self, other: Self) -> Self
   minus(self, other: Self) -> Self
   times(self, other: Self) -> Self
+
+  // This picks the evaluator that's written for F64. A user's type leaves it out.
+  evaluate_in_lanes(_program: lanes.Program, _constants: [Self], _point: [Self]) -> List<Self>? {
+    none
+  }
 }
 
 // A type that a polynomial's coefficients can have.
@@ -107,6 +113,10 @@ pub F64 is Ring, Coefficient {
   fn plus(self, other: F64) -> F64 { self + other }
   fn minus(self, other: F64) -> F64 { self - other }
   fn times(self, other: F64) -> F64 { self * other }
+
+  fn evaluate_in_lanes(program: lanes.Program, constants: [F64], point: [F64]) -> List<F64>? {
+    program.evaluate(constants, point)
+  }
 
   fn opposite_if_negative(self) -> F64? {
     if self < 0.0 { -self } else { none }

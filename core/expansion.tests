@@ -1,4 +1,4 @@
-import ./steps { Counts, new_plan }
+import ./steps { Counts, Draft, new_plan }
 
 // This is -(x - 3)(x + 3), written by hand.
 fn difference_of_squares() -> Plan<Int> {
@@ -11,7 +11,11 @@ fn difference_of_squares() -> Plan<Int> {
     :negate(4),
   ]
 
-  new_plan(1, [3], steps, [5], Counts { multiplications: 1, additions: 1 })
+  new_plan(
+    1,
+    Draft { constants: [3], steps, outputs: [5] },
+    Counts { multiplications: 1, additions: 1 },
+  )
 }
 
 test "brackets are multiplied out, and terms that cancel are dropped" {

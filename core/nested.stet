@@ -5,7 +5,7 @@ import ./coefficient { Coefficient }
 import ./monomial { Power }
 import ./nesting { BracketId, Nesting, Product }
 import ./numbers { Numbers }
-import ./steps { Counts, Plan, Slot }
+import ./steps { Draft, Slot }
 import ./sums
 import ./terms { Term }
 import ./writer { Signed, Writer }
@@ -17,26 +17,19 @@ type NestedWriter<T: Coefficient> {
   written: Map<BracketId, Signed> = Map(),
 }
 
-pub fn plan<T: Coefficient>(
-  variable_count: Size,
-  polynomials: [List<Term<T>>],
-  method: nesting.Method,
-  before: Counts,
-) -> Plan<T> {
-  claim result.before == before
-
+pub fn plan<T: Coefficient>(polynomials: [List<Term<T>>], method: nesting.Method) -> Draft<T> {
   var pool = Numbers<T>.new()
   collected = polynomials.map(each => sums.from_terms(terms.collect(each), edit pool))
   nested = nesting.nest(collected, method, edit pool)
 
-  var out = NestedWriter { writer: Writer<T>.new(variable_count), pool }
+  var out = NestedWriter { writer: Writer<T>.new(), pool }
   out.write_powers(nested)
   out.write_brackets(nested)
   results = nested.outputs.map(output => {
     if output is some(product) { out.write_product(product) } else { out.writer.sum([]) }
   })
 
-  out.writer.finish(results, before)
+  out.writer.finish(results)
 }
 
 // Each variable gets one chain of powers, for all of the outputs together.

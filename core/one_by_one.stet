@@ -2,7 +2,7 @@
 
 import ./baseline
 import ./coefficient { Coefficient, is_one, is_zero, split_sign }
-import ./steps { Counts, Plan, Slot, multiplications_in }
+import ./steps { Counts, Draft, Slot, multiplications_in }
 import ./terms { Term }
 import ./writer { Signed, Writer }
 
@@ -48,18 +48,17 @@ fn squaring_multiplications(exponent: u32) -> Int {
 }
 
 // Returns a plan that follows the terms as they stand, and only skips work that repeats.
-pub fn plan<T: Coefficient>(variable_count: Size, polynomials: [List<Term<T>>]) -> Plan<T> {
+pub fn plan<T: Coefficient>(polynomials: [List<Term<T>>]) -> Draft<T> {
   claim multiplications_in(result.steps) <= baseline.of_all(polynomials)
-  claim result.before.multiplications == baseline.of_all(polynomials)
 
-  var writer = Writer<T>.new(variable_count), results = List<Signed>()
+  var writer = Writer<T>.new(), results = List<Signed>()
   for done, polynomial in polynomials {
     invariant writer.multiplications() <= baseline.of_all(polynomials[..done])
 
     results.push(write_polynomial(edit writer, polynomial))
   }
 
-  writer.finish(results, count(polynomials))
+  writer.finish(results)
 }
 
 fn write_polynomial<T: Coefficient>(edit writer: Writer<T>, polynomial: [Term<T>]) -> Signed {

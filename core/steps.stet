@@ -1,6 +1,8 @@
 // A plan is a list of simple steps. This module has the plan itself, and how to count and run it.
 
 import ./coefficient { Ring }
+import ./lane_schedule
+import ./lanes
 
 // A step's position in its plan, by which later steps and the outputs refer to its value.
 pub type Slot = Size
@@ -12,6 +14,17 @@ pub type Step =
   | subtract(Slot, Slot)
   | multiply(Slot, Slot)
   | negate(Slot)
+
+internal fn Step.each_operand(self, visit: fn(Slot)) {
+  match self {
+    :variable(_) | :constant(_) => {}
+    :add(a, b) | :subtract(a, b) | :multiply(a, b) => {
+      visit(a)
+      visit(b)
+    }
+    :negate(a) => visit(a)
+  }
+}
 
 pub spec fn multiplications_in(steps: [Step]) -> Int {
   steps.count(step => step is :multiply(_, _))
@@ -35,9 +48,14 @@ pub type Plan<T: Owned> {
   pub readonly steps: List<Step>,
   pub readonly outputs: List<Slot>,  // There's one for each polynomial, in the order given.
   pub readonly before: Counts,       // This is what evaluating the terms one by one would take.
+  in_lanes: lanes.Program?,
 }
   where every slot, step in steps { step.fits(slot, variable_count, constants.size) },
     every slot in outputs { slot < steps.size }
+
+// The private fields follow from the steps alone, and hold no constants. That's what lets `map`
+// keep them, and lets plans be compared.
+Plan is Equal
 
 // Whether a step that's in this slot only refers to earlier steps, and to inputs that exist.
 fn Step.fits(self, slot: Slot, variable_count: Size, constant_count: Size) -> Bool {
@@ -57,24 +75,31 @@ WrongValueCount is Shown {
   }
 }
 
-pub fn new_plan<T: Owned>(
-  variable_count: Size,
-  take constants: List<T>,
-  take steps: List<Step>,
-  take outputs: List<Slot>,
-  before: Counts,
-) -> Plan<T> {
-  Plan { variable_count, constants, steps, outputs, before }
+// A plan's steps, before they're checked and arranged for the evaluators.
+pub data Draft<T: Owned> { constants: List<T>, steps: List<Step>, outputs: List<Slot> }
+
+pub fn new_plan<T: Owned>(variable_count: Size, take draft: Draft<T>, before: Counts) -> Plan<T> {
+  claim identical(result.steps, (old draft).steps) and result.before == before
+
+  Draft { constants, steps, outputs } = take draft
+  in_lanes = lane_schedule.schedule(variable_count, constants.size, steps, outputs)
+  Plan { variable_count, constants, steps, outputs, before, in_lanes }
+}
+
+pub fn count(steps: [Step]) -> Counts {
+  claim result.multiplications == multiplications_in(steps)
+
+  Counts {
+    multiplications: steps.count(step => step is :multiply(_, _)),
+    additions: steps.count(step => step is :add(_, _) | :subtract(_, _)),
+  }
 }
 
 // Returns what evaluating the plan once takes.
 pub fn Plan.after(self) -> Counts {
   claim result.multiplications == multiplications_in(@steps)
 
-  Counts {
-    multiplications: @steps.count(step => step is :multiply(_, _)),
-    additions: @steps.count(step => step is :add(_, _) | :subtract(_, _)),
-  }
+  count(@steps)
 }
 
 // Returns each polynomial's value at a point, which has a value for each variable.
@@ -84,6 +109,11 @@ pub fn Plan.evaluate<T: Ring>(self, point: [T]) -> List<T> fails WrongValueCount
 
   if point.size != @variable_count {
     fail WrongValueCount { expected: @variable_count, given: point.size }
+  }
+
+  if @in_lanes is some(program)
+      and T.evaluate_in_lanes(program, @constants, point) is some(results) {
+    return results
   }
 
   var values = List.filled(@steps.size, T.zero())
@@ -102,7 +132,7 @@ pub fn Plan.evaluate<T: Ring>(self, point: [T]) -> List<T> fails WrongValueCount
 }
 
 // How many points `evaluate_many` takes through each step together.
-const lanes = 32
+const block_size = 32
 
 // Evaluates many points, several times faster than one at a time and with the same results. The
 // points lie one after another in `points`, and so do their outputs in the result.
@@ -111,16 +141,18 @@ pub fn Plan.evaluate_many<T: Ring>(self, point_count: Size, points: [T]) -> List
   expected = i128(point_count) * i128(@variable_count)
   if i128(points.size) != expected { fail WrongValueCount { expected, given: points.size } }
 
-  var results = List<T>(), rows = List.filled(@steps.size * lanes, T.zero())
+  var results = List<T>(), rows = List.filled(@steps.size * block_size, T.zero())
   for slot, step in @steps {
-    if step is :constant(index) { rows[slot * lanes..][..lanes].fill(@constants[index]) }
+    if step is :constant(index) {
+      rows[slot * block_size..][..block_size].fill(@constants[index])
+    }
   }
 
-  in_blocks = point_count - point_count % lanes
-  for first in 0..in_blocks by lanes {
+  in_blocks = point_count - point_count % block_size
+  for first in 0..in_blocks by block_size {
     @evaluate_block(points[first * @variable_count..], edit rows)
-    for lane in 0..lanes {
-      for slot in @outputs { results.push(rows[slot * lanes + lane]) }
+    for lane in 0..block_size {
+      for slot in @outputs { results.push(rows[slot * block_size + lane]) }
     }
   }
 
@@ -135,9 +167,9 @@ pub fn Plan.evaluate_many<T: Ring>(self, point_count: Size, points: [T]) -> List
 // Each step has a row, with a value for each point. The constants' rows are already filled in.
 simd fn Plan.evaluate_block<T: Ring>(self, points: [T], edit rows: [T]) {
   for slot, step in @steps {
-    start = slot * lanes
+    start = slot * block_size
     match step {
-      :variable(index) => for lane in 0..lanes {
+      :variable(index) => for lane in 0..block_size {
         rows[start + lane] = points[lane * @variable_count + index]
       }
       :constant(_) => {}
@@ -150,14 +182,21 @@ simd fn Plan.evaluate_block<T: Ring>(self, points: [T], edit rows: [T]) {
 }
 
 inline fn combine<T: Ring>(done: [T], a: Slot, b: Slot, edit rest: [T], operation: fn(T, T) -> T) {
-  (left, right) = (done[a * lanes..][..lanes], done[b * lanes..][..lanes])
-  edit row = rest[..lanes]
-  for lane in 0..lanes { row[lane] = operation(left[lane], right[lane]) }
+  (left, right) = (done[a * block_size..][..block_size], done[b * block_size..][..block_size])
+  edit row = rest[..block_size]
+  for lane in 0..block_size { row[lane] = operation(left[lane], right[lane]) }
 }
 
 // Returns the same plan with each constant converted, so that it can be evaluated in another type.
 pub fn Plan.map<T: Owned, U: Owned, E>(self, convert: fn(T) -> U fails E) -> Plan<U> fails E {
-  new_plan(@variable_count, @constants.map(convert), @steps, @outputs, @before)
+  Plan {
+    variable_count: @variable_count,
+    constants: @constants.map(convert),
+    steps: @steps,
+    outputs: @outputs,
+    before: @before,
+    in_lanes: @in_lanes,
+  }
 }
 
 // Returns the plan as text, with a line for each operation and then one for each output.

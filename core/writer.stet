@@ -3,10 +3,9 @@
 
 import ./baseline
 import ./coefficient { Coefficient }
-import ./steps { Counts, Plan, Slot, Step, multiplications_in, new_plan }
+import ./steps { Draft, Slot, Step, multiplications_in }
 
 pub type Writer<T: Coefficient> {
-  variable_count: Size,
   constants: List<T> = [],
   constant_indexes: Map<T.Identity, Size> = Map(),
   steps: List<Step> = [],
@@ -20,7 +19,7 @@ pub fn Signed.negated_if(self, condition: Bool) -> Signed {
   Signed { slot: @slot, is_negative: @is_negative != condition }
 }
 
-pub fn Writer.new(variable_count: Size) -> Writer<T> { Writer { variable_count } }
+pub fn Writer.new() -> Writer<T> { Writer {} }
 
 pub spec fn Writer.multiplications(self) -> Int { multiplications_in(@steps) }
 
@@ -87,15 +86,15 @@ fn Writer.add(edit self, a: Signed, b: Signed) -> Signed {
   Signed { slot: @write(step), is_negative: a.is_negative and b.is_negative }
 }
 
-pub fn Writer.finish(take self, results: [Signed], before: Counts) -> Plan<T> {
-  claim multiplications_in(result.steps) == (old self).multiplications() and result.before == before
+pub fn Writer.finish(take self, results: [Signed]) -> Draft<T> {
+  claim multiplications_in(result.steps) == (old self).multiplications()
 
   var writer = take self, outputs = List<Slot>()
   for signed in results {
     outputs.push(if signed.is_negative { writer.write(:negate(signed.slot)) } else { signed.slot })
   }
 
-  new_plan(writer.variable_count, writer.constants, writer.steps, outputs, before)
+  Draft { constants: writer.constants, steps: writer.steps, outputs }
 }
 
 fn Writer.write(edit self, step: Step) -> Slot {

@@ -60,6 +60,23 @@ pub fn one_by_one_cost(term: Term<Int>) -> Int {
   max(factors - 1, 0)
 }
 
+// Takes a plan's steps one by one.
+pub fn stepwise<T: Ring>(plan: Plan<T>, point: [T]) -> List<T> {
+  var values = List<T>()
+  for step in plan.steps {
+    values.push(match step {
+      :variable(index) => point[index]
+      :constant(index) => plan.constants[index]
+      :add(a, b) => values[a].plus(values[b])
+      :subtract(a, b) => values[a].minus(values[b])
+      :multiply(a, b) => values[a].times(values[b])
+      :negate(a) => T.zero().minus(values[a])
+    })
+  }
+
+  plan.outputs.map(slot => values[slot])
+}
+
 fn operands(step: Step) -> List<Int> {
   match step {
     :variable(_) | :constant(_) => []
