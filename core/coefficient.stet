@@ -1,6 +1,7 @@
 // What the package needs of a number type, and the types that work out of the box.
 
 import big
+import ./blocks
 import ./lanes
 
 // The arithmetic that a plan is evaluated in. It should follow the usual laws, including
@@ -11,9 +12,19 @@ pub trait Ring: Copy + Owned {
   minus(self, other: Self) -> Self
   times(self, other: Self) -> Self
 
-  // This picks the evaluator that's written for F64. A user's type leaves it out.
+  // These two let F64 use vectors for one point, and threads for many. A user's type leaves them
+  // out.
   evaluate_in_lanes(_program: lanes.Program, _constants: [Self], _point: [Self]) -> List<Self>? {
     none
+  }
+
+  evaluate_in_blocks(
+    program: blocks.Program,
+    constants: [Self],
+    point_count: Size,
+    points: [Self],
+  ) -> List<Self> {
+    program.evaluate(constants, point_count, points)
   }
 }
 
@@ -116,6 +127,15 @@ pub F64 is Ring, Coefficient {
 
   fn evaluate_in_lanes(program: lanes.Program, constants: [F64], point: [F64]) -> List<F64>? {
     program.evaluate(constants, point)
+  }
+
+  fn evaluate_in_blocks(
+    program: blocks.Program,
+    constants: [F64],
+    point_count: Size,
+    points: [F64],
+  ) -> List<F64> {
+    program.evaluate_on_all_cores(constants, point_count, points)
   }
 
   fn opposite_if_negative(self) -> F64? {

@@ -3,7 +3,7 @@
 
 import ./coefficient { Coefficient, is_same }
 import ./monomial { Monomial, Power }
-import ./steps { Plan, Slot, Step }
+import ./steps { Plan, Slot, count_uses }
 import ./terms { Term, collect }
 
 // The sign is kept apart until the end, since the least Int can't be negated even for a moment.
@@ -41,23 +41,6 @@ fn are_same_terms<T: Coefficient>(a: [Term<T>], b: [Term<T>]) -> Bool {
   a.size == b.size and a.size.all_below(at => {
     a[at].exponents == b[at].exponents and is_same(a[at].coefficient, b[at].coefficient)
   })
-}
-
-fn count_uses(steps: [Step], outputs: [Slot]) -> List<Int> {
-  var counts = List.filled(steps.size, 0)
-  for slot in outputs { counts[slot] += 1 }
-  for step in steps {
-    match step {
-      :variable(_) | :constant(_) => {}
-      :add(a, b) | :subtract(a, b) | :multiply(a, b) => {
-        counts[a] += 1
-        counts[b] += 1
-      }
-      :negate(a) => counts[a] += 1
-    }
-  }
-
-  counts
 }
 
 fn Expansions.use<T: Coefficient>(edit self, slot: Slot) -> List<Piece<T>> {

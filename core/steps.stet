@@ -1,5 +1,7 @@
 // A plan is a list of simple steps. This module has the plan itself, and how to count and run it.
 
+import ./block_schedule
+import ./blocks
 import ./coefficient { Ring }
 import ./lane_schedule
 import ./lanes
@@ -26,6 +28,14 @@ internal fn Step.each_operand(self, visit: fn(Slot)) {
   }
 }
 
+// Returns how many steps and outputs use each slot.
+pub fn count_uses(steps: [Step], outputs: [Slot]) -> List<Int> {
+  var counts = List.filled(steps.size, 0)
+  for slot in outputs { counts[slot] += 1 }
+  for step in steps { step.each_operand(slot => counts[slot] += 1) }
+  counts
+}
+
 pub spec fn multiplications_in(steps: [Step]) -> Int {
   steps.count(step => step is :multiply(_, _))
 }
@@ -49,6 +59,7 @@ pub type Plan<T: Owned> {
   pub readonly outputs: List<Slot>,  // There's one for each polynomial, in the order given.
   pub readonly before: Counts,       // This is what evaluating the terms one by one would take.
   in_lanes: lanes.Program?,
+  in_blocks: blocks.Program,
 }
   where every slot, step in steps { step.fits(slot, variable_count, constants.size) },
     every slot in outputs { slot < steps.size }
@@ -83,7 +94,8 @@ pub fn new_plan<T: Owned>(variable_count: Size, take draft: Draft<T>, before: Co
 
   Draft { constants, steps, outputs } = take draft
   in_lanes = lane_schedule.schedule(variable_count, constants.size, steps, outputs)
-  Plan { variable_count, constants, steps, outputs, before, in_lanes }
+  in_blocks = block_schedule.schedule(variable_count, steps, outputs)
+  Plan { variable_count, constants, steps, outputs, before, in_lanes, in_blocks }
 }
 
 pub fn count(steps: [Step]) -> Counts {
@@ -131,8 +143,8 @@ pub fn Plan.evaluate<T: Ring>(self, point: [T]) -> List<T> fails WrongValueCount
   @outputs.map(slot => values[slot])
 }
 
-// How many points `evaluate_many` takes through each step together.
-const block_size = 32
+// Fewer points than this aren't worth a block.
+const min_block_points = 8
 
 // Evaluates many points, several times faster than one at a time and with the same results. The
 // points lie one after another in `points`, and so do their outputs in the result.
@@ -141,50 +153,16 @@ pub fn Plan.evaluate_many<T: Ring>(self, point_count: Size, points: [T]) -> List
   expected = i128(point_count) * i128(@variable_count)
   if i128(points.size) != expected { fail WrongValueCount { expected, given: points.size } }
 
-  var results = List<T>(), rows = List.filled(@steps.size * block_size, T.zero())
-  for slot, step in @steps {
-    if step is :constant(index) {
-      rows[slot * block_size..][..block_size].fill(@constants[index])
+  if point_count < min_block_points or @outputs.is_empty() {
+    var results = List<T>()
+    for at in 0..point_count {
+      results.append(@evaluate(points[at * @variable_count..][..@variable_count]))
     }
+
+    return results
   }
 
-  in_blocks = point_count - point_count % block_size
-  for first in 0..in_blocks by block_size {
-    @evaluate_block(points[first * @variable_count..], edit rows)
-    for lane in 0..block_size {
-      for slot in @outputs { results.push(rows[slot * block_size + lane]) }
-    }
-  }
-
-  // The last few aren't padded into a block, since a made-up point could overflow.
-  for at in in_blocks..point_count {
-    results.append(@evaluate(points[at * @variable_count..][..@variable_count]))
-  }
-
-  results
-}
-
-// Each step has a row, with a value for each point. The constants' rows are already filled in.
-simd fn Plan.evaluate_block<T: Ring>(self, points: [T], edit rows: [T]) {
-  for slot, step in @steps {
-    start = slot * block_size
-    match step {
-      :variable(index) => for lane in 0..block_size {
-        rows[start + lane] = points[lane * @variable_count + index]
-      }
-      :constant(_) => {}
-      :add(a, b) => combine(rows[..start], a, b, edit rows[start..], (x, y) => x.plus(y))
-      :subtract(a, b) => combine(rows[..start], a, b, edit rows[start..], (x, y) => x.minus(y))
-      :multiply(a, b) => combine(rows[..start], a, b, edit rows[start..], (x, y) => x.times(y))
-      :negate(a) => combine(rows[..start], a, a, edit rows[start..], (x, _) => T.zero().minus(x))
-    }
-  }
-}
-
-inline fn combine<T: Ring>(done: [T], a: Slot, b: Slot, edit rest: [T], operation: fn(T, T) -> T) {
-  (left, right) = (done[a * block_size..][..block_size], done[b * block_size..][..block_size])
-  edit row = rest[..block_size]
-  for lane in 0..block_size { row[lane] = operation(left[lane], right[lane]) }
+  T.evaluate_in_blocks(@in_blocks, @constants, point_count, points)
 }
 
 // Returns the same plan with each constant converted, so that it can be evaluated in another type.
@@ -196,6 +174,7 @@ pub fn Plan.map<T: Owned, U: Owned, E>(self, convert: fn(T) -> U fails E) -> Pla
     outputs: @outputs,
     before: @before,
     in_lanes: @in_lanes,
+    in_blocks: @in_blocks,
   }
 }
 

@@ -1,8 +1,9 @@
 // The evaluators rearrange a plan's steps, but have to give the same bits as taking them in order.
 
-import horner { Plan }
+import horner { Plan, Ring, Term }
 import random
-import ./models { stepwise }
+import system { FakeLog }
+import ./models { residue, stepwise }
 import ./samples
 
 const odd_floats = [0.0, -0.0, 1.0, -1.0, 5e-324, -1e308, 1.0 / 0.0, 0.0 / 0.0]
@@ -17,10 +18,11 @@ fn in_bits(numbers: [F64]) -> List<u64> { numbers.map(number => number.bits()) }
 
 fn expect_same_bits(plan: Plan<F64>, seed: Int) {
   var rng = random.new(seed)
-  for _ in 0..12 {
-    point = any_point(edit rng, plan.variable_count)
-    expect in_bits(plan.evaluate(point)) == in_bits(stepwise(plan, point))
-  }
+  point_count = [1, 8, 63, 64, 65, 130][rng.below(6)]
+  points = List.filled_by(point_count, _ => any_point(edit rng, plan.variable_count))
+  expected = in_bits(points.flat_map(point => stepwise(plan, point)))
+  expect in_bits(points.flat_map(point => plan.evaluate(point))) == expected
+  expect in_bits(plan.evaluate_many(point_count, points.flatten())) == expected
 }
 
 test "typical formulas evaluate to the same bits as their steps" {
@@ -33,6 +35,51 @@ test "generated formulas evaluate to the same bits as their steps" (seed: Int) {
   plan = horner.plan(formula.variable_count, formula.outputs)
   expect_same_bits(plan.map(number => F64(number) / 7.0), seed)
   expect_same_bits(plan.map(number => odd_floats[number.floor_mod(odd_floats.size)]), seed)
+}
+
+test "a batch that's shared among cores keeps its order" {
+  formula = samples.typical(1)
+  plan = horner.plan(formula.variable_count, formula.in_floats(1.0))
+  var rng = random.new(1)
+  points = List.filled_by(each(1024, 1025, 1500), _ => any_point(edit rng, plan.variable_count))
+  expect in_bits(plan.evaluate_many(points.size, points.flatten()))
+    == in_bits(points.flat_map(point => stepwise(plan, point)))
+}
+
+test "a user's type evaluates many points as its steps do" (seed: Int, point_count: u8) {
+  formula = samples.any_formula(seed)
+  plan = horner.plan(formula.variable_count, formula.outputs).map(residue)
+  var rng = random.new(seed)
+  points = List.filled_by(point_count * plan.variable_count, _ => residue(rng.below(1 << 30)))
+  expect plan.evaluate_many(point_count, points)
+    == points.chunks(plan.variable_count).list().flat_map(point => stepwise(plan, point))
+}
+
+// This is (x - 2⁴⁰)(y - 2⁴⁰), which overflows at 0.
+test "a short block isn't padded with a point that overflows" {
+  terms: List<Term<Int>> = [Term(1, [1, 1]), Term(-3, [1, 0]), Term(-3, [0, 1]), Term(9, [0, 0])]
+  plan = horner.plan(2, [terms]).map(_ => 1 << 40)
+  expect plan.evaluate_many(9, List.filled(18, (1 << 40) + 2)) == List.filled(9, 4)
+}
+
+// Its arithmetic uses a port, so it wouldn't compile if every type's batches used threads.
+data Logged { value: Int }
+
+Logged is Ring {
+  fn zero() -> Logged { Logged { value: 0 } }
+  fn plus(self, other: Logged) -> Logged { Logged { value: @value + other.value } }
+  fn minus(self, other: Logged) -> Logged { Logged { value: @value - other.value } }
+
+  fn times(self, other: Logged) -> Logged {
+    Log.line("multiplying")
+    Logged { value: @value * other.value }
+  }
+}
+
+test "a type's arithmetic can have effects" with Log = FakeLog.new() {
+  plan = horner.plan(1, [[Term(3, [2])]]).map(value => Logged { value })
+  results = plan.evaluate_many(64, List.filled_by(64, value => Logged { value }))
+  expect results.map(result => result.value) == List.filled_by(64, x => 3 * x * x)
 }
 
 test "plans are equal if their steps and constants are, however they were made" {
