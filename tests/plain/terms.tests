@@ -1,0 +1,31 @@
+// Sorts and collects terms.
+
+import horner { Term }
+import /core/coefficient { Coefficient, is_zero }
+
+// Sorts terms by their exponents, and then by their coefficients. Only equal terms tie, so the
+// result keeps no trace of the order that they came in.
+pub fn in_standard_order<T: Coefficient>(terms: [Term<T>]) -> List<Term<T>> {
+  terms.sorted_by(term => (term.exponents, term.coefficient.identity()))
+}
+
+// Returns the terms in standard order, with like terms added up and zeros left out. Like terms
+// stay apart if adding them would round or overflow.
+pub fn collect<T: Coefficient>(terms: [Term<T>]) -> List<Term<T>> {
+  sorted = in_standard_order(terms.filter(term => not is_zero(term.coefficient)))
+  var collected = List<Term<T>>()
+  for alike in sorted.chunks_by(term => term.exponents[..]) {
+    match exact_total(alike) {
+      some(total) => if not is_zero(total) { collected.push(Term(total, alike[0].exponents)) }
+      none => collected.extend(alike)
+    }
+  }
+
+  collected
+}
+
+fn exact_total<T: Coefficient>(terms: [Term<T>]) -> T? {
+  var total = terms[0].coefficient
+  for term in terms[1..] { total = try total.exact_sum(term.coefficient) }
+  total
+}

@@ -1,0 +1,71 @@
+// The planner has to give exactly the plans that the plain one does.
+
+import big
+import horner { Coefficient, Term }
+import random
+import ../bench/formulas { Formula }
+import ./models { fraction, residue }
+import ./plain/planner
+import ./samples
+
+fn expect_same_plan<T: Coefficient>(formula: Formula, convert: fn(Int) -> T) {
+  polynomials = formula.outputs.map(terms => {
+    terms.map(term => Term(convert(term.coefficient), term.exponents))
+  })
+
+  fast = horner.plan(formula.variable_count, polynomials)
+  plain = planner.plan(polynomials)
+  expect (fast.steps, fast.outputs) == (plain.steps, plain.outputs)
+  expect fast.constants.map(each => each.identity()) == plain.constants.map(each => each.identity())
+}
+
+test "typical formulas get the plain planner's plans" {
+  set_time_limit(120s)
+  expect_same_plan(samples.typical(each(0..samples.typical_count)), number => F64(number) / 4.0)
+}
+
+test "generated formulas get the plain planner's plans" (seed: Int) {
+  expect_same_plan(samples.any_formula(seed), number => number)
+}
+
+// Tenths can't be split into factors, and leave like terms that can't be added.
+test "generated formulas get the plain planner's plans in floats" (seed: Int, period: u8) {
+  expect_same_plan(samples.any_formula(seed), number => {
+    F64(number) / (if number % (period % 4 + 1) == 0 { 10.0 } else { 1.0 })
+  })
+}
+
+test "generated formulas get the plain planner's plans in other types" (seed: Int) {
+  formula = samples.any_formula(seed)
+  match seed.floor_mod(4) {
+    0 => expect_same_plan(formula, big.Integer.from_int)
+    1 => expect_same_plan(formula, residue)
+    2 => expect_same_plan(formula, fraction)
+    else => expect_same_plan(formula, number => F32(number) / 8.0)
+  }
+}
+
+// With so few monomials, equal and nearly equal brackets abound, as do like terms that stay apart.
+test "crowded formulas get the plain planner's plans" (seed: Int) {
+  var rng = random.new(seed)
+  numbers = [1, -1, 1, 2, 1 << 60, -2, Int.min_value()].first_items(rng.between(1, 7)).list()
+  (variable_count, exponent_count) = (rng.between(1, 4), rng.between(2, 4))
+  outputs = List.filled_by(rng.between(1, 3), _ => List.filled_by(rng.below(40), _ => {
+    exponents = List.filled_by(variable_count, _ => u32(rng.below(exponent_count)))
+    Term(numbers[rng.below(numbers.size)], exponents)
+  }))
+
+  formula = Formula { name: "crowded", variable_count, outputs }
+  expect_same_plan(formula, number => F64(number))
+  expect_same_plan(formula, number => number)
+}
+
+test "series with repeating coefficients get the plain planner's plans" (seed: Int) {
+  var rng = random.new(seed)
+  cycle = List.filled_by(rng.between(1, 4), _ => rng.between(-3, 3))
+  outputs = List.filled_by(rng.between(1, 2), _ => {
+    List.filled_by(rng.below(70), at => Term(cycle[at % cycle.size], [u32(at)]))
+  })
+
+  expect_same_plan(Formula { name: "series", variable_count: 1, outputs }, number => number)
+}
