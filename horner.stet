@@ -7,7 +7,6 @@ import ./core/baseline
 import ./core/coefficient
 import ./core/expansion
 import ./core/nested
-import ./core/nesting
 import ./core/one_by_one
 import ./core/steps
 import ./core/terms
@@ -76,12 +75,7 @@ fn cheapest_plan<T: Coefficient>(variable_count: Size, polynomials: [List<Term<T
   claim result.before.multiplications == baseline.of_all(polynomials)
 
   // Factoring can lose. For instance, x + x collects to 2x, which takes a multiplication.
-  var found = one_by_one.plan(polynomials)
-  for method in nesting.Method.all {
-    factored = nested.plan(polynomials, method)
-    if steps.count(factored.steps) <= steps.count(found.steps) { found = factored }
-  }
-
+  found = steps.cheaper(nested.plan(polynomials), one_by_one.plan(polynomials))
   steps.new_plan(variable_count, found, one_by_one.count(polynomials))
 }
 

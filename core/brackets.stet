@@ -7,9 +7,9 @@
 // Each term of a product has to be a term of the sum, so x² - y² isn't seen as (x + y)(x - y).
 
 import ./coefficient { Coefficient }
-import ./monomial
-import ./numbers { Numbers, Scalar }
-import ./sums { Addend, Sum }
+import ./monomial { Power, Table }
+import ./numbers { NumberId, Numbers, Scalar }
+import ./sums { Addend, Sum, Workspace }
 
 // How many of the commonest ratios are followed up.
 const guess_count = 6
@@ -19,32 +19,47 @@ const guess_count = 6
 const pair_budget = 40_000
 const min_neighbors = 8
 
-// The sum is divisor * quotient + remainder. The divisor and the quotient each have several
-// addends, and the divisor's have nothing in common.
-pub data Division { divisor: Sum, quotient: Sum, remainder: Sum }
+// The sum is divisor * quotient, plus its addends that aren't used. The divisor and the quotient
+// each have several addends, and the divisor's have nothing in common.
+pub data Division { divisor: Sum, quotient: Sum, is_used: List<Bool> }
 
 // A sum, with an index of its monomials' hashes. If several addends share a hash, as like terms
 // that couldn't be added do, only the first is listed, and the others stay out of any bracket.
-type Dividend { addends: [Addend], hashes: List<u64>, positions: Map<u64, Size> }
+type Dividend { addends: List<Addend>, divisor: List<Power>, positions: Map<u64, u32> }
 
-data Ratio<Identity> { monomials: u64, magnitudes: (Identity, Identity), signs_differ: Bool }
-data Pairs { count: Int, first: Size, second: Size }
+data Pairs { count: u32, first: u32, second: u32 }
 
-pub fn find<T: Coefficient>(sum: [Addend], edit pool: Numbers<T>) -> List<Division> {
-  var found = List<Division>(), tried = Set<u64>()
-  if sum.size < 4 { return found }
+// `magnitudes` says how many of the addends have each magnitude.
+pub fn find<T: Coefficient>(
+  edit work: Workspace,
+  sum: Sum,
+  magnitudes: Map<NumberId, Int>,
+  edit pool: Numbers<T>,
+) -> List<Division> {
+  var found = List<Division>(), tried = List<u64>()
+  if sum.size() < 4 { return found }
 
-  dividend = Dividend(sum)
-  for pairs in dividend.repeated_ratios(pool).first_items(guess_count) {
-    var guess: Sum = [sum[pairs.first], sum[pairs.second]]
+  // Numbers that are all different and have no factors, as measurements are, are never in the same
+  // ratio twice.
+  if magnitudes.size == sum.size() and not magnitudes.any((id, _) => pool.has_factors(id)) {
+    return found
+  }
+
+  dividend = Dividend(work, sum)
+  for pairs in dividend.commonest_ratios(magnitudes, edit pool) {
+    var guess: List<Addend> = [dividend.addends[pairs.first], dividend.addends[pairs.second]]
 
     // The third pass is for the first bracket again, since only the quotient keeps a common factor.
     for _ in 0..3 {
       if in_lowest_terms(guess, edit pool) is some(lowest) { guess = lowest }
-      _ = sums.pull_common_factor(edit guess)
-      if not tried.add(sums.hash(guess)) { break }
-      division = dividend.divide(guess, edit pool) else break
-      guess = copy division.quotient
+      var divisor = work.add(guess, [])
+      _ = work.pull_common_factor(edit divisor)
+      hash = work.hash(edit divisor)
+      if tried.has(hash) { break }
+
+      tried.push(hash)
+      division = dividend.divide(edit work, divisor, edit pool) else break
+      guess = copy work.addends_of(division.quotient)
       found.push(division)
     }
   }
@@ -54,99 +69,141 @@ pub fn find<T: Coefficient>(sum: [Addend], edit pool: Numbers<T>) -> List<Divisi
 
 // Divides a sum by its coefficients' common factor, or returns none if that can't be done exactly.
 // A coefficient of 1 is free, so a sum that has one is best left as it is.
-fn in_lowest_terms<T: Coefficient>(sum: [Addend], edit pool: Numbers<T>) -> Sum? {
+fn in_lowest_terms<T: Coefficient>(sum: [Addend], edit pool: Numbers<T>) -> List<Addend>? {
   if sum.any(addend => addend.scalar.magnitude == numbers.one) { return none }
 
-  var magnitude = sum[0].scalar.magnitude, lowest = Sum()
+  var magnitude = sum[0].scalar.magnitude, lowest = List<Addend>()
   for addend in sum[1..] {
     magnitude = pool.common_factor(magnitude, addend.scalar.magnitude)
   }
 
   for addend in sum {
     scalar = try pool.quotient(addend.scalar, Scalar { is_negative: false, magnitude })
-    lowest.push(Addend { scalar, powers: addend.powers })
+    lowest.push(Addend { term: addend.term, scalar })
   }
 
   lowest
 }
 
-fn Dividend.new(addends: [Addend]) -> Dividend {
-  hashes = addends.map(addend => monomial.hash(addend.powers))
-  var positions = Map<u64, Size>()
-  for position, hash in hashes { _ = positions.get_or_insert(hash, position) }
-  Dividend { addends, hashes, positions }
+fn with_divided_scalars(work: Workspace, sum: Sum) -> List<Addend> {
+  work.addends_of(sum).map(addend => Addend { term: addend.term, scalar: sum.scalar_of(addend) })
 }
 
-// Returns the ratios that several pairs are in, commonest first, each with one such pair.
-fn Dividend.repeated_ratios<T: Coefficient>(self, pool: Numbers<T>) -> List<Pairs> {
-  listed = @positions.values()
-  neighbors = max(pair_budget / listed.size, min_neighbors)
-  var ratios = Map<Ratio<T.Identity>, Pairs>()
-  for at, first in listed {
-    for second in listed[at + 1..].first_items(neighbors) {
-      (a, b) = (@addends[first].scalar, @addends[second].scalar)
-      ratio = Ratio {
-        monomials: @hashes[second] -% @hashes[first],
-        magnitudes: pool.ratio(a.magnitude, b.magnitude),
-        signs_differ: a.is_negative != b.is_negative,
-      }
+fn Dividend.new(work: Workspace, sum: Sum) -> Dividend {
+  addends = with_divided_scalars(work, sum)
+  var positions = Map<u64, u32>()
+  positions.reserve(addends.size)
+  for position, addend in addends {
+    _ = positions.get_or_insert(work.table.hash_of(addend.term), u32(position))
+  }
 
-      ratios.get_or_insert(ratio, Pairs { count: 0, first, second }).count += 1
+  Dividend { addends, divisor: work.divisor_of(sum), positions }
+}
+
+// A listed addend whose coefficient could be in a ratio that repeats.
+data Pairable { hash: u64, rank: Size, position: u32, scalar: Scalar }
+
+// Returns the ratios that most pairs are in, commonest first, each with one such pair.
+fn Dividend.commonest_ratios<T: Coefficient>(
+  self,
+  magnitudes: Map<NumberId, Int>,
+  edit pool: Numbers<T>,
+) -> List<Pairs> {
+  var pairable = List<Pairable>(), rank = 0
+  for hash, position in @positions {
+    scalar = @addends[position].scalar
+    if magnitudes[scalar.magnitude] > 1 or pool.has_factors(scalar.magnitude) {
+      pairable.push(Pairable { hash, rank, position, scalar })
+    }
+
+    rank += 1
+  }
+
+  neighbors = max(pair_budget / @positions.size, min_neighbors)
+  var ratios = Map<u64, Pairs>()
+  ratios.reserve(pairable.size * min(neighbors, pairable.size / 2))
+  pool.start_ratios()
+  for at, a in pairable {
+    for b in pairable[at + 1..] {
+      if b.rank - a.rank > neighbors { break }
+
+      numbers_ratio = 2 * u64(pool.ratio(a.scalar.magnitude, b.scalar.magnitude))
+        + u64(a.scalar.is_negative != b.scalar.is_negative)
+      first_pair = Pairs { count: 0, first: a.position, second: b.position }
+      ratios.get_or_insert((b.hash -% a.hash) +% numbers_ratio, first_pair).count += 1
     }
   }
 
-  ratios.retain((_, pairs) => pairs.count > 1)
-  ratios.values().sorted_by(pairs => -pairs.count)
+  var commonest = List<Pairs>(), count_to_beat: u32 = 1
+  for _, pairs in ratios {
+    if pairs.count <= count_to_beat { continue }
+    commonest.insert(commonest.partition_point(other => other.count >= pairs.count), pairs)
+    commonest.truncate(guess_count)
+    if commonest.size == guess_count { count_to_beat = commonest[guess_count - 1].count }
+  }
+
+  commonest
 }
 
 // Returns none unless the divisor goes in at least twice. No addend is used more than once.
-fn Dividend.divide<T: Coefficient>(self, divisor: Sum, edit pool: Numbers<T>) -> Division? {
-  offsets = divisor.map(addend => monomial.hash(addend.powers) -% monomial.hash(divisor[0].powers))
-  var is_used = List.filled(@addends.size, false), quotient = Sum(), multiples = List<Size>()
-  for hash, _ in @positions {
+fn Dividend.divide<T: Coefficient>(
+  self,
+  edit work: Workspace,
+  divisor: Sum,
+  edit pool: Numbers<T>,
+) -> Division? {
+  table = work.table
+  parts = with_divided_scalars(work, divisor)
+  offsets = parts.map(part => table.hash_of(part.term) -% table.hash_of(parts[0].term))
+
+  // Each addend of the quotient is a multiple of the divisor's first, divided by these powers.
+  first_powers = monomial.quotient(table.powers_of(parts[0].term), work.divisor_of(divisor))
+  powers = monomial.product(@divisor, first_powers)
+
+  var is_used = List.filled(@addends.size, false)
+  var quotient = List<Addend>()
+  var multiples = List<u32>()
+  for hash, first in @positions {
+    if is_used[first] { continue }
+
     multiples.clear()
-    for offset in offsets {
+    multiples.push(first)
+    for offset in offsets[1..] {
       position = @positions.get(hash +% offset) else break
       if is_used[position] { break }
       multiples.push(position)
     }
 
-    if multiples.size < divisor.size { continue }
-    quotient.push(@common_quotient(multiples, divisor, edit pool) else continue)
+    term = @addends[first].term
+    if multiples.size < parts.size or not table.is_divisible(term, powers) { continue }
+
+    scalar = @common_quotient(table, multiples, parts, edit pool) else continue
+    quotient.push(Addend { term, scalar })
     for position in multiples { is_used[position] = true }
   }
 
   if quotient.size < 2 { return none }
-
-  var remainder = Sum()
-  for position, addend in @addends {
-    if not is_used[position] { remainder.push(addend) }
-  }
-
-  Division { divisor, quotient, remainder }
+  Division { divisor, quotient: work.add(quotient, powers), is_used }
 }
 
-// Returns what the divisor has to be multiplied by to give exactly the addends at these positions.
-// The hashes only suggested them, so this is what decides.
+// Returns the number that the divisor has to be multiplied by, along with one monomial, to give
+// exactly the addends at these positions. The hashes only suggested them, so this is what decides.
 fn Dividend.common_quotient<T: Coefficient>(
   self,
-  multiples: [Size],
+  table: Table,
+  multiples: [u32],
   divisor: [Addend],
   edit pool: Numbers<T>,
-) -> Addend? {
-  factor = try quotient_of(@addends[multiples[0]], divisor[0], edit pool)
+) -> Scalar? {
+  first = @addends[multiples[0]]
+  factor = try pool.quotient(first.scalar, divisor[0].scalar)
   for at in 1..divisor.size {
-    if quotient_of(@addends[multiples[at]], divisor[at], edit pool) != factor { return none }
+    multiple = @addends[multiples[at]]
+    if pool.quotient(multiple.scalar, divisor[at].scalar) != factor { return none }
+    if not table.are_in_proportion(multiple.term, divisor[at].term, first.term, divisor[0].term) {
+      return none
+    }
   }
 
   factor
-}
-
-fn quotient_of<T: Coefficient>(addend: Addend, divisor: Addend, edit pool: Numbers<T>) -> Addend? {
-  if not monomial.is_divisible(addend.powers, divisor.powers) { return none }
-
-  scalar = try pool.quotient(addend.scalar, divisor.scalar)
-  var powers = copy addend.powers
-  monomial.divide(edit powers, divisor.powers)
-  Addend { scalar, powers }
 }

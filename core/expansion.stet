@@ -16,7 +16,7 @@ pub fn expand<T: Coefficient>(plan: Plan<T>) -> List<List<Term<T>>> {
   var done = Expansions<T> { pieces: [], uses_left: count_uses(plan.steps, plan.outputs) }
   for step in plan.steps {
     pieces: List<Piece<T>> = match step {
-      :variable(variable) => [positive(T.one(), [Power { variable, exponent: 1 }])]
+      :variable(variable) => [positive(T.one(), [Power { variable: u32(variable), exponent: 1 }])]
       :constant(index) => [positive(plan.constants[index], [])]
       :add(a, b) => joined(done.use(a), done.use(b))
       :subtract(a, b) => joined(done.use(a), negated(done.use(b)))

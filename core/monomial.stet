@@ -1,22 +1,15 @@
 // Products of powers, such as x²z. They're sparse, since most terms use few of the variables.
 
-pub data Power { variable: Size, exponent: Int }
+import ./span { Span }
+
+pub data Power { variable: u32, exponent: u32 }
 
 // The variables ascend, and each exponent is positive. The empty list is 1.
 pub type Monomial = List<Power>
 
-pub fn from_exponents(exponents: [u32]) -> Monomial {
-  var powers = Monomial()
-  for variable, exponent in exponents {
-    if exponent > 0 { powers.push(Power { variable, exponent }) }
-  }
-
-  powers
-}
-
 pub fn to_exponents(powers: [Power], variable_count: Size) -> List<u32> {
   var exponents = List.filled(variable_count, u32(0))
-  for power in powers { exponents[power.variable] = u32(power.exponent) }
+  for power in powers { exponents[power.variable] = power.exponent }
   exponents
 }
 
@@ -39,54 +32,72 @@ pub fn product(a: [Power], b: [Power]) -> Monomial {
   powers
 }
 
-pub fn has_variable(powers: [Power], variable: Size) -> Bool {
-  powers.any(power => power.variable == variable)
-}
-
-// Reads a monomial's exponents for ascending variables, in one pass.
-type Reader { rest: [Power] }
-
-fn Reader.exponent_of(edit self, variable: Size) -> Int {
-  while @rest.first() is some(power) and power.variable <= variable {
-    @rest = @rest[1..]
-    if power.variable == variable { return power.exponent }
-  }
-
-  0
-}
-
-// Reduces `powers` to the greatest monomial that divides both.
-pub fn keep_common(edit powers: Monomial, other: [Power]) {
-  var reader = Reader { rest: other }
-  for edit power in powers {
-    power.exponent = min(power.exponent, reader.exponent_of(power.variable))
-  }
-
-  powers.retain(power => power.exponent > 0)
-}
-
-pub fn is_divisible(powers: [Power], divisor: [Power]) -> Bool {
-  var reader = Reader { rest: powers }
-  divisor.all(power => reader.exponent_of(power.variable) >= power.exponent)
-}
-
 // The divisor has to divide `powers`.
-pub fn divide(edit powers: Monomial, divisor: [Power]) {
-  var reader = Reader { rest: divisor }
-  for edit power in powers { power.exponent -= reader.exponent_of(power.variable) }
-  powers.retain(power => power.exponent > 0)
+pub fn quotient(powers: [Power], divisor: [Power]) -> Monomial {
+  var left = copy powers, next = 0
+  for edit power in left {
+    if next < divisor.size and divisor[next].variable == power.variable {
+      power.exponent -= divisor[next].exponent
+      next += 1
+    }
+  }
+
+  left.into_filtered(power => power.exponent > 0)
+}
+
+// The monomials of all the terms that are being planned, which the planner refers to by number.
+pub type Table {
+  pub readonly variable_count: Size = 0,
+  rows: List<Row> = [],
+  powers: List<Power> = [],
+}
+
+data Row { exponents: [u32], powers: Span, hash: u64 }
+
+pub type TermId = u32
+
+pub fn Table.new() -> Table { Table {} }
+
+pub fn Table.add(edit self, exponents: [u32]) -> TermId {
+  from exponents
+
+  start = @powers.size
+  for variable, exponent in exponents {
+    if exponent > 0 { @powers.push(Power { variable: u32(variable), exponent }) }
+  }
+
+  @variable_count = exponents.size
+  @rows.push(Row { exponents, powers: Span(start, @powers.size), hash: hash(@powers[start..]) })
+  u32(@rows.size - 1)
+}
+
+pub fn Table.powers_of(self, term: TermId) -> [Power] { @rows[term].powers.of(@powers) }
+
+pub fn Table.exponent(self, term: TermId, variable: u32) -> u32 { @rows[term].exponents[variable] }
+
+pub fn Table.hash_of(self, term: TermId) -> u64 { @rows[term].hash }
+
+pub fn Table.is_divisible(self, term: TermId, divisor: [Power]) -> Bool {
+  divisor.all(power => @exponent(term, power.variable) >= power.exponent)
+}
+
+// Whether a / b is c / d.
+pub fn Table.are_in_proportion(self, a: TermId, b: TermId, c: TermId, d: TermId) -> Bool {
+  [a, b, c, d].all(term => @powers_of(term).all(Power { variable, .. } => {
+    Int(@exponent(a, variable)) - @exponent(b, variable)
+      == Int(@exponent(c, variable)) - @exponent(d, variable)
+  }))
 }
 
 // A hash that's only used to guide the search, so a collision can't make a plan wrong. A product's
 // hash is the sum of its factors' hashes.
 pub fn hash(powers: [Power]) -> u64 {
   var total: u64 = 0
-  for power in powers {
-    total = total +% u64(power.exponent) *% scramble(u64(power.variable) + 1)
-  }
-
+  for power in powers { total = total +% power.hash() }
   total
 }
+
+pub fn Power.hash(self) -> u64 { u64(@exponent) *% scramble(u64(@variable) + 1) }
 
 // This is the SplitMix64 finalizer.
 pub fn scramble(seed: u64) -> u64 {

@@ -2,29 +2,49 @@
 
 import ./chains
 import ./coefficient { Coefficient }
-import ./monomial { Power }
+import ./monomial { Power, Table }
 import ./nesting { BracketId, Nesting, Product }
 import ./numbers { Numbers }
 import ./steps { Draft, Slot }
-import ./sums
+import ./sums { Addend }
 import ./terms { Term }
 import ./writer { Signed, Writer }
 
 type NestedWriter<T: Coefficient> {
+  nested: read Nesting,
+  pool: read Numbers<T>,
   writer: Writer<T>,
-  pool: Numbers<T>,
+  written: List<Signed?>,  // There's one for each BracketId.
   powers: Map<Power, Slot> = Map(),
-  written: Map<BracketId, Signed> = Map(),
+  factors: List<Slot> = [],
 }
 
-pub fn plan<T: Coefficient>(polynomials: [List<Term<T>>], method: nesting.Method) -> Draft<T> {
-  var pool = Numbers<T>.new()
-  collected = polynomials.map(each => sums.from_terms(terms.collect(each), edit pool))
-  nested = nesting.nest(collected, method, edit pool)
+// Returns the cheaper of the two methods' plans. The terms have to be in standard order.
+pub fn plan<T: Coefficient>(polynomials: [List<Term<T>>]) -> Draft<T> {
+  var pool = Numbers<T>.new(), table = Table(), collected = List<List<Addend>>()
+  for polynomial in polynomials {
+    var addends = List<Addend>()
+    for (coefficient, at) in terms.collected_coefficients(polynomial) {
+      addends.push(Addend {
+        term: table.add(polynomial[at].exponents),
+        scalar: pool.scalar(coefficient),
+      })
+    }
 
-  var out = NestedWriter { writer: Writer<T>.new(), pool }
-  out.write_powers(nested)
-  out.write_brackets(nested)
+    collected.push(addends)
+  }
+
+  searched = nesting.nest(table, collected, :search, edit pool)
+  plain = nesting.nest(table, collected, :plain_horner, edit pool)
+  if searched == plain { return write(searched, pool) }
+  steps.cheaper(write(searched, pool), write(plain, pool))
+}
+
+fn write<T: Coefficient>(nested: Nesting, pool: Numbers<T>) -> Draft<T> {
+  written = List<Signed?>.filled(nested.brackets.size, none)
+  var out = NestedWriter { nested, pool, writer: Writer<T>.new(), written }
+  out.write_powers()
+  out.write_brackets()
   results = nested.outputs.map(output => {
     if output is some(product) { out.write_product(product) } else { out.writer.sum([]) }
   })
@@ -33,15 +53,15 @@ pub fn plan<T: Coefficient>(polynomials: [List<Term<T>>], method: nesting.Method
 }
 
 // Each variable gets one chain of powers, for all of the outputs together.
-fn NestedWriter.write_powers(edit self, nested: Nesting) {
-  needed = nested.powers().sorted_by(power => power.variable)
+fn NestedWriter.write_powers(edit self) {
+  needed = Set.of(@nested.powers).keys().sorted_by(power => power.variable)
   for powers in needed.chunks_by(power => power.variable) {
     variable = powers[0].variable
     @powers[Power { variable, exponent: 1 }] = @writer.variable(variable)
-    for link in chains.chain(powers.map(power => power.exponent)) {
-      left = @slot_of(Power { variable, exponent: link.left })
-      right = @slot_of(Power { variable, exponent: link.right })
-      @powers[Power { variable, exponent: link.exponent() }] = @writer.multiply(left, right)
+    for link in chains.chain(powers.map(power => Int(power.exponent))) {
+      left = @slot_of(Power { variable, exponent: u32(link.left) })
+      right = @slot_of(Power { variable, exponent: u32(link.right) })
+      @powers[Power { variable, exponent: u32(link.exponent()) }] = @writer.multiply(left, right)
     }
   }
 }
@@ -50,23 +70,27 @@ fn NestedWriter.slot_of(self, power: Power) -> Slot {
   @powers.get(power) else panic("a power is written before it's used")
 }
 
-fn NestedWriter.write_brackets(edit self, nested: Nesting) {
+fn NestedWriter.write_brackets(edit self) {
   // An output such as -x(a - b) would end with a negation, which x(b - a) doesn't need.
   var turned = Set<BracketId>()
-  for output in nested.outputs {
-    if output is some(product) and product.common.scalar.is_negative {
-      if product.brackets.first() is some(id) { turned.add(id) }
+  for output in @nested.outputs {
+    if output is some(product) and product.scalar.is_negative {
+      if product.brackets[0] is some(id) { turned.add(id) }
     }
   }
 
   // Smaller brackets go first, since larger ones use them.
-  ids = List.filled_by(nested.brackets.size, id => id)
-  for id in ids.sorted_by(id => nested.brackets[id].term_count) {
-    addends = nested.brackets[id].products.map(product => {
-      @write_product(product).negated_if(turned.has(id))
-    })
+  var ids = List.filled_by(@nested.brackets.size, id => u32(id)), addends = List<Signed>()
+  ids.sort_by_int(id => @nested.brackets[id].term_count)
+  for id in ids {
+    is_turned = turned.has(id)
+    products = @nested.brackets[id].products
+    addends.clear()
+    for at in products.start..products.end {
+      addends.push(@write_product(@nested.products[at]).negated_if(is_turned))
+    }
 
-    @written[id] = @writer.sum(addends).negated_if(turned.has(id))
+    @written[id] = @writer.sum(addends).negated_if(is_turned)
   }
 }
 
@@ -74,18 +98,20 @@ fn NestedWriter.write_brackets(edit self, nested: Nesting) {
 // last variable down, since Horner's rule tends to pull out the first ones and leave the same
 // tails.
 fn NestedWriter.write_product(edit self, product: Product) -> Signed {
-  scalar = product.common.scalar
-  var factors = product.common.powers.reversed().map(power => @slot_of(power))
+  scalar = product.scalar
   var is_negative = scalar.is_negative
+  @factors.clear()
+  for power in reverse product.powers.of(@nested.powers) { @factors.push(@slot_of(power)) }
   for id in product.brackets {
-    bracket = @written.get(id) else panic("a bracket is written before those that hold it")
-    factors.push(bracket.slot)
+    bracket =
+      @written[id else continue] else panic("a bracket is written before those that hold it")
+    @factors.push(bracket.slot)
     is_negative = is_negative != bracket.is_negative
   }
 
   if scalar.magnitude != numbers.one {
-    factors.push(@writer.constant(@pool.value(scalar.magnitude)))
+    @factors.push(@writer.constant(@pool.value(scalar.magnitude)))
   }
 
-  Signed { slot: @writer.product(factors), is_negative }
+  Signed { slot: @writer.product(@factors), is_negative }
 }

@@ -1,111 +1,145 @@
 // Factors sums into nested brackets. A bracket that turns up twice is only factored once.
 
 import ./coefficient { Coefficient }
-import ./monomial { Power }
-import ./numbers { Numbers }
-import ./splits
-import ./sums { Addend, Sum }
+import ./monomial { Power, Table }
+import ./numbers { Numbers, Scalar }
+import ./span { Span }
+import ./splits { Searcher, Split }
+import ./sums { Addend, Sum, Workspace }
 
-pub type BracketId = Size
+pub type BracketId = u32
 
-// A common factor, times some brackets.
-pub data Product { common: Addend, brackets: List<BracketId> }
+// A number, times some powers and up to two brackets.
+pub data Product { scalar: Scalar, powers: Span, brackets: [BracketId?; 2] }
 
 // A sum of products. Any bracket inside it has fewer terms than it does.
-pub data Bracket { term_count: Size, products: List<Product> }
+pub data Bracket { term_count: Size, products: Span }
 
 // An output is none if its polynomial is 0.
-pub data Nesting { brackets: List<Bracket>, outputs: List<Product?> }
-
-// Returns each power that some product has as a factor.
-pub fn Nesting.powers(self) -> List<Power> {
-  var powers = Set<Power>()
-  for output in @outputs {
-    if output is some(product) { powers.extend(product.common.powers) }
-  }
-
-  for bracket in @brackets {
-    for product in bracket.products { powers.extend(product.common.powers) }
-  }
-
-  powers.keys()
+pub data Nesting {
+  powers: List<Power> = [],
+  products: List<Product> = [],
+  brackets: List<Bracket> = [],
+  outputs: List<Product?> = [],
 }
 
 // A search judges each sum by itself, so it can miss the brackets that the plain Horner rule would
 // have shared among many, as it does the minors of a determinant. So both are worth trying.
 pub type Method = plain_horner | search
 
-// A sum that's still to be factored, and the size of the last one around it that was searched.
+// A bracket's sum, and the size of the last one around it that was searched.
 data Job { sum: Sum, searched_size: Size? }
 
 // A list of jobs stands in for recursion, since the depth can be as great as the degree.
 type Nester {
   method: Method,
-  ids: Map<Sum, BracketId> = Map(),
+  work: Workspace,
+  searcher: Searcher,
+  jobs: List<Job> = [],  // There's one for each BracketId.
+  ids: Map<u64, BracketId> = Map(),
   hashes: Set<u64> = Set(),
-  jobs: Deque<Job> = Deque(),
+  nested: Nesting = Nesting {},
 }
 
 pub fn nest<T: Coefficient>(
-  take polynomials: List<Sum>,
+  table: Table,
+  polynomials: [List<Addend>],
   method: Method,
   edit pool: Numbers<T>,
 ) -> Nesting {
-  var nester = Nester { method }, outputs = List<Product?>(), brackets = List<Bracket>()
-  for sum in take polynomials {
-    outputs.push(if sum.is_empty() { none } else { nester.product(sum, none) })
+  var nester = Nester { method, work: Workspace(table), searcher: Searcher(table) }
+  for addends in polynomials {
+    sum = nester.work.add(addends, [])
+    output = if addends.is_empty() { none } else { nester.product(sum, none) }
+    nester.nested.outputs.push(output)
   }
 
-  // Jobs wait in the order of their ids.
-  while nester.jobs.pop_front() is some(job) { brackets.push(nester.factor(job, edit pool)) }
-  Nesting { brackets, outputs }
+  var groups = List<Sum>()
+  while nester.nested.brackets.size < nester.jobs.size {
+    nester.factor(nester.jobs[nester.nested.brackets.size], edit groups, edit pool)
+  }
+
+  nester.nested
 }
 
 // A search takes far longer than the plain Horner rule, and one that's repeated on nearly the same
 // terms seldom finds more. So the next waits until an eighth of them have gone.
 fn Job.is_worth_searching(self) -> Bool {
   searched = @searched_size else return true
-  @sum.size <= searched - searched / 8
+  @sum.size() <= searched - searched / 8
 }
 
-fn Nester.factor<T: Coefficient>(edit self, take whole: Job, edit pool: Numbers<T>) -> Bracket {
-  term_count = whole.sum.size
-  var job = take whole, products = List<Product>()
-  while @method == :search and splits.repeated_variables(job.sum).first() is some(commonest) {
-    split = if job.is_worth_searching() {
-      job.searched_size = job.sum.size
-      splits.best(job.sum, @hashes, edit pool)
-    } else {
-      splits.by_variable(replace(edit job.sum, []), commonest)
+fn Nester.factor<T: Coefficient>(
+  edit self,
+  job: Job,
+  edit groups: List<Sum>,
+  edit pool: Numbers<T>,
+) {
+  start = @nested.products.size
+  match @method {
+    :plain_horner => @work.horner_groups(job.sum, edit groups)
+    :search => {
+      rest = @pull_out_best(job, edit pool)
+      groups.clear()
+      @work.add_coefficient_groups(rest, edit groups)
     }
-
-    if split.bracket is some(bracket) {
-      job.searched_size = none  // Where there was one bracket, there are often more.
-      var product = @product(split.group, none)
-      product.brackets.push(@bracket(bracket, none))
-      products.push(product)
-    } else {
-      products.push(@product(split.group, job.searched_size))
-    }
-
-    job.sum = split.rest
   }
 
-  for group in sums.horner_groups(job.sum) { products.push(@product(group, none)) }
-  Bracket { term_count, products }
+  for group in groups {
+    product = @product(group, none)
+    @nested.products.push(product)
+  }
+
+  @nested.brackets.push(Bracket {
+    term_count: job.sum.size(),
+    products: Span(start, @nested.products.size),
+  })
 }
 
-fn Nester.product(edit self, take group: Sum, searched_size: Size?) -> Product {
-  var inside = take group
-  common = sums.pull_common_factor(edit inside)
-  Product { common, brackets: if inside.size > 1 { [@bracket(inside, searched_size)] } else { [] } }
+// Adds a product for each thing that it pulls out, until no variable repeats, and returns the rest.
+fn Nester.pull_out_best<T: Coefficient>(edit self, whole: Job, edit pool: Numbers<T>) -> Sum {
+  var job = whole
+  loop {
+    @work.count_variables(edit job.sum)
+    commonest = @work.commonest_variable() else return job.sum
+    split = if job.is_worth_searching() {
+      job.searched_size = job.sum.size()
+      @searcher.take_best(edit @work, edit job.sum, @hashes, edit pool)
+    } else {
+      Split { group: @work.take_variable(edit job.sum, commonest) }
+    }
+
+    // Where there was one bracket, there are often more.
+    if split.bracket is not none { job.searched_size = none }
+    var product = @product(split.group, job.searched_size)
+    if split.bracket is some(bracket) { product.brackets[1] = @bracket(bracket, none) }
+    @nested.products.push(product)
+  }
 }
 
-fn Nester.bracket(edit self, take sum: Sum, searched_size: Size?) -> BracketId {
-  if @ids.get(sum) is some(id) { return id }
-  id = @ids.size
-  @ids[sum] = id
-  @hashes.add(sums.hash(sum))
-  @jobs.push_back(Job { sum, searched_size })
+fn Nester.product(edit self, group: Sum, searched_size: Size?) -> Product {
+  var inside = group
+  scalar = @work.pull_common_factor(edit inside)
+  start = @nested.powers.size
+  @nested.powers.extend(@work.common)
+  bracket = if group.size() > 1 { @bracket(inside, searched_size) } else { none }
+  Product { scalar, powers: Span(start, @nested.powers.size), brackets: [bracket, none] }
+}
+
+fn Nester.bracket(edit self, inside: Sum, searched_size: Size?) -> BracketId {
+  var sum = inside
+  hash = @work.hash(edit sum)
+
+  // If different sums have the same hash, the later one is listed under the next free number.
+  var key = hash
+  while @ids.get(key) is some(id) {
+    if @work.are_equal(@jobs[id].sum, sum) { return id }
+    key = key +% 1
+  }
+
+  id = u32(@jobs.size)
+  @ids[key] = id
+  @hashes.add(hash)
+  @jobs.push(Job { sum, searched_size })
   id
 }

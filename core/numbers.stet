@@ -3,14 +3,26 @@
 
 import ./coefficient { Coefficient, is_one, split_sign }
 
-pub type NumberId = Size
+pub type NumberId = u32
 
 pub const one: NumberId = 0
 
 // A number's sign is kept beside its id, so that 3 and -3 are seen to have a factor in common.
-pub data Scalar { is_negative: Bool, magnitude: NumberId }
+pub data Scalar { magnitude: NumberId, is_negative: Bool }
 
-pub type Numbers<T: Coefficient> { values: List<T>, ids: Map<T.Identity, NumberId> }
+pub type RatioId = Size
+
+// A ratio that was worked out lately. A pair of ids can only be remembered in one place.
+data RecentRatio { a: NumberId = one, b: NumberId = one, ratio: RatioId = 0 }
+
+const recent_count = 1024
+
+pub type Numbers<T: Coefficient> {
+  values: List<T>,
+  ids: Map<T.Identity, NumberId>,
+  ratios: Map<(T.Identity, T.Identity), RatioId> = Map(),
+  recent: List<RecentRatio> = [],
+}
 
 pub fn Numbers.new() -> Numbers<T> {
   Numbers { values: [T.one()], ids: Map.of_pairs([(T.one().identity(), one)]) }
@@ -20,13 +32,19 @@ pub fn Numbers.value(self, id: NumberId) -> T { @values[id] }
 
 pub fn Numbers.scalar(edit self, number: T) -> Scalar {
   (is_negative, value) = split_sign(number)
-  magnitude = @ids.get_or_insert(value.identity(), @values.size)
+  magnitude = @ids.get_or_insert(value.identity(), u32(@values.size))
   if magnitude == @values.size { @values.push(value) }
   Scalar { is_negative, magnitude }
 }
 
 pub fn Numbers.common_factor(edit self, a: NumberId, b: NumberId) -> NumberId {
   if a == b { a } else { @scalar(@values[a].common_factor(@values[b])).magnitude }
+}
+
+// A number that can't even be divided by itself or by 1, as most floats can't, has no factors.
+pub fn Numbers.has_factors(self, id: NumberId) -> Bool {
+  value = @values[id]
+  value.exact_quotient(value) is not none or value.exact_quotient(@values[one]) is not none
 }
 
 // Returns none if the divisor isn't known to go into the number exactly.
@@ -39,16 +57,42 @@ pub fn Numbers.quotient(edit self, number: Scalar, divisor: Scalar) -> Scalar? {
   Scalar { is_negative: is_negative != exact.is_negative, magnitude: exact.magnitude }
 }
 
-// Identifies the ratio a : b. It makes no new ids, since most ratios are only seen once.
-pub fn Numbers.ratio(self, a: NumberId, b: NumberId) -> (T.Identity, T.Identity) {
-  if a == b { return (@values[one].identity(), @values[one].identity()) }
+// Call this before each batch of ratios. Their ids can only be compared within a batch, since most
+// ratios are only seen once, and would pile up.
+pub fn Numbers.start_ratios(edit self) {
+  if 0 < @ratios.size <= recent_count { return }
 
-  factor = @values[a].common_factor(@values[b])
+  @ratios.clear()
+  @ratios[(T.one().identity(), T.one().identity())] = 0
+  @recent = List.filled(recent_count, RecentRatio {})
+}
+
+// Identifies the ratio a : b.
+pub inline fn Numbers.ratio(edit self, a: NumberId, b: NumberId) -> RatioId {
+  place = (33 * Int(a) + b) % recent_count
+  if @recent[place].a != a or @recent[place].b != b {
+    ratio = @work_out_ratio(a, b)
+    @recent[place] = RecentRatio { a, b, ratio }
+  }
+
+  @recent[place].ratio
+}
+
+fn Numbers.work_out_ratio(edit self, a: NumberId, b: NumberId) -> RatioId {
+  if a == b {
+    0
+  } else {
+    @ratios.get_or_insert(lowest_terms(@values[a], @values[b]), @ratios.size)
+  }
+}
+
+fn lowest_terms<T: Coefficient>(a: T, b: T) -> (T.Identity, T.Identity) {
+  factor = a.common_factor(b)
   if not is_one(factor)
-      and @values[a].exact_quotient(factor) is some(left)
-      and @values[b].exact_quotient(factor) is some(right) {
+      and a.exact_quotient(factor) is some(left)
+      and b.exact_quotient(factor) is some(right) {
     return (left.identity(), right.identity())
   }
 
-  (@values[a].identity(), @values[b].identity())
+  (a.identity(), b.identity())
 }

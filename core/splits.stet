@@ -2,126 +2,174 @@
 // plain Horner rule, and counting the operations that result. Counting only what a candidate saves
 // at once would favor those that spoil larger savings later.
 
-import ./brackets
+import parallel
+import ./brackets { Division }
 import ./coefficient { Coefficient }
-import ./monomial
+import ./monomial { Table }
 import ./numbers { NumberId, Numbers }
 import ./steps { Counts }
-import ./sums { Addend, Sum }
+import ./sums { Sum, Workspace }
 
 // How many candidates of each kind are judged. More than this seldom finds a better plan.
 const variable_candidates = 4
 const coefficient_candidates = 2
 
-// A sum, written as bracket * group + rest. With no bracket, it's group + rest, and the group's
-// addends have a common factor.
-pub data Split { bracket: Sum? = none, group: Sum, rest: Sum }
+// Candidates are judged on several cores if they have this many addends in all.
+const min_shared_addends = 200
 
-// `planned` has the hashes of the brackets that the plan already has, which cost nothing more.
-pub fn best<T: Coefficient>(sum: Sum, planned: Set<u64>, edit pool: Numbers<T>) -> Split {
-  var candidates = List<Split>()
-  for variable in repeated_variables(sum).first_items(variable_candidates) {
-    candidates.push(by_variable(sum, variable))
-  }
+type Candidate = variable(u32) | magnitude(NumberId) | division(Division)
 
-  for magnitude in repeated_magnitudes(sum).first_items(coefficient_candidates) {
-    candidates.push(split_where(sum, addend => addend.scalar.magnitude == magnitude))
-  }
+// What's been taken out of a sum, which is bracket * group. With no bracket, the group's addends
+// have a common factor.
+pub data Split { group: Sum, bracket: Sum? = none }
 
-  for division in take brackets.find(sum, edit pool) {
-    brackets.Division { divisor, quotient, remainder } = take division
-    candidates.push(Split { bracket: divisor, group: quotient, rest: remainder })
-  }
+// Its parts are only kept from one search to the next for their memory.
+pub type Searcher { work: Workspace, magnitudes: Map<NumberId, Int> = Map(), estimate: Estimate }
 
-  if candidates.size == 1 { return candidates.remove(0) }
-  costs = candidates.map(split => estimate(split, planned))
-  candidates.remove(costs.find_min_by(cost => cost) else panic("the sum repeats a variable"))
+pub fn Searcher.new(table: read Table) -> Searcher {
+  Searcher { work: Workspace(table), estimate: Estimate(table) }
 }
 
-pub fn by_variable(take sum: Sum, variable: Size) -> Split {
-  split_where(sum, addend => monomial.has_variable(addend.powers, variable))
-}
+// Takes the best split out of a sum, whose variables have just been counted. `planned` has the
+// hashes of the brackets that the plan already has, which cost nothing more.
+pub fn Searcher.take_best<T: Coefficient>(
+  edit self,
+  edit work: Workspace,
+  edit sum: Sum,
+  planned: Set<u64>,
+  edit pool: Numbers<T>,
+) -> Split {
+  @work.clear()
+  whole = @work.add_copy(work, sum)
 
-fn split_where(take sum: Sum, matches: fn(Addend) -> Bool) -> Split {
-  var rest = take sum
-  group = sums.take_where(edit rest, matches)
-  Split { group, rest }
-}
-
-// Returns the variables that several addends have, commonest first.
-pub fn repeated_variables(sum: [Addend]) -> List<Size> {
-  counts = sums.variable_counts(sum)
-  var variables = List<Size>()
-  for variable, count in counts {
-    if count > 1 { variables.push(variable) }
+  var candidates = List<Candidate>()
+  for variable in work.repeated_variables().first_items(variable_candidates) {
+    candidates.push(:variable(variable))
   }
 
-  variables.sorted_by(variable => -counts[variable])
+  @magnitudes.clear()
+  for addend in work.addends_of(sum) { @magnitudes.increment(sum.scalar_of(addend).magnitude) }
+  for magnitude in repeated(@magnitudes).first_items(coefficient_candidates) {
+    candidates.push(:magnitude(magnitude))
+  }
+
+  for division in take brackets.find(edit @work, whole, @magnitudes, edit pool) {
+    candidates.push(:division(division))
+  }
+
+  best = if candidates.size == 1 { 0 } else { @find_cheapest(whole, candidates, planned) }
+  candidates[best].take_from(edit work, edit sum, @work)
 }
 
-fn repeated_magnitudes(sum: [Addend]) -> List<NumberId> {
-  var counts = Map<NumberId, Int>()
-  for addend in sum { counts.increment(addend.scalar.magnitude) }
-  counts.retain((magnitude, count) => magnitude != numbers.one and count > 1)
-  counts.entry_list().sorted_by(entry => -entry.value).map(entry => entry.key)
+fn repeated(magnitudes: Map<NumberId, Int>) -> List<NumberId> {
+  ids = magnitudes.filter_map((id, count) => if id != numbers.one and count > 1 {
+    id
+  } else {
+    none
+  })
+
+  ids.sorted_by(id => -magnitudes[id])
+}
+
+fn Searcher.find_cheapest(edit self, sum: Sum, candidates: [Candidate], planned: Set<u64>) -> Size {
+  costs = if sum.size() * candidates.size >= min_shared_addends {
+    parallel.map(candidates, candidate => {
+      var estimate = Estimate(@work.table)
+      estimate.cost_of(candidate, @work, sum, planned)
+    })
+  } else {
+    candidates.map(candidate => @estimate.cost_of(candidate, @work, sum, planned))
+  }
+
+  costs.find_min_by(cost => cost) else panic("the sum repeats a variable")
+}
+
+// `searched` is the workspace that the candidate was found in.
+fn Candidate.take_from(self, edit work: Workspace, edit sum: Sum, searched: Workspace) -> Split {
+  match self {
+    :variable(variable) => Split { group: work.take_variable(edit sum, variable) }
+    :magnitude(magnitude) => Split { group: work.take_magnitude(edit sum, magnitude) }
+    :division(Division { divisor, quotient, is_used }) => {
+      _ = work.take_where(edit sum, (at, _) => is_used[at])
+      Split { group: work.add_copy(searched, quotient), bracket: work.add_copy(searched, divisor) }
+    }
+  }
 }
 
 // The running cost of one candidate. Brackets and monomials are only charged for once.
 type Estimate {
-  planned: read Set<u64>,
+  work: Workspace,
   sums: Set<u64> = Set(),
   monomials: Set<u64> = Set(),
   waiting: List<Sum> = [],
+  groups: List<Sum> = [],
   cost: Counts = Counts { multiplications: 0, additions: 0 },
 }
 
-fn estimate(split: Split, planned: Set<u64>) -> Counts {
-  var total = Estimate { planned }
-  total.charge_product(split.group)
+fn Estimate.new(table: read Table) -> Estimate { Estimate { work: Workspace(table) } }
+
+fn Estimate.cost_of(
+  edit self,
+  candidate: Candidate,
+  searched: Workspace,
+  whole: Sum,
+  planned: Set<u64>,
+) -> Counts {
+  @work.clear()
+  @sums.clear()
+  @monomials.clear()
+  @sums.reserve(whole.size())
+  @monomials.reserve(whole.size())
+  @cost = Counts { multiplications: 0, additions: 0 }
+
+  var rest = @work.add_copy(searched, whole)
+  split = candidate.take_from(edit @work, edit rest, searched)
+  @charge_product(split.group, planned)
   if split.bracket is some(bracket) {
-    total.cost.multiplications += 1
-    total.charge_bracket(bracket)
+    @cost.multiplications += 1
+    @charge_bracket(bracket, planned)
   }
 
-  total.charge_groups(split.rest)
-  while total.waiting.pop() is some(sum) {
-    total.charge_groups(sum)
-    total.cost.additions -= 1  // A sum's first group isn't added to anything.
+  @charge_groups(rest, planned)
+  while @waiting.pop() is some(sum) {
+    @charge_groups(sum, planned)
+    @cost.additions -= 1  // A sum's first group isn't added to anything.
   }
 
-  total.cost
+  @cost
 }
 
-fn Estimate.charge_groups(edit self, take sum: Sum) {
-  for group in sums.horner_groups(sum) {
-    @charge_product(group)
-    @cost.additions += 1
-  }
+fn Estimate.charge_groups(edit self, sum: Sum, planned: Set<u64>) {
+  @work.horner_groups(sum, edit @groups)
+  @cost.additions += @groups.size
+  for at in 0..@groups.size { @charge_product(@groups[at], planned) }
 }
 
-fn Estimate.charge_product(edit self, take group: Sum) {
-  var inside = take group
-  common = sums.pull_common_factor(edit inside)
+fn Estimate.charge_product(edit self, group: Sum, planned: Set<u64>) {
+  var inside = group
+  scalar = @work.pull_common_factor(edit inside)
   factors =
-    Int(common.scalar.magnitude != numbers.one) + Int(common.powers.size > 0) + Int(inside.size > 1)
+    Int(scalar.magnitude != numbers.one) + Int(@work.common.size > 0) + Int(group.size() > 1)
 
   @cost.multiplications += max(factors - 1, 0)
-  @charge_monomial(common.powers)
-  if inside.size > 1 { @charge_bracket(inside) }
+  @charge_common_powers()
+  if group.size() > 1 { @charge_bracket(inside, planned) }
 }
 
 // A power is taken to be one multiplication away from the others in its chain.
-fn Estimate.charge_monomial(edit self, powers: [monomial.Power]) {
+fn Estimate.charge_common_powers(edit self) {
+  powers = @work.common
   if powers.size > 1 and @monomials.add(monomial.hash(powers)) {
     @cost.multiplications += powers.size - 1
   }
 
   for power in powers {
-    if power.exponent > 1 and @monomials.add(monomial.hash([power])) { @cost.multiplications += 1 }
+    if power.exponent > 1 and @monomials.add(power.hash()) { @cost.multiplications += 1 }
   }
 }
 
-fn Estimate.charge_bracket(edit self, take sum: Sum) {
-  hash = sums.hash(sum)
-  if not @planned.has(hash) and @sums.add(hash) { @waiting.push(sum) }
+fn Estimate.charge_bracket(edit self, bracket: Sum, planned: Set<u64>) {
+  var sum = bracket
+  hash = @work.hash(edit sum)
+  if not planned.has(hash) and @sums.add(hash) { @waiting.push(sum) }
 }

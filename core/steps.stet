@@ -107,6 +107,13 @@ pub fn count(steps: [Step]) -> Counts {
   }
 }
 
+// The first wins a tie.
+pub fn cheaper<T: Owned>(take first: Draft<T>, take second: Draft<T>) -> Draft<T> {
+  claim multiplications_in(result.steps) <= multiplications_in((old second).steps)
+
+  if count(first.steps) <= count(second.steps) { first } else { second }
+}
+
 // Returns what evaluating the plan once takes.
 pub fn Plan.after(self) -> Counts {
   claim result.multiplications == multiplications_in(@steps)

@@ -22,21 +22,32 @@ pub fn in_standard_order<T: Coefficient>(terms: [Term<T>]) -> List<Term<T>> {
 // Returns the terms in standard order, with like terms added up and zeros left out. Like terms
 // stay apart if adding them would round or overflow.
 pub fn collect<T: Coefficient>(terms: [Term<T>]) -> List<Term<T>> {
-  sorted = in_standard_order(terms.filter(term => not is_zero(term.coefficient)))
-  var collected = List<Term<T>>()
-  for alike in sorted.chunks_by(term => term.exponents[..]) {
-    match exact_total(alike) {
-      some(total) => if not is_zero(total) { collected.push(Term(total, alike[0].exponents)) }
-      none => collected.extend(alike)
+  sorted = in_standard_order(terms)
+  collected_coefficients(sorted).map(((total, at)) => Term(total, sorted[at].exponents))
+}
+
+// Collects terms that are in standard order, without copying their exponents. It returns each
+// coefficient with the position of a term that has them.
+pub fn collected_coefficients<T: Coefficient>(sorted: [Term<T>]) -> List<(T, Size)> {
+  var collected = List<(T, Size)>(), start = 0
+  for at, term in sorted {
+    if not is_zero(term.coefficient) { collected.push((term.coefficient, at)) }
+    if sorted.get(at + 1) is some(next) and next.exponents == term.exponents { continue }
+
+    if collected.size - start > 1 and exact_total(collected[start..]) is some(total) {
+      collected.truncate(start)
+      if not is_zero(total) { collected.push((total, at)) }
     }
+
+    start = collected.size
   }
 
   collected
 }
 
-fn exact_total<T: Coefficient>(terms: [Term<T>]) -> T? {
-  var total = terms[0].coefficient
-  for term in terms[1..] { total = try total.exact_sum(term.coefficient) }
+fn exact_total<T: Coefficient>(alike: [(T, Size)]) -> T? {
+  var total = alike[0].0
+  for (coefficient, _) in alike[1..] { total = try total.exact_sum(coefficient) }
   total
 }
 
