@@ -1,5 +1,6 @@
 // Products of powers, such as x²z. They're sparse, since most terms use few of the variables.
 
+import ./digits { Digits }
 import ./span { Span }
 
 pub data Power { variable: u32, exponent: u32 }
@@ -50,6 +51,7 @@ pub type Table {
   pub readonly variable_count: Size = 0,
   rows: List<Row> = [],
   powers: List<Power> = [],
+  digits: List<Digits> = [],  // It has only those that fit.
 }
 
 data Row { exponents: [u32], powers: Span, hash: u64 }
@@ -66,6 +68,7 @@ pub fn Table.add(edit self, exponents: [u32]) -> TermId {
     if exponent > 0 { @powers.push(Power { variable: u32(variable), exponent }) }
   }
 
+  if Digits.of(@powers[start..]) is some(packed) { @digits.push(packed) }
   @variable_count = exponents.size
   @rows.push(Row { exponents, powers: Span(start, @powers.size), hash: hash(@powers[start..]) })
   u32(@rows.size - 1)
@@ -76,6 +79,11 @@ pub fn Table.powers_of(self, term: TermId) -> [Power] { @rows[term].powers.of(@p
 pub fn Table.exponent(self, term: TermId, variable: u32) -> u32 { @rows[term].exponents[variable] }
 
 pub fn Table.hash_of(self, term: TermId) -> u64 { @rows[term].hash }
+
+pub fn Table.fits_in_digits(self) -> Bool { @digits.size == @rows.size }
+
+// This is only for a table that `fits_in_digits`.
+pub fn Table.digits_of(self, term: TermId) -> Digits { @digits[term] }
 
 pub fn Table.is_divisible(self, term: TermId, divisor: [Power]) -> Bool {
   divisor.all(power => @exponent(term, power.variable) >= power.exponent)

@@ -5,8 +5,10 @@
 import parallel
 import ./brackets { Division }
 import ./coefficient { Coefficient }
+import ./estimates
 import ./monomial { Table }
 import ./numbers { NumberId, Numbers }
+import ./packed_estimates
 import ./steps { Counts }
 import ./sums { Sum, Workspace }
 
@@ -24,10 +26,10 @@ type Candidate = variable(u32) | magnitude(NumberId) | division(Division)
 pub data Split { group: Sum, bracket: Sum? = none }
 
 // Its parts are only kept from one search to the next for their memory.
-pub type Searcher { work: Workspace, magnitudes: Map<NumberId, Int> = Map(), estimate: Estimate }
+pub type Searcher { work: Workspace, magnitudes: Map<NumberId, Int> = Map(), judge: Judge }
 
 pub fn Searcher.new(table: read Table) -> Searcher {
-  Searcher { work: Workspace(table), estimate: Estimate(table) }
+  Searcher { work: Workspace(table), judge: Judge(table) }
 }
 
 // Takes the best split out of a sum, whose variables have just been counted. `planned` has the
@@ -74,11 +76,11 @@ fn repeated(magnitudes: Map<NumberId, Int>) -> List<NumberId> {
 fn Searcher.find_cheapest(edit self, sum: Sum, candidates: [Candidate], planned: Set<u64>) -> Size {
   costs = if sum.size() * candidates.size >= min_shared_addends {
     parallel.map(candidates, candidate => {
-      var estimate = Estimate(@work.table)
-      estimate.cost_of(candidate, @work, sum, planned)
+      var judge = Judge(@work.table)
+      judge.cost_of(candidate, @work, sum, planned)
     })
   } else {
-    candidates.map(candidate => @estimate.cost_of(candidate, @work, sum, planned))
+    candidates.map(candidate => @judge.cost_of(candidate, @work, sum, planned))
   }
 
   costs.find_min_by(cost => cost) else panic("the sum repeats a variable")
@@ -96,19 +98,15 @@ fn Candidate.take_from(self, edit work: Workspace, edit sum: Sum, searched: Work
   }
 }
 
-// The running cost of one candidate. Brackets and monomials are only charged for once.
-type Estimate {
+type Judge {
   work: Workspace,
-  sums: Set<u64> = Set(),
-  monomials: Set<u64> = Set(),
-  waiting: List<Sum> = [],
-  groups: List<Sum> = [],
-  cost: Counts = Counts { multiplications: 0, additions: 0 },
+  general: estimates.Estimate = estimates.Estimate(),
+  packed: packed_estimates.Estimate = packed_estimates.Estimate(),
 }
 
-fn Estimate.new(table: read Table) -> Estimate { Estimate { work: Workspace(table) } }
+fn Judge.new(table: read Table) -> Judge { Judge { work: Workspace(table) } }
 
-fn Estimate.cost_of(
+fn Judge.cost_of(
   edit self,
   candidate: Candidate,
   searched: Workspace,
@@ -116,60 +114,8 @@ fn Estimate.cost_of(
   planned: Set<u64>,
 ) -> Counts {
   @work.clear()
-  @sums.clear()
-  @monomials.clear()
-  @sums.reserve(whole.size())
-  @monomials.reserve(whole.size())
-  @cost = Counts { multiplications: 0, additions: 0 }
-
   var rest = @work.add_copy(searched, whole)
   split = candidate.take_from(edit @work, edit rest, searched)
-  @charge_product(split.group, planned)
-  if split.bracket is some(bracket) {
-    @cost.multiplications += 1
-    @charge_bracket(bracket, planned)
-  }
-
-  @charge_groups(rest, planned)
-  while @waiting.pop() is some(sum) {
-    @charge_groups(sum, planned)
-    @cost.additions -= 1  // A sum's first group isn't added to anything.
-  }
-
-  @cost
-}
-
-fn Estimate.charge_groups(edit self, sum: Sum, planned: Set<u64>) {
-  @work.horner_groups(sum, edit @groups)
-  @cost.additions += @groups.size
-  for at in 0..@groups.size { @charge_product(@groups[at], planned) }
-}
-
-fn Estimate.charge_product(edit self, group: Sum, planned: Set<u64>) {
-  var inside = group
-  scalar = @work.pull_common_factor(edit inside)
-  factors =
-    Int(scalar.magnitude != numbers.one) + Int(@work.common.size > 0) + Int(group.size() > 1)
-
-  @cost.multiplications += max(factors - 1, 0)
-  @charge_common_powers()
-  if group.size() > 1 { @charge_bracket(inside, planned) }
-}
-
-// A power is taken to be one multiplication away from the others in its chain.
-fn Estimate.charge_common_powers(edit self) {
-  powers = @work.common
-  if powers.size > 1 and @monomials.add(monomial.hash(powers)) {
-    @cost.multiplications += powers.size - 1
-  }
-
-  for power in powers {
-    if power.exponent > 1 and @monomials.add(power.hash()) { @cost.multiplications += 1 }
-  }
-}
-
-fn Estimate.charge_bracket(edit self, bracket: Sum, planned: Set<u64>) {
-  var sum = bracket
-  hash = @work.hash(edit sum)
-  if not planned.has(hash) and @sums.add(hash) { @waiting.push(sum) }
+  if @work.table.fits_in_digits() { return @packed.cost_of(@work, split, rest, planned) }
+  @general.cost_of(edit @work, split, rest, planned)
 }

@@ -3,7 +3,8 @@
 // A sum is a run of addends in a Workspace. Splitting it only reorders that run, and dividing it
 // only changes what the Sum says about it, so neither allocates.
 
-import ./monomial { Power, Table, TermId, scramble }
+import ./hashes
+import ./monomial { Power, Table, TermId }
 import ./numbers { NumberId, Scalar }
 import ./span { Span }
 
@@ -151,18 +152,28 @@ pub inline fn Workspace.take_where(
 ) -> Sum {
   @spare.grow_to(sum.size(), @addends[0])
   edit addends = @addends[sum.addends.start..sum.addends.end]
+  sum.take_first(move_to_front(edit addends, edit @spare, matches))
+}
 
-  // Each addend is written to both sides, since a branch couldn't be predicted.
+// Returns how many items match. Those keep their order, and so do the others.
+pub inline fn move_to_front<T: Plain>(
+  edit items: [T],
+  edit spare: [T],
+  matches: fn(Size, T) -> Bool,
+) -> Size {
+  require spare.size >= items.size
+
+  // Each item is written to both sides, since a branch couldn't be predicted.
   var taken = 0
-  for at in 0..addends.size {
-    addend = copy addends[at]
-    addends[taken] = addend
-    @spare[at - taken] = addend
-    taken += Int(matches(at, addend))
+  for at in 0..items.size {
+    item = copy items[at]
+    items[taken] = item
+    spare[at - taken] = item
+    taken += Int(matches(at, item))
   }
 
-  for at in taken..addends.size { addends[at] = @spare[at - taken] }
-  sum.take_first(taken)
+  for at in taken..items.size { items[at] = spare[at - taken] }
+  taken
 }
 
 // Removes the addends that have the variable, and returns them.
@@ -292,39 +303,19 @@ pub fn Workspace.take_magnitude(edit self, edit sum: Sum, magnitude: NumberId) -
   @take_where(edit sum, (_, addend) => addend.scalar.magnitude == magnitude)
 }
 
-// Like a monomial's hash, this only guides the search. It leaves out any leading 1, so the search
-// takes 1 + x + y to be free if x + y is.
 pub fn Workspace.hash(self, edit sum: Sum) -> u64 {
-  whole = sum.shape_hash else @shape_hash_of_first(sum, sum.size())
-  sum.shape_hash = whole
-
+  if sum.shape_hash is none { sum.shape_hash = @shape_hash_of_first(sum, sum.size()) }
   addends = @addends_of(sum)
-  leading_ones = addends.find_where(addend => {
-    @table.hash_of(addend.term) != sum.divisor_hash
-      or sum.scalar_of(addend) != Scalar { magnitude: numbers.one, is_negative: false }
-  }) else return 0
-
-  last = addends[addends.size - 1]
-  last_hash =
-    (@table.hash_of(last.term) -% sum.divisor_hash) +% u64(sum.scalar_of(last).is_negative)
-  (whole -% @shape_hash_of_first(sum, leading_ones)) +% scramble(last_hash)
+  hashes.of_sum(addends.size, sum.shape_hash, at => @for_hashing(sum, addends[at]))
 }
 
-// Hashes how each of the first few addends differs from the last. Dividing the sum by a monomial or
-// by -1 doesn't change that, and nor does dropping earlier addends.
-inline fn Workspace.shape_hash_of_first(self, sum: Sum, count: Size) -> u64 {
+fn Workspace.shape_hash_of_first(self, sum: Sum, count: Size) -> u64 {
   addends = @addends_of(sum)
-  last = addends[addends.size - 1]
-  last_hash = @table.hash_of(last.term)
-  var total: u64 = 0
-  for at, addend in addends[..count] {
-    signs_differ = addend.scalar.is_negative != last.scalar.is_negative
-    scalar = 2 * u64(sum.scalar_of(addend).magnitude) + u64(signs_differ)
-    distance = u64(addends.size - at) <<% 33
-    total = total +% scramble((@table.hash_of(addend.term) -% last_hash) +% (distance | scalar))
-  }
+  hashes.of_shape(count, addends.size, at => @for_hashing(sum, addends[at]))
+}
 
-  total
+inline fn Workspace.for_hashing(self, sum: Sum, addend: Addend) -> (u64, Scalar) {
+  (@table.hash_of(addend.term) -% sum.divisor_hash, sum.scalar_of(addend))
 }
 
 // Whether two sums are equal, given that each has had its common factor pulled out. The earlier one
