@@ -74,9 +74,15 @@ fn cheapest_plan<T: Coefficient>(variable_count: Size, polynomials: [List<Term<T
   claim steps.multiplications_in(result.steps) <= baseline.of_all(polynomials)
   claim result.before.multiplications == baseline.of_all(polynomials)
 
+  before = one_by_one.count(polynomials)
+  var found = nested.plan(polynomials)
+  multiplications = steps.count(found.steps).multiplications
+  clearly_wins = multiplications <= before.multiplications
+    and polynomials.any(each => multiplications < one_by_one.least_multiplications(each))
+
   // Factoring can lose. For instance, x + x collects to 2x, which takes a multiplication.
-  found = steps.cheaper(nested.plan(polynomials), one_by_one.plan(polynomials))
-  steps.new_plan(variable_count, found, one_by_one.count(polynomials))
+  if not clearly_wins { found = steps.cheaper(found, one_by_one.plan(polynomials)) }
+  steps.new_plan(variable_count, found, before)
 }
 
 // Multiplies a plan back out. Each polynomial comes back as `collect` would return it.

@@ -1,87 +1,151 @@
 // Multiplies a plan back out into terms. It reads only the steps, and knows nothing of how they
 // were chosen, so it can serve as the check on the planner.
+//
+// It works down from an output, carrying the monomial that everything below is multiplied by. So
+// each term is only written once, however deeply it's nested.
 
-import ./coefficient { Coefficient, is_same }
-import ./monomial { Monomial, Power }
-import ./steps { Plan, Slot, count_uses }
-import ./terms { Term, collect }
+import ./coefficient { Coefficient, is_same, is_zero }
+import ./monomial { Power }
+import ./span { Span }
+import ./steps { Plan, Slot, Step }
+import ./terms { Term }
 
-// The sign is kept apart until the end, since the least Int can't be negated even for a moment.
-data Piece<T: Owned> { is_negative: Bool, coefficient: T, powers: Monomial }
+// The steps that are products of variables alone.
+type Monomials { spans: List<Span?>, powers: List<Power> }
 
-// Each slot's expansion, which is dropped after its last use.
-type Expansions<T: Owned> { pieces: List<List<Piece<T>>>, uses_left: List<Int> }
-
-pub fn expand<T: Coefficient>(plan: Plan<T>) -> List<List<Term<T>>> {
-  var done = Expansions<T> { pieces: [], uses_left: count_uses(plan.steps, plan.outputs) }
-  for step in plan.steps {
-    pieces: List<Piece<T>> = match step {
-      :variable(variable) => [positive(T.one(), [Power { variable: u32(variable), exponent: 1 }])]
-      :constant(index) => [positive(plan.constants[index], [])]
-      :add(a, b) => joined(done.use(a), done.use(b))
-      :subtract(a, b) => joined(done.use(a), negated(done.use(b)))
-      :multiply(a, b) => multiplied(done.use(a), done.use(b))
-      :negate(a) => negated(done.use(a))
+fn Monomials.new(steps: [Step]) -> Monomials {
+  var spans = List<Span?>.filled(steps.size, none), powers = List<Power>()
+  for slot, step in steps {
+    start = powers.size
+    if step is :variable(variable) {
+      powers.push(Power { variable: u32(variable), exponent: 1 })
+    } else if step is :multiply(a, b) and (spans[a], spans[b]) is (some(left), some(right)) {
+      powers.append(monomial.product(left.of(powers), right.of(powers)))
+    } else {
+      continue
     }
 
-    done.pieces.push(pieces)
+    spans[slot] = Span(start, powers.size)
   }
 
-  plan.outputs.map(slot => collect(done.use(slot).map(piece => piece.term(plan.variable_count))))
+  Monomials { spans, powers }
+}
+
+// A list of tasks stands in for recursion, since the depth can be as great as the degree.
+type Task =
+  | visit(Slot, Bool)  // The Bool says whether it's negated.
+  | divide_by(Span)
+  | visit_second_factor(Slot, Size)
+  | multiply_out(Size, Size)  // These are where the two factors' pieces start.
+
+// The sign is kept apart until the end, since the least Int can't be negated even for a moment.
+data Piece<T: Owned> { is_negative: Bool, term: Term<T> }
+
+type Expander<T: Coefficient> {
+  plan: read Plan<T>,
+  monomials: read Monomials,
+  exponents: List<u32>,
+  tasks: List<Task>,
+  pieces: List<Piece<T>> = [],
+}
+
+pub fn expand<T: Coefficient>(plan: Plan<T>) -> List<List<Term<T>>> {
+  monomials = Monomials(plan.steps)
+  plan.outputs.map(slot => terms.collect(terms_of(plan, monomials, slot)))
 }
 
 // Whether the plan expands to exactly these polynomials, once their like terms are collected.
 pub fn expands_to<T: Coefficient>(plan: Plan<T>, polynomials: [List<Term<T>>]) -> Bool {
-  expanded = expand(plan)
-  expanded.size == polynomials.size
-    and expanded.size.all_below(at => are_same_terms(expanded[at], collect(polynomials[at])))
-}
-
-fn are_same_terms<T: Coefficient>(a: [Term<T>], b: [Term<T>]) -> Bool {
-  a.size == b.size and a.size.all_below(at => {
-    a[at].exponents == b[at].exponents and is_same(a[at].coefficient, b[at].coefficient)
+  monomials = Monomials(plan.steps)
+  plan.outputs.size == polynomials.size and polynomials.size.all_below(at => {
+    collect_alike(terms_of(plan, monomials, plan.outputs[at]), polynomials[at])
   })
 }
 
-fn Expansions.use<T: Coefficient>(edit self, slot: Slot) -> List<Piece<T>> {
-  @uses_left[slot] -= 1
-  if @uses_left[slot] == 0 { replace(edit @pieces[slot], []) } else { copy @pieces[slot] }
+fn collect_alike<T: Coefficient>(a: [Term<T>], b: [Term<T>]) -> Bool {
+  (left, right) = (terms.collected(a), terms.collected(b))
+  left.size == right.size and left.size.all_below(at => {
+    left[at].exponents == right[at].exponents
+      and is_same(left[at].coefficient, right[at].coefficient)
+  })
 }
 
-fn positive<T: Owned>(take coefficient: T, take powers: Monomial) -> Piece<T> {
-  Piece { is_negative: false, coefficient, powers }
-}
+fn terms_of<T: Coefficient>(plan: Plan<T>, monomials: Monomials, slot: Slot) -> List<Term<T>> {
+  // This may have too many variables to list their exponents.
+  if plan.steps[slot] is :constant(index) and is_zero(plan.constants[index]) { return [] }
 
-// The shorter list is the one that's moved, or a long sum would take quadratic time.
-fn joined<T: Owned>(take a: List<Piece<T>>, take b: List<Piece<T>>) -> List<Piece<T>> {
-  var longer = take a, shorter = take b
-  if longer.size < shorter.size { swap(edit longer, edit shorter) }
-  longer.append(shorter)
-  longer
-}
+  exponents = List.filled(plan.variable_count, u32(0))
+  var expander = Expander<T> { plan, monomials, exponents, tasks: [:visit(slot, false)] }
+  while expander.tasks.pop() is some(task) { expander.run(task) }
 
-fn negated<T: Owned>(take pieces: List<Piece<T>>) -> List<Piece<T>> {
-  var opposites = take pieces
-  for edit piece in opposites { piece.is_negative = not piece.is_negative }
-  opposites
-}
-
-fn multiplied<T: Coefficient>(left: [Piece<T>], right: [Piece<T>]) -> List<Piece<T>> {
-  var pieces = List<Piece<T>>()
-  for a in left {
-    for b in right {
-      pieces.push(Piece {
-        is_negative: a.is_negative != b.is_negative,
-        coefficient: a.coefficient.times(b.coefficient),
-        powers: monomial.product(a.powers, b.powers),
-      })
-    }
+  var expanded = List<Term<T>>()
+  expanded.reserve_exact(expander.pieces.size)
+  for piece in take expander.pieces {
+    Piece { is_negative, term } = take piece
+    Term { coefficient: number, exponents: powers } = take term
+    expanded.push(Term(if is_negative { T.zero().minus(number) } else { number }, powers))
   }
 
-  pieces
+  expanded
 }
 
-fn Piece.term<T: Coefficient>(self, variable_count: Size) -> Term<T> {
-  coefficient = if @is_negative { T.zero().minus(@coefficient) } else { @coefficient }
-  Term(coefficient, monomial.to_exponents(@powers, variable_count))
+fn Expander.run(edit self, task: Task) {
+  match task {
+    :visit(slot, is_negative) => @visit(slot, is_negative)
+    :divide_by(span) => for power in span.of(@monomials.powers) {
+      @exponents[power.variable] -= power.exponent
+    }
+    :visit_second_factor(slot, start) => {
+      @tasks.push(:multiply_out(start, @pieces.size))
+      @visit(slot, false)
+    }
+    :multiply_out(start, middle) => @multiply_out(start, middle)
+  }
+}
+
+fn Expander.visit(edit self, slot: Slot, is_negative: Bool) {
+  if @multiply_by(slot) {
+    @pieces.push(Piece { is_negative, term: Term(T.one(), @exponents) })
+    return
+  }
+
+  match @plan.steps[slot] {
+    :variable(_) => panic("a variable is a monomial")
+    :constant(index) =>
+      @pieces.push(Piece { is_negative, term: Term(@plan.constants[index], @exponents) })
+    :add(a, b) => @tasks.extend([:visit(a, is_negative), :visit(b, is_negative)])
+    :subtract(a, b) => @tasks.extend([:visit(a, is_negative), :visit(b, not is_negative)])
+    :negate(a) => @tasks.push(:visit(a, not is_negative))
+    :multiply(a, b) => if @multiply_by(a) {
+      @tasks.push(:visit(b, is_negative))
+    } else if @multiply_by(b) {
+      @tasks.push(:visit(a, is_negative))
+    } else {
+      @tasks.extend([:visit_second_factor(b, @pieces.size), :visit(a, is_negative)])
+    }
+  }
+}
+
+// Multiplies by the step, until the tasks that are added next are done. It returns false if the
+// step isn't a monomial.
+fn Expander.multiply_by(edit self, slot: Slot) -> Bool {
+  span = @monomials.spans[slot] else return false
+  for power in span.of(@monomials.powers) { @exponents[power.variable] += power.exponent }
+  @tasks.push(:divide_by(span))
+  true
+}
+
+// Both factors' pieces include the monomial that's being carried, so it's taken off once.
+fn Expander.multiply_out(edit self, start: Size, middle: Size) {
+  right = @pieces.split_off(middle)
+  for a in @pieces.split_off(start) {
+    for b in right {
+      exponents = List.filled_by(@exponents.size, at => {
+        a.term.exponents[at] + (b.term.exponents[at] - @exponents[at])
+      })
+
+      term = Term(a.term.coefficient.times(b.term.coefficient), exponents)
+      @pieces.push(Piece { is_negative: a.is_negative != b.is_negative, term })
+    }
+  }
 }

@@ -24,10 +24,10 @@ pub fn plan<T: Coefficient>(polynomials: [List<Term<T>>]) -> Draft<T> {
   var pool = Numbers<T>.new(), table = Table(), collected = List<List<Addend>>()
   for polynomial in polynomials {
     var addends = List<Addend>()
-    for (coefficient, at) in terms.collected_coefficients(polynomial) {
+    for term in terms.collected(polynomial) {
       addends.push(Addend {
-        term: table.add(polynomial[at].exponents),
-        scalar: pool.scalar(coefficient),
+        term: table.add(term.exponents),
+        scalar: pool.scalar(term.coefficient),
       })
     }
 

@@ -47,6 +47,23 @@ fn squaring_multiplications(exponent: u32) -> Int {
   multiplications
 }
 
+// Returns a number of multiplications that `plan` can't do without, for terms in standard order.
+// Each different monomial of degree 2 or more ends with one of its own, and so does each product
+// of a coefficient and a different monomial.
+pub fn least_multiplications<T: Coefficient>(polynomial: [Term<T>]) -> Int {
+  var least = 0
+  for at, term in polynomial {
+    if is_zero(term.coefficient) or at > 0 and polynomial[at - 1].exponents == term.exponents {
+      continue
+    }
+
+    degree = term.exponents.sum(exponent => Int(min(exponent, 2)))
+    least += Int(degree > 1) + Int(degree > 0 and not is_one(split_sign(term.coefficient).1))
+  }
+
+  least
+}
+
 // Returns a plan that follows the terms as they stand, and only skips work that repeats.
 pub fn plan<T: Coefficient>(polynomials: [List<Term<T>>]) -> Draft<T> {
   claim multiplications_in(result.steps) <= baseline.of_all(polynomials)

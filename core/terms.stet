@@ -22,32 +22,41 @@ pub fn in_standard_order<T: Coefficient>(terms: [Term<T>]) -> List<Term<T>> {
 // Returns the terms in standard order, with like terms added up and zeros left out. Like terms
 // stay apart if adding them would round or overflow.
 pub fn collect<T: Coefficient>(terms: [Term<T>]) -> List<Term<T>> {
-  sorted = in_standard_order(terms)
-  collected_coefficients(sorted).map(((total, at)) => Term(total, sorted[at].exponents))
+  collected(terms).map(term => Term(term.coefficient, term.exponents))
 }
 
-// Collects terms that are in standard order, without copying their exponents. It returns each
-// coefficient with the position of a term that has them.
-pub fn collected_coefficients<T: Coefficient>(sorted: [Term<T>]) -> List<(T, Size)> {
-  var collected = List<(T, Size)>(), start = 0
-  for at, term in sorted {
-    if not is_zero(term.coefficient) { collected.push((term.coefficient, at)) }
-    if sorted.get(at + 1) is some(next) and next.exponents == term.exponents { continue }
+// A term that borrows its exponents.
+pub data TermView<T: Owned> { coefficient: T, exponents: [u32] }
 
-    if collected.size - start > 1 and exact_total(collected[start..]) is some(total) {
-      collected.truncate(start)
-      if not is_zero(total) { collected.push((total, at)) }
-    }
-
-    start = collected.size
+// This is `collect`, without copying any exponents.
+pub fn collected<T: Coefficient>(terms: [Term<T>]) -> List<TermView<T>> {
+  var views = List<TermView<T>>()
+  views.reserve_exact(terms.size)
+  for term in terms {
+    if is_zero(term.coefficient) { continue }
+    views.push(TermView { coefficient: term.coefficient, exponents: term.exponents })
   }
 
-  collected
+  views.sort_by(term => (term.exponents, term.coefficient.identity()))
+
+  // The first of some like terms takes their total, and the others become 0.
+  var start = 0
+  for end in 1..=views.size {
+    if end < views.size and views[end].exponents == views[start].exponents { continue }
+    if end - start > 1 and exact_total(views[start..end]) is some(total) {
+      for at in start..end { views[at].coefficient = T.zero() }
+      views[start].coefficient = total
+    }
+
+    start = end
+  }
+
+  views.into_filtered(term => not is_zero(term.coefficient))
 }
 
-fn exact_total<T: Coefficient>(alike: [(T, Size)]) -> T? {
-  var total = alike[0].0
-  for (coefficient, _) in alike[1..] { total = try total.exact_sum(coefficient) }
+fn exact_total<T: Coefficient>(terms: [TermView<T>]) -> T? {
+  var total = terms[0].coefficient
+  for term in terms[1..] { total = try total.exact_sum(term.coefficient) }
   total
 }
 
