@@ -7,7 +7,10 @@ import ./steps { Slot, Step }
 // A stored result takes about as long to read back as this many rows take to run.
 const store_delay = 3
 
-const min_steps = 24
+// A row takes about as long as this many steps do one by one, and starting the rows takes this
+// many.
+const row_cost = 4
+const start_cost = 24
 
 // The first registers hold 1 and 0.
 const one = 0
@@ -53,7 +56,8 @@ type Scheduler {
 }
 
 // Returns none if the steps are better taken one by one. That's so if they're too few to pay for
-// storing the inputs, or too many for a Position to count.
+// storing the inputs, if too few can go side by side, or if there are too many for a Position to
+// count.
 pub fn schedule(
   variable_count: Size,
   constant_count: Size,
@@ -61,13 +65,15 @@ pub fn schedule(
   outputs: [Slot],
 ) -> Program? {
   results_start = (lanes.variables_start + variable_count + constant_count).round_up(width)
-  if steps.size < min_steps + results_start / width { return none }
+  overhead = start_cost + results_start / width
+  if steps.size < overhead { return none }
   if u32.of(results_start + 2 * width * steps.size + outputs.size) is none { return none }
 
   var scheduler = Scheduler { steps, nodes: describe(variable_count, steps, outputs) }
   registers = scheduler.choose_registers()
   scheduler.count_readers(outputs)
   scheduler.place_all()
+  if steps.size < overhead + row_cost * (scheduler.placed.size / width) { return none }
   scheduler.program(registers, outputs, results_start)
 }
 

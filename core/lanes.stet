@@ -74,31 +74,74 @@ inline fn Program.run_rows(self, edit values: List<F64>) {
   for number, row in @rows {
     invariant values.size == @results_start + width * number
 
-    var first = [0.0; width], second = [0.0; width], controls = row.controls
-    for lane in 0..width { first[lane] = input(registers, controls[lane]) }
-    for lane in 0..width {
-      first[lane] = carried(first[lane], sums[lane], controls[lane])
-    }
+    var controls = row.controls, first = inputs(registers, controls)
+    multiply_by_previous(edit first, sums, controls)
 
     for lane in 0..width {
       controls[lane] = controls[lane].rotate_right(second_rotation)
     }
 
-    for lane in 0..width { second[lane] = input(registers, controls[lane]) }
+    var second = inputs(registers, controls)
     for lane in 0..width { second[lane] *= values[row.stored[lane]] }
-    for lane in 0..width {
-      second[lane] = carried(second[lane], sums[lane], controls[lane])
-    }
+    multiply_by_previous(edit second, sums, controls)
 
     for lane in 0..width { sums[lane] = first[lane] + second[lane] }
     values.extend(sums)
   }
 }
 
-inline fn input(registers: [u64; register_count], control: u64) -> F64 {
-  F64.from_bits(registers[Int(control % register_count)] ^ (control & sign_bit))
+inline fn multiply_by_previous(
+  edit half: [F64; width],
+  previous: [F64; width],
+  controls: [u64; width],
+) {
+  for lane in 0..width {
+    half[lane] = if controls[lane] & previous_bit != 0 {
+      half[lane] * previous[lane]
+    } else {
+      half[lane]
+    }
+  }
 }
 
-inline fn carried(half: F64, previous: F64, control: u64) -> F64 {
-  if control & previous_bit != 0 { half * previous } else { half }
+inline fn inputs(registers: [u64; register_count], controls: [u64; width]) -> [F64; width] {
+  bits = pick(registers, controls)
+  var signed = [0.0; width]
+  for lane in 0..width {
+    signed[lane] = F64.from_bits(bits[lane] ^ (controls[lane] & sign_bit))
+  }
+
+  signed
+}
+
+// AVX-512 picks from a small array in one instruction. Narrower vectors take dozens, so they're
+// better off reading from a slice, which stays in memory.
+inline fn pick(registers: [u64; register_count], controls: [u64; width]) -> [u64; width] {
+  claim same as pick_from_array
+
+  if has_vectors() and not has_avx512() { return pick_from_slice(registers, controls) }
+  pick_from_array(registers, controls)
+}
+
+inline fn pick_from_array(
+  registers: [u64; register_count],
+  controls: [u64; width],
+) -> [u64; width] {
+  var picked = [u64(0); width]
+  for lane in 0..width {
+    picked[lane] = registers[Int(controls[lane] % register_count)]
+  }
+
+  picked
+}
+
+inline fn pick_from_slice(registers: [u64], controls: [u64; width]) -> [u64; width] {
+  require registers.size == register_count
+
+  var picked = [u64(0); width]
+  for lane in 0..width {
+    picked[lane] = registers[Int(controls[lane] % register_count)]
+  }
+
+  picked
 }
