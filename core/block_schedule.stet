@@ -28,18 +28,13 @@ pub fn schedule(variable_count: Size, steps: [Step], outputs: [Slot]) -> Program
   places = List.filled(steps.size, Place.pending)
   var scheduler = Scheduler { steps, places, uses_left: count_uses(steps, outputs) }
   variable_tiles = scheduler.place_inputs()
-  var output_tiles = List.filled(outputs.size.ceil_div(tile_size), [u32(0); tile_size])
-  for at, slot in outputs {
-    output_tiles[at / tile_size][at % tile_size] = scheduler.output_row(slot)
-  }
-
+  output_rows = outputs.map(slot => scheduler.output_row(slot))
   Program {
     variable_count,
-    output_count: outputs.size,
     row_count: scheduler.row_count,
     variable_tiles,
     instructions: scheduler.instructions,
-    output_tiles,
+    outputs: output_rows,
   }
 }
 

@@ -1,8 +1,8 @@
 // What the package needs of a number type, and the types that work out of the box.
 
 import big
-import ./blocks
 import ./lanes
+import ./tiles { Batch }
 
 // The arithmetic that a plan is evaluated in. It should follow the usual laws, including
 // a * b == b * a, since a plan reorders and regroups its operations.
@@ -12,20 +12,13 @@ pub trait Ring: Copy + Owned {
   minus(self, other: Self) -> Self
   times(self, other: Self) -> Self
 
-  // These two let F64 use vectors for one point, and threads for many. A user's type leaves them
-  // out.
+  // These two are how floats get their own evaluators, which use vectors and threads. A user's type
+  // leaves them out, and so its arithmetic is only ever called on the caller's thread.
   evaluate_in_lanes(_program: lanes.Program, _constants: [Self], _point: [Self]) -> List<Self>? {
     none
   }
 
-  evaluate_in_blocks(
-    program: blocks.Program,
-    constants: [Self],
-    point_count: Size,
-    points: [Self],
-  ) -> List<Self> {
-    program.evaluate(constants, point_count, points)
-  }
+  evaluate_in_tiles(_batch: Batch<Self>) -> List<Self>? { none }
 }
 
 // A type that a polynomial's coefficients can have.
@@ -129,14 +122,7 @@ pub F64 is Ring, Coefficient {
     program.evaluate(constants, point)
   }
 
-  fn evaluate_in_blocks(
-    program: blocks.Program,
-    constants: [F64],
-    point_count: Size,
-    points: [F64],
-  ) -> List<F64> {
-    program.evaluate_on_all_cores(constants, point_count, points)
-  }
+  fn evaluate_in_tiles(batch: Batch<F64>) -> List<F64>? { batch.evaluate() }
 
   fn opposite_if_negative(self) -> F64? {
     if self < 0.0 { -self } else { none }
@@ -165,6 +151,7 @@ pub F32 is Ring, Coefficient {
   fn plus(self, other: F32) -> F32 { self + other }
   fn minus(self, other: F32) -> F32 { self - other }
   fn times(self, other: F32) -> F32 { self * other }
+  fn evaluate_in_tiles(batch: Batch<F32>) -> List<F32>? { batch.evaluate() }
 
   fn opposite_if_negative(self) -> F32? {
     if self < 0.0 { -self } else { none }

@@ -39,9 +39,9 @@ pub simd fn Estimate.cost_of(
   @addends.clear()
   @addends.reserve(size + 8)
   @sums.clear()
-  @sums.reserve(size)
+  @sums.reserve(size / 2)
   @monomials.clear()
-  @monomials.reserve(size)
+  @monomials.reserve(size / 2)
   @powers = [0; max_variables]
   @cost = Counts { multiplications: 0, additions: 0 }
 

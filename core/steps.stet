@@ -1,10 +1,11 @@
 // A plan is a list of simple steps. This module has the plan itself, and how to count and run it.
 
 import ./block_schedule
-import ./blocks
+import ./blocks { block_size }
 import ./coefficient { Ring }
 import ./lane_schedule
 import ./lanes
+import ./tiles { Batch }
 
 // A step's position in its plan, by which later steps and the outputs refer to its value.
 pub type Slot = Size
@@ -150,8 +151,8 @@ pub fn Plan.evaluate<T: Ring>(self, point: [T]) -> List<T> fails WrongValueCount
   @outputs.map(slot => values[slot])
 }
 
-// Fewer points than this aren't worth a block.
-const min_block_points = 8
+// Fewer points than this aren't worth padding to a block.
+const min_tiled_points = 8
 
 // Evaluates many points, several times faster than one at a time and with the same results. The
 // points lie one after another in `points`, and so do their outputs in the result.
@@ -160,16 +161,34 @@ pub fn Plan.evaluate_many<T: Ring>(self, point_count: Size, points: [T]) -> List
   expected = i128(point_count) * i128(@variable_count)
   if i128(points.size) != expected { fail WrongValueCount { expected, given: points.size } }
 
-  if point_count < min_block_points or @outputs.is_empty() {
-    var results = List<T>()
-    for at in 0..point_count {
-      results.append(@evaluate(points[at * @variable_count..][..@variable_count]))
-    }
+  if @outputs.is_empty() { return [] }
 
+  batch = Batch { program: @in_blocks, constants: @constants, point_count, points }
+  if point_count >= min_tiled_points and T.evaluate_in_tiles(batch) is some(results) {
     return results
   }
 
-  T.evaluate_in_blocks(@in_blocks, @constants, point_count, points)
+  var results = List<T>()
+  results.reserve_exact(point_count * @outputs.size)
+  in_blocks = point_count - point_count % block_size
+  if in_blocks > 0 {
+    var rows = List.filled(@in_blocks.row_count * block_size, T.zero())
+    for first in 0..in_blocks by block_size {
+      @in_blocks.evaluate_block(
+        @constants,
+        points[first * @variable_count..],
+        edit rows,
+        edit results,
+      )
+    }
+  }
+
+  // The last few aren't padded into a block, since a made-up point could overflow.
+  for at in in_blocks..point_count {
+    results.append(@evaluate(points[at * @variable_count..][..@variable_count]))
+  }
+
+  results
 }
 
 // Returns the same plan with each constant converted, so that it can be evaluated in another type.

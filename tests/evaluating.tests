@@ -37,6 +37,15 @@ test "generated formulas evaluate to the same bits as their steps" (seed: Int) {
   expect_same_bits(plan.map(number => odd_floats[number.floor_mod(odd_floats.size)]), seed)
 }
 
+test "F32 batches give what their steps do" (seed: Int, point_count: u8) {
+  formula = samples.any_formula(seed)
+  plan = horner.plan(formula.variable_count, formula.outputs).map(number => F32(number))
+  var rng = random.new(seed)
+  points = List.filled_by(point_count * plan.variable_count, _ => F32(rng.float()))
+  expect plan.evaluate_many(point_count, points)
+    == points.chunks(plan.variable_count).list().flat_map(point => stepwise(plan, point))
+}
+
 test "a batch that's shared among cores keeps its order" {
   formula = samples.typical(1)
   plan = horner.plan(formula.variable_count, formula.in_floats(1.0))
