@@ -14,7 +14,9 @@ pub trait Ring: Copy + Owned {
 
   // These two are how floats get their own evaluators, which use vectors and threads. A user's type
   // leaves them out, and so its arithmetic is only ever called on the caller's thread.
-  evaluate_in_lanes(_program: lanes.Program, _constants: [Self], _point: [Self]) -> List<Self>? {
+  evaluate_in_lanes(program: lanes.Program, _constants: [Self], _point: [Self]) -> List<Self>? {
+    claim if result is some(values) { values.size == program.outputs.size }
+
     none
   }
 

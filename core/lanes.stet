@@ -51,6 +51,8 @@ pub data Program {
     every position in outputs { position < results_start + width * rows.size }
 
 pub simd fn Program.evaluate(self, constants: [F64], point: [F64]) -> List<F64> {
+  claim result.size == @outputs.size
+
   simd.enable_gathers()
   simd512.enable()
 

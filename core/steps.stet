@@ -63,7 +63,8 @@ pub type Plan<T: Owned> {
   in_blocks: blocks.Program,
 }
   where every slot, step in steps { step.fits(slot, variable_count, constants.size) },
-    every slot in outputs { slot < steps.size }
+    every slot in outputs { slot < steps.size },
+    if in_lanes is some(program) { program.outputs.size == outputs.size }
 
 // The private fields follow from the steps alone, and hold no constants. That's what lets `map`
 // keep them, and lets plans be compared.
