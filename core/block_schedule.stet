@@ -4,6 +4,7 @@
 import ./blocks { Action, Instruction, Operand, Program, tile_size }
 import ./steps { Slot, Step, count_uses }
 
+// Where a step's value is. It's pending until it's been worked out.
 type Place = pending | running | row(u32) | constant(u32)
 
 // A list of tasks stands in for recursion, since the depth can be as great as the degree.
@@ -11,7 +12,8 @@ type Task =
   | prepare(Slot)  // Works a step out, unless it has been already.
   | finish(Slot, Combination)
 
-// A step's value is its main operand's, with an action that takes the other operand.
+// A step's value is its main operand's, with an action that takes the other operand. A product that
+// can be an Operand is simply loaded, and is its own `other`.
 data Combination { main: Slot?, action: Action, other: Slot }
 
 type Scheduler {

@@ -117,7 +117,8 @@ inline fn inputs(registers: [u64; register_count], controls: [u64; width]) -> [F
 }
 
 // AVX-512 picks from a small array in one instruction. Narrower vectors take dozens, so they're
-// better off reading from a slice, which stays in memory.
+// better off reading from a slice, which stays in memory. A user's plain build says that it has no
+// vectors, whatever the processor, so that gets the array.
 inline fn pick(registers: [u64; register_count], controls: [u64; width]) -> [u64; width] {
   claim same as pick_from_array
 

@@ -19,7 +19,7 @@ type NestedWriter<T: Coefficient> {
   factors: List<Slot> = [],
 }
 
-// Returns the cheaper of the two methods' plans. The terms have to be in standard order.
+// Returns the cheaper of the two methods' plans.
 pub fn plan<T: Coefficient>(polynomials: [List<Term<T>>]) -> Draft<T> {
   var pool = Numbers<T>.new(), table = Table(), collected = List<List<Addend>>()
   for polynomial in polynomials {

@@ -98,6 +98,7 @@ fn Candidate.take_from(self, edit work: Workspace, edit sum: Sum, searched: Work
   }
 }
 
+// Estimates what candidates cost, each in a copy of the sum.
 type Judge {
   work: Workspace,
   general: estimates.Estimate = estimates.Estimate(),

@@ -21,94 +21,69 @@ const tile_work = 16
 pub data Batch<T: Owned> { program: read Program, constants: [T], point_count: Size, points: [T] }
 
 pub fn Batch.evaluate<T: Ring + Plain>(self) -> List<T> {
-  Batch { program, constants, point_count, points } = self
-  output_count = program.outputs.size
-  block_count = point_count.ceil_div(block_size)
-  tile_count = program.variable_tiles.size + output_count.ceil_div(tile_size)
-  if block_count <= min_shared_work.ceil_div(program.instructions.size + tile_work * tile_count) {
+  output_count = @program.outputs.size
+  block_count = @point_count.ceil_div(block_size)
+  tile_count = @program.variable_tiles.size + output_count.ceil_div(tile_size)
+  if block_count <= min_shared_work.ceil_div(@program.instructions.size + tile_work * tile_count) {
     var results = List<T>()
-    results.reserve_exact(point_count * output_count)
-    each_block(program, constants, point_count, points, (_, block) => results.extend(block))
+    results.reserve_exact(@point_count * output_count)
+    @each_block(0, @point_count, (_, block) => results.extend(block))
     return results
   }
 
-  var results = List.filled(point_count * output_count, T.zero())
+  var results = List.filled(@point_count * output_count, T.zero())
   share_blocks = min(block_count.ceil_div(min_share_count), max_share_blocks)
   results.parallel_chunks(share_blocks * block_size * output_count, (start, edit share) => {
-    rest = points[start / output_count * program.variable_count..]
-    each_block(program, constants, share.size / output_count, rest, (at, block) => {
-      share[at..][..block.size].copy_from(block)
+    @each_block(start / output_count, (start + share.size) / output_count, (at, block) => {
+      share[at - start..][..block.size].copy_from(block)
     })
   })
 
   results
 }
 
-// Evaluates the first few points, and passes on each block's results, with their position.
-fn each_block<T: Ring>(
-  program: Program,
-  constants: [T],
-  point_count: Size,
-  points: [T],
-  receive: fn(Size, [T]),
-) {
-  var rows = List.filled(program.row_count * block_size, T.zero())
-  var results = List.filled(block_size * program.outputs.size + tile_size, T.zero())
-  needed = if program.variable_tiles.is_empty() {
-    0
-  } else {
-    block_size * program.variable_count + tile_size
-  }
+// Evaluates a range of the points, and passes on each block's results, with their position.
+fn Batch.each_block<T: Ring>(self, start: Size, end: Size, receive: fn(Size, [T])) {
+  (variable_count, output_count) = (@program.variable_count, @program.outputs.size)
+  var rows = List.filled(@program.row_count * block_size, T.zero())
+  var results = List.filled(block_size * output_count + tile_size, T.zero())
+  needed = if variable_count == 0 { 0 } else { block_size * variable_count + tile_size }
 
-  for first in 0..point_count by block_size {
-    rest = points[first * program.variable_count..]
+  for first in start..end by block_size {
+    rest = @points[first * variable_count..]
     if rest.size >= needed {
-      evaluate_block(program, constants, rest, edit rows, edit results)
+      @evaluate_block(rest, edit rows, edit results)
     } else {
       // The last points are padded with copies of themselves.
-      evaluate_block(
-        program,
-        constants,
-        rest.repeat(needed.ceil_div(rest.size)),
-        edit rows,
-        edit results,
-      )
+      @evaluate_block(rest.repeat(needed.ceil_div(rest.size)), edit rows, edit results)
     }
 
-    receive(
-      first * program.outputs.size,
-      results[..min(block_size, point_count - first) * program.outputs.size],
-    )
+    receive(first * output_count, results[..min(block_size, end - first) * output_count])
   }
 }
 
-// Values go between points and rows in square tiles. A tile may overhang into the next points, so
-// the slices need room for that, and the outputs' last tile is written first.
-simd fn evaluate_block<T: Ring>(
-  program: Program,
-  constants: [T],
-  points: [T],
-  edit rows: [T],
-  edit results: [T],
-) {
+// A tile may overhang into the next points, so the slices need room for that, and the outputs' last
+// tile is written first.
+simd fn Batch.evaluate_block<T: Ring>(self, points: [T], edit rows: [T], edit results: [T]) {
   simd512.enable()
 
-  for number, variable in program.variable_tiles {
+  for number, variable in @program.variable_tiles {
     for first in 0..block_size by tile_size {
       var tile = [[T.zero(); tile_size]; tile_size]
       for line in 0..tile_size {
-        copy_line(points[(first + line) * program.variable_count + variable..], edit tile[line])
+        copy_line(points[(first + line) * @program.variable_count + variable..], edit tile[line])
       }
 
       write_transposed(tile, block_size, edit rows[number * tile_size * block_size + first..])
     }
   }
 
-  blocks.run<T, block_size>(program.instructions, constants, edit rows)
+  blocks.run<T, block_size>(@program.instructions, @constants, edit rows)
 
-  for number in reverse 0..program.outputs.size.ceil_div(tile_size) {
+  output_count = @program.outputs.size
+  for number in reverse 0..output_count.ceil_div(tile_size) {
     var outputs = [u32(0); tile_size]
-    for line, row in program.outputs.chunk_up_to(number, tile_size) { outputs[line] = row }
+    for line, row in @program.outputs.chunk_up_to(number, tile_size) { outputs[line] = row }
     for first in 0..block_size by tile_size {
       var tile = [[T.zero(); tile_size]; tile_size]
       for line in 0..tile_size {
@@ -117,8 +92,8 @@ simd fn evaluate_block<T: Ring>(
 
       write_transposed(
         tile,
-        program.outputs.size,
-        edit results[first * program.outputs.size + number * tile_size..],
+        output_count,
+        edit results[first * output_count + number * tile_size..],
       )
     }
   }
