@@ -71,7 +71,7 @@ fn collect_alike<T: Coefficient>(a: [Term<T>], b: [Term<T>]) -> Bool {
 }
 
 fn terms_of<T: Coefficient>(plan: Plan<T>, monomials: Monomials, slot: Slot) -> List<Term<T>> {
-  // This may have too many variables to list their exponents.
+  // A plan with no terms can have more variables than there's room to list exponents for.
   if plan.steps[slot] is :constant(index) and is_zero(plan.constants[index]) { return [] }
 
   exponents = List.filled(plan.variable_count, u32(0))

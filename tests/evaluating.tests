@@ -46,6 +46,15 @@ test "F32 batches give what their steps do" (seed: Int, point_count: u8) {
     == points.chunks(plan.variable_count).list().flat_map(point => stepwise(plan, point))
 }
 
+test "float batches can have no variables, unused ones or no outputs" {
+  expect horner.plan(0, [[Term(0.5, [])], []]).evaluate_many(70, []) == [0.5, 0.0].repeat(70)
+  expect horner.plan<F64>(1, []).evaluate_many(70, List.filled(70, 1.0)).is_empty()
+
+  last = Term(1.0, List.filled_by(20, at => u32(at == 19)))
+  expect horner.plan(20, [[last]]).evaluate_many(70, List.filled_by(1400, at => F64(at)))
+    == List.filled_by(70, at => F64(20 * at + 19))
+}
+
 test "a batch that's shared among cores keeps its order" {
   formula = samples.typical(1)
   plan = horner.plan(formula.variable_count, formula.in_floats(1.0))

@@ -27,6 +27,10 @@ test "constants and empty polynomials take no work" {
   expect horner.plan<Int>(3, []).evaluate([1, 2, 3]).is_empty()
 }
 
+test "variables that no term has take no room" {
+  expect horner.expand(horner.plan<F64>(1 << 55, [[]])) == [[]]
+}
+
 test "x + x isn't made into a multiplication" {
   expect horner.plan(1, [[Term(1, [1]), Term(1, [1])]]).after().multiplications == 0
 }

@@ -5,6 +5,7 @@ import horner { Coefficient, Term }
 import random
 import ../bench/formulas { Formula }
 import ./models { fraction, residue }
+import ./plain/monomial
 import ./plain/planner
 import ./samples
 
@@ -68,4 +69,24 @@ test "series with repeating coefficients get the plain planner's plans" (seed: I
   })
 
   expect_same_plan(Formula { name: "series", variable_count: 1, outputs }, number => number)
+}
+
+test "long sums in which no variable repeats get the plain planner's plans" (seed: Int) {
+  var rng = random.new(seed)
+  variable_count = rng.between(25, 70)
+  terms = formulas.random_terms(edit rng, variable_count, 2 * variable_count, 1)
+  expect_same_plan(Formula { name: "linear", variable_count, outputs: [terms] }, number => number)
+}
+
+test "monomials that have the same hash aren't taken to be equal" (seed: Int) {
+  twins: List<List<u32>> = [[2_125_330, 0, 231_230, 0, 0], [0, 508_876, 0, 0, 0]]
+  expect Set.of(twins.map(exponents => monomial.hash(monomial.from_exponents(exponents)))).size == 1
+
+  var rng = random.new(seed)
+  cofactor = formulas.random_terms(edit rng, 5, 3, 2)
+  products =
+    twins.map(twin => formulas.product([Term(1, twin), Term(3, [0, 0, 0, 1, 0])], cofactor))
+  mixed = products.flatten().filter(_ => rng.below(2) == 0)
+  formula = Formula { name: "twins", variable_count: 5, outputs: products + [mixed] }
+  expect_same_plan(formula, number => number)
 }

@@ -1,0 +1,7 @@
+#!/bin/sh
+# Only a built program uses real threads and vector instructions. The expected answers are those that
+# the package gave before it used either.
+set -e
+stet build bench/load.stet -o tmp/load
+tmp/load 1 > tmp/load.out
+diff test/load.expected tmp/load.out
