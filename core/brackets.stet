@@ -199,10 +199,11 @@ fn Dividend.common_quotient<T: Coefficient>(
   factor = try pool.quotient(first.scalar, divisor[0].scalar)
   for at in 1..divisor.size {
     multiple = @addends[multiples[at]]
-    if pool.quotient(multiple.scalar, divisor[at].scalar) != factor { return none }
     if not table.are_in_proportion(multiple.term, divisor[at].term, first.term, divisor[0].term) {
       return none
     }
+
+    if pool.quotient(multiple.scalar, divisor[at].scalar) != factor { return none }
   }
 
   factor

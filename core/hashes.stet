@@ -4,19 +4,23 @@
 import ./monomial { scramble }
 import ./numbers { Scalar }
 
-// Any leading 1 is left out, so the search takes 1 + x + y to be free if x + y is. `shape` is the
-// whole sum's `of_shape`, if that's known.
+// `shape` is the whole sum's `of_shape`, if that's known.
 pub inline fn of_sum(size: Size, shape: u64?, addend: fn(Size) -> (u64, Scalar)) -> u64 {
-  var ones = 0
-  while ones < size and addend(ones) == (0, Scalar { magnitude: numbers.one, is_negative: false }) {
-    ones += 1
+  // Any constants, and the addend after them, are chained as in tests/plain/sums.tests. Some sums
+  // collide that way, such as 1 + x + y and x + y, so hashing them otherwise would change plans.
+  var head: u64 = 0, head_size = 0
+  for at in 0..size {
+    (hash, scalar) = addend(at)
+    head = scramble(head +% hash) +% (2 * u64(scalar.magnitude) + u64(scalar.is_negative))
+    head_size = at + 1
+    if hash != 0 { break }
   }
 
-  if ones == size { return 0 }
+  if head_size == size { return head }
 
   (last_hash, last) = addend(size - 1)
-  whole = shape else of_shape(size, size, addend)
-  (whole -% of_shape(ones, size, addend)) +% scramble(last_hash +% u64(last.is_negative))
+  tail = (shape else of_shape(size, size, addend)) -% of_shape(head_size, size, addend)
+  scramble(head) +% tail +% scramble(last_hash +% u64(last.is_negative))
 }
 
 // Adds up a hash for each of the first few addends, of how it differs from the last. Dividing the

@@ -47,7 +47,7 @@ test "generated formulas get the plain planner's plans in other types" (seed: In
 }
 
 // With so few monomials, equal and nearly equal brackets abound, as do like terms that stay apart.
-test "crowded formulas get the plain planner's plans" (seed: Int) {
+fn expect_same_crowded_plan(seed: Int) {
   var rng = random.new(seed)
   numbers = [1, -1, 1, 2, 1 << 60, -2, Int.min_value()].first_items(rng.between(1, 7)).list()
   (variable_count, exponent_count) = (rng.between(1, 4), rng.between(2, 4))
@@ -59,6 +59,12 @@ test "crowded formulas get the plain planner's plans" (seed: Int) {
   formula = Formula { name: "crowded", variable_count, outputs }
   expect_same_plan(formula, number => F64(number))
   expect_same_plan(formula, number => number)
+}
+
+test "crowded formulas get the plain planner's plans" (seed: Int) { expect_same_crowded_plan(seed) }
+
+test "sums that start with several constants collide as they do in the plain planner" {
+  expect_same_crowded_plan(-134)
 }
 
 test "series with repeating coefficients get the plain planner's plans" (seed: Int) {
