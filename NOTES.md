@@ -21,4 +21,6 @@
 - Infinite and NaN coefficients are accepted, and all NaNs count as one number.
 - A float coefficient is only split into factors if it's a multiple of 1/256 and at most 2³². Others are only shared where they're equal, apart from their sign.
 - The order of the variables and of the polynomials can affect the plan. Only the order of the terms can't.
+- Both evaluators give exactly what taking the steps in order gives, even for floats, on any processor and any number of cores.
+- The planner counts terms and their powers in 32 bits, and panics beyond that. Such an input has at least 16 GB of exponents.
 - `listing` needs a name for each variable, and panics otherwise.

@@ -75,18 +75,24 @@ core/coefficient.stet has four optional ones, which let the planner use signs an
 that's only evaluated in, such as an interval, needs just `Ring`'s `zero`, `plus`, `minus` and `times`.
 
 ## What to expect
-These come from bench/main.stet. Times are for F64 on one core.
+These come from bench/main.stet. Times are for F64, on one core that has AVX-512.
 
 | Formula | Terms | Multiplications | Planning | One point | Each of many |
 |-|-:|-:|-:|-:|-:|
-| 7-joint robot arm, 12 outputs | 175 | 737 → 86 | 2 ms | 270 ns | 110 ns |
-| Bicubic Bézier patch | 100 | 491 → 45 | 3 ms | 300 ns | 55 ns |
-| 6×6 determinant | 720 | 3,600 → 186 | 50 ms | 640 ns | 120 ns |
-| Degree 8 fit in 4 variables | 495 | 2,820 → 494 | 35 ms | 2,400 ns | 240 ns |
-| Sum of 8 products of brackets | 455 | 2,134 → 138 | 40 ms | 480 ns | 75 ns |
+| 7-joint robot arm, 12 outputs | 175 | 737 → 86 | 1 ms | 100 ns | 40 ns |
+| Bicubic Bézier patch | 100 | 491 → 45 | 1 ms | 170 ns | 20 ns |
+| 6×6 determinant | 720 | 3,600 → 186 | 25 ms | 190 ns | 55 ns |
+| Degree 8 fit in 4 variables | 495 | 2,820 → 494 | 2 ms | 330 ns | 45 ns |
+| Sum of 8 products of brackets | 455 | 2,134 → 138 | 11 ms | 170 ns | 30 ns |
 
-Several thousand terms take a second or two to plan. If the degree is in the hundreds or thousands
-too, time and memory grow at least with the square of the terms: 3,000 can take ten seconds.
+For F64, `evaluate` takes eight steps at a time, and is about 2.5 times slower without AVX-512. For
+F64 and F32, `evaluate_many` shares a large batch among the cores. Both give exactly the results of
+taking the steps in order, and are as fast on a plan that came from `map`. Planning uses several
+cores too. Your own type's functions are only called on your thread.
+
+Several thousand terms take from 5 ms to half a second to plan. Allow a second or so if they have
+dozens of variables, or several with a degree in the thousands. In that last case, the time grows
+with the square of the terms. bench/load.stet times a mix of planning and evaluating.
 
 The search is greedy, so a plan isn't always the shortest. It doesn't find a product whose terms
 merged or canceled when it was expanded, such as (x + y)² or (x + y)(x - y).
@@ -106,4 +112,5 @@ Two rules are checked on every call of `plan`, for every type, and it panics if 
 - Each step uses only earlier steps, and inputs that exist.
 
 The rest is only tested, against slow models and on generated polynomials: the evaluators' values,
-the counts of additions, how much is saved, and the other coefficient types.
+the counts of additions, how much is saved, and the other coefficient types. So is that the planner
+gives the same plans as the plain one in tests/plain/.

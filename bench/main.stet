@@ -36,15 +36,16 @@ fn large() -> List<Formula> {
 }
 
 fn report(formula: Formula) {
+  polynomials = formula.in_floats(1.0)
   start = Clock.monotonic()
-  plan = horner.plan(formula.variable_count, formula.outputs)
+  plan = horner.plan(formula.variable_count, polynomials)
   planning = Clock.monotonic() - start
 
   Console.print(
     "{formula.name}: {formula.outputs.sum(terms => terms.size)} terms, planned in {planning.ms()} ms"
   )
   Console.print("  {plan.before} become {plan.after()}")
-  time_evaluation(plan.map(number => F64(number)))
+  time_evaluation(plan)
 }
 
 fn time_evaluation(plan: horner.Plan<F64>) {
