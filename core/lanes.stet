@@ -74,6 +74,7 @@ inline fn Program.run_rows(self, edit values: List<F64>) {
   for at in 0..register_count { registers[at] = values[@registers[at]].bits() }
 
   for number, row in @rows {
+    // With Program's `where`, this shows that a row only reads values that are already there.
     invariant values.size == @results_start + width * number
 
     var controls = row.controls, first = inputs(registers, controls)
