@@ -43,6 +43,12 @@ pub fn plan<T: Coefficient>(variable_count: Size, polynomials: [List<Term<T>>]) 
 
   claim if succeeds {
     result.before.multiplications == baseline.of_all(polynomials)
+      and result.before.additions == baseline.additions_of_all(polynomials)
+  }
+
+  // A plan only takes more additions if that saves multiplications.
+  claim if succeeds and steps.multiplications_in(result.steps) == result.before.multiplications {
+    steps.additions_in(result.steps) <= result.before.additions
   }
 
   for index, polynomial in polynomials {
@@ -61,6 +67,7 @@ pub fn plan<T: Coefficient>(variable_count: Size, polynomials: [List<Term<T>>]) 
 
 fn each_in_standard_order<T: Coefficient>(polynomials: [List<Term<T>>]) -> List<List<Term<T>>> {
   claim baseline.of_all(result) == baseline.of_all(polynomials)
+  claim baseline.additions_of_all(result) == baseline.additions_of_all(polynomials)
   claim result.size == polynomials.size
   claim every at, each in polynomials { identical(result[at], terms.in_standard_order(each)) }
 
@@ -73,11 +80,15 @@ fn each_in_standard_order<T: Coefficient>(polynomials: [List<Term<T>>]) -> List<
 fn cheapest_plan<T: Coefficient>(variable_count: Size, polynomials: [List<Term<T>>]) -> Plan<T> {
   claim steps.multiplications_in(result.steps) <= baseline.of_all(polynomials)
   claim result.before.multiplications == baseline.of_all(polynomials)
+  claim result.before.additions == baseline.additions_of_all(polynomials)
+  claim if steps.multiplications_in(result.steps) == result.before.multiplications {
+    steps.additions_in(result.steps) <= result.before.additions
+  }
 
   before = one_by_one.count(polynomials)
   var found = nested.plan(polynomials)
   multiplications = steps.count(found.steps).multiplications
-  clearly_wins = multiplications <= before.multiplications
+  clearly_wins = multiplications < before.multiplications
     and polynomials.any(each => multiplications < one_by_one.least_multiplications(each))
 
   // Factoring can lose. For instance, x + x collects to 2x, which takes a multiplication.

@@ -25,6 +25,15 @@ pub spec fn of_all<T: Coefficient>(polynomials: [List<Term<T>>]) -> Int {
   polynomials.sum(terms => of_terms(terms))
 }
 
+// Each term after the first has to be added in, unless its coefficient is 0.
+pub spec fn additions_of_terms<T: Coefficient>(terms: [Term<T>]) -> Int {
+  max(terms.count(term => not is_zero(term.coefficient)) - 1, 0)
+}
+
+pub spec fn additions_of_all<T: Coefficient>(polynomials: [List<Term<T>>]) -> Int {
+  polynomials.sum(terms => additions_of_terms(terms))
+}
+
 // The code and `of_term` use the same tests of a coefficient, so this says what those tests mean.
 pub proof fn free_coefficients(number: Int) {
   claim is_zero(number) == (number == 0)

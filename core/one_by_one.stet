@@ -2,7 +2,7 @@
 
 import ./baseline
 import ./coefficient { Coefficient, is_one, is_zero, split_sign }
-import ./steps { Counts, Draft, Slot, multiplications_in }
+import ./steps { Counts, Draft, Slot, additions_in, multiplications_in }
 import ./terms { Term }
 import ./writer { Signed, Writer }
 
@@ -10,6 +10,7 @@ import ./writer { Signed, Writer }
 // coefficient of 1 or -1 is free, and a term whose coefficient is 0 is skipped.
 pub fn count<T: Coefficient>(polynomials: [List<Term<T>>]) -> Counts {
   claim result.multiplications == baseline.of_all(polynomials)
+  claim result.additions == baseline.additions_of_all(polynomials)
 
   var multiplications = 0, additions = 0
   for polynomial in polynomials {
@@ -67,10 +68,12 @@ pub fn least_multiplications<T: Coefficient>(polynomial: [Term<T>]) -> Int {
 // Returns a plan that follows the terms as they stand, and only skips work that repeats.
 pub fn plan<T: Coefficient>(polynomials: [List<Term<T>>]) -> Draft<T> {
   claim multiplications_in(result.steps) <= baseline.of_all(polynomials)
+  claim additions_in(result.steps) <= baseline.additions_of_all(polynomials)
 
   var writer = Writer<T>.new(), results = List<Signed>()
   for done, polynomial in polynomials {
     invariant writer.multiplications() <= baseline.of_all(polynomials[..done])
+    invariant writer.additions() <= baseline.additions_of_all(polynomials[..done])
 
     results.push(write_polynomial(edit writer, polynomial))
   }
@@ -80,11 +83,14 @@ pub fn plan<T: Coefficient>(polynomials: [List<Term<T>>]) -> Draft<T> {
 
 fn write_polynomial<T: Coefficient>(edit writer: Writer<T>, polynomial: [Term<T>]) -> Signed {
   claim writer.multiplications() <= (old writer).multiplications() + baseline.of_terms(polynomial)
+  claim writer.additions() <= (old writer).additions() + baseline.additions_of_terms(polynomial)
 
   var addends = List<Signed>()
   for done, term in polynomial {
     invariant writer.multiplications()
       <= (old writer).multiplications() + baseline.of_terms(polynomial[..done])
+    invariant writer.additions() == (old writer).additions()
+    invariant addends.size == polynomial[..done].count(each => not is_zero(each.coefficient))
 
     if not is_zero(term.coefficient) { addends.push(write_term(edit writer, term)) }
   }
@@ -95,12 +101,14 @@ fn write_polynomial<T: Coefficient>(edit writer: Writer<T>, polynomial: [Term<T>
 fn write_term<T: Coefficient>(edit writer: Writer<T>, term: Term<T>) -> Signed {
   require not is_zero(term.coefficient)
   claim writer.multiplications() <= (old writer).multiplications() + baseline.of_term(term)
+  claim writer.additions() == (old writer).additions()
 
   var factors = List<Slot>()
   for variable, exponent in term.exponents {
     spec done = term.exponents[..variable]
 
     invariant factors.size == done.count(each => each > 0)
+    invariant writer.additions() == (old writer).additions()
     invariant writer.multiplications()
       <= (old writer).multiplications() + done.sum(each => baseline.of_power(each))
 

@@ -41,6 +41,10 @@ pub spec fn multiplications_in(steps: [Step]) -> Int {
   steps.count(step => step is :multiply(_, _))
 }
 
+pub spec fn additions_in(steps: [Step]) -> Int {
+  steps.count(step => step is :add(_, _) | :subtract(_, _))
+}
+
 // A subtraction counts as an addition, and a change of sign isn't counted.
 pub data Counts { multiplications: Int, additions: Int }
 
@@ -102,6 +106,7 @@ pub fn new_plan<T: Owned>(variable_count: Size, take draft: Draft<T>, before: Co
 
 pub fn count(steps: [Step]) -> Counts {
   claim result.multiplications == multiplications_in(steps)
+  claim result.additions == additions_in(steps)
 
   Counts {
     multiplications: steps.count(step => step is :multiply(_, _)),
@@ -112,6 +117,9 @@ pub fn count(steps: [Step]) -> Counts {
 // The first wins a tie.
 pub fn cheaper<T: Owned>(take first: Draft<T>, take second: Draft<T>) -> Draft<T> {
   claim multiplications_in(result.steps) <= multiplications_in((old second).steps)
+  claim if multiplications_in(result.steps) == multiplications_in((old second).steps) {
+    additions_in(result.steps) <= additions_in((old second).steps)
+  }
 
   if count(first.steps) <= count(second.steps) { first } else { second }
 }
@@ -119,6 +127,7 @@ pub fn cheaper<T: Owned>(take first: Draft<T>, take second: Draft<T>) -> Draft<T
 // Returns what evaluating the plan once takes.
 pub fn Plan.after(self) -> Counts {
   claim result.multiplications == multiplications_in(@steps)
+  claim result.additions == additions_in(@steps)
 
   count(@steps)
 }
@@ -194,6 +203,10 @@ pub fn Plan.evaluate_many<T: Ring>(self, point_count: Size, points: [T]) -> List
 
 // Returns the same plan with each constant converted, so that it can be evaluated in another type.
 pub fn Plan.map<T: Owned, U: Owned, E>(self, convert: fn(T) -> U fails E) -> Plan<U> fails E {
+  claim if succeeds {
+    result.steps == @steps and result.outputs == @outputs and result.before == @before
+  }
+
   Plan {
     variable_count: @variable_count,
     constants: @constants.map(convert),

@@ -3,7 +3,7 @@
 
 import ./baseline
 import ./coefficient { Coefficient }
-import ./steps { Draft, Slot, Step, multiplications_in }
+import ./steps { Draft, Slot, Step, additions_in, multiplications_in }
 
 pub type Writer<T: Coefficient> {
   constants: List<T> = [],
@@ -23,6 +23,8 @@ pub fn Writer.new() -> Writer<T> { Writer {} }
 
 pub spec fn Writer.multiplications(self) -> Int { multiplications_in(@steps) }
 
+pub spec fn Writer.additions(self) -> Int { additions_in(@steps) }
+
 pub fn Writer.variable(edit self, index: Size) -> Slot { @write(:variable(index)) }
 
 pub fn Writer.constant(edit self, value: T) -> Slot {
@@ -40,6 +42,7 @@ pub fn Writer.power(edit self, variable: Size, exponent: u32) -> Slot {
   require exponent > 0
   decreases exponent
   claim @multiplications() <= (old self).multiplications() + baseline.of_power(exponent)
+  claim @additions() == (old self).additions()
 
   if exponent == 1 { return @variable(variable) }
 
@@ -54,6 +57,7 @@ pub fn Writer.power(edit self, variable: Size, exponent: u32) -> Slot {
 // The product of no factors is 1.
 pub fn Writer.product(edit self, factors: [Slot]) -> Slot {
   claim @multiplications() <= (old self).multiplications() + max(factors.size - 1, 0)
+  claim @additions() == (old self).additions()
 
   var product = factors.first() else return @constant(T.one())
   for done, factor in factors[1..] {
@@ -68,9 +72,15 @@ pub fn Writer.product(edit self, factors: [Slot]) -> Slot {
 // The sum of no addends is 0.
 pub fn Writer.sum(edit self, addends: [Signed]) -> Signed {
   claim @multiplications() == (old self).multiplications()
+  claim @additions() <= (old self).additions() + max(addends.size - 1, 0)
 
   var sum = addends.first() else return Signed { slot: @constant(T.zero()), is_negative: false }
-  for addend in addends[1..] { sum = @add(sum, addend) }
+  for done, addend in addends[1..] {
+    invariant @additions() <= (old self).additions() + done
+
+    sum = @add(sum, addend)
+  }
+
   sum
 }
 
@@ -88,6 +98,7 @@ fn Writer.add(edit self, a: Signed, b: Signed) -> Signed {
 
 pub fn Writer.finish(take self, results: [Signed]) -> Draft<T> {
   claim multiplications_in(result.steps) == (old self).multiplications()
+  claim additions_in(result.steps) == (old self).additions()
 
   var writer = take self, outputs = List<Slot>()
   for signed in results {

@@ -85,8 +85,16 @@ data Logged { value: Int }
 
 Logged is Ring {
   fn zero() -> Logged { Logged { value: 0 } }
-  fn plus(self, other: Logged) -> Logged { Logged { value: @value + other.value } }
-  fn minus(self, other: Logged) -> Logged { Logged { value: @value - other.value } }
+
+  fn plus(self, other: Logged) -> Logged {
+    Log.line("adding")
+    Logged { value: @value + other.value }
+  }
+
+  fn minus(self, other: Logged) -> Logged {
+    Log.line("adding")
+    Logged { value: @value - other.value }
+  }
 
   fn times(self, other: Logged) -> Logged {
     Log.line("multiplying")
@@ -98,6 +106,19 @@ test "a type's arithmetic can have effects" with Log = FakeLog.new() {
   plan = horner.plan(1, [[Term(3, [2])]]).map(value => Logged { value })
   results = plan.evaluate_many(64, List.filled_by(64, value => Logged { value }))
   expect results.map(result => result.value) == List.filled_by(64, x => 3 * x * x)
+}
+
+test "both evaluators do just the work that's counted" (seed: Int) with Log = FakeLog.new() {
+  formula = samples.any_formula(seed)
+  plan = horner.plan(formula.variable_count, formula.outputs).map(_ => Logged { value: 0 })
+  point = List.filled(plan.variable_count, Logged { value: 0 })
+  _ = plan.evaluate(point)
+  _ = plan.evaluate_many(33, point.repeat(33))
+
+  // A change of sign isn't counted, but is done by subtracting from 0.
+  negations = plan.steps.count(step => step is :negate(_))
+  expect Log.lines.count(line => line == "multiplying") == 34 * plan.after().multiplications
+  expect Log.lines.count(line => line == "adding") == 34 * (plan.after().additions + negations)
 }
 
 test "plans are equal if their steps and constants are, however they were made" {

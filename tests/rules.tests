@@ -14,6 +14,9 @@ fn expect_rules(variable_count: Size, polynomials: [List<Term<Int>>], seed: Int)
 
   expect plan.before.multiplications == polynomials.sum(terms => terms.sum(one_by_one_cost))
   expect plan.after().multiplications <= plan.before.multiplications
+  expect plan.before.additions
+    == polynomials.sum(terms => max(terms.count(term => term.coefficient != 0) - 1, 0))
+  expect plan.after() <= plan.before
 
   point = List.filled_by(variable_count, _ => residue(rng.below(1 << 40)))
   expect plan.map(residue).evaluate(point) == polynomials.map(terms => value_at(terms, point))
