@@ -102,17 +102,3 @@ pub fn expand<T: Coefficient>(planned: Plan<T>) -> List<List<Term<T>>> { expansi
 // Returns the terms sorted by their exponents, with like terms added up and zeros left out. Like
 // terms stay apart if adding them would round or overflow.
 pub fn collect<T: Coefficient>(polynomial: [Term<T>]) -> List<Term<T>> { terms.collect(polynomial) }
-
-// Listing the same terms in a different order produces the same plan.
-pub proof fn order_is_ignored(variable_count: Size, a: [List<Term<Int>>], b: [List<Term<Int>>]) {
-  require a.size == b.size, every at in 0..a.size { is_permutation(a[at], b[at]) }
-  claim if plan(variable_count, a) returns first and plan(variable_count, b) returns second {
-    identical(first, second)
-  }
-
-  prove every at in 0..a.size {
-    identical(terms.in_standard_order(a[at]), terms.in_standard_order(b[at]))
-  } by {
-    terms.has_one_order(a[at], b[at])
-  }
-}

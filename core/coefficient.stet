@@ -63,6 +63,13 @@ pub fn is_zero<T: Coefficient>(number: T) -> Bool { is_same(number, T.zero()) }
 
 pub fn is_one<T: Coefficient>(number: T) -> Bool { is_same(number, T.one()) }
 
+// Whether only zeros share an identity with a value that differs from them in any way.
+pub spec fn has_distinct_identities<T: Coefficient>() -> Bool {
+  every a: T, b: T {
+    if is_same(a, b) and not is_zero(a) { identical(a, b) }
+  }
+}
+
 // Returns whether the number is negative, and the number without its sign.
 pub fn split_sign<T: Coefficient>(number: T) -> (Bool, T) {
   if number.opposite_if_negative() is some(opposite) { (true, opposite) } else { (false, number) }
@@ -159,7 +166,9 @@ pub F32 is Ring, Coefficient {
     if self < 0.0 { -self } else { none }
   }
 
-  fn identity(self) -> u64 { F64(self).identity() }
+  fn identity(self) -> u32 {
+    if self == 0.0 { 0 } else { @bits() }
+  }
 
   // An exact factor has no more significant bits than the number does, so these lose nothing.
   fn common_factor(self, other: F32) -> F32 { F32(F64(self).common_factor(F64(other))) }

@@ -1,6 +1,6 @@
 // Polynomials as callers write them: lists of terms.
 
-import ./coefficient { Coefficient, is_zero }
+import ./coefficient { Coefficient, has_distinct_identities, is_zero }
 
 // A coefficient times a power of each variable. With the variables x, y and z, the term 3x²z has
 // the exponents [2, 0, 1].
@@ -10,13 +10,16 @@ pub fn Term.new(take coefficient: T, take exponents: List<u32>) -> Term<T> {
   Term { coefficient, exponents }
 }
 
-// Sorts terms by their exponents, and then by their coefficients. Only equal terms tie, so the
-// result keeps no trace of the order that they came in.
+// Sorts terms by their exponents, and then by their coefficients. Zeros are left out, since 0 and
+// -0 would tie. Then only identical terms do, so the result keeps no trace of the order that they
+// came in.
 pub fn in_standard_order<T: Coefficient>(terms: [Term<T>]) -> List<Term<T>> {
-  claim is_permutation(result, terms)
+  claim is_permutation(result, terms.filter(term => not is_zero(term.coefficient)))
   claim result.sorted((a, b) => comes_before(a, b))
 
-  terms.sorted_by(term => (term.exponents, term.coefficient.identity()))
+  kept = terms.filter(term => not is_zero(term.coefficient))
+  proof sorts_validly(kept)
+  kept.sorted_by(term => (term.exponents, term.coefficient.identity()))
 }
 
 // Returns the terms in standard order, with like terms added up and zeros left out. Like terms
@@ -60,8 +63,8 @@ fn exact_total<T: Coefficient>(terms: [TermView<T>]) -> T? {
   total
 }
 
-pub proof fn has_one_order(a: [Term<Int>], b: [Term<Int>]) {
-  require is_permutation(a, b)
+pub proof fn has_one_order<T: Coefficient>(a: [Term<T>], b: [Term<T>]) {
+  require has_distinct_identities<T>(), is_permutation(a, b)
   claim identical(in_standard_order(a), in_standard_order(b))
 
   (first, second) = (in_standard_order(a), in_standard_order(b))
@@ -75,7 +78,12 @@ pub proof fn has_one_order(a: [Term<Int>], b: [Term<Int>]) {
   permutation_sorted(first, second, (x, y) => comes_before(x, y))
 }
 
-proof fn only_equal_terms_tie(a: Term<Int>, b: Term<Int>) {
+proof fn sorts_validly<T: Coefficient>(terms: [Term<T>]) {
+  claim is_strict_weak_order(terms, (a, b) => comes_before(a, b))
+}
+
+proof fn only_equal_terms_tie<T: Coefficient>(a: Term<T>, b: Term<T>) {
+  require has_distinct_identities<T>(), not is_zero(a.coefficient), not is_zero(b.coefficient)
   claim comes_before(a, b) or comes_before(b, a) or identical(a, b)
 }
 
