@@ -2,15 +2,29 @@
 
 import big
 import ./lanes
+import ./meaning { Number }
 import ./tiles { Batch }
 
 // The arithmetic that a plan is evaluated in. It should follow the usual laws, including
 // a * b == b * a, since a plan reorders and regroups its operations.
 pub trait Ring: Copy + Owned {
+  // This is what the claims take a value to be. A user's type leaves it out, and then the claims
+  // about values hold trivially.
+  spec number(self) -> Number { :unknown }
+
   zero() -> Self
+    claim every x: Self {
+      identical(result.number().minus(x.number()), x.number().negated())
+    }
+
   plus(self, other: Self) -> Self
+    claim identical(result.number(), @number().plus(other.number()))
+
   minus(self, other: Self) -> Self
+    claim identical(result.number(), @number().minus(other.number()))
+
   times(self, other: Self) -> Self
+    claim identical(result.number(), @number().times(other.number()))
 
   // These two are how floats get their own evaluators, which use vectors and threads. A user's type
   // leaves them out, and so its arithmetic is only ever called on the caller's thread.
@@ -76,6 +90,7 @@ pub fn split_sign<T: Coefficient>(number: T) -> (Bool, T) {
 }
 
 pub Int is Ring, Coefficient {
+  spec fn number(self) -> Number { :whole(self) }
   fn zero() -> Int { 0 }
   fn one() -> Int { 1 }
   fn plus(self, other: Int) -> Int { self + other }
@@ -99,6 +114,7 @@ pub Int is Ring, Coefficient {
 }
 
 pub big.Integer is Ring, Coefficient {
+  spec fn number(self) -> Number { :whole(@value()) }
   fn zero() -> big.Integer { big.Integer.from_int(0) }
   fn one() -> big.Integer { big.Integer.from_int(1) }
   fn plus(self, other: big.Integer) -> big.Integer { @add(other) }
@@ -121,6 +137,7 @@ pub big.Integer is Ring, Coefficient {
 }
 
 pub F64 is Ring, Coefficient {
+  spec fn number(self) -> Number { :double(self) }
   fn zero() -> F64 { 0.0 }
   fn one() -> F64 { 1.0 }
   fn plus(self, other: F64) -> F64 { self + other }
@@ -155,6 +172,7 @@ pub F64 is Ring, Coefficient {
 }
 
 pub F32 is Ring, Coefficient {
+  spec fn number(self) -> Number { :single(self) }
   fn zero() -> F32 { 0.0 }
   fn one() -> F32 { 1.0 }
   fn plus(self, other: F32) -> F32 { self + other }

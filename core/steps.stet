@@ -5,6 +5,7 @@ import ./blocks { block_size }
 import ./coefficient { Ring }
 import ./lane_schedule
 import ./lanes
+import ./meaning { inputs_of, value_of }
 import ./tiles { Batch }
 
 // A step's position in its plan, by which later steps and the outputs refer to its value.
@@ -146,8 +147,26 @@ pub fn Plan.evaluate<T: Ring>(self, point: [T]) -> List<T> fails WrongValueCount
     return results
   }
 
+  @take_steps_in_order(point)
+}
+
+// Whether these are the outputs that taking the steps in order gives at the point.
+pub spec fn Plan.gives<T: Ring>(self, point: [T], results: [T]) -> Bool {
+  results.size == @outputs.size and every at, slot in @outputs {
+    identical(results[at].number(), value_of(@steps, inputs_of(@constants, point), slot))
+  }
+}
+
+fn Plan.take_steps_in_order<T: Ring>(self, point: [T]) -> List<T> {
+  require point.size == @variable_count
+  claim @gives(point, result)
+
   var values = List.filled(@steps.size, T.zero())
   for slot, step in @steps {
+    invariant every done in 0..slot {
+      identical(values[done].number(), value_of(@steps, inputs_of(@constants, point), done))
+    }
+
     values[slot] = match step {
       :variable(index) => point[index]
       :constant(index) => @constants[index]
