@@ -2,7 +2,7 @@
 
 import big
 import ./lanes
-import ./meaning { Number }
+import ./meaning { Number, inputs_of }
 import ./tiles { Batch }
 
 // The arithmetic that a plan is evaluated in. It should follow the usual laws, including
@@ -28,8 +28,16 @@ pub trait Ring: Copy + Owned {
 
   // These two are how floats get their own evaluators, which use vectors and threads. A user's type
   // leaves them out, and so its arithmetic is only ever called on the caller's thread.
-  evaluate_in_lanes(program: lanes.Program, _constants: [Self], _point: [Self]) -> List<Self>? {
-    claim if result is some(values) { values.size == program.outputs.size }
+  evaluate_in_lanes(program: lanes.Program, constants: [Self], point: [Self]) -> List<Self>? {
+    spec given = inputs_of(constants, point)
+
+    claim if result is some(values) {
+      given.are_doubles()
+        and values.size == program.outputs.size
+        and every at, position in program.outputs {
+          identical(values[at].number(), :double(program.value_at(given, position)))
+        }
+    }
 
     none
   }

@@ -1,8 +1,9 @@
 // Arranges a plan's steps in the rows that lanes.stet runs. It works back from the outputs, so that
 // a step can ask for its operand to be worked out just before it, in the same lane.
 
-import ./lanes { Half, Position, Program, Row, register_count, width }
-import ./steps { Slot, Step }
+import ./lane_check
+import ./lanes { Half, Position, Program, Register, Row, register_count, width }
+import ./steps { Outline, Slot, Step }
 
 // A stored result takes about as long to read back as this many rows take to run.
 const store_delay = 3
@@ -18,7 +19,7 @@ const zero = 1
 
 // This is ±(register * first) * second.
 data Product {
-  register: Size,
+  register: Register,
   is_negative: Bool = false,
   first: Slot? = none,
   second: Slot? = none,
@@ -44,7 +45,7 @@ data Node {
 // A lane either works a step out, or reads its stored result for the next row to use.
 type Job = compute(Slot) | load(Slot)
 
-data Lane { control: u64, stored: Slot? }
+data Lane { control: u64, stored: Slot?, meant_for: Slot? }
 
 type Scheduler {
   steps: [Step],
@@ -58,12 +59,17 @@ type Scheduler {
 // Returns none if the steps are better taken one by one. That's so if they're too few to pay for
 // storing the inputs, if too few can go side by side, or if there are too many for a Position to
 // count.
-pub fn schedule(
-  variable_count: Size,
-  constant_count: Size,
-  steps: [Step],
-  outputs: [Slot],
-) -> Program? {
+pub fn schedule(outline: Outline) -> Program? {
+  claim if result is some(program) { lane_check.follows(program, outline) }
+
+  (program, slots) = try arrange(outline)
+  if not lane_check.is_right(program, outline, slots) { panic("the lanes don't follow the steps") }
+  program
+}
+
+// It also returns the step that each lane is meant for.
+fn arrange(outline: Outline) -> (Program, List<Slot?>)? {
+  Outline { variable_count, constant_count, steps, outputs } = outline
   results_start = (lanes.variables_start + variable_count + constant_count).round_up(width)
   overhead = start_cost + results_start / width
   if steps.size < overhead { return none }
@@ -74,7 +80,8 @@ pub fn schedule(
   scheduler.count_readers(outputs)
   scheduler.place_all()
   if steps.size < overhead + row_cost * (scheduler.placed.size / width) { return none }
-  scheduler.program(registers, outputs, results_start)
+  slots = scheduler.placed.map(lane => lane.meant_for).reversed()
+  (scheduler.program(registers, outputs, results_start), slots)
 }
 
 fn describe(variable_count: Size, steps: [Step], outputs: [Slot]) -> List<Node> {
@@ -234,7 +241,8 @@ fn Scheduler.place(edit self, job: Job?) -> Job? {
     },
   )
 
-  @placed.push(Lane { control, stored: right.first })
+  meant_for = if job is some(:compute(slot) | :load(slot)) { slot } else { none }
+  @placed.push(Lane { control, stored: right.first, meant_for })
   if right.first is some(slot) {
     @nodes[slot].ready_time = @time + store_delay
     @release(slot)

@@ -52,6 +52,10 @@ pub spec fn Number.negated(self) -> Number {
   }
 }
 
+pub spec fn Number.as_double(self) -> F64 {
+  if self is :double(value) { value } else { 0.0 }
+}
+
 pub spec data Inputs { constants: List<Number>, point: List<Number> }
 
 pub spec fn inputs_of<T: Ring>(constants: [T], point: [T]) -> Inputs {
@@ -59,6 +63,10 @@ pub spec fn inputs_of<T: Ring>(constants: [T], point: [T]) -> Inputs {
     constants: constants.map(each => each.number()),
     point: point.map(each => each.number()),
   }
+}
+
+pub spec fn Inputs.are_doubles(self) -> Bool {
+  (every each in @constants { each is :double(_) }) and every each in @point { each is :double(_) }
 }
 
 // What taking the steps in order leaves in a slot.

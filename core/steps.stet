@@ -3,9 +3,10 @@
 import ./block_schedule
 import ./blocks { block_size }
 import ./coefficient { Ring }
+import ./lane_check
 import ./lane_schedule
 import ./lanes
-import ./meaning { inputs_of, value_of }
+import ./meaning { Inputs, inputs_of, value_of }
 import ./tiles { Batch }
 
 // A step's position in its plan, by which later steps and the outputs refer to its value.
@@ -70,10 +71,27 @@ pub type Plan<T: Owned> {
   where every slot, step in steps { step.fits(slot, variable_count, constants.size) },
     every slot in outputs { slot < steps.size },
     if in_lanes is some(program) { program.outputs.size == outputs.size }
+  claim if @in_lanes is some(program) {
+    lane_check.follows(program, Outline {
+      variable_count: @variable_count,
+      constant_count: @constants.size,
+      steps: @steps,
+      outputs: @outputs,
+    })
+  }
 
 // The private fields follow from the steps alone, and hold no constants. That's what lets `map`
 // keep them, and lets plans be compared.
 Plan is Equal
+
+// A plan without its constants' values, which is all that's needed to arrange its steps.
+pub data Outline { variable_count: Size, constant_count: Size, steps: [Step], outputs: [Slot] }
+  where every slot, step in steps { step.fits(slot, variable_count, constant_count) },
+    every slot in outputs { slot < steps.size }
+
+pub spec fn Outline.accepts(self, given: Inputs) -> Bool {
+  given.point.size == @variable_count and given.constants.size == @constant_count
+}
 
 // Whether a step that's in this slot only refers to earlier steps, and to inputs that exist.
 fn Step.fits(self, slot: Slot, variable_count: Size, constant_count: Size) -> Bool {
@@ -100,7 +118,8 @@ pub fn new_plan<T: Owned>(variable_count: Size, take draft: Draft<T>, before: Co
   claim identical(result.steps, (old draft).steps) and result.before == before
 
   Draft { constants, steps, outputs } = take draft
-  in_lanes = lane_schedule.schedule(variable_count, constants.size, steps, outputs)
+  outline = Outline { variable_count, constant_count: constants.size, steps, outputs }
+  in_lanes = lane_schedule.schedule(outline)
   in_blocks = block_schedule.schedule(variable_count, steps, outputs)
   Plan { variable_count, constants, steps, outputs, before, in_lanes, in_blocks }
 }
@@ -136,7 +155,7 @@ pub fn Plan.after(self) -> Counts {
 // Returns each polynomial's value at a point, which has a value for each variable.
 pub fn Plan.evaluate<T: Ring>(self, point: [T]) -> List<T> fails WrongValueCount {
   claim fails == (point.size != @variable_count)
-  claim if succeeds { result.size == @outputs.size }
+  claim if succeeds { @gives(point, result) }
 
   if point.size != @variable_count {
     fail WrongValueCount { expected: @variable_count, given: point.size }

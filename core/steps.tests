@@ -1,3 +1,6 @@
+import horner
+import ../bench/formulas
+
 test "a step only fits after the steps that it uses, and with inputs that exist" {
   expect Step.add(0, 2).fits(3, 0, 0) and Step.negate(2).fits(3, 0, 0)
   expect Step.variable(1).fits(0, 2, 0) and Step.constant(1).fits(0, 0, 2)
@@ -11,4 +14,10 @@ test "a step only fits after the steps that it uses, and with inputs that exist"
     :constant(1),
   ]
   expect not misfits.any(step => step.fits(3, 2, 1))
+}
+
+// Leaving every plan to the plain evaluator would meet the claims too.
+test "a typical plan is arranged in lanes" {
+  formula = formulas.robot_arm_and_jacobian(6)
+  expect horner.plan(formula.variable_count, formula.outputs).in_lanes is not none
 }
