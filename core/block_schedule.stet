@@ -1,8 +1,9 @@
 // Turns a plan's steps into the instructions that blocks.stet runs. The steps are taken depth
 // first, so that most use the value of the one before, and few values have to be saved at once.
 
+import ./block_check
 import ./blocks { Action, Instruction, Operand, Program, tile_size }
-import ./steps { Slot, Step, count_uses }
+import ./steps { Outline, Slot, Step, count_uses }
 
 // Where a step's value is. It's pending until it's been worked out.
 type Place = pending | running | row(u32) | constant(u32)
@@ -24,20 +25,37 @@ type Scheduler {
   row_count: u32 = 0,
   free_rows: List<u32> = [],
   instructions: List<Instruction> = [],
+  meant_for: List<Slot> = [],  // There's one for each instruction.
 }
 
-pub fn schedule(variable_count: Size, steps: [Step], outputs: [Slot]) -> Program {
+pub fn schedule(outline: Outline) -> Program {
+  claim block_check.follows(result, outline)
+
+  (program, slots) = arrange(outline)
+  if not block_check.is_right(program, outline, slots) {
+    panic("the instructions don't follow the steps")
+  }
+
+  program
+}
+
+// It also returns the step that each instruction is meant for.
+fn arrange(outline: Outline) -> (Program, List<Slot>) {
+  Outline { variable_count, constant_count, steps, outputs } = outline
   places = List.filled(steps.size, Place.pending)
   var scheduler = Scheduler { steps, places, uses_left: count_uses(steps, outputs) }
   variable_tiles = scheduler.place_inputs()
   output_rows = outputs.map(slot => scheduler.output_row(slot))
-  Program {
+  program = Program {
     variable_count,
+    constant_count,
     row_count: scheduler.row_count,
     variable_tiles,
     instructions: scheduler.instructions,
     outputs: output_rows,
   }
+
+  (program, scheduler.meant_for)
 }
 
 // Returns the first variable of each tile. Only those that are used need to be in one.
@@ -145,6 +163,7 @@ fn Scheduler.finish(edit self, slot: Slot, combination: Combination) {
   }
 
   @replace_running(combination.action, combination.other)
+  @meant_for.push(slot)
   @running = slot
   @places[slot] = :running
 }
@@ -153,6 +172,7 @@ fn Scheduler.make_running(edit self, slot: Slot) {
   if @running == slot { return }
   @save_running()
   @instructions.push(Instruction { action: :load, operand: @operand(slot) })
+  @meant_for.push(slot)
   @running = slot
 }
 

@@ -4,6 +4,8 @@
 
 import cpu/simd512
 import ./coefficient { Ring }
+import ./meaning { Inputs, Number }
+import ./steps { Outline }
 
 pub const block_size = 32
 pub const tile_size = 8
@@ -17,10 +19,94 @@ pub data Instruction { action: Action, operand: Operand, save_to: u32? = none }
 
 pub data Program {
   variable_count: Size,
-  row_count: Size,
+  constant_count: Size,
+  row_count: u32,
   variable_tiles: List<Size>,  // The first variable of each tile. These fill the first rows.
   instructions: List<Instruction>,
   outputs: List<u32>,
+}
+  where tile_size * variable_tiles.size <= row_count,
+    every first in variable_tiles { first < variable_count },
+    every instruction in instructions { instruction.fits(row_count, constant_count) },
+    every row in outputs { row < row_count }
+
+fn Instruction.fits(self, row_count: u32, constant_count: Size) -> Bool {
+  if @save_to is some(row) and row >= row_count { return false }
+  match @operand {
+    :row(row) => row < row_count
+    :constant(index) => index < constant_count
+    :row_times_row(left, right) => left < row_count and right < row_count
+    :row_times_constant(row, index) => row < row_count and index < constant_count
+  }
+}
+
+pub fn Program.has_shape_of(self, outline: Outline) -> Bool {
+  @variable_count == outline.variable_count
+    and @constant_count == outline.constant_count
+    and @outputs.size == outline.outputs.size
+}
+
+// Returns the variable that a row starts out with.
+pub fn Program.variable_in(self, row: Size) -> Size? {
+  variable = (try @variable_tiles.get(row / tile_size)) + row % tile_size
+  if variable < @variable_count { variable } else { none }
+}
+
+// What the instructions have worked out for one point. A value is none if it's left over from
+// another block.
+pub spec data PointState { running: Number?, rows: List<Number?> }
+
+pub spec fn PointState.row(self, row: Int) -> Number? {
+  if 0 <= row < @rows.size { @rows[row] } else { none }
+}
+
+pub spec fn PointState.value(self, operand: Operand, given: Inputs) -> Number? {
+  match operand {
+    :row(row) => @row(row)
+    :constant(index) => given.constants.get(index)
+    :row_times_row(left, right) => (try @row(left)).times(try @row(right))
+    :row_times_constant(row, index) => (try @row(row)).times(try given.constants.get(index))
+  }
+}
+
+spec fn Action.result(self, running: Number?, operand: Number?) -> Number? {
+  match self {
+    :load => operand
+    :negate => (try operand).negated()
+    :add => (try running).plus(try operand)
+    :subtract => (try running).minus(try operand)
+    :subtract_from => (try operand).minus(try running)
+    :multiply => (try running).times(try operand)
+  }
+}
+
+pub spec fn PointState.after(self, instruction: Instruction, given: Inputs) -> PointState {
+  running = instruction.action.result(@running, @value(instruction.operand, given))
+  if instruction.save_to is some(row) and row < @rows.size {
+    return PointState { running, rows: @rows.with_item_at(row, running) }
+  }
+
+  PointState { running, rows: @rows }
+}
+
+// A point's state after the first few instructions.
+pub spec fn Program.state_after(self, given: Inputs, count: Int) -> PointState {
+  opaque
+
+  require 0 <= count <= @instructions.size
+  decreases count
+  claim result.rows.size == @row_count
+
+  if count > 0 {
+    return @state_after(given, count - 1).after(@instructions[count - 1], given)
+  }
+
+  rows = range_list(0, @row_count).map(row => given.point.get(try @variable_in(row)))
+  PointState { running: none, rows }
+}
+
+pub spec fn Program.output(self, given: Inputs, at: Int) -> Number? {
+  @state_after(given, @instructions.size).row(try @outputs.get(at))
 }
 
 // Adds the results for the first block of points. This suits any type, since it copies no more than

@@ -1,5 +1,6 @@
 // A plan is a list of simple steps. This module has the plan itself, and how to count and run it.
 
+import ./block_check
 import ./block_schedule
 import ./blocks { block_size }
 import ./coefficient { Ring }
@@ -79,6 +80,12 @@ pub type Plan<T: Owned> {
       outputs: @outputs,
     })
   }
+  claim block_check.follows(@in_blocks, Outline {
+    variable_count: @variable_count,
+    constant_count: @constants.size,
+    steps: @steps,
+    outputs: @outputs,
+  })
 
 // The private fields follow from the steps alone, and hold no constants. That's what lets `map`
 // keep them, and lets plans be compared.
@@ -120,7 +127,7 @@ pub fn new_plan<T: Owned>(variable_count: Size, take draft: Draft<T>, before: Co
   Draft { constants, steps, outputs } = take draft
   outline = Outline { variable_count, constant_count: constants.size, steps, outputs }
   in_lanes = lane_schedule.schedule(outline)
-  in_blocks = block_schedule.schedule(variable_count, steps, outputs)
+  in_blocks = block_schedule.schedule(outline)
   Plan { variable_count, constants, steps, outputs, before, in_lanes, in_blocks }
 }
 
