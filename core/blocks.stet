@@ -2,9 +2,11 @@
 // stay in vector registers. A value that's needed later is saved in a row, which has one for each
 // point.
 
+part proofs/blocks
+
 import cpu/simd512
 import ./coefficient { Ring }
-import ./meaning { Inputs, Number }
+import ./meaning { Inputs, Number, inputs_of, nth }
 import ./steps { Outline }
 
 pub const block_size = 32
@@ -109,69 +111,253 @@ pub spec fn Program.output(self, given: Inputs, at: Int) -> Number? {
   @state_after(given, @instructions.size).row(try @outputs.get(at))
 }
 
-// Adds the results for the first block of points. This suits any type, since it copies no more than
-// it has to. Floats use tiles.stet instead.
-pub fn Program.evaluate_block<T: Ring>(
-  self,
-  constants: [T],
-  points: [T],
-  edit rows: [T],
-  edit results: List<T>,
-) {
-  for number, first in @variable_tiles {
-    for variable in first..min(first + tile_size, @variable_count) {
-      edit row = rows.chunk(number * tile_size + variable - first, block_size)
-      for lane in 0..block_size { row[lane] = points[lane * @variable_count + variable] }
+// Points that lie end to end. There may be more after the ones that are counted.
+pub data Batch<T: Owned> { program: read Program, constants: [T], point_count: Size, points: [T] }
+  where constants.size == program.constant_count,
+    point_count * program.variable_count <= points.size
+
+pub spec fn Batch.inputs<T: Ring>(self, point: Int) -> Inputs {
+  opaque
+
+  inputs_of(@constants, nth(@points, @program.variable_count, point))
+}
+
+// What the instructions give, where the points' outputs lie end to end.
+pub spec fn Batch.result<T: Ring>(self, at: Int) -> Number? {
+  opaque
+
+  count = @program.outputs.size
+  if count == 0 { none } else { @program.output(@inputs(at / count), at % count) }
+}
+
+pub spec fn is_value<T: Ring>(value: T, wanted: Number?) -> Bool {
+  if wanted is some(number) { identical(value.number(), number) }
+}
+
+// Whether these are the batch's results, from a position on.
+pub spec fn Batch.has_results<T: Ring>(self, start: Int, results: [T]) -> Bool {
+  every at, value in results { is_value(value, @result(start + at)) }
+}
+
+// What a place in the rows should hold after the first few instructions.
+pub spec fn Batch.in_rows<T: Ring, size>(self, count: Int, at: Int) -> Number? {
+  require 0 <= count <= @program.instructions.size
+
+  @program.state_after(@inputs(at % size), count).row(at / size)
+}
+
+pub spec fn Batch.has_rows<T: Ring, size>(self, count: Int, rows: [T]) -> Bool {
+  require 0 <= count <= @program.instructions.size
+
+  every at, value in rows { is_value(value, @in_rows<size>(count, at)) }
+}
+
+// Evaluates the points that fill whole blocks. This suits any type, since it copies no more than it
+// has to. Floats use tiles.stet instead.
+pub fn Batch.evaluate_whole_blocks<T: Ring>(self) -> List<T> {
+  claim result.size == (@point_count - @point_count % block_size) * @program.outputs.size
+  claim @has_results(0, result)
+
+  var results = List<T>()
+  results.reserve_exact(@point_count * @program.outputs.size)
+  if @point_count < block_size { return results }
+
+  var rows = List.filled(Int(@program.row_count) * block_size, T.zero())
+  for number in 0..@point_count / block_size {
+    invariant results.size == number * block_size * @program.outputs.size
+    invariant @has_results(0, results)
+
+    first = number * block_size
+    block = Batch {
+      ..self,
+      point_count: block_size,
+      points: @points[first * @program.variable_count..],
+    }
+
+    block.load_variables(edit rows)
+    block.run<block_size>(edit rows)
+    spec before = results
+    block.add_results(rows, edit results)
+    proof block.is_part_of(self, first, block_size)
+    prove every at in before.size..results.size {
+      is_value(results[at], block.result(at - before.size))
     }
   }
 
-  run<T, block_size>(@instructions, constants, edit rows)
+  results
+}
+
+inline fn Batch.load_variables<T: Ring>(self, edit rows: [T]) {
+  require @point_count == block_size, rows.size == @program.row_count * block_size
+  claim @has_rows<block_size>(0, rows)
+
+  for row in 0..tile_size * @program.variable_tiles.size {
+    invariant every at in 0..row * block_size { is_value(rows[at], @in_rows<block_size>(0, at)) }
+
+    proof @starts_with_variables(row)
+    variable = @program.variable_in(row) else continue
+    for lane in 0..block_size {
+      invariant every at in 0..row * block_size + lane {
+        is_value(rows[at], @in_rows<block_size>(0, at))
+      }
+
+      rows[row * block_size + lane] = @points[lane * @program.variable_count + variable]
+    }
+  }
+
+  prove every at in tile_size * @program.variable_tiles.size * block_size..rows.size {
+    @in_rows<block_size>(0, at) is none
+  } by {
+    @starts_with_variables(at / block_size)
+  }
+}
+
+inline fn Batch.add_results<T: Ring>(self, rows: [T], edit results: List<T>) {
+  spec start = old results.size
+  spec count = @program.outputs.size
+  spec has_run = @has_rows<block_size>(@program.instructions.size, rows)
+
+  require rows.size == @program.row_count * block_size
+  claim results.size == start + block_size * count and identical(results[..start], old results)
+  claim if has_run {
+    every at in start..results.size { is_value(results[at], @result(at - start)) }
+  }
+
   for lane in 0..block_size {
-    for row in @outputs { results.push(rows.chunk(row, block_size)[lane]) }
+    invariant results.size == start + lane * count and identical(results[..start], old results)
+    invariant if has_run {
+      every at in start..results.size { is_value(results[at], @result(at - start)) }
+    }
+
+    for output, row in @program.outputs {
+      invariant results.size == start + lane * count + output
+      invariant identical(results[..start], old results)
+      invariant if has_run {
+        every at in start..results.size { is_value(results[at], @result(at - start)) }
+      }
+
+      proof @result_is_output(lane, output)
+      results.push(rows[Int(row) * block_size + lane])
+    }
   }
 }
 
 // Runs the instructions on a block of `size` points.
-pub simd fn run<T: Ring, size>(instructions: [Instruction], constants: [T], edit rows: [T]) {
+pub simd fn Batch.run<T: Ring, size>(self, edit rows: [T]) {
+  spec is_loaded = @has_rows<size>(0, old rows)
+
+  require rows.size == @program.row_count * size
+  claim if is_loaded { @has_rows<size>(@program.instructions.size, rows) }
+
   simd512.enable()
 
   var values = [T.zero(); size]
-  for Instruction { action, operand, save_to } in instructions {
-    match operand {
-      :row(a) => {
-        row = rows.chunk(a, size)
-        apply(action, edit values, lane => row[lane])
-      }
-      :constant(index) => {
-        constant = constants[index]
-        apply(action, edit values, _ => constant)
-      }
-      :row_times_row(a, b) => {
-        left = rows.chunk(a, size)
-        right = rows.chunk(b, size)
-        apply(action, edit values, lane => left[lane].times(right[lane]))
-      }
-      :row_times_constant(a, index) => {
-        row = rows.chunk(a, size)
-        constant = constants[index]
-        apply(action, edit values, lane => row[lane].times(constant))
-      }
-    }
+  for done, instruction in @program.instructions {
+    invariant if is_loaded { @has_rows<size>(done, rows) and @has_running(done, values) }
 
-    if save_to is some(number) {
-      edit row = rows.chunk(number, size)
-      for lane in 0..size { row[lane] = values[lane] }
+    spec (rows_before, values_before) = (rows, values)
+    instruction.work_out(@constants, rows, edit values)
+    proof if is_loaded { @works_out<size>(done, rows_before, values_before, values) }
+    if instruction.save_to is some(number) { save(values, number, edit rows) }
+    proof if is_loaded { @saves<size>(done, rows_before, values, rows) }
+  }
+}
+
+spec fn Operand.value<T: Ring, size>(self, constants: [T], rows: [T], lane: Int) -> Number? {
+  match self {
+    :row(row) => (try rows.get(row * size + lane)).number()
+    :constant(index) => (try constants.get(index)).number()
+    :row_times_row(left, right) => (try rows.get(left * size + lane)).number()
+      .times((try rows.get(right * size + lane)).number())
+    :row_times_constant(row, index) =>
+      (try rows.get(row * size + lane)).number().times((try constants.get(index)).number())
+  }
+}
+
+spec fn Instruction.gives<T: Ring, size>(
+  self,
+  constants: [T],
+  rows: [T],
+  before: [T; size],
+  after: [T; size],
+) -> Bool {
+  every lane in 0..size {
+    is_value(
+      after[lane],
+      @action.result(before[lane].number(), @operand.value<T, size>(constants, rows, lane)),
+    )
+  } and every lane in 0..size { @operand.value<T, size>(constants, rows, lane) is not none }
+}
+
+inline fn Instruction.work_out<T: Ring, size>(
+  self,
+  constants: [T],
+  rows: [T],
+  edit values: [T; size],
+) {
+  claim @gives(constants, rows, old values, values)
+
+  match @operand {
+    :row(a) => {
+      row = rows.chunk(a, size)
+      apply(@action, edit values, lane => row[lane])
+    }
+    :constant(index) => {
+      constant = constants[index]
+      apply(@action, edit values, _ => constant)
+    }
+    :row_times_row(a, b) => {
+      left = rows.chunk(a, size)
+      right = rows.chunk(b, size)
+      apply(@action, edit values, lane => left[lane].times(right[lane]))
+    }
+    :row_times_constant(a, index) => {
+      row = rows.chunk(a, size)
+      constant = constants[index]
+      apply(@action, edit values, lane => row[lane].times(constant))
     }
   }
 }
 
+inline fn save<T: Ring, size>(values: [T; size], number: u32, edit rows: [T]) {
+  claim every at, value in rows {
+    identical(value, if at / size == number { values[at % size] } else { (old rows)[at] })
+  }
+
+  edit row = rows.chunk(number, size)
+  for lane in 0..size { row[lane] = values[lane] }
+}
+
 inline fn apply<T: Ring, size>(action: Action, edit values: [T; size], operand: fn(Size) -> T) {
   match action {
-    :load => for lane in 0..size { values[lane] = operand(lane) }
-    :negate => for lane in 0..size { values[lane] = T.zero().minus(operand(lane)) }
-    :add => for lane in 0..size { values[lane] = values[lane].plus(operand(lane)) }
-    :subtract => for lane in 0..size { values[lane] = values[lane].minus(operand(lane)) }
-    :subtract_from => for lane in 0..size { values[lane] = operand(lane).minus(values[lane]) }
-    :multiply => for lane in 0..size { values[lane] = values[lane].times(operand(lane)) }
+    :load => update(:load, edit values, operand)
+    :negate => update(:negate, edit values, operand)
+    :add => update(:add, edit values, operand)
+    :subtract => update(:subtract, edit values, operand)
+    :subtract_from => update(:subtract_from, edit values, operand)
+    :multiply => update(:multiply, edit values, operand)
+  }
+}
+
+// The action is a constant wherever this is inlined, so each has a loop of its own.
+inline fn update<T: Ring, size>(action: Action, edit values: [T; size], operand: fn(Size) -> T) {
+  claim every lane in 0..size {
+    is_value(values[lane], action.result((old values)[lane].number(), operand(lane).number()))
+  }
+
+  for lane in 0..size {
+    invariant every at in lane..size { identical(values[at], (old values)[at]) }
+    invariant every at in 0..lane {
+      is_value(values[at], action.result((old values)[at].number(), operand(at).number()))
+    }
+
+    values[lane] = match action {
+      :load => operand(lane)
+      :negate => T.zero().minus(operand(lane))
+      :add => values[lane].plus(operand(lane))
+      :subtract => values[lane].minus(operand(lane))
+      :subtract_from => operand(lane).minus(values[lane])
+      :multiply => values[lane].times(operand(lane))
+    }
   }
 }

@@ -1,9 +1,10 @@
 // What the package needs of a number type, and the types that work out of the box.
 
 import big
+import ./blocks { Batch }
 import ./lanes
 import ./meaning { Number, inputs_of }
-import ./tiles { Batch }
+import ./tiles
 
 // The arithmetic that a plan is evaluated in. It should follow the usual laws, including
 // a * b == b * a, since a plan reorders and regroups its operations.
@@ -156,7 +157,7 @@ pub F64 is Ring, Coefficient {
     program.evaluate(constants, point)
   }
 
-  fn evaluate_in_tiles(batch: Batch<F64>) -> List<F64>? { batch.evaluate() }
+  fn evaluate_in_tiles(batch: Batch<F64>) -> List<F64>? { tiles.evaluate(batch) }
 
   fn opposite_if_negative(self) -> F64? {
     if self < 0.0 { -self } else { none }
@@ -186,7 +187,7 @@ pub F32 is Ring, Coefficient {
   fn plus(self, other: F32) -> F32 { self + other }
   fn minus(self, other: F32) -> F32 { self - other }
   fn times(self, other: F32) -> F32 { self * other }
-  fn evaluate_in_tiles(batch: Batch<F32>) -> List<F32>? { batch.evaluate() }
+  fn evaluate_in_tiles(batch: Batch<F32>) -> List<F32>? { tiles.evaluate(batch) }
 
   fn opposite_if_negative(self) -> F32? {
     if self < 0.0 { -self } else { none }

@@ -2,13 +2,12 @@
 
 import ./block_check
 import ./block_schedule
-import ./blocks { block_size }
+import ./blocks { Batch, block_size }
 import ./coefficient { Ring }
 import ./lane_check
 import ./lane_schedule
 import ./lanes
 import ./meaning { Inputs, inputs_of, value_of }
-import ./tiles { Batch }
 
 // A step's position in its plan, by which later steps and the outputs refer to its value.
 pub type Slot = Size
@@ -223,20 +222,8 @@ pub fn Plan.evaluate_many<T: Ring>(self, point_count: Size, points: [T]) -> List
     return results
   }
 
-  var results = List<T>()
-  results.reserve_exact(point_count * @outputs.size)
+  var results = batch.evaluate_whole_blocks()
   in_blocks = point_count - point_count % block_size
-  if in_blocks > 0 {
-    var rows = List.filled(@in_blocks.row_count * block_size, T.zero())
-    for first in 0..in_blocks by block_size {
-      @in_blocks.evaluate_block(
-        @constants,
-        points[first * @variable_count..],
-        edit rows,
-        edit results,
-      )
-    }
-  }
 
   // The last few aren't padded into a block, since a made-up point could overflow.
   for at in in_blocks..point_count {

@@ -2,7 +2,7 @@
 // and rows in square tiles, which a few vector instructions transpose.
 
 import cpu/simd512
-import ./blocks { Program, tile_size }
+import ./blocks { Batch, tile_size }
 import ./coefficient { Ring }
 
 // Any more, and the running values wouldn't stay in registers.
@@ -18,23 +18,22 @@ const min_share_count = 8
 // Transposing a tile for each of a block's points takes about as long as this many instructions.
 const tile_work = 16
 
-pub data Batch<T: Owned> { program: read Program, constants: [T], point_count: Size, points: [T] }
-
-pub fn Batch.evaluate<T: Ring + Plain>(self) -> List<T> {
-  output_count = @program.outputs.size
-  block_count = @point_count.ceil_div(block_size)
-  tile_count = @program.variable_tiles.size + output_count.ceil_div(tile_size)
-  if block_count <= min_shared_work.ceil_div(@program.instructions.size + tile_work * tile_count) {
+pub fn evaluate<T: Ring + Plain>(batch: Batch<T>) -> List<T> {
+  output_count = batch.program.outputs.size
+  block_count = batch.point_count.ceil_div(block_size)
+  tile_count = batch.program.variable_tiles.size + output_count.ceil_div(tile_size)
+  if block_count
+      <= min_shared_work.ceil_div(batch.program.instructions.size + tile_work * tile_count) {
     var results = List<T>()
-    results.reserve_exact(@point_count * output_count)
-    @each_block(0, @point_count, (_, block) => results.extend(block))
+    results.reserve_exact(batch.point_count * output_count)
+    each_block(batch, 0, batch.point_count, (_, block) => results.extend(block))
     return results
   }
 
-  var results = List.filled(@point_count * output_count, T.zero())
+  var results = List.filled(batch.point_count * output_count, T.zero())
   share_blocks = min(block_count.ceil_div(min_share_count), max_share_blocks)
   results.parallel_chunks(share_blocks * block_size * output_count, (start, edit share) => {
-    @each_block(start / output_count, (start + share.size) / output_count, (at, block) => {
+    each_block(batch, start / output_count, (start + share.size) / output_count, (at, block) => {
       share[at - start..][..block.size].copy_from(block)
     })
   })
@@ -43,19 +42,19 @@ pub fn Batch.evaluate<T: Ring + Plain>(self) -> List<T> {
 }
 
 // Evaluates a range of the points, and passes on each block's results, with their position.
-fn Batch.each_block<T: Ring>(self, start: Size, end: Size, receive: fn(Size, [T])) {
-  (variable_count, output_count) = (@program.variable_count, @program.outputs.size)
-  var rows = List.filled(@program.row_count * block_size, T.zero())
+fn each_block<T: Ring>(batch: Batch<T>, start: Size, end: Size, receive: fn(Size, [T])) {
+  (variable_count, output_count) = (batch.program.variable_count, batch.program.outputs.size)
+  var rows = List.filled(Int(batch.program.row_count) * block_size, T.zero())
   var results = List.filled(block_size * output_count + tile_size, T.zero())
   needed = if variable_count == 0 { 0 } else { block_size * variable_count + tile_size }
 
   for first in start..end by block_size {
-    rest = @points[first * variable_count..]
+    rest = batch.points[first * variable_count..]
     if rest.size >= needed {
-      @evaluate_block(rest, edit rows, edit results)
+      evaluate_block(batch, rest, edit rows, edit results)
     } else {
       // The last points are padded with copies of themselves.
-      @evaluate_block(rest.repeat(needed.ceil_div(rest.size)), edit rows, edit results)
+      evaluate_block(batch, rest.repeat(needed.ceil_div(rest.size)), edit rows, edit results)
     }
 
     receive(first * output_count, results[..min(block_size, end - first) * output_count])
@@ -64,26 +63,29 @@ fn Batch.each_block<T: Ring>(self, start: Size, end: Size, receive: fn(Size, [T]
 
 // A tile may overhang into the next points, so the slices need room for that, and the outputs' last
 // tile is written first.
-simd fn Batch.evaluate_block<T: Ring>(self, points: [T], edit rows: [T], edit results: [T]) {
+simd fn evaluate_block<T: Ring>(batch: Batch<T>, points: [T], edit rows: [T], edit results: [T]) {
   simd512.enable()
 
-  for number, variable in @program.variable_tiles {
+  for number, variable in batch.program.variable_tiles {
     for first in 0..block_size by tile_size {
       var tile = [[T.zero(); tile_size]; tile_size]
       for line in 0..tile_size {
-        copy_line(points[(first + line) * @program.variable_count + variable..], edit tile[line])
+        copy_line(
+          points[(first + line) * batch.program.variable_count + variable..],
+          edit tile[line],
+        )
       }
 
       write_transposed(tile, block_size, edit rows[number * tile_size * block_size + first..])
     }
   }
 
-  blocks.run<T, block_size>(@program.instructions, @constants, edit rows)
+  batch.run<block_size>(edit rows)
 
-  output_count = @program.outputs.size
+  output_count = batch.program.outputs.size
   for number in reverse 0..output_count.ceil_div(tile_size) {
     var outputs = [u32(0); tile_size]
-    for line, row in @program.outputs.chunk_up_to(number, tile_size) { outputs[line] = row }
+    for line, row in batch.program.outputs.chunk_up_to(number, tile_size) { outputs[line] = row }
     for first in 0..block_size by tile_size {
       var tile = [[T.zero(); tile_size]; tile_size]
       for line in 0..tile_size {
