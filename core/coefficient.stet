@@ -43,7 +43,13 @@ pub trait Ring: Copy + Owned {
     none
   }
 
-  evaluate_in_tiles(_batch: Batch<Self>) -> List<Self>? { none }
+  evaluate_in_tiles(batch: Batch<Self>) -> List<Self>? {
+    claim if result is some(values) {
+      values.size == batch.point_count * batch.program.outputs.size and batch.has_results(0, values)
+    }
+
+    none
+  }
 }
 
 // A type that a polynomial's coefficients can have.

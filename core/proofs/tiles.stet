@@ -1,0 +1,130 @@
+part of tiles
+
+// Whether the tiles before this one are in their rows, and so is this one for the first few points.
+spec fn has_loaded<T: Ring>(block: Batch<T>, rows: [T], number: Int, point_count: Int) -> Bool {
+  every at, value in rows {
+    row = at / block_size
+    if row < number * tile_size
+        or row < (number + 1) * tile_size and at % block_size < point_count {
+      is_value(value, block.in_rows<block_size>(0, at))
+    }
+  }
+}
+
+proof fn is_loaded<T: Ring>(block: Batch<T>, number: Size, line: Int, point: Int, value: T) {
+  spec at = point * block.program.variable_count + block.program.variable_tiles[number] + line
+
+  require number < block.program.variable_tiles.size, 0 <= line < tile_size
+  require 0 <= point < block_size, block.point_count == block_size
+  require 0 <= at < block.points.size, identical(value, block.points[at])
+
+  claim is_value(
+    value,
+    block.in_rows<block_size>(0, (number * tile_size + line) * block_size + point),
+  )
+
+  block.starts_with_variables(number * tile_size + line)
+}
+
+proof fn has_loaded_all<T: Ring>(block: Batch<T>, rows: [T]) {
+  require block.point_count == block_size, rows.size == block.program.row_count * block_size
+  require has_loaded(block, rows, block.program.variable_tiles.size, 0)
+  claim every at, value in rows { is_value(value, block.in_rows<block_size>(0, at)) } by {
+    block.starts_with_variables(at / block_size)
+  }
+}
+
+// Whether every point has its outputs from `high` on, and the first few have those from `low` on.
+spec fn has_stored<T: Ring>(
+  block: Batch<T>,
+  results: [T],
+  low: Int,
+  high: Int,
+  point_count: Int,
+) -> Bool {
+  count = block.program.outputs.size
+  every at, value in results {
+    if at < block_size * count
+        and (at % count >= high or at % count >= low and at / count < point_count) {
+      is_value(value, block.result(at))
+    }
+  }
+}
+
+// Whether the instructions have been run, and these are the rows of a tile's outputs.
+spec fn has_outputs<T: Ring>(
+  block: Batch<T>,
+  rows: [T],
+  outputs: [u32; tile_size],
+  first: Int,
+) -> Bool {
+  block.has_rows<block_size>(block.program.instructions.size, rows) and every at in 0..tile_size {
+    if block.program.outputs.get(first + at) is some(row) { outputs[at] == row }
+  }
+}
+
+// A line that's longer than the outputs that are left spills into later points. But then it's in
+// the last tile, so nothing has been stored there yet.
+proof fn stores_a_line<T: Ring>(
+  block: Batch<T>,
+  rows: [T],
+  outputs: [u32; tile_size],
+  first: Size,
+  point: Size,
+  line: [T; tile_size],
+  before: [T],
+  after: [T],
+) {
+  spec count = block.program.outputs.size
+  spec start = point * count + first
+
+  require first < count, point < block_size, before.size == after.size
+  require has_outputs(block, rows, outputs, first),
+    has_stored(block, before, first, first + tile_size, point)
+  require every at in 0..tile_size {
+    outputs[at] * block_size + point < rows.size
+      and identical(line[at], rows[outputs[at] * block_size + point])
+  }
+
+  require every at, value in after {
+    identical(value, if start <= at < start + tile_size { line[at - start] } else { before[at] })
+  }
+
+  claim has_stored(block, after, first, first + tile_size, point + 1)
+
+  prove every at, value in after {
+    if at < block_size * count
+        and (at % count >= first + tile_size or at % count >= first and at / count <= point) {
+      is_value(value, block.result(at))
+    }
+  } by {
+    block.result_is_output(at / count, at % count)
+    prove if at / count < point { at < point * count }
+    prove if at / count > point { at >= (point + 1) * count + at % count }
+    prove if at / count == point { at == point * count + at % count }
+  }
+}
+
+proof fn starts_with_itself<T: Exact>(items: [T], count: Int) {
+  require count >= 1
+  decreases count
+  claim every at, item in items {
+    at < items.repeat(count).size and identical(items.repeat(count)[at], item)
+  }
+
+  if count > 1 { starts_with_itself(items, count - 1) }
+}
+
+// A share of the results starts and ends between two points.
+proof fn is_whole_points(start: Int, size: Int, share_points: Int, point_count: Int, outputs: Int) {
+  require outputs > 0, share_points > 0, start >= 0, start % (share_points * outputs) == 0
+  require size >= 0, size == min(share_points * outputs, point_count * outputs - start)
+  claim start / outputs * outputs == start and size / outputs * outputs == size
+  claim start / outputs + size / outputs <= point_count
+
+  first = start / (share_points * outputs) * share_points
+  prove start == first * outputs
+  divides(first, outputs, 0)
+  prove size == min(share_points, point_count - first) * outputs
+  divides(min(share_points, point_count - first), outputs, 0)
+}
