@@ -1,5 +1,7 @@
 // A plan is a list of simple steps. This module has the plan itself, and how to count and run it.
 
+part proofs/steps
+
 import ./block_check
 import ./block_schedule
 import ./blocks { Batch, block_size }
@@ -7,7 +9,7 @@ import ./coefficient { Ring }
 import ./lane_check
 import ./lane_schedule
 import ./lanes
-import ./meaning { Inputs, inputs_of, value_of }
+import ./meaning { Inputs, inputs_of, nth, value_of }
 
 // A step's position in its plan, by which later steps and the outputs refer to its value.
 pub type Slot = Size
@@ -212,6 +214,14 @@ const min_tiled_points = 8
 // points lie one after another in `points`, and so do their outputs in the result.
 pub fn Plan.evaluate_many<T: Ring>(self, point_count: Size, points: [T]) -> List<T>
     fails WrongValueCount {
+  claim fails == (points.size != point_count * @variable_count)
+  claim if succeeds { result.size == point_count * @outputs.size }
+  claim if succeeds {
+    every at in 0..point_count {
+      @gives(nth(points, @variable_count, at), nth(result, @outputs.size, at))
+    }
+  }
+
   expected = i128(point_count) * i128(@variable_count)
   if i128(points.size) != expected { fail WrongValueCount { expected, given: points.size } }
 
@@ -219,15 +229,25 @@ pub fn Plan.evaluate_many<T: Ring>(self, point_count: Size, points: [T]) -> List
 
   batch = Batch { program: @in_blocks, constants: @constants, point_count, points }
   if point_count >= min_tiled_points and T.evaluate_in_tiles(batch) is some(results) {
+    proof @follows_batch(batch, results, point_count)
     return results
   }
 
   var results = batch.evaluate_whole_blocks()
   in_blocks = point_count - point_count % block_size
+  proof @follows_batch(batch, results, in_blocks)
 
   // The last few aren't padded into a block, since a made-up point could overflow.
   for at in in_blocks..point_count {
-    results.append(@evaluate(points[at * @variable_count..][..@variable_count]))
+    invariant results.size == at * @outputs.size
+    invariant every done in 0..at {
+      @gives(nth(points, @variable_count, done), nth(results, @outputs.size, done))
+    }
+
+    prove (at + 1) * @variable_count <= points.size
+    values = @evaluate(points[at * @variable_count..][..@variable_count])
+    proof appends_one(results, values, at)
+    results.append(values)
   }
 
   results
