@@ -3,6 +3,7 @@
 
 pub module
 
+import ./core/algebra { Point, is_whole }
 import ./core/baseline
 import ./core/coefficient
 import ./core/expansion
@@ -101,4 +102,11 @@ pub fn expand<T: Coefficient>(planned: Plan<T>) -> List<List<Term<T>>> { expansi
 
 // Returns the terms sorted by their exponents, with like terms added up and zeros left out. Like
 // terms stay apart if adding them would round or overflow.
-pub fn collect<T: Coefficient>(polynomial: [Term<T>]) -> List<Term<T>> { terms.collect(polynomial) }
+pub fn collect<T: Coefficient>(polynomial: [Term<T>]) -> List<Term<T>> {
+  claim every term in result { not coefficient.is_zero(term.coefficient) }
+  claim if is_whole<T>() {
+    every point: Point { point.polynomial(result) == point.polynomial(polynomial) }
+  }
+
+  terms.collect(polynomial)
+}

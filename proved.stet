@@ -2,6 +2,7 @@
 // it's used with, so this also uses each call with every type that works out of the box.
 
 import big
+import ./core/algebra { is_whole }
 import ./core/coefficient { has_distinct_identities }
 import ./core/terms
 import ./horner { Coefficient, Term, plan }
@@ -29,3 +30,5 @@ pub proof fn each_type_has_distinct_identities() {
   claim has_distinct_identities<Int>() and has_distinct_identities<big.Integer>()
   claim has_distinct_identities<F64>() and has_distinct_identities<F32>()
 }
+
+pub proof fn integers_are_whole() { claim is_whole<Int>() and is_whole<big.Integer>() }

@@ -14,6 +14,7 @@ pub trait Ring: Copy + Owned {
   spec number(self) -> Number { :unknown }
 
   zero() -> Self
+    claim if result.number() is :whole(value) { value == 0 }
     claim every x: Self {
       identical(result.number().minus(x.number()), x.number().negated())
     }
@@ -57,6 +58,7 @@ pub trait Coefficient: Ring {
   type Identity: Key + Ordered + Copy + Owned
 
   one() -> Self
+    claim if result.number() is :whole(value) { value == 1 }
 
   // Two coefficients have the same identity exactly when they're the same number. Identities are
   // used for sorting and hashing, so their order needn't be that of the numbers.
@@ -64,6 +66,10 @@ pub trait Coefficient: Ring {
 
   // Returns the sum, or none if it would be rounded or wouldn't fit.
   exact_sum(self, other: Self) -> Self? {
+    claim if result is some(sum) and (@number(), other.number()) is (:whole(a), :whole(b)) {
+      sum.number() is :whole(total) and total == a + b
+    }
+
     sum = @plus(other)
     if is_same(sum.minus(self), other) and is_same(sum.minus(other), self) { sum } else { none }
   }

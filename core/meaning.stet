@@ -52,6 +52,10 @@ pub spec fn Number.negated(self) -> Number {
   }
 }
 
+pub spec fn Number.as_whole(self) -> Int {
+  if self is :whole(value) { value } else { 0 }
+}
+
 pub spec fn Number.as_double(self) -> F64 {
   if self is :double(value) { value } else { 0.0 }
 }

@@ -1,5 +1,6 @@
 // Polynomials as callers write them: lists of terms.
 
+import ./algebra { Point, is_whole, whole }
 import ./coefficient { Coefficient, has_distinct_identities, is_zero }
 
 // A coefficient times a power of each variable. With the variables x, y and z, the term 3x²z has
@@ -25,42 +26,104 @@ pub fn in_standard_order<T: Coefficient>(terms: [Term<T>]) -> List<Term<T>> {
 // Returns the terms in standard order, with like terms added up and zeros left out. Like terms
 // stay apart if adding them would round or overflow.
 pub fn collect<T: Coefficient>(terms: [Term<T>]) -> List<Term<T>> {
+  claim every term in result { not is_zero(term.coefficient) }
+  claim if is_whole<T>() {
+    every point: Point { point.polynomial(result) == point.polynomial(terms) }
+  }
+
   collected(terms).map(term => Term(term.coefficient, term.exponents))
 }
 
 // A term that borrows its exponents.
 pub data TermView<T: Owned> { coefficient: T, exponents: [u32] }
 
+pub spec fn value_of_views<T: Coefficient>(views: [TermView<T>], point: Point) -> Int {
+  views.sum(term => whole(term.coefficient) * point.monomial(term.exponents))
+}
+
 // This is `collect`, without copying any exponents.
 pub fn collected<T: Coefficient>(terms: [Term<T>]) -> List<TermView<T>> {
+  claim every term in result { not is_zero(term.coefficient) }
+  claim if is_whole<T>() {
+    every point: Point { value_of_views(result, point) == point.polynomial(terms) }
+  }
+
   var views = List<TermView<T>>()
   views.reserve_exact(terms.size)
-  for term in terms {
+  for done, term in terms {
+    invariant if is_whole<T>() {
+      every point: Point {
+        value_of_views(views, point) == point.polynomial(terms[..done])
+      }
+    }
+
     if is_zero(term.coefficient) { continue }
     views.push(TermView { coefficient: term.coefficient, exponents: term.exponents })
   }
 
   views.sort_by(term => (term.exponents, term.coefficient.identity()))
 
-  // The first of some like terms takes their total, and the others become 0.
   var start = 0
-  for end in 1..=views.size {
-    if end < views.size and views[end].exponents == views[start].exponents { continue }
-    if end - start > 1 and exact_total(views[start..end]) is some(total) {
-      for at in start..end { views[at].coefficient = T.zero() }
-      views[start].coefficient = total
+  for last in 0..views.size {
+    invariant start <= last
+    invariant every at in start..min(last + 1, views.size) {
+      views[at].exponents == views[start].exponents
     }
 
+    invariant if is_whole<T>() {
+      every point: Point { value_of_views(views, point) == point.polynomial(terms) }
+    }
+
+    end = last + 1
+    if end < views.size and views[end].exponents == views[start].exponents { continue }
+    if end - start > 1 { add_up(edit views, start, end) }
     start = end
   }
 
   views.into_filtered(term => not is_zero(term.coefficient))
 }
 
-fn exact_total<T: Coefficient>(terms: [TermView<T>]) -> T? {
-  var total = terms[0].coefficient
-  for term in terms[1..] { total = try total.exact_sum(term.coefficient) }
-  total
+// If some like terms have an exact total, the first takes it, and the others become 0.
+fn add_up<T: Coefficient>(edit views: [TermView<T>], start: Size, end: Size) {
+  spec are_alike = every at in start..end {
+    (old views)[at].exponents == (old views)[start].exponents
+  }
+
+  require start < end <= views.size
+  claim every at, term in views { term.exponents == (old views)[at].exponents }
+  claim if is_whole<T>() and are_alike {
+    every point: Point {
+      value_of_views(views, point) == value_of_views(old views, point)
+    }
+  }
+
+  var total = views[start].coefficient
+  for at in start + 1..end {
+    invariant if is_whole<T>() {
+      whole(total) == views[start..at].sum(term => whole(term.coefficient))
+    }
+
+    total = total.exact_sum(views[at].coefficient) else return
+  }
+
+  for at in start..end {
+    invariant identical(views[at..], (old views)[at..])
+    invariant every each, term in views { term.exponents == (old views)[each].exponents }
+    invariant every each in start..at { whole(views[each].coefficient) == 0 }
+    invariant if is_whole<T>() and are_alike {
+      every point: Point {
+        value_of_views(views, point)
+          == value_of_views(old views, point)
+            - (old views)[start..at].sum(term => whole(term.coefficient)) * point.monomial(
+              views[start].exponents
+            )
+      }
+    }
+
+    views[at].coefficient = T.zero()
+  }
+
+  views[start].coefficient = total
 }
 
 pub proof fn has_one_order<T: Coefficient>(a: [Term<T>], b: [Term<T>]) {
