@@ -3,7 +3,7 @@
 
 pub module
 
-import ./core/algebra { Point, is_whole }
+import ./core/algebra { Point, is_plan_of, is_whole }
 import ./core/baseline
 import ./core/coefficient
 import ./core/expansion
@@ -34,6 +34,7 @@ pub fn plan<T: Coefficient>(variable_count: Size, polynomials: [List<Term<T>>]) 
     fails WrongExponentCount {
   claim fails == polynomials.any(each => each.any(term => term.exponents.size != variable_count))
   claim if succeeds { expansion.expands_to(result, polynomials) }
+  claim if succeeds and is_whole<T>() { is_plan_of(result, polynomials) }
   claim if succeeds {
     identical(result, cheapest_plan(variable_count, each_in_standard_order(polynomials)))
   }
@@ -98,7 +99,11 @@ fn cheapest_plan<T: Coefficient>(variable_count: Size, polynomials: [List<Term<T
 }
 
 // Multiplies a plan back out. Each polynomial comes back as `collect` would return it.
-pub fn expand<T: Coefficient>(planned: Plan<T>) -> List<List<Term<T>>> { expansion.expand(planned) }
+pub fn expand<T: Coefficient>(planned: Plan<T>) -> List<List<Term<T>>> {
+  claim if is_whole<T>() { is_plan_of(planned, result) }
+
+  expansion.expand(planned)
+}
 
 // Returns the terms sorted by their exponents, with like terms added up and zeros left out. Like
 // terms stay apart if adding them would round or overflow.

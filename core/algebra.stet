@@ -1,7 +1,11 @@
 // What terms and plans come to in exact whole numbers, in the words that the claims use. Two
 // polynomials that agree at every point have the same coefficients. None of this is built.
 
+part proofs/algebra
+
 import ./coefficient { Coefficient, Ring, is_same }
+import ./monomial { Power }
+import ./steps { Plan, Step }
 import ./terms { Term }
 
 // Whether the type's values are whole numbers, as those of Int and big.Integer are.
@@ -35,4 +39,38 @@ pub spec fn Point.monomial(self, exponents: [u32]) -> Int {
 
 pub spec fn Point.polynomial<T: Ring>(self, terms: [Term<T>]) -> Int {
   terms.sum(term => whole(term.coefficient) * @monomial(term.exponents))
+}
+
+pub spec fn Point.powers(self, powers: [Power]) -> Int {
+  opaque
+
+  last = powers.last() else return 1
+  @powers(powers[..powers.size - 1]) * @power(last.variable, last.exponent)
+}
+
+// What the steps leave in a slot.
+pub spec fn Point.step<T: Ring>(self, steps: [Step], constants: [T], slot: Int) -> Int {
+  decreases slot
+
+  if not 0 <= slot < steps.size { return 0 }
+  match steps[slot] {
+    :variable(index) => @values.get(index) else 0
+    :constant(index) if index < constants.size => whole(constants[index])
+    :add(a, b) if a < slot and b < slot => @step(steps, constants, a) + @step(steps, constants, b)
+    :subtract(a, b) if a < slot and b < slot =>
+      @step(steps, constants, a) - @step(steps, constants, b)
+    :multiply(a, b) if a < slot and b < slot =>
+      @step(steps, constants, a) * @step(steps, constants, b)
+    :negate(a) if a < slot => -@step(steps, constants, a)
+    else => 0
+  }
+}
+
+// Whether each output is the same polynomial as the one in its place in the list.
+pub spec fn is_plan_of<T: Ring>(plan: Plan<T>, polynomials: [List<Term<T>>]) -> Bool {
+  plan.outputs.size == polynomials.size and every at, slot in plan.outputs {
+    every point: Point {
+      point.step(plan.steps, plan.constants, slot) == point.polynomial(polynomials[at])
+    }
+  }
 }

@@ -1,151 +1,260 @@
 // Multiplies a plan back out into terms. It reads only the steps, and knows nothing of how they
 // were chosen, so it can serve as the check on the planner.
 //
-// It works down from an output, carrying the monomial that everything below is multiplied by. So
-// each term is only written once, however deeply it's nested.
+// It works down from an output, carrying the term that everything below is multiplied by. So each
+// term is only written once, however deeply it's nested.
 
+part proofs/expansion
+
+import ./algebra { Point, is_plan_of, is_whole, whole }
 import ./coefficient { Coefficient, is_same, is_zero }
-import ./monomial { Power }
-import ./span { Span }
+import ./monomial { Monomial, Power }
 import ./steps { Plan, Slot, Step }
-import ./terms { Term }
-
-// The steps that are products of variables alone.
-type Monomials { spans: List<Span?>, powers: List<Power> }
-
-fn Monomials.new(steps: [Step]) -> Monomials {
-  var spans = List<Span?>.filled(steps.size, none), powers = List<Power>()
-  for slot, step in steps {
-    start = powers.size
-    if step is :variable(variable) {
-      powers.push(Power { variable: u32(variable), exponent: 1 })
-    } else if step is :multiply(a, b) and (spans[a], spans[b]) is (some(left), some(right)) {
-      powers.append(monomial.product(left.of(powers), right.of(powers)))
-    } else {
-      continue
-    }
-
-    spans[slot] = Span(start, powers.size)
-  }
-
-  Monomials { spans, powers }
-}
-
-// A list of tasks stands in for recursion, since the depth can be as great as the degree.
-type Task =
-  | visit(Slot, Bool)  // The Bool says whether it's negated.
-  | divide_by(Span)
-  | visit_second_factor(Slot, Size)
-  | multiply_out(Size, Size)  // These are where the two factors' pieces start.
-
-// The sign is kept apart until the end, since the least Int can't be negated even for a moment.
-data Piece<T: Owned> { is_negative: Bool, term: Term<T> }
-
-type Expander<T: Coefficient> {
-  plan: read Plan<T>,
-  monomials: read Monomials,
-  exponents: List<u32>,
-  tasks: List<Task>,
-  pieces: List<Piece<T>> = [],
-}
+import ./terms { Term, value_of_views }
 
 pub fn expand<T: Coefficient>(plan: Plan<T>) -> List<List<Term<T>>> {
-  monomials = Monomials(plan.steps)
-  plan.outputs.map(slot => terms.collect(terms_of(plan, monomials, slot)))
+  claim if is_whole<T>() { is_plan_of(plan, result) }
+
+  expander = Expander(plan)
+  var polynomials = List<List<Term<T>>>()
+  for done, slot in plan.outputs {
+    invariant polynomials.size == done
+    invariant if is_whole<T>() {
+      every at in 0..done {
+        every point: Point {
+          point.polynomial(polynomials[at]) == value_in(plan, point, plan.outputs[at])
+        }
+      }
+    }
+
+    polynomials.push(terms.collect(expander.terms_of(slot)))
+  }
+
+  polynomials
 }
 
 // Whether the plan expands to exactly these polynomials, once their like terms are collected.
 pub fn expands_to<T: Coefficient>(plan: Plan<T>, polynomials: [List<Term<T>>]) -> Bool {
-  monomials = Monomials(plan.steps)
-  plan.outputs.size == polynomials.size and polynomials.size.all_below(at => {
-    collect_alike(terms_of(plan, monomials, plan.outputs[at]), polynomials[at])
-  })
+  claim if result and is_whole<T>() { is_plan_of(plan, polynomials) }
+
+  if plan.outputs.size != polynomials.size { return false }
+
+  expander = Expander(plan)
+  for done, slot in plan.outputs {
+    invariant if is_whole<T>() {
+      every at in 0..done {
+        every point: Point {
+          point.polynomial(polynomials[at]) == value_in(plan, point, plan.outputs[at])
+        }
+      }
+    }
+
+    if not collect_alike(expander.terms_of(slot), polynomials[done]) { return false }
+  }
+
+  true
 }
 
 fn collect_alike<T: Coefficient>(a: [Term<T>], b: [Term<T>]) -> Bool {
+  claim if result and is_whole<T>() {
+    every point: Point { point.polynomial(a) == point.polynomial(b) }
+  }
+
   (left, right) = (terms.collected(a), terms.collected(b))
-  left.size == right.size and left.size.all_below(at => {
-    left[at].exponents == right[at].exponents
-      and is_same(left[at].coefficient, right[at].coefficient)
-  })
+  if left.size != right.size { return false }
+  for at, term in left {
+    invariant if is_whole<T>() {
+      every point: Point {
+        value_of_views(left[..at], point) == value_of_views(right[..at], point)
+      }
+    }
+
+    if term.exponents != right[at].exponents
+        or not is_same(term.coefficient, right[at].coefficient) {
+      return false
+    }
+  }
+
+  true
 }
 
-fn terms_of<T: Coefficient>(plan: Plan<T>, monomials: Monomials, slot: Slot) -> List<Term<T>> {
+// A step has a monomial if it's a product of variables alone.
+type Expander<T: Coefficient> { plan: read Plan<T>, monomials: List<Monomial?> }
+  where monomials.size == plan.steps.size
+
+// A term, times some steps that are still to be multiplied out. The sign is kept apart until the
+// end, since the least Int can't be negated even for a moment.
+data Piece<T: Owned> { is_negative: Bool, term: Term<T>, factors: List<Slot> }
+
+fn Expander.new(plan: read Plan<T>) -> Expander<T> {
+  claim identical(result.plan, plan) and are_monomials_of(plan, result.monomials)
+
+  var monomials = List<Monomial?>()
+  monomials.reserve_exact(plan.steps.size)
+  for slot, step in plan.steps {
+    invariant monomials.size == slot and are_monomials_of(plan, monomials)
+
+    var found: Monomial? = none
+    if step is :variable(variable) {
+      found = [Power { variable: u32(variable), exponent: 1 }]
+      prove every point: Point {
+        found is some(powers) and point.powers(powers) == value_in(plan, point, slot)
+      } by {
+        point.powers_grow([], Power { variable: u32(variable), exponent: 1 })
+      }
+    } else if step is :multiply(a, b)
+        and monomials[a] is some(left)
+        and monomials[b] is some(right) {
+      found = monomial.product(left, right)
+    }
+
+    monomials.push(found)
+  }
+
+  Expander { plan, monomials }
+}
+
+fn Expander.terms_of(self, output: Slot) -> List<Term<T>> {
+  require output < @plan.steps.size
+  claim if @is_exact() {
+    every point: Point { point.polynomial(result) == value_in(@plan, point, output) }
+  }
+
   // A plan with no terms can have more variables than there's room to list exponents for.
-  if plan.steps[slot] is :constant(index) and is_zero(plan.constants[index]) { return [] }
+  if @plan.steps[output] is :constant(index) and is_zero(@plan.constants[index]) { return [] }
 
-  exponents = List.filled(plan.variable_count, u32(0))
-  var expander = Expander<T> { plan, monomials, exponents, tasks: [:visit(slot, false)] }
-  while expander.tasks.pop() is some(task) { expander.run(task) }
+  one = Term(T.one(), List.filled(@plan.variable_count, u32(0)))
+  prove if @is_exact() {
+    every point: Point { point.monomial(one.exponents) == 1 }
+  } by {
+    prove every point: Point { point.monomial(one.exponents) == 1 } by {
+      point.monomial_is_one(one.exponents)
+    }
+  }
 
+  // A list of pieces stands in for recursion, since the depth can be as great as the degree.
+  var pieces = [@times(Piece { is_negative: false, term: one, factors: [] }, output)].list()
   var expanded = List<Term<T>>()
-  expanded.reserve_exact(expander.pieces.size)
-  for piece in take expander.pieces {
-    Piece { is_negative, term } = take piece
-    Term { coefficient: number, exponents: powers } = take term
-    expanded.push(Term(if is_negative { T.zero().minus(number) } else { number }, powers))
+  while not pieces.is_empty() {
+    invariant if @is_exact() {
+      every point: Point {
+        point.polynomial(expanded) + total_of(pieces, @plan, point)
+          == value_in(@plan, point, output)
+      }
+    }
+
+    decreases work_in(pieces, @plan.steps)
+
+    var piece = pieces.pop() else break
+    spec popped = piece
+    if piece.factors.pop() is some(slot) {
+      prove every point: Point {
+        popped.value(@plan, point) == piece.value(@plan, point) * value_in(@plan, point, slot)
+      }
+
+      @multiply_out(piece, slot, edit pieces)
+    } else {
+      term = piece.into_term()
+      prove if @is_exact() {
+        every point: Point {
+          whole(term.coefficient) * point.monomial(term.exponents) == popped.value(@plan, point)
+        }
+      }
+
+      expanded.push(term)
+    }
   }
 
   expanded
 }
 
-fn Expander.run(edit self, task: Task) {
-  match task {
-    :visit(slot, is_negative) => @visit(slot, is_negative)
-    :divide_by(span) => for power in span.of(@monomials.powers) {
-      @exponents[power.variable] -= power.exponent
+// Adds pieces that come to this one times a step.
+fn Expander.multiply_out(self, take piece: Piece<T>, slot: Slot, edit pieces: List<Piece<T>>) {
+  claim if @is_exact() {
+    every point: Point {
+      total_of(pieces, @plan, point)
+        == total_of(old pieces, @plan, point)
+          + piece.value(@plan, point) * value_in(@plan, point, slot)
     }
-    :visit_second_factor(slot, start) => {
-      @tasks.push(:multiply_out(start, @pieces.size))
-      @visit(slot, false)
-    }
-    :multiply_out(start, middle) => @multiply_out(start, middle)
   }
-}
 
-fn Expander.visit(edit self, slot: Slot, is_negative: Bool) {
-  if @multiply_by(slot) {
-    @pieces.push(Piece { is_negative, term: Term(T.one(), @exponents) })
-    return
-  }
+  claim work_in(pieces, @plan.steps)
+    < work_in(old pieces, @plan.steps)
+      + work_of_all(piece.factors, @plan.steps) * work_of(slot, @plan.steps)
 
   match @plan.steps[slot] {
-    :variable(_) => panic("a variable is a monomial")
-    :constant(index) =>
-      @pieces.push(Piece { is_negative, term: Term(@plan.constants[index], @exponents) })
-    :add(a, b) => @tasks.extend([:visit(a, is_negative), :visit(b, is_negative)])
-    :subtract(a, b) => @tasks.extend([:visit(a, is_negative), :visit(b, not is_negative)])
-    :negate(a) => @tasks.push(:visit(a, not is_negative))
-    :multiply(a, b) => if @multiply_by(a) {
-      @tasks.push(:visit(b, is_negative))
-    } else if @multiply_by(b) {
-      @tasks.push(:visit(a, is_negative))
-    } else {
-      @tasks.extend([:visit_second_factor(b, @pieces.size), :visit(a, is_negative)])
+    :variable(_) | :constant(_) => panic("an input is multiplied in at once")
+    :add(a, b) => {
+      pieces.push(@times(piece, a))
+      pieces.push(@times(piece, b))
+    }
+    :subtract(a, b) => {
+      pieces.push(@times(piece, a))
+      pieces.push(@times(piece.negated(), b))
+    }
+    :multiply(a, b) => pieces.push(@times(@times(piece, a), b))
+    :negate(a) => pieces.push(@times(piece.negated(), a))
+  }
+}
+
+// A monomial or a constant goes straight into the term, and any other step is left for later.
+fn Expander.times(self, take piece: Piece<T>, slot: Slot) -> Piece<T> {
+  require slot < @plan.steps.size
+  claim if @is_exact() {
+    every point: Point {
+      result.value(@plan, point) == piece.value(@plan, point) * value_in(@plan, point, slot)
+    }
+  }
+
+  claim work_of_all(result.factors, @plan.steps)
+    <= work_of_all(piece.factors, @plan.steps) * work_of(slot, @plan.steps)
+
+  var product = take piece
+  if @monomials[slot] is some(powers) {
+    raise(edit product.term.exponents, powers)
+  } else if @plan.steps[slot] is :constant(index) {
+    product.term.coefficient = product.term.coefficient.times(@plan.constants[index])
+  } else {
+    product.factors.push(slot)
+  }
+
+  product
+}
+
+fn raise(edit exponents: [u32], powers: [Power]) {
+  claim every point: Point {
+    point.monomial(exponents) == point.monomial(old exponents) * point.powers(powers)
+  }
+
+  for done, power in powers {
+    invariant every point: Point {
+      point.monomial(exponents) == point.monomial(old exponents) * point.powers(powers[..done])
+    }
+
+    spec before = exponents
+    exponents[power.variable] += power.exponent
+    prove every point: Point {
+      point.monomial(exponents) == point.monomial(old exponents) * point.powers(powers[..done + 1])
+    } by {
+      point.monomial_is_raised(before, exponents, power)
+      point.powers_up_to(powers, done)
     }
   }
 }
 
-// Multiplies by the step, until the tasks that are added next are done. It returns false if the
-// step isn't a monomial.
-fn Expander.multiply_by(edit self, slot: Slot) -> Bool {
-  span = @monomials.spans[slot] else return false
-  for power in span.of(@monomials.powers) { @exponents[power.variable] += power.exponent }
-  @tasks.push(:divide_by(span))
-  true
-}
+fn Piece.negated(take self) -> Piece<T> { Piece { ..self, is_negative: not @is_negative } }
 
-// Both factors' pieces include the monomial that's being carried, so it's taken off once.
-fn Expander.multiply_out(edit self, start: Size, middle: Size) {
-  right = @pieces.split_off(middle)
-  for a in @pieces.split_off(start) {
-    for b in right {
-      exponents = List.filled_by(@exponents.size, at => {
-        a.term.exponents[at] + (b.term.exponents[at] - @exponents[at])
-      })
+fn Piece.into_term<T: Coefficient>(take self) -> Term<T> {
+  claim result.exponents == @term.exponents
+  claim if is_whole<T>() {
+    whole(result.coefficient)
+      == if @is_negative { -whole(@term.coefficient) } else { whole(@term.coefficient) }
+  }
 
-      term = Term(a.term.coefficient.times(b.term.coefficient), exponents)
-      @pieces.push(Piece { is_negative: a.is_negative != b.is_negative, term })
-    }
+  Piece { is_negative, term, .. } = take self
+  if is_negative {
+    Term { ..term, coefficient: T.zero().minus(term.coefficient) }
+  } else {
+    term
   }
 }

@@ -1,5 +1,6 @@
 // Products of powers, such as x²z. They're sparse, since most terms use few of the variables.
 
+import ./algebra { Point }
 import ./digits { Digits }
 import ./span { Span }
 
@@ -15,21 +16,42 @@ pub fn to_exponents(powers: [Power], variable_count: Size) -> List<u32> {
 }
 
 pub fn product(a: [Power], b: [Power]) -> Monomial {
-  var powers = Monomial(), next = 0
-  for power in a {
-    while next < b.size and b[next].variable < power.variable {
-      powers.push(b[next])
-      next += 1
+  claim every point: Point { point.powers(result) == point.powers(a) * point.powers(b) }
+
+  var powers = Monomial(), from_a = 0, from_b = 0
+  while from_a < a.size or from_b < b.size {
+    invariant 0 <= from_a <= a.size and 0 <= from_b <= b.size
+    invariant every point: Point {
+      point.powers(powers) == point.powers(a[..from_a]) * point.powers(b[..from_b])
     }
 
-    powers.push(power)
-    if next < b.size and b[next].variable == power.variable {
-      powers[powers.size - 1].exponent += b[next].exponent
-      next += 1
+    decreases a.size - from_a + b.size - from_b
+
+    spec (before, a_done, b_done) = (powers, from_a, from_b)
+    var next = if from_b == b.size or from_a < a.size and a[from_a].variable <= b[from_b].variable {
+      from_a += 1
+      a[from_a - 1]
+    } else {
+      Power { variable: b[from_b].variable, exponent: 0 }
+    }
+
+    spec exponent = next.exponent
+    if from_b < b.size and b[from_b].variable == next.variable {
+      next.exponent += b[from_b].exponent
+      from_b += 1
+    }
+
+    powers.push(next)
+    prove every point: Point {
+      point.powers(powers) == point.powers(a[..from_a]) * point.powers(b[..from_b])
+    } by {
+      point.powers_grow(before, next)
+      point.powers_add(next.variable, exponent, next.exponent - exponent)
+      if from_a > a_done { point.powers_up_to(a, a_done) }
+      if from_b > b_done { point.powers_up_to(b, b_done) }
     }
   }
 
-  powers.extend(b[next..])
   powers
 }
 
