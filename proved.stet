@@ -1,11 +1,11 @@
-// The rules that take several calls to state. A generic function is only proved for the types that
-// it's used with, so this also uses each call with every type that works out of the box.
+// The rules that take several calls to state, and the types that they hold for.
 
 import big
-import ./core/algebra { is_whole }
+import ./core/algebra { Point, is_plan_of, is_whole, steps_are_exact, whole }
 import ./core/coefficient { has_distinct_identities }
+import ./core/meaning { nth }
 import ./core/terms
-import ./horner { Coefficient, Term, plan }
+import ./horner { Coefficient, Plan, Term, plan }
 
 // Listing the same terms in a different order produces the same plan.
 pub proof fn order_is_ignored<T: Coefficient>(
@@ -32,3 +32,91 @@ pub proof fn each_type_has_distinct_identities() {
 }
 
 pub proof fn integers_are_whole() { claim is_whole<Int>() and is_whole<big.Integer>() }
+
+// Whether these are the polynomials' exact values at the point.
+spec fn are_values<T: Coefficient>(polynomials: [List<Term<T>>], point: [T], values: [T]) -> Bool {
+  values.size == polynomials.size
+    and every at, each in polynomials { whole(values[at]) == Point.of(point).polynomial(each) }
+}
+
+// Planning and then evaluating gives the polynomials' values.
+fn values_at<T: Coefficient>(
+  variable_count: Size,
+  polynomials: [List<Term<T>>],
+  point: [T],
+) -> List<T> {
+  claim if succeeds and is_whole<T>() { are_values(polynomials, point, result) }
+
+  planned = plan(variable_count, polynomials)
+  values = planned.evaluate(point)
+  proof if is_whole<T>() { gives_values(planned, polynomials, point, values) }
+  values
+}
+
+// So does evaluating many points, for each of them.
+fn values_at_each<T: Coefficient>(
+  variable_count: Size,
+  polynomials: [List<Term<T>>],
+  point_count: Size,
+  points: [T],
+) -> List<T> {
+  claim if succeeds and is_whole<T>() {
+    every at in 0..point_count {
+      are_values(polynomials, nth(points, variable_count, at), nth(result, polynomials.size, at))
+    }
+  }
+
+  planned = plan(variable_count, polynomials)
+  values = planned.evaluate_many(point_count, points)
+  prove every at in 0..point_count {
+    if is_whole<T>() {
+      are_values(polynomials, nth(points, variable_count, at), nth(values, polynomials.size, at))
+    }
+  } by {
+    prove (at + 1) * variable_count <= points.size
+    gives_values(
+      planned,
+      polynomials,
+      nth(points, variable_count, at),
+      nth(values, polynomials.size, at),
+    )
+  }
+
+  values
+}
+
+proof fn gives_values<T: Coefficient>(
+  planned: Plan<T>,
+  polynomials: [List<Term<T>>],
+  point: [T],
+  values: [T],
+) {
+  require is_whole<T>(), is_plan_of(planned, polynomials)
+  require point.size == planned.variable_count, planned.gives(point, values)
+  claim are_values(polynomials, point, values)
+
+  prove every at, each in polynomials { whole(values[at]) == Point.of(point).polynomial(each) } by {
+    steps_are_exact(planned, point, planned.outputs[at])
+  }
+}
+
+// A generic function is proved for the types that it's used with, so this uses each call with
+// every type that works out of the box.
+pub fn use_each_type(variable_count: Size) {
+  use_each_call<Int>(variable_count, [], 0, [])
+  use_each_call<big.Integer>(variable_count, [], 0, [])
+  use_each_call<F64>(variable_count, [], 0, [])
+  use_each_call<F32>(variable_count, [], 0, [])
+}
+
+fn use_each_call<T: Coefficient>(
+  variable_count: Size,
+  polynomials: [List<Term<T>>],
+  point_count: Size,
+  points: [T],
+) {
+  _ = values_at(variable_count, polynomials, points)
+  _ = values_at_each(variable_count, polynomials, point_count, points)
+  planned = plan(variable_count, polynomials)
+  _ = (planned.after(), horner.expand(planned).map(each => horner.collect(each)))
+}

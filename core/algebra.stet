@@ -4,6 +4,7 @@
 part proofs/algebra
 
 import ./coefficient { Coefficient, Ring, is_same }
+import ./meaning { inputs_of, value_of }
 import ./monomial { Power }
 import ./steps { Plan, Step }
 import ./terms { Term }
@@ -19,6 +20,10 @@ pub spec fn whole<T: Ring>(value: T) -> Int { value.number().as_whole() }
 
 // A whole number of any size for each variable.
 pub spec data Point { values: List<Int> }
+
+pub spec fn Point.of<T: Ring>(values: [T]) -> Point {
+  Point { values: values.map(each => whole(each)) }
+}
 
 pub spec fn Point.power(self, variable: Int, exponent: Int) -> Int {
   decreases exponent

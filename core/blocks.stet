@@ -274,19 +274,23 @@ spec fn Operand.value<T: Ring, size>(self, constants: [T], rows: [T], lane: Int)
   }
 }
 
+// Whether the first few lanes have been worked out, and the others are as they were.
 spec fn Instruction.gives<T: Ring, size>(
   self,
   constants: [T],
   rows: [T],
   before: [T; size],
   after: [T; size],
+  count: Int,
 ) -> Bool {
   every lane in 0..size {
-    is_value(
-      after[lane],
-      @action.result(before[lane].number(), @operand.value<T, size>(constants, rows, lane)),
-    )
-  } and every lane in 0..size { @operand.value<T, size>(constants, rows, lane) is not none }
+    if lane < count {
+      operand = @operand.value<T, size>(constants, rows, lane)
+      operand is not none and is_value(after[lane], @action.result(before[lane].number(), operand))
+    } else {
+      identical(after[lane], before[lane])
+    }
+  }
 }
 
 inline fn Instruction.work_out<T: Ring, size>(
@@ -295,26 +299,42 @@ inline fn Instruction.work_out<T: Ring, size>(
   rows: [T],
   edit values: [T; size],
 ) {
-  claim @gives(constants, rows, old values, values)
+  claim @gives(constants, rows, old values, values, size)
 
   match @operand {
     :row(a) => {
       row = rows.chunk(a, size)
-      apply(@action, edit values, lane => row[lane])
+      apply(@action, edit values, lane => {
+        invariant @gives(constants, rows, old values, values, lane)
+
+        row[lane]
+      })
     }
     :constant(index) => {
       constant = constants[index]
-      apply(@action, edit values, _ => constant)
+      apply(@action, edit values, lane => {
+        invariant @gives(constants, rows, old values, values, lane)
+
+        constant
+      })
     }
     :row_times_row(a, b) => {
       left = rows.chunk(a, size)
       right = rows.chunk(b, size)
-      apply(@action, edit values, lane => left[lane].times(right[lane]))
+      apply(@action, edit values, lane => {
+        invariant @gives(constants, rows, old values, values, lane)
+
+        left[lane].times(right[lane])
+      })
     }
     :row_times_constant(a, index) => {
       row = rows.chunk(a, size)
       constant = constants[index]
-      apply(@action, edit values, lane => row[lane].times(constant))
+      apply(@action, edit values, lane => {
+        invariant @gives(constants, rows, old values, values, lane)
+
+        row[lane].times(constant)
+      })
     }
   }
 }
@@ -328,36 +348,13 @@ inline fn save<T: Ring, size>(values: [T; size], number: u32, edit rows: [T]) {
   for lane in 0..size { row[lane] = values[lane] }
 }
 
-inline fn apply<T: Ring, size>(action: Action, edit values: [T; size], operand: fn(Size) -> T) {
+inline fn apply<T: Ring, size>(action: Action, edit values: [T; size], operand: fn(Int) -> T) {
   match action {
-    :load => update(:load, edit values, operand)
-    :negate => update(:negate, edit values, operand)
-    :add => update(:add, edit values, operand)
-    :subtract => update(:subtract, edit values, operand)
-    :subtract_from => update(:subtract_from, edit values, operand)
-    :multiply => update(:multiply, edit values, operand)
-  }
-}
-
-// The action is a constant wherever this is inlined, so each has a loop of its own.
-inline fn update<T: Ring, size>(action: Action, edit values: [T; size], operand: fn(Size) -> T) {
-  claim every lane in 0..size {
-    is_value(values[lane], action.result((old values)[lane].number(), operand(lane).number()))
-  }
-
-  for lane in 0..size {
-    invariant every at in lane..size { identical(values[at], (old values)[at]) }
-    invariant every at in 0..lane {
-      is_value(values[at], action.result((old values)[at].number(), operand(at).number()))
-    }
-
-    values[lane] = match action {
-      :load => operand(lane)
-      :negate => T.zero().minus(operand(lane))
-      :add => values[lane].plus(operand(lane))
-      :subtract => values[lane].minus(operand(lane))
-      :subtract_from => operand(lane).minus(values[lane])
-      :multiply => values[lane].times(operand(lane))
-    }
+    :load => for lane in 0..size { values[lane] = operand(lane) }
+    :negate => for lane in 0..size { values[lane] = T.zero().minus(operand(lane)) }
+    :add => for lane in 0..size { values[lane] = values[lane].plus(operand(lane)) }
+    :subtract => for lane in 0..size { values[lane] = values[lane].minus(operand(lane)) }
+    :subtract_from => for lane in 0..size { values[lane] = operand(lane).minus(values[lane]) }
+    :multiply => for lane in 0..size { values[lane] = values[lane].times(operand(lane)) }
   }
 }

@@ -93,7 +93,7 @@ pub spec fn value_of(steps: [Step], inputs: Inputs, slot: Int) -> Number {
 }
 
 // One of several lists of the same size that lie end to end.
-pub spec fn nth<T: Exact>(items: [T], size: Int, number: Int) -> [T] {
+pub spec fn nth<T: Ring>(items: [T], size: Int, number: Int) -> [T] {
   start = number * size
   if 0 <= start <= start + size <= items.size { items[start..start + size] } else { [] }
 }

@@ -124,6 +124,7 @@ pub data Draft<T: Owned> { constants: List<T>, steps: List<Step>, outputs: List<
 
 pub fn new_plan<T: Owned>(variable_count: Size, take draft: Draft<T>, before: Counts) -> Plan<T> {
   claim identical(result.steps, (old draft).steps) and result.before == before
+  claim result.variable_count == variable_count
 
   Draft { constants, steps, outputs } = take draft
   outline = Outline { variable_count, constant_count: constants.size, steps, outputs }
@@ -257,6 +258,13 @@ pub fn Plan.evaluate_many<T: Ring>(self, point_count: Size, points: [T]) -> List
 pub fn Plan.map<T: Owned, U: Owned, E>(self, convert: fn(T) -> U fails E) -> Plan<U> fails E {
   claim if succeeds {
     result.steps == @steps and result.outputs == @outputs and result.before == @before
+  }
+
+  claim if succeeds { result.variable_count == @variable_count }
+  claim if succeeds {
+    result.constants.size == @constants.size and every at, constant in @constants {
+      if convert(constant) returns converted { identical(result.constants[at], converted) }
+    }
   }
 
   Plan {

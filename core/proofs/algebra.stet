@@ -51,3 +51,19 @@ pub proof fn Point.powers_up_to(self, powers: [Power], at: Int) {
   @powers_grow(powers[..at], powers[at])
   prove powers[..at + 1] == powers[..at] + [powers[at]]
 }
+
+// Taking the steps in order is exact, in a type of whole numbers.
+pub proof fn steps_are_exact<T: Coefficient>(plan: Plan<T>, point: [T], slot: Int) {
+  require is_whole<T>(), point.size == plan.variable_count, 0 <= slot < plan.steps.size
+  decreases slot
+  claim identical(
+    value_of(plan.steps, inputs_of(plan.constants, point), slot),
+    :whole(Point.of(point).step(plan.steps, plan.constants, slot)),
+  )
+
+  if plan.steps[slot] is :negate(a) { steps_are_exact(plan, point, a) }
+  if plan.steps[slot] is :add(a, b) | :subtract(a, b) | :multiply(a, b) {
+    steps_are_exact(plan, point, a)
+    steps_are_exact(plan, point, b)
+  }
+}

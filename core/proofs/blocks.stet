@@ -75,7 +75,7 @@ proof fn Batch.works_out<T: Ring, size>(
 ) {
   require 0 <= done < @program.instructions.size
   require @has_rows<size>(done, rows), @has_running(done, before)
-  require @program.instructions[done].gives(@constants, rows, before, after)
+  require @program.instructions[done].gives(@constants, rows, before, after, size)
   claim every lane in 0..size {
     is_value(after[lane], @program.state_after(@inputs(lane), done + 1).running)
   } by {

@@ -23,7 +23,7 @@ proof fn Plan.follows_batch<T: Ring>(self, batch: Batch<T>, results: [T], count:
   }
 }
 
-proof fn appends_one<T: Exact>(items: [T], next: [T], count: Int) {
+proof fn appends_one<T: Ring>(items: [T], next: [T], count: Int) {
   require count >= 0, items.size == count * next.size
   claim identical(nth(items + next, next.size, count), next)
   claim every at in 0..count {
