@@ -1,5 +1,6 @@
 // What evaluating terms one by one costs, in the words that the claims use. None of this is built.
 
+import big
 import ./coefficient { Coefficient, is_one, is_zero, split_sign }
 import ./terms { Term }
 
@@ -34,8 +35,22 @@ pub spec fn additions_of_all<T: Coefficient>(polynomials: [List<Term<T>>]) -> In
   polynomials.sum(terms => additions_of_terms(terms))
 }
 
-// The code and `of_term` use the same tests of a coefficient, so this says what those tests mean.
+// The code and `of_term` use the same tests of a coefficient, so these say what those tests mean.
 pub proof fn free_coefficients(number: Int) {
   claim is_zero(number) == (number == 0)
   claim is_one(split_sign(number).1) == (number == 1 or number == -1)
+}
+
+pub proof fn free_floats(double: F64, single: F32) {
+  claim is_zero(double) == (double == 0.0) and is_zero(single) == (single == 0.0)
+  claim is_one(split_sign(double).1) == (double == 1.0 or double == -1.0)
+  claim is_one(split_sign(single).1) == (single == 1.0 or single == -1.0)
+}
+
+pub proof fn free_big_integers(number: big.Integer) {
+  claim is_zero(number) == (number.value() == 0)
+  claim is_one(split_sign(number).1) == (number.value() == 1 or number.value() == -1)
+
+  number.equals_by_value(big.Integer.from_int(0))
+  split_sign(number).1.equals_by_value(big.Integer.from_int(1))
 }
