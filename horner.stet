@@ -33,7 +33,10 @@ WrongExponentCount is Shown {
 pub fn plan<T: Coefficient>(variable_count: Size, polynomials: [List<Term<T>>]) -> Plan<T>
     fails WrongExponentCount {
   claim fails == polynomials.any(each => each.any(term => term.exponents.size != variable_count))
-  claim if succeeds { result.variable_count == variable_count }
+  claim if succeeds {
+    result.variable_count == variable_count and result.is_sound()
+  }
+
   claim if succeeds { expansion.expands_to(result, polynomials) }
   claim if succeeds and is_whole<T>() { is_plan_of(result, polynomials) }
   claim if succeeds {
@@ -81,7 +84,7 @@ fn each_in_standard_order<T: Coefficient>(polynomials: [List<Term<T>>]) -> List<
 }
 
 fn cheapest_plan<T: Coefficient>(variable_count: Size, polynomials: [List<Term<T>>]) -> Plan<T> {
-  claim result.variable_count == variable_count
+  claim result.variable_count == variable_count and result.is_sound()
   claim steps.multiplications_in(result.steps) <= baseline.of_all(polynomials)
   claim result.before.multiplications == baseline.of_all(polynomials)
   claim result.before.additions == baseline.additions_of_all(polynomials)

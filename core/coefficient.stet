@@ -33,6 +33,7 @@ pub trait Ring: Copy + Owned {
   evaluate_in_lanes(program: lanes.Program, constants: [Self], point: [Self]) -> List<Self>? {
     spec given = inputs_of(constants, point)
 
+    claim if result is some(values) { values.size == program.outputs.size }
     claim if result is some(values) {
       given.are_doubles()
         and values.size == program.outputs.size

@@ -72,21 +72,23 @@ pub type Plan<T: Owned> {
 }
   where every slot, step in steps { step.fits(slot, variable_count, constants.size) },
     every slot in outputs { slot < steps.size },
-    if in_lanes is some(program) { program.outputs.size == outputs.size }
-  claim if @in_lanes is some(program) {
-    lane_check.follows(program, Outline {
-      variable_count: @variable_count,
-      constant_count: @constants.size,
-      steps: @steps,
-      outputs: @outputs,
-    })
-  }
-  claim block_check.follows(@in_blocks, Outline {
+    if in_lanes is some(program) { program.outputs.size == outputs.size },
+    in_blocks.outputs.size == outputs.size,
+    in_blocks.variable_count == variable_count and in_blocks.constant_count == constants.size
+
+// Whether the evaluators' programs follow the steps. Both ways to make a plan claim this. It isn't
+// a claim on the type, since each user's release would then have to prove all of that again.
+pub spec fn Plan.is_sound(self) -> Bool {
+  outline = Outline {
     variable_count: @variable_count,
     constant_count: @constants.size,
     steps: @steps,
     outputs: @outputs,
-  })
+  }
+
+  block_check.follows(@in_blocks, outline)
+    and if @in_lanes is some(program) { lane_check.follows(program, outline) }
+}
 
 // The private fields follow from the steps alone, and hold no constants. That's what lets `map`
 // keep them, and lets plans be compared.
@@ -124,7 +126,7 @@ pub data Draft<T: Owned> { constants: List<T>, steps: List<Step>, outputs: List<
 
 pub fn new_plan<T: Owned>(variable_count: Size, take draft: Draft<T>, before: Counts) -> Plan<T> {
   claim identical(result.steps, (old draft).steps) and result.before == before
-  claim result.variable_count == variable_count
+  claim result.variable_count == variable_count and result.is_sound()
 
   Draft { constants, steps, outputs } = take draft
   outline = Outline { variable_count, constant_count: constants.size, steps, outputs }
@@ -164,7 +166,8 @@ pub fn Plan.after(self) -> Counts {
 // Returns each polynomial's value at a point, which has a value for each variable.
 pub fn Plan.evaluate<T: Ring>(self, point: [T]) -> List<T> fails WrongValueCount {
   claim fails == (point.size != @variable_count)
-  claim if succeeds { @gives(point, result) }
+  claim if succeeds { result.size == @outputs.size }
+  claim if succeeds and @is_sound() { @gives(point, result) }
 
   if point.size != @variable_count {
     fail WrongValueCount { expected: @variable_count, given: point.size }
@@ -217,7 +220,7 @@ pub fn Plan.evaluate_many<T: Ring>(self, point_count: Size, points: [T]) -> List
     fails WrongValueCount {
   claim fails == (points.size != point_count * @variable_count)
   claim if succeeds { result.size == point_count * @outputs.size }
-  claim if succeeds {
+  claim if succeeds and @is_sound() {
     every at in 0..point_count {
       @gives(nth(points, @variable_count, at), nth(result, @outputs.size, at))
     }
@@ -230,19 +233,21 @@ pub fn Plan.evaluate_many<T: Ring>(self, point_count: Size, points: [T]) -> List
 
   batch = Batch { program: @in_blocks, constants: @constants, point_count, points }
   if point_count >= min_tiled_points and T.evaluate_in_tiles(batch) is some(results) {
-    proof @follows_batch(batch, results, point_count)
+    proof if @is_sound() { @follows_batch(batch, results, point_count) }
     return results
   }
 
   var results = batch.evaluate_whole_blocks()
   in_blocks = point_count - point_count % block_size
-  proof @follows_batch(batch, results, in_blocks)
+  proof if @is_sound() { @follows_batch(batch, results, in_blocks) }
 
   // The last few aren't padded into a block, since a made-up point could overflow.
   for at in in_blocks..point_count {
     invariant results.size == at * @outputs.size
     invariant every done in 0..at {
-      @gives(nth(points, @variable_count, done), nth(results, @outputs.size, done))
+      if @is_sound() {
+        @gives(nth(points, @variable_count, done), nth(results, @outputs.size, done))
+      }
     }
 
     prove (at + 1) * @variable_count <= points.size
@@ -260,7 +265,10 @@ pub fn Plan.map<T: Owned, U: Owned, E>(self, convert: fn(T) -> U fails E) -> Pla
     result.steps == @steps and result.outputs == @outputs and result.before == @before
   }
 
-  claim if succeeds { result.variable_count == @variable_count }
+  claim if succeeds {
+    result.variable_count == @variable_count and result.is_sound() == @is_sound()
+  }
+
   claim if succeeds {
     result.constants.size == @constants.size and every at, constant in @constants {
       if convert(constant) returns converted { identical(result.constants[at], converted) }

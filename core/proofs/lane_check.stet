@@ -42,7 +42,8 @@ proof fn starts_with_one_and_zero(checker: Checker, given: Inputs) {
 }
 
 proof fn holds_is_sound(checker: Checker, given: Inputs, count: Size, position: Int, slot: Slot) {
-  require checker.are_right(given, count), position < checker.program.results_start + count
+  require checker.are_right(given, count),
+    Int.min_value() <= position < checker.program.results_start + count
   claim if checker.holds(position, slot) {
     checker.is_value(given, slot, checker.program.value_at(given, position))
   }
@@ -59,6 +60,8 @@ proof fn product_is_sound(
   spec (x, y) = (checker.program.value_at(given, left), checker.program.value_at(given, right))
 
   require checker.are_right(given, count), max(left, right) < checker.program.results_start + count
+
+  require Int.min_value() <= min(left, right)
 
   claim if checker.is_product(left, right, slot) { checker.is_value(given, slot, x * y) }
 
