@@ -5,7 +5,7 @@ import ./core/algebra { Point, is_plan_of, is_whole, steps_are_exact, whole }
 import ./core/coefficient { has_distinct_identities }
 import ./core/meaning { nth }
 import ./core/terms
-import ./horner { Coefficient, Plan, Term, plan }
+import ./horner { Coefficient, Plan, Ring, Term, plan }
 
 // Listing the same terms in a different order produces the same plan.
 pub proof fn order_is_ignored<T: Coefficient>(
@@ -119,4 +119,19 @@ fn use_each_call<T: Coefficient>(
   _ = values_at_each(variable_count, polynomials, point_count, points)
   planned = plan(variable_count, polynomials)
   _ = (planned.after(), horner.expand(planned).map(each => horner.collect(each)))
+}
+
+// With floats, evaluating always finishes and can't panic, if the results could fit in memory.
+fn evaluates_safely<T: Ring>(planned: Plan<T>, point_count: Size, points: [T]) {
+  require point_count * planned.outputs.size <= 1 << 48
+  claim never panics
+  claim terminates
+
+  _ = planned.evaluate(points) catch _ { [] }
+  _ = planned.evaluate_many(point_count, points) catch _ { [] }
+}
+
+pub fn floats_evaluate_safely(doubles: Plan<F64>, singles: Plan<F32>) {
+  evaluates_safely(doubles, 0, [])
+  evaluates_safely(singles, 0, [])
 }

@@ -3,7 +3,7 @@
 
 import ./block_check
 import ./blocks { Action, Instruction, Operand, Program, tile_size }
-import ./steps { Outline, Slot, Step, count_uses }
+import ./steps { Outline, Slot, count_uses }
 
 // Where a step's value is. It's pending until it's been worked out.
 type Place = pending | running | row(u32) | constant(u32)
@@ -18,7 +18,7 @@ type Task =
 data Combination { main: Slot?, action: Action, other: Slot }
 
 type Scheduler {
-  steps: [Step],
+  outline: read Outline,
   places: List<Place>,
   uses_left: List<Int>,
   running: Slot? = none,
@@ -27,6 +27,8 @@ type Scheduler {
   instructions: List<Instruction> = [],
   meant_for: List<Slot> = [],  // There's one for each instruction.
 }
+  where places.size == outline.steps.size and uses_left.size == outline.steps.size,
+    if running is some(slot) { slot < outline.steps.size }
 
 pub fn schedule(outline: Outline) -> Program {
   claim block_check.follows(result, outline)
@@ -43,7 +45,7 @@ pub fn schedule(outline: Outline) -> Program {
 fn arrange(outline: Outline) -> (Program, List<Slot>) {
   Outline { variable_count, constant_count, steps, outputs } = outline
   places = List.filled(steps.size, Place.pending)
-  var scheduler = Scheduler { steps, places, uses_left: count_uses(steps, outputs) }
+  var scheduler = Scheduler { outline, places, uses_left: count_uses(outline) }
   variable_tiles = scheduler.place_inputs()
   output_rows = outputs.map(slot => scheduler.output_row(slot))
   program = Program {
@@ -61,15 +63,18 @@ fn arrange(outline: Outline) -> (Program, List<Slot>) {
 // Returns the first variable of each tile. Only those that are used need to be in one.
 fn Scheduler.place_inputs(edit self) -> List<Size> {
   var variables = List<(Size, Slot)>(), tiles = List<Size>()
-  for slot, step in @steps {
+  for slot, step in @outline.steps {
     if step is :constant(index) { @places[slot] = :constant(u32(index)) }
     if step is :variable(index) { variables.push((index, slot)) }
   }
 
   variables.sort_with((a, b) => a > b)
-  while variables.last() is some((start, _)) {
+  while variables.pop() is some((start, first)) {
+    decreases variables.size
+
     tiles.push(start)
-    for index in start..start + tile_size {
+    @places[first] = :row(@new_row())
+    for index in start + 1..start + tile_size {
       row = @new_row()
       if variables.last() is some((next, slot)) and next == index {
         @places[slot] = :row(row)
@@ -84,6 +89,8 @@ fn Scheduler.place_inputs(edit self) -> List<Size> {
 }
 
 fn Scheduler.output_row(edit self, output: Slot) -> u32 {
+  require output < @places.size
+
   var tasks: List<Task> = [:prepare(output)]
   while tasks.pop() is some(task) {
     match task {
@@ -98,18 +105,23 @@ fn Scheduler.output_row(edit self, output: Slot) -> u32 {
 }
 
 fn Scheduler.add_tasks(self, slot: Slot, edit tasks: List<Task>) {
+  require slot < @places.size
+
   combination = @combination(slot)
   tasks.push(:finish(slot, combination))
   if combination.main is some(main) { tasks.push(:prepare(main)) }
   if combination.other == slot or @is_inlined(combination.other) {
-    @steps[combination.other].each_operand(factor => tasks.push(:prepare(factor)))
+    @outline.steps[combination.other].each_operand(factor => tasks.push(:prepare(factor)))
   } else {
     tasks.push(:prepare(combination.other))
   }
 }
 
 fn Scheduler.combination(self, slot: Slot) -> Combination {
-  match @steps[slot] {
+  require slot < @places.size
+  claim result.other < @places.size
+
+  match @outline.steps[slot] {
     :add(a, b) => @costlier_as_main(a, b, :add, :add)
     :subtract(a, b) => @costlier_as_main(a, b, :subtract, :subtract_from)
     :multiply(_, _) if @is_simple_product(slot) => Combination {
@@ -130,33 +142,47 @@ fn Scheduler.costlier_as_main(
   action: Action,
   reversed: Action,
 ) -> Combination {
+  require a < @places.size, b < @places.size
+  claim result.other < @places.size
+
   if @cost(a) >= @cost(b) { return Combination { main: a, action, other: b } }
   Combination { main: b, action: reversed, other: a }
 }
 
 fn Scheduler.cost(self, slot: Slot) -> Int {
+  require slot < @places.size
+
   if @places[slot] is not :pending { 0 } else if @is_simple_product(slot) { 1 } else { 2 }
 }
 
 // Whether the step can be an Operand now.
 fn Scheduler.is_simple_product(self, slot: Slot) -> Bool {
+  require slot < @places.size
+
   @factors(slot) is some((a, b)) and @places[a] is not :pending and @places[b] is not :pending
 }
 
 // Whether the step is left to the instruction that uses it.
 fn Scheduler.is_inlined(self, slot: Slot) -> Bool {
+  require slot < @places.size
+
   @places[slot] is :pending and @uses_left[slot] == 1 and @factors(slot) is not none
 }
 
 // Returns a product's factors, with any constant second. Two constants don't make an Operand.
 fn Scheduler.factors(self, slot: Slot) -> (Slot, Slot)? {
-  :multiply(a, b) = @steps[slot] else return none
-  if @steps[a] is not :constant(_) { return (a, b) }
-  if @steps[b] is not :constant(_) { return (b, a) }
+  require slot < @places.size
+  claim if result is some((left, right)) { left < slot and right < slot }
+
+  :multiply(a, b) = @outline.steps[slot] else return none
+  if @outline.steps[a] is not :constant(_) { return (a, b) }
+  if @outline.steps[b] is not :constant(_) { return (b, a) }
   none
 }
 
 fn Scheduler.finish(edit self, slot: Slot, combination: Combination) {
+  require slot < @places.size
+
   if combination.main is some(main) {
     @make_running(main)
     @use(main)
@@ -169,6 +195,8 @@ fn Scheduler.finish(edit self, slot: Slot, combination: Combination) {
 }
 
 fn Scheduler.make_running(edit self, slot: Slot) {
+  require slot < @places.size
+
   if @running == slot { return }
   @save_running()
   @instructions.push(Instruction { action: :load, operand: @operand(slot) })
@@ -177,13 +205,17 @@ fn Scheduler.make_running(edit self, slot: Slot) {
 }
 
 fn Scheduler.replace_running(edit self, action: Action, slot: Slot) {
+  require slot < @places.size
+
   @save_running()
   @instructions.push(Instruction { action, operand: @operand(slot) })
-  step = @steps[slot]
+  step = @outline.steps[slot]
   if @places[slot] is :pending { step.each_operand(factor => @use(factor)) } else { @use(slot) }
 }
 
 fn Scheduler.operand(self, slot: Slot) -> Operand {
+  require slot < @places.size
+
   if @places[slot] is :row(row) { return :row(row) }
   if @places[slot] is :constant(index) { return :constant(index) }
 
@@ -196,6 +228,8 @@ fn Scheduler.operand(self, slot: Slot) -> Operand {
 }
 
 fn Scheduler.use(edit self, slot: Slot) {
+  require slot < @places.size
+
   @uses_left[slot] -= 1
   if @uses_left[slot] == 0 and @places[slot] is :row(row) { @free_rows.push(row) }
 }
@@ -207,6 +241,8 @@ fn Scheduler.save_running(edit self) {
 }
 
 fn Scheduler.save(edit self, running: Slot) -> u32 {
+  require running < @places.size
+
   row = @free_rows.pop() else @new_row()
   @instructions[@instructions.size - 1].save_to = row
   @places[running] = :row(row)

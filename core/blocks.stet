@@ -114,7 +114,8 @@ pub spec fn Program.output(self, given: Inputs, at: Int) -> Number? {
 // Points that lie end to end. There may be more after the ones that are counted.
 pub data Batch<T: Owned> { program: read Program, constants: [T], point_count: Size, points: [T] }
   where constants.size == program.constant_count,
-    point_count * program.variable_count <= points.size
+    point_count * program.variable_count <= points.size,
+    point_count * program.outputs.size <= 1 << 56
 
 pub spec fn Batch.inputs<T: Ring>(self, point: Int) -> Inputs {
   opaque

@@ -87,6 +87,7 @@ type Expander<T: Coefficient> { plan: read Plan<T>, monomials: List<Monomial?> }
 data Piece<T: Owned> { is_negative: Bool, term: Term<T>, factors: List<Slot> }
 
 fn Expander.new(plan: read Plan<T>) -> Expander<T> {
+  claim result.plan.steps.size == plan.steps.size
   claim identical(result.plan, plan) and are_monomials_of(plan, result.monomials)
 
   var monomials = List<Monomial?>()

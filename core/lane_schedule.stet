@@ -3,7 +3,7 @@
 
 import ./lane_check
 import ./lanes { Half, Position, Program, Register, Row, register_count, width }
-import ./steps { Outline, Slot, Step }
+import ./steps { Outline, Slot }
 
 // A stored result takes about as long to read back as this many rows take to run.
 const store_delay = 3
@@ -27,13 +27,17 @@ data Product {
 
 const minus_zero = Product { register: zero, is_negative: true }
 
+spec fn Product.is_below(self, end: Size) -> Bool {
+  (if @first is some(slot) { slot < end }) and if @second is some(slot) { slot < end }
+}
+
 fn Product.negated(self) -> Product { Product { ..self, is_negative: not @is_negative } }
 
 fn Product.operand_count(self) -> Int { Int(@first is not none) + Int(@second is not none) }
 
 // What's known about a step. Times count rows back from the end, including those spent waiting.
 data Node {
-  register: u8? = none,
+  register: Register? = none,
   is_input: Bool = false,
   uses: u32 = 0,          // By the plan's steps and outputs.
   readers_left: u32 = 0,  // By lanes that are still to be placed.
@@ -48,13 +52,13 @@ type Job = compute(Slot) | load(Slot)
 data Lane { control: u64, stored: Slot?, meant_for: Slot? }
 
 type Scheduler {
-  steps: [Step],
+  outline: read Outline,
   nodes: List<Node>,
   time: u32 = 0,
   waiting: List<Slot> = [],
   ready: Heap<(u32, Slot)> = Heap(),
   placed: List<Lane> = [],
-}
+} where nodes.size == outline.steps.size
 
 // Returns none if the steps are better taken one by one. That's so if they're too few to pay for
 // storing the inputs, if too few can go side by side, or if there are too many for a Position to
@@ -75,16 +79,19 @@ fn arrange(outline: Outline) -> (Program, List<Slot?>)? {
   if steps.size < overhead { return none }
   if u32.of(results_start + 2 * width * steps.size + outputs.size) is none { return none }
 
-  var scheduler = Scheduler { steps, nodes: describe(variable_count, steps, outputs) }
+  var scheduler = Scheduler { outline, nodes: describe(outline) }
   registers = scheduler.choose_registers()
-  scheduler.count_readers(outputs)
+  scheduler.count_readers()
   scheduler.place_all()
   if steps.size < overhead + row_cost * (scheduler.placed.size / width) { return none }
   slots = scheduler.placed.map(lane => lane.meant_for).reversed()
-  (scheduler.program(registers, outputs, results_start), slots)
+  (scheduler.program(registers, results_start), slots)
 }
 
-fn describe(variable_count: Size, steps: [Step], outputs: [Slot]) -> List<Node> {
+fn describe(outline: Outline) -> List<Node> {
+  claim result.size == outline.steps.size
+
+  Outline { variable_count, steps, outputs, .. } = outline
   var nodes = List.filled(steps.size, Node {})
   for slot, step in steps {
     match step {
@@ -116,7 +123,7 @@ fn Scheduler.choose_registers(edit self) -> [Position; register_count] {
   registers[zero] = lanes.zero_position
   for rank, slot in inputs.first_items(register_count - 2) {
     registers[2 + rank] = @nodes[slot].position
-    @nodes[slot].register = u8(2 + rank)
+    @nodes[slot].register = 2 + rank
   }
 
   registers
@@ -125,7 +132,10 @@ fn Scheduler.choose_registers(edit self) -> [Position; register_count] {
 // Writes a step as the sum of two products. Together they have at most two operands that aren't in
 // registers, and the second has at least as many as the first.
 fn Scheduler.halves(self, slot: Slot) -> (Product, Product) {
-  match @steps[slot] {
+  require slot < @nodes.size
+  claim result.0.is_below(@nodes.size) and result.1.is_below(@nodes.size)
+
+  match @outline.steps[slot] {
     :add(a, b) => @addends(a, b, false)
     :subtract(a, b) => @addends(a, b, true)
     :negate(a) => (Product { register: zero }, @addend(a).negated())
@@ -134,6 +144,9 @@ fn Scheduler.halves(self, slot: Slot) -> (Product, Product) {
 }
 
 fn Scheduler.addends(self, a: Slot, b: Slot, subtracts: Bool) -> (Product, Product) {
+  require a < @nodes.size, b < @nodes.size
+  claim result.0.is_below(@nodes.size) and result.1.is_below(@nodes.size)
+
   var left = @addend(a), right = @addend(b)
   if left.second is not none and right.first is not none { left = @whole(a) }
   if right.second is not none and left.first is not none { right = @whole(b) }
@@ -143,12 +156,18 @@ fn Scheduler.addends(self, a: Slot, b: Slot, subtracts: Bool) -> (Product, Produ
 
 // Multiplying by a register is free, so each reader does that for itself.
 fn Scheduler.addend(self, slot: Slot) -> Product {
+  require slot < @nodes.size
+  claim result.is_below(@nodes.size)
+
   product = @factors(slot)
   if product.second is none or @nodes[slot].uses == 1 { product } else { @whole(slot) }
 }
 
 fn Scheduler.factors(self, slot: Slot) -> Product {
-  :multiply(a, b) = @steps[slot] else return @whole(slot)
+  require slot < @nodes.size
+  claim result.is_below(@nodes.size)
+
+  :multiply(a, b) = @outline.steps[slot] else return @whole(slot)
   if @scaled(slot) is some(product) { return product }
   if @scaled(a) is some(product) and @nodes[b].uses == 1 { return Product { ..product, second: b } }
   if @scaled(b) is some(product) and @nodes[a].uses == 1 { return Product { ..product, second: a } }
@@ -157,19 +176,25 @@ fn Scheduler.factors(self, slot: Slot) -> Product {
 
 // Returns none unless the step multiplies by a register.
 fn Scheduler.scaled(self, slot: Slot) -> Product? {
-  :multiply(a, b) = @steps[slot] else return none
+  require slot < @nodes.size
+  claim if result is some(product) { product.is_below(@nodes.size) }
+
+  :multiply(a, b) = @outline.steps[slot] else return none
   if @nodes[a].register is some(register) { return Product { register, first: b } }
   Product { register: try @nodes[b].register, first: a }
 }
 
 fn Scheduler.whole(self, slot: Slot) -> Product {
+  require slot < @nodes.size
+  claim result.is_below(@nodes.size)
+
   if @nodes[slot].register is some(register) { return Product { register } }
   Product { register: one, first: slot }
 }
 
-fn Scheduler.count_readers(edit self, outputs: [Slot]) {
-  for slot in outputs { @nodes[slot].readers_left += 1 }
-  for slot in reverse 0..@steps.size {
+fn Scheduler.count_readers(edit self) {
+  for slot in @outline.outputs { @nodes[slot].readers_left += 1 }
+  for slot in reverse 0..@outline.steps.size {
     if @nodes[slot].is_input or @nodes[slot].readers_left == 0 { continue }
     (left, right) = @halves(slot)
     for operand in [left.first, right.first, right.second] {
@@ -177,10 +202,12 @@ fn Scheduler.count_readers(edit self, outputs: [Slot]) {
     }
   }
 
-  for slot in outputs { @release(slot) }
+  for slot in @outline.outputs { @release(slot) }
 }
 
 fn Scheduler.release(edit self, slot: Slot) {
+  require slot < @nodes.size
+
   @nodes[slot].readers_left -= 1
   if @nodes[slot].readers_left == 0 and not @nodes[slot].is_input { @waiting.push(slot) }
 }
@@ -211,6 +238,8 @@ fn Scheduler.place_all(edit self) {
 
 // Fills the next lane, and returns what that lane has to do in the row before.
 fn Scheduler.place(edit self, job: Job?) -> Job? {
+  require if job is some(:compute(slot) | :load(slot)) { slot < @nodes.size }
+
   var left = minus_zero, right = minus_zero
   match job {
     some(:compute(slot)) => {
@@ -254,16 +283,13 @@ fn Scheduler.place(edit self, job: Job?) -> Job? {
 
 // How much is gained by working an operand out in the row before. It's 0 if that can't be done.
 fn Scheduler.merit(self, operand: Slot?) -> Int {
+  require if operand is some(slot) { slot < @nodes.size }
+
   node = @nodes[operand else return 0]
   if node.readers_left == 1 and node.ready_time <= @time + 1 { node.depth } else { 0 }
 }
 
-fn Scheduler.program(
-  self,
-  registers: [Position; register_count],
-  outputs: [Slot],
-  results_start: Size,
-) -> Program {
+fn Scheduler.program(self, registers: [Position; register_count], results_start: Size) -> Program {
   value_count = results_start + @placed.size
   idle = Row { controls: [0; width], stored: [lanes.one_position; width] }
   var rows = List.filled(@placed.size / width, idle)
@@ -278,12 +304,14 @@ fn Scheduler.program(
   Program {
     registers,
     rows,
-    outputs: outputs.map(slot => @position(slot, value_count)),
+    outputs: @outline.outputs.map(slot => @position(slot, value_count)),
     results_start,
   }
 }
 
 fn Scheduler.position(self, slot: Slot, value_count: Size) -> Position {
+  require slot < @nodes.size
+
   node = @nodes[slot]
   if node.is_input { node.position } else { u32(value_count - 1 - node.position) }
 }

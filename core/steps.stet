@@ -22,7 +22,7 @@ pub type Step =
   | multiply(Slot, Slot)
   | negate(Slot)
 
-internal fn Step.each_operand(self, visit: fn(Slot)) {
+internal inline fn Step.each_operand(self, visit: fn(Slot)) {
   match self {
     :variable(_) | :constant(_) => {}
     :add(a, b) | :subtract(a, b) | :multiply(a, b) => {
@@ -34,10 +34,12 @@ internal fn Step.each_operand(self, visit: fn(Slot)) {
 }
 
 // Returns how many steps and outputs use each slot.
-pub fn count_uses(steps: [Step], outputs: [Slot]) -> List<Int> {
-  var counts = List.filled(steps.size, 0)
-  for slot in outputs { counts[slot] += 1 }
-  for step in steps { step.each_operand(slot => counts[slot] += 1) }
+pub fn count_uses(outline: Outline) -> List<Int> {
+  claim result.size == outline.steps.size
+
+  var counts = List.filled(outline.steps.size, 0)
+  for slot in outline.outputs { counts[slot] += 1 }
+  for step in outline.steps { step.each_operand(slot => counts[slot] += 1) }
   counts
 }
 
@@ -72,7 +74,10 @@ pub type Plan<T: Owned> {
 }
   where every slot, step in steps { step.fits(slot, variable_count, constants.size) },
     every slot in outputs { slot < steps.size },
-    if in_lanes is some(program) { program.outputs.size == outputs.size },
+    if in_lanes is some(program) {
+      program.outputs.size == outputs.size
+        and program.results_start >= lanes.variables_start + variable_count + constants.size
+    },
     in_blocks.outputs.size == outputs.size,
     in_blocks.variable_count == variable_count and in_blocks.constant_count == constants.size
 

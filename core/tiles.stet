@@ -92,6 +92,9 @@ fn evaluate_share<T: Ring + Plain>(
 type Scratch<T: Ring> { rows: List<T>, results: List<T> }
 
 fn Scratch.new(batch: Batch<T>) -> Scratch<T> {
+  claim result.rows.size == batch.program.row_count * block_size
+  claim result.results.size == block_size * batch.program.outputs.size + tile_size
+
   Scratch {
     rows: List.filled(Int(batch.program.row_count) * block_size, T.zero()),
     results: List.filled(block_size * batch.program.outputs.size + tile_size, T.zero()),
@@ -121,6 +124,7 @@ fn Scratch.evaluate(edit self, batch: Batch<T>, first: Size, count: Size) {
   } else {
     // The last points are padded with copies of themselves.
     padded = rest.repeat(needed.ceil_div(rest.size))
+    prove padded.size >= needed
     proof starts_with_itself(rest, needed.ceil_div(rest.size))
     block = Batch { ..batch, point_count: block_size, points: padded }
     evaluate_block(block, edit @rows, edit @results)
