@@ -2,13 +2,13 @@
 // so each exponent takes the better of two routes from those below it.
 
 // One multiplication, which makes the power whose exponent is left + right.
-pub data Link { left: Int, right: Int }
+pub data Link { left: u32, right: u32 }
 
-pub fn Link.exponent(self) -> Int { @left + @right }
+pub fn Link.exponent(self) -> u32 { @left + @right }
 
 // Returns links that reach every needed exponent. Each uses only 1 and the links before it.
-pub fn chain(needed: [Int]) -> List<Link> {
-  var known = Set.of([1]), links = List<Link>(), previous = 1
+pub fn chain(needed: [u32]) -> List<Link> {
+  var known = Set.of([u32(1)]), links = List<Link>(), previous: u32 = 1
   for exponent in needed.sorted() {
     if known.has(exponent) { continue }
 
@@ -27,9 +27,11 @@ pub fn chain(needed: [Int]) -> List<Link> {
 }
 
 // This is repeated squaring, cut short as soon as two known powers will do.
-fn route_by_halving(known: Set<Int>, exponent: Int) -> List<Link> {
+fn route_by_halving(known: Set<u32>, exponent: u32) -> List<Link> {
   var links = List<Link>(), target = exponent
-  while not known.has(target) {
+  while target > 1 and not known.has(target) {
+    decreases target
+
     link = shortcut(known, target) else {
       if target % 2 == 0 {
         Link { left: target / 2, right: target / 2 }
@@ -45,9 +47,11 @@ fn route_by_halving(known: Set<Int>, exponent: Int) -> List<Link> {
   links.reversed()
 }
 
-fn shortcut(known: Set<Int>, target: Int) -> Link? {
+fn shortcut(known: Set<u32>, target: u32) -> Link? {
+  claim if result is some(link) { link.left < target }
+
   for left in known {
-    if left < target <= 2 * left and known.has(target - left) {
+    if left < target and target - left <= left and known.has(target - left) {
       return Link { left, right: target - left }
     }
   }

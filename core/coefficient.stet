@@ -220,6 +220,8 @@ pub F32 is Ring, Coefficient {
 const units_in_one = 256
 
 fn in_units(number: F64) -> Int? {
+  claim if result is some(units) { units > 0 }
+
   scaled = number * F64(units_in_one)
   units = try scaled.to_int(1, 1 << 40)
   if F64(units) == scaled { units } else { none }

@@ -5,6 +5,7 @@ import ./monomial { Power }
 
 pub const max_variables = 32
 const digit_count = 4
+pub const max_exponent = (1 << digit_count) - 1
 
 // This has a bit for each variable.
 pub type Variables = u32
@@ -15,7 +16,7 @@ pub data Digits { words: [Variables; digit_count] = [0; digit_count] }
 pub fn Digits.of(powers: [Power]) -> Digits? {
   var words = [u32(0); digit_count]
   for Power { variable, exponent } in powers {
-    if variable >= max_variables or exponent >= 1 << digit_count { return none }
+    if variable >= max_variables or exponent > max_exponent { return none }
     for digit in 0..digit_count { words[digit] |= ((exponent >> digit) & 1) << variable }
   }
 
@@ -28,6 +29,8 @@ pub inline fn Digits.variables(self) -> Variables { @words[0] | @raised_variable
 pub inline fn Digits.raised_variables(self) -> Variables { @words[1] | @words[2] | @words[3] }
 
 pub inline fn Digits.exponent(self, variable: Int) -> u32 {
+  require 0 <= variable < max_variables
+
   var exponent: u32 = 0
   for digit in 0..digit_count { exponent |= ((@words[digit] >> variable) & 1) << digit }
   exponent

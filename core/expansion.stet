@@ -14,6 +14,7 @@ import ./terms { Term, value_of_views }
 
 pub fn expand<T: Coefficient>(plan: Plan<T>) -> List<List<Term<T>>> {
   claim if is_whole<T>() { is_plan_of(plan, result) }
+  claim terminates
 
   expander = Expander(plan)
   var polynomials = List<List<Term<T>>>()

@@ -58,10 +58,10 @@ fn NestedWriter.write_powers(edit self) {
   for powers in needed.chunks_by(power => power.variable) {
     variable = powers[0].variable
     @powers[Power { variable, exponent: 1 }] = @writer.variable(variable)
-    for link in chains.chain(powers.map(power => Int(power.exponent))) {
-      left = @slot_of(Power { variable, exponent: u32(link.left) })
-      right = @slot_of(Power { variable, exponent: u32(link.right) })
-      @powers[Power { variable, exponent: u32(link.exponent()) }] = @writer.multiply(left, right)
+    for link in chains.chain(powers.map(power => power.exponent)) {
+      left = @slot_of(Power { variable, exponent: link.left })
+      right = @slot_of(Power { variable, exponent: link.right })
+      @powers[Power { variable, exponent: link.exponent() }] = @writer.multiply(left, right)
     }
   }
 }

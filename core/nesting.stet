@@ -35,8 +35,8 @@ type Nester {
   method: Method,
   work: Workspace,
   searcher: Searcher,
-  jobs: List<Job> = [],  // There's one for each BracketId.
-  ids: Map<u64, BracketId> = Map(),
+  jobs: List<Job> = [],                    // There's one for each BracketId.
+  ids: Map<u64, List<BracketId>> = Map(),  // Different sums can have the same hash.
   hashes: Set<u64> = Set(),
   nested: Nesting = Nesting {},
 }
@@ -100,6 +100,9 @@ fn Nester.factor<T: Coefficient>(
 fn Nester.pull_out_best<T: Coefficient>(edit self, whole: Job, edit pool: Numbers<T>) -> Sum {
   var job = whole
   loop {
+    decreases job.sum.size()
+
+    size = job.sum.size()
     @work.count_variables(edit job.sum)
     commonest = @work.commonest_variable() else return job.sum
     split = if job.is_worth_searching() {
@@ -108,6 +111,8 @@ fn Nester.pull_out_best<T: Coefficient>(edit self, whole: Job, edit pool: Number
     } else {
       Split { group: @work.take_variable(edit job.sum, commonest) }
     }
+
+    if job.sum.size() >= size { panic("a split takes some addends") }
 
     // Where there was one bracket, there are often more.
     if split.bracket is not none { job.searched_size = none }
@@ -129,16 +134,13 @@ fn Nester.product(edit self, group: Sum, searched_size: Size?) -> Product {
 fn Nester.bracket(edit self, inside: Sum, searched_size: Size?) -> BracketId {
   var sum = inside
   hash = @work.hash(edit sum)
-
-  // If different sums have the same hash, the later one is listed under the next free number.
-  var key = hash
-  while @ids.get(key) is some(id) {
+  edit alike = @ids.get_or_insert(hash, [])
+  for id in alike {
     if @work.are_equal(@jobs[id].sum, sum) { return id }
-    key = key +% 1
   }
 
   id = u32(@jobs.size)
-  @ids[key] = id
+  alike.push(id)
   @hashes.add(hash)
   @jobs.push(Job { sum, searched_size })
   id

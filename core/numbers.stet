@@ -38,13 +38,13 @@ pub fn Numbers.scalar(edit self, number: T) -> Scalar {
 }
 
 pub fn Numbers.common_factor(edit self, a: NumberId, b: NumberId) -> NumberId {
-  if a == b { a } else { @scalar(@values[a].common_factor(@values[b])).magnitude }
+  if a == b { a } else { @scalar(@value(a).common_factor(@value(b))).magnitude }
 }
 
 // A number that can't even be divided by itself or by 1, as most floats can't, has no factors.
 pub fn Numbers.has_factors(self, id: NumberId) -> Bool {
-  value = @values[id]
-  value.exact_quotient(value) is not none or value.exact_quotient(@values[one]) is not none
+  value = @value(id)
+  value.exact_quotient(value) is not none or value.exact_quotient(@value(one)) is not none
 }
 
 // Returns none if the divisor isn't known to go into the number exactly.
@@ -53,7 +53,7 @@ pub fn Numbers.quotient(edit self, number: Scalar, divisor: Scalar) -> Scalar? {
   if divisor.magnitude == one { return Scalar { is_negative, magnitude: number.magnitude } }
   if divisor.magnitude == number.magnitude { return Scalar { is_negative, magnitude: one } }
 
-  exact = @scalar(try @values[number.magnitude].exact_quotient(@values[divisor.magnitude]))
+  exact = @scalar(try @value(number.magnitude).exact_quotient(@value(divisor.magnitude)))
   Scalar { is_negative: is_negative != exact.is_negative, magnitude: exact.magnitude }
 }
 
@@ -82,7 +82,7 @@ fn Numbers.work_out_ratio(edit self, a: NumberId, b: NumberId) -> RatioId {
   if a == b {
     0
   } else {
-    @ratios.get_or_insert(lowest_terms(@values[a], @values[b]), @ratios.size)
+    @ratios.get_or_insert(lowest_terms(@value(a), @value(b)), @ratios.size)
   }
 }
 

@@ -2,7 +2,7 @@
 // Digits. Each addend carries its own monomial here, and is divided in place.
 
 import cpu/simd512
-import ./digits { Digits, Variables, each_variable, max_variables }
+import ./digits { Digits, Variables, each_variable, max_exponent, max_variables }
 import ./hashes
 import ./monomial { Power }
 import ./numbers { Scalar }
@@ -161,7 +161,8 @@ inline fn Estimate.charge_product(edit self, group: Part, planned: Set<u64>) {
 
   @cost.multiplications += Int(has_magnitude) + Int(shared != 0)
   var common = Digits {}, hash: u64 = 0
-  while shared != 0 {
+  for _ in 0..max_exponent {
+    if shared == 0 { break }
     common.multiply(shared)
     each_variable(
       shared,

@@ -39,6 +39,9 @@ pub fn Sum.scalar_of(self, addend: Addend) -> Scalar {
 
 // Removes the first few addends, and returns them.
 fn Sum.take_first(edit self, count: Size) -> Sum {
+  require count <= @size()
+  claim @size() == (old self).size() - count and result.size() == count
+
   @shape_hash = none
   var first = self
   @addends.start += u32(count)
@@ -63,7 +66,7 @@ pub type Workspace {
   counts: List<u32>,
 
   spare: List<Addend> = [],
-}
+} where counts.size == divided.size
 
 pub fn Workspace.new(table: read Table) -> Workspace {
   zeros = List.filled(table.variable_count, u32(0))
@@ -93,7 +96,11 @@ pub fn Workspace.add_copy(edit self, source: Workspace, sum: Sum) -> Sum {
   Sum { ..sum, addends: added.addends, divisor: added.divisor }
 }
 
-pub fn Workspace.addends_of(self, sum: Sum) -> [Addend] { sum.addends.of(@addends) }
+pub fn Workspace.addends_of(self, sum: Sum) -> [Addend] {
+  claim result.size == sum.size()
+
+  sum.addends.of(@addends)
+}
 
 pub fn Workspace.divisor_of(self, sum: Sum) -> [Power] { sum.divisor.of(@divisors) }
 
@@ -192,6 +199,8 @@ pub fn Workspace.take_variable(edit self, edit sum: Sum, variable: u32) -> Sum {
 }
 
 fn Workspace.constants_in_series(self, sum: Sum, variable: u32) -> Size {
+  claim result <= sum.size()
+
   @addends_of(sum).find_where(addend => @table.exponent(addend.term, variable) > @divided[variable])
     else sum.size()
 }
@@ -241,7 +250,11 @@ pub fn Workspace.horner_groups(edit self, sum: Sum, edit groups: List<Sum>) {
   var rest = sum
   @count_variables(edit rest)
   while rest.size() > 1 and @commonest_variable() is some(variable) {
+    decreases rest.size()
+
+    size = rest.size()
     group = @take_variable(edit rest, variable)
+    if rest.size() >= size { panic("several addends have the commonest variable") }
     groups.push(group)
     if rest.size() <= 1 { break }
     if rest.size() <= group.size() or rest.only_variable is not none {
@@ -268,6 +281,8 @@ pub fn Workspace.add_coefficient_groups(edit self, sum: Sum, edit groups: List<S
 
   var rest = copy sum
   while rest.size() > 0 {
+    decreases rest.size()
+
     addends = @addends_of(rest)
     magnitude = rest.scalar_of(addends[0]).magnitude
     alike =
