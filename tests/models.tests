@@ -18,10 +18,29 @@ pub Residue is Ring, Coefficient {
   fn identity(self) -> Int { @value }
 }
 
+// A finite float is its significand times a power of 2, and 2 has an inverse.
+pub fn exact_residue(number: F64) -> Residue {
+  require number.is_finite()
+
+  (exponent, fraction_bits) = (Int((number.bits() >> 52) % 2048), Int(number.bits() % (1 << 52)))
+  significand = if exponent == 0 { fraction_bits } else { fraction_bits + (1 << 52) }
+  power = max(exponent, 1) - 1075
+  var value = residue(if number < 0.0 { -significand } else { significand })
+  for _ in 0..power.abs() {
+    value = value.times(residue(if power > 0 { 2 } else { (prime + 1) / 2 }))
+  }
+
+  value
+}
+
 pub fn value_at(terms: [Term<Int>], point: [Residue]) -> Residue {
-  var total = residue(0)
+  value_in(terms.map(term => Term(residue(term.coefficient), term.exponents)), point)
+}
+
+pub fn value_in<T: Ring>(terms: [Term<T>], point: [T]) -> T {
+  var total = T.zero()
   for term in terms {
-    var product = residue(term.coefficient)
+    var product = term.coefficient
     for variable, exponent in term.exponents {
       for bit in 0..32 {
         if (exponent >> bit) & 1 == 0 { continue }
