@@ -73,7 +73,6 @@ fn values_at_each<T: Coefficient>(
       are_values(polynomials, nth(points, variable_count, at), nth(values, polynomials.size, at))
     }
   } by {
-    prove (at + 1) * variable_count <= points.size
     gives_values(
       planned,
       polynomials,

@@ -32,7 +32,6 @@ pub fn is_right(program: Program, outline: Outline, slots: [Slot]) -> Bool {
 
   var checker = Checker { outline, running: :nothing, rows: first_rows(program) }
   for at, instruction in program.instructions {
-    invariant identical(checker.outline, outline) and checker.rows.size == program.row_count
     invariant every given: Inputs {
       if outline.accepts(given) { checker.describes(given, program.state_after(given, at)) }
     }
@@ -45,7 +44,6 @@ pub fn is_right(program: Program, outline: Outline, slots: [Slot]) -> Bool {
       if outline.accepts(given) { checker.describes(given, program.state_after(given, at + 1)) }
     } by {
       instruction_is_sound(before, given, program.state_after(given, at), instruction, slots[at])
-      unfold program.state_after(given, at + 1)
     }
   }
 

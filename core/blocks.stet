@@ -166,7 +166,6 @@ pub fn Batch.evaluate_whole_blocks<T: Ring>(self) -> List<T> {
   var rows = List.filled(Int(@program.row_count) * block_size, T.zero())
   for number in 0..@point_count / block_size {
     invariant results.size == number * block_size * @program.outputs.size
-    invariant @has_results(0, results)
 
     first = number * block_size
     block = Batch {
@@ -177,12 +176,8 @@ pub fn Batch.evaluate_whole_blocks<T: Ring>(self) -> List<T> {
 
     block.load_variables(edit rows)
     block.run<block_size>(edit rows)
-    spec before = results
     block.add_results(rows, edit results)
     proof block.is_part_of(self, first, block_size)
-    prove every at in before.size..results.size {
-      is_value(results[at], block.result(at - before.size))
-    }
   }
 
   results
@@ -193,9 +188,6 @@ inline fn Batch.load_variables<T: Ring>(self, edit rows: [T]) {
   claim @has_rows<block_size>(0, rows)
 
   for row in 0..tile_size * @program.variable_tiles.size {
-    invariant every at in 0..row * block_size { is_value(rows[at], @in_rows<block_size>(0, at)) }
-
-    proof @starts_with_variables(row)
     variable = @program.variable_in(row) else continue
     for lane in 0..block_size {
       invariant every at in 0..row * block_size + lane {
@@ -204,12 +196,6 @@ inline fn Batch.load_variables<T: Ring>(self, edit rows: [T]) {
 
       rows[row * block_size + lane] = @points[lane * @program.variable_count + variable]
     }
-  }
-
-  prove every at in tile_size * @program.variable_tiles.size * block_size..rows.size {
-    @in_rows<block_size>(0, at) is none
-  } by {
-    @starts_with_variables(at / block_size)
   }
 }
 
@@ -230,16 +216,7 @@ inline fn Batch.add_results<T: Ring>(self, rows: [T], edit results: List<T>) {
       every at in start..results.size { is_value(results[at], @result(at - start)) }
     }
 
-    for output, row in @program.outputs {
-      invariant results.size == start + lane * count + output
-      invariant identical(results[..start], old results)
-      invariant if has_run {
-        every at in start..results.size { is_value(results[at], @result(at - start)) }
-      }
-
-      proof @result_is_output(lane, output)
-      results.push(rows[Int(row) * block_size + lane])
-    }
+    for row in @program.outputs { results.push(rows[Int(row) * block_size + lane]) }
   }
 }
 
@@ -260,7 +237,6 @@ pub simd fn Batch.run<T: Ring, size>(self, edit rows: [T]) {
     instruction.work_out(@constants, rows, edit values)
     proof if is_loaded { @works_out<size>(done, rows_before, values_before, values) }
     if instruction.save_to is some(number) { save(values, number, edit rows) }
-    proof if is_loaded { @saves<size>(done, rows_before, values, rows) }
   }
 }
 

@@ -42,14 +42,6 @@ pub fn expands_to<T: Coefficient>(plan: Plan<T>, polynomials: [List<Term<T>>]) -
 
   expander = Expander(plan)
   for done, slot in plan.outputs {
-    invariant if is_whole<T>() {
-      every at in 0..done {
-        every point: Point {
-          point.polynomial(polynomials[at]) == value_in(plan, point, plan.outputs[at])
-        }
-      }
-    }
-
     if not collect_alike(expander.terms_of(slot), polynomials[done]) { return false }
   }
 
@@ -99,11 +91,6 @@ fn Expander.new(plan: read Plan<T>) -> Expander<T> {
     var found: Monomial? = none
     if step is :variable(variable) {
       found = [Power { variable: u32(variable), exponent: 1 }]
-      prove every point: Point {
-        found is some(powers) and point.powers(powers) == value_in(plan, point, slot)
-      } by {
-        point.powers_grow([], Power { variable: u32(variable), exponent: 1 })
-      }
     } else if step is :multiply(a, b)
         and monomials[a] is some(left)
         and monomials[b] is some(right) {
@@ -229,17 +216,12 @@ fn raise(edit exponents: [u32], powers: [Power]) {
   }
 
   for done, power in powers {
-    invariant every point: Point {
-      point.monomial(exponents) == point.monomial(old exponents) * point.powers(powers[..done])
-    }
-
     spec before = exponents
     exponents[power.variable] += power.exponent
     prove every point: Point {
       point.monomial(exponents) == point.monomial(old exponents) * point.powers(powers[..done + 1])
     } by {
       point.monomial_is_raised(before, exponents, power)
-      point.powers_up_to(powers, done)
     }
   }
 }

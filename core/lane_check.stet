@@ -48,26 +48,7 @@ pub fn is_right(program: Program, outline: Outline, slots: [Slot?]) -> Bool {
   }
 
   for at, slot in outline.outputs {
-    invariant every given: Inputs {
-      if checker.accepts(given) {
-        every done in 0..at {
-          checker.is_value(
-            given,
-            outline.outputs[done],
-            program.value_at(given, program.outputs[done]),
-          )
-        }
-      }
-    }
-
     if not checker.holds(program.outputs[at], slot) { return false }
-    prove every given: Inputs {
-      if checker.accepts(given) {
-        checker.is_value(given, slot, program.value_at(given, program.outputs[at]))
-      }
-    } by {
-      holds_is_sound(checker, given, slots.size, program.outputs[at], slot)
-    }
   }
 
   true

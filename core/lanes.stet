@@ -111,12 +111,7 @@ pub simd fn Program.evaluate(self, constants: [F64], point: [F64]) -> List<F64> 
   values.extend(constants)
   values.grow_to(@results_start, 0.0)
   @run_rows(edit values, proof_only(given))
-  for at, position in @outputs {
-    invariant every done in 0..at { identical(results[done], values[@outputs[done]]) }
-
-    results[at] = values[position]
-  }
-
+  for at, position in @outputs { results[at] = values[position] }
   results
 }
 
@@ -132,18 +127,14 @@ inline fn Program.run_rows(self, edit values: List<F64>, given: ProofOnly<Inputs
   for number, row in @rows {
     // With Program's `where`, this shows that a row only reads values that are already there.
     invariant values.size == @results_start + width * number
+
+    // Each value is the one that `value_at` describes, and the sums are the last row's.
     invariant every position, value in values { identical(value, @value_at(given, position)) }
     invariant every lane in 0..width {
       identical(sums[lane], if number == 0 { 0.0 } else { values[values.size - width + lane] })
     }
 
     sums = row.sums(registers, values, sums)
-    prove every lane in 0..width {
-      identical(sums[lane], @value_at(given, values.size + lane))
-    } by {
-      unfold @value_at(given, values.size + lane)
-    }
-
     values.extend(sums)
   }
 }
@@ -177,26 +168,11 @@ inline fn Row.sums(
   }
 
   for lane in 0..width {
-    invariant every at in 0..width {
-      controls[at]
-        == if at < lane { @controls[at].rotate_right(second_rotation) } else { @controls[at] }
-    }
-
     controls[lane] = controls[lane].rotate_right(second_rotation)
   }
 
   var second = inputs(registers, controls)
-  spec unscaled = second
-  for lane in 0..width {
-    invariant every at in 0..width {
-      identical(
-        second[at],
-        if at < lane { unscaled[at] * values[@stored[at]] } else { unscaled[at] },
-      )
-    }
-
-    second[lane] *= values[@stored[lane]]
-  }
+  for lane in 0..width { second[lane] *= values[@stored[lane]] }
 
   multiply_by_previous(edit second, previous, controls)
   prove every lane in 0..width {
@@ -207,11 +183,7 @@ inline fn Row.sums(
     )
   }
 
-  for lane in 0..width {
-    invariant every at in 0..lane { identical(sums[at], first[at] + second[at]) }
-
-    sums[lane] = first[lane] + second[lane]
-  }
+  for lane in 0..width { sums[lane] = first[lane] + second[lane] }
 
   sums
 }
@@ -252,11 +224,7 @@ inline fn inputs(registers: [u64; register_count], controls: [u64; width]) -> [F
 
   bits = pick(registers, controls)
   var signed = [0.0; width]
-  for lane in 0..width {
-    invariant every at in 0..lane { identical(signed[at], with_sign(bits[at], controls[at])) }
-
-    signed[lane] = with_sign(bits[lane], controls[lane])
-  }
+  for lane in 0..width { signed[lane] = with_sign(bits[lane], controls[lane]) }
 
   signed
 }

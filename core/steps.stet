@@ -255,9 +255,7 @@ pub fn Plan.evaluate_many<T: Ring>(self, point_count: Size, points: [T]) -> List
       }
     }
 
-    prove (at + 1) * @variable_count <= points.size
     values = @evaluate(points[at * @variable_count..][..@variable_count])
-    proof appends_one(results, values, at)
     results.append(values)
   }
 

@@ -65,7 +65,6 @@ pub fn collected<T: Coefficient>(terms: [Term<T>]) -> List<TermView<T>> {
 
   var start = 0
   for last in 0..views.size {
-    invariant start <= last
     invariant every at in start..min(last + 1, views.size) {
       views[at].exponents == views[start].exponents
     }
@@ -108,7 +107,6 @@ fn add_up<T: Coefficient>(edit views: [TermView<T>], start: Size, end: Size) {
 
   for at in start..end {
     invariant identical(views[at..], (old views)[at..])
-    invariant every each, term in views { term.exponents == (old views)[each].exponents }
     invariant every each in start..at { whole(views[each].coefficient) == 0 }
     invariant if is_whole<T>() and are_alike {
       every point: Point {

@@ -4,7 +4,7 @@
 part proofs/tiles
 
 import cpu/simd512
-import ./blocks { Batch, divides, is_value, tile_size }
+import ./blocks { Batch, is_value, tile_size }
 import ./coefficient { Ring }
 
 // Any more, and the running values wouldn't stay in registers.
@@ -38,7 +38,6 @@ pub fn evaluate<T: Ring + Plain>(batch: Batch<T>) -> List<T> {
     var scratch = Scratch(batch)
     for number in 0..block_count {
       invariant results.size == min(number * block_size, batch.point_count) * output_count
-      invariant batch.has_results(0, results)
 
       first = number * block_size
       count = min(block_size, batch.point_count - first)
@@ -54,7 +53,6 @@ pub fn evaluate<T: Ring + Plain>(batch: Batch<T>) -> List<T> {
   results.parallel_chunks(share_points * output_count, (start, edit share) => {
     invariant every at in 0..min(start, results.size) { is_value(results[at], batch.result(at)) }
 
-    proof is_whole_points(start, share.size, share_points, batch.point_count, output_count)
     evaluate_share(batch, start / output_count, share.size / output_count, edit share)
   })
 
@@ -75,10 +73,6 @@ fn evaluate_share<T: Ring + Plain>(
 
   var scratch = Scratch(batch)
   for number in 0..point_count.ceil_div(block_size) {
-    invariant every at in 0..min(number * block_size, point_count) * output_count {
-      is_value(share[at], batch.result(start * output_count + at))
-    }
-
     first = number * block_size
     count = min(block_size, point_count - first)
     scratch.evaluate(batch, start + first, count)
@@ -115,7 +109,6 @@ fn Scratch.evaluate(edit self, batch: Batch<T>, first: Size, count: Size) {
 
   variable_count = batch.program.variable_count
   needed = if variable_count == 0 { 0 } else { block_size * variable_count + tile_size }
-  prove (first + count) * variable_count <= batch.point_count * variable_count
   rest = batch.points[first * variable_count..]
   if rest.size >= needed {
     block = Batch { ..batch, point_count: block_size, points: rest }
@@ -124,7 +117,6 @@ fn Scratch.evaluate(edit self, batch: Batch<T>, first: Size, count: Size) {
   } else {
     // The last points are padded with copies of themselves.
     padded = rest.repeat(needed.ceil_div(rest.size))
-    prove padded.size >= needed
     proof starts_with_itself(rest, needed.ceil_div(rest.size))
     block = Batch { ..batch, point_count: block_size, points: padded }
     evaluate_block(block, edit @rows, edit @results)
@@ -146,8 +138,6 @@ simd fn evaluate_block<T: Ring>(block: Batch<T>, edit rows: [T], edit results: [
   simd512.enable()
 
   for number in 0..block.program.variable_tiles.size {
-    invariant has_loaded(block, rows, number, 0)
-
     for group in 0..block_size / tile_size {
       invariant has_loaded(block, rows, number, group * tile_size)
 
@@ -159,17 +149,11 @@ simd fn evaluate_block<T: Ring>(block: Batch<T>, edit rows: [T], edit results: [
   block.run<block_size>(edit rows)
 
   for number in reverse 0..block.program.outputs.size.ceil_div(tile_size) {
+    // Every point has the outputs of the later tiles.
     invariant has_stored(block, results, number * tile_size, number * tile_size, 0)
 
     var outputs = [u32(0); tile_size]
-    for line, row in block.program.outputs.chunk_up_to(number, tile_size) {
-      invariant every at in 0..tile_size { outputs[at] < block.program.row_count }
-      invariant every at in 0..line {
-        outputs[at] == block.program.outputs[number * tile_size + at]
-      }
-
-      outputs[line] = row
-    }
+    for line, row in block.program.outputs.chunk_up_to(number, tile_size) { outputs[line] = row }
 
     for group in 0..block_size / tile_size {
       invariant has_stored(
@@ -264,6 +248,7 @@ inline fn store_tile<T: Ring>(
 
   turned = transposed(tile)
   for line in 0..tile_size {
+    // The points get this tile in their order, so an overhang is written over afterward.
     invariant if is_ready {
       has_stored(block, results, first_output, first_output + tile_size, first + line)
     }

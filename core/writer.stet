@@ -60,11 +60,7 @@ pub fn Writer.product(edit self, factors: [Slot]) -> Slot {
   claim @additions() == (old self).additions()
 
   var product = factors.first() else return @constant(T.one())
-  for done, factor in factors[1..] {
-    invariant @multiplications() <= (old self).multiplications() + done
-
-    product = @multiply(product, factor)
-  }
+  for factor in factors[1..] { product = @multiply(product, factor) }
 
   product
 }
@@ -75,11 +71,7 @@ pub fn Writer.sum(edit self, addends: [Signed]) -> Signed {
   claim @additions() <= (old self).additions() + max(addends.size - 1, 0)
 
   var sum = addends.first() else return Signed { slot: @constant(T.zero()), is_negative: false }
-  for done, addend in addends[1..] {
-    invariant @additions() <= (old self).additions() + done
-
-    sum = @add(sum, addend)
-  }
+  for addend in addends[1..] { sum = @add(sum, addend) }
 
   sum
 }

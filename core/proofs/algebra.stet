@@ -26,10 +26,7 @@ pub proof fn Point.monomial_is_raised(self, before: [u32], after: [u32], power: 
   claim @monomial(after) == @monomial(before) * @power(power.variable, power.exponent)
 
   last = before.size - 1
-  unfold @monomial(after)
-  unfold @monomial(before)
   if last == power.variable {
-    prove after[..last] == before[..last]
     @powers_add(last, before[last], power.exponent)
   } else {
     @monomial_is_raised(before[..last], after[..last], power)
@@ -38,18 +35,12 @@ pub proof fn Point.monomial_is_raised(self, before: [u32], after: [u32], power: 
 
 pub proof fn Point.powers_grow(self, powers: [Power], next: Power) {
   claim @powers(powers + [next]) == @powers(powers) * @power(next.variable, next.exponent)
-
-  unfold @powers(powers + [next])
-  prove (powers + [next])[..powers.size] == powers
 }
 
 pub proof fn Point.powers_up_to(self, powers: [Power], at: Int) {
   require 0 <= at < powers.size
   claim @powers(powers[..at + 1])
     == @powers(powers[..at]) * @power(powers[at].variable, powers[at].exponent)
-
-  @powers_grow(powers[..at], powers[at])
-  prove powers[..at + 1] == powers[..at] + [powers[at]]
 }
 
 // Taking the steps in order is exact, in a type of whole numbers.

@@ -8,20 +8,12 @@ spec fn Batch.has_running<T: Ring, size>(self, count: Int, values: [T; size]) ->
   }
 }
 
-pub proof fn divides(quotient: Int, divisor: Int, remainder: Int) {
-  require quotient >= 0, 0 <= remainder < divisor
-  claim (quotient * divisor + remainder) / divisor == quotient
-  claim (quotient * divisor + remainder) % divisor == remainder
-}
-
 pub proof fn Batch.result_is_output<T: Ring>(self, point: Int, output: Int) {
   require point >= 0, 0 <= output < @program.outputs.size
   claim identical(
     @result(point * @program.outputs.size + output),
     @program.output(@inputs(point), output),
   )
-
-  divides(point, @program.outputs.size, output)
 }
 
 pub proof fn Batch.starts_with_variables<T: Ring>(self, row: Size) {
@@ -35,10 +27,6 @@ pub proof fn Batch.starts_with_variables<T: Ring>(self, row: Size) {
     } else {
       first is none
     }
-  } by {
-    prove (point + 1) * count <= @point_count * count
-    unfold @inputs(point)
-    unfold @program.state_after(@inputs(point), 0)
   }
 }
 
@@ -57,12 +45,7 @@ pub proof fn Batch.is_part_of<T: Ring>(self, whole: Batch<T>, first: Int, count:
     identical(@result(at), whole.result(first * outputs + at))
   } by {
     point = at / outputs
-    prove 0 <= point < count
-    prove (point + 1) * variables <= count * variables
     prove identical(nth(@points, variables, point), nth(whole.points, variables, first + point))
-    prove identical(@inputs(point), whole.inputs(first + point))
-    @result_is_output(point, at % outputs)
-    whole.result_is_output(first + point, at % outputs)
   }
 }
 
@@ -78,26 +61,5 @@ proof fn Batch.works_out<T: Ring, size>(
   require @program.instructions[done].gives(@constants, rows, before, after, size)
   claim every lane in 0..size {
     is_value(after[lane], @program.state_after(@inputs(lane), done + 1).running)
-  } by {
-    operand = @program.instructions[done].operand
-    unfold @program.state_after(@inputs(lane), done + 1)
-    unfold @inputs(lane)
-    prove if @program.state_after(@inputs(lane), done).value(operand, @inputs(lane))
-        is some(value) {
-      identical(operand.value<T, size>(@constants, rows, lane), some(value))
-    }
-  }
-}
-
-proof fn Batch.saves<T: Ring, size>(self, done: Int, before: [T], values: [T; size], after: [T]) {
-  require 0 <= done < @program.instructions.size, before.size == after.size
-  require @has_rows<size>(done, before), @has_running(done + 1, values)
-  require every at, value in after {
-    is_saved = @program.instructions[done].save_to is some(row) and at / size == row
-    identical(value, if is_saved { values[at % size] } else { before[at] })
-  }
-
-  claim every at, value in after { is_value(value, @in_rows<size>(done + 1, at)) } by {
-    unfold @program.state_after(@inputs(at % size), done + 1)
   }
 }

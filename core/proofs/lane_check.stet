@@ -162,8 +162,6 @@ proof fn half_is_its_product(
 
   x = program.value_at(given, program.registers[half.register])
   y = program.value_at(given, stored)
-  prove identical(x, lanes.input_at(given, program.registers[half.register]))
-  starts_with_one_and_zero(checker, given)
   float_laws(x, y)
   float_laws(x * y, program.value_at(given, program.results_start + at - width))
 }
@@ -184,8 +182,6 @@ proof fn lane_is_its_sum(checker: Checker, given: Inputs, at: Size, left: Produc
     left.value(program, given) + right.value(program, given),
   )
 
-  starts_with_one_and_zero(checker, given)
   half_is_its_product(checker, given, at, first, one_position)
   half_is_its_product(checker, given, at, second, row.stored[at % width])
-  unfold program.value_at(given, program.results_start + at)
 }

@@ -22,16 +22,12 @@ proof fn is_loaded<T: Ring>(block: Batch<T>, number: Size, line: Int, point: Int
     value,
     block.in_rows<block_size>(0, (number * tile_size + line) * block_size + point),
   )
-
-  block.starts_with_variables(number * tile_size + line)
 }
 
 proof fn has_loaded_all<T: Ring>(block: Batch<T>, rows: [T]) {
   require block.point_count == block_size, rows.size == block.program.row_count * block_size
   require has_loaded(block, rows, block.program.variable_tiles.size, 0)
-  claim every at, value in rows { is_value(value, block.in_rows<block_size>(0, at)) } by {
-    block.starts_with_variables(at / block_size)
-  }
+  claim every at, value in rows { is_value(value, block.in_rows<block_size>(0, at)) }
 }
 
 // Whether every point has its outputs from `high` on, and the first few have those from `low` on.
@@ -91,18 +87,6 @@ proof fn stores_a_line<T: Ring>(
   }
 
   claim has_stored(block, after, first, first + tile_size, point + 1)
-
-  prove every at, value in after {
-    if at < block_size * count
-        and (at % count >= first + tile_size or at % count >= first and at / count <= point) {
-      is_value(value, block.result(at))
-    }
-  } by {
-    block.result_is_output(at / count, at % count)
-    prove if at / count < point { at < point * count }
-    prove if at / count > point { at >= (point + 1) * count + at % count }
-    prove if at / count == point { at == point * count + at % count }
-  }
 }
 
 proof fn starts_with_itself<T: Exact>(items: [T], count: Int) {
@@ -113,18 +97,4 @@ proof fn starts_with_itself<T: Exact>(items: [T], count: Int) {
   }
 
   if count > 1 { starts_with_itself(items, count - 1) }
-}
-
-// A share of the results starts and ends between two points.
-proof fn is_whole_points(start: Int, size: Int, share_points: Int, point_count: Int, outputs: Int) {
-  require outputs > 0, share_points > 0, start >= 0, start % (share_points * outputs) == 0
-  require size >= 0, size == min(share_points * outputs, point_count * outputs - start)
-  claim start / outputs * outputs == start and size / outputs * outputs == size
-  claim start / outputs + size / outputs <= point_count
-
-  first = start / (share_points * outputs) * share_points
-  prove start == first * outputs
-  divides(first, outputs, 0)
-  prove size == min(share_points, point_count - first) * outputs
-  divides(min(share_points, point_count - first), outputs, 0)
 }
