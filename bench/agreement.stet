@@ -14,6 +14,10 @@ const point_counts = [1, 7, 8, 33, 64, 65, 700, 5003]
 
 data Disagreement { formula: Text, point_count: Size }
 
+Disagreement is Shown {
+  fn text(self) -> Text { "{@formula} differs from its steps at {@point_count} points" }
+}
+
 fn stepwise<T: Ring>(plan: Plan<T>, point: [T]) -> List<T> {
   var values = List<T>()
   for step in plan.steps {
