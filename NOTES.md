@@ -14,13 +14,14 @@
 
 ## Other rules
 - A subtraction counts as an addition, and a change of sign isn't counted.
-- Plans are compared by their multiplications, and then by their additions. So a plan may have more additions than the terms did.
+- Plans are compared by their multiplications, and then by their additions. So a plan may have more additions than the terms did, but only if it has fewer multiplications.
 - The terms are left as they stand if that's cheaper. So x + x stays an addition, though it still expands to 2x.
 - An exponent is a u32, and x⁰ is 1 even where x is 0.
 - A polynomial with no terms is 0. A term whose coefficient is 0 or -0 is dropped, even where a variable is infinite.
 - Infinite and NaN coefficients are accepted, and all NaNs count as one number.
 - A float coefficient is only split into factors if it's a multiple of 1/256 and at most 2³². Others are only shared where they're equal, apart from their sign.
 - The order of the variables and of the polynomials can affect the plan. Only the order of the terms can't.
+- If a user's type has several forms of one number, such as 1/2 and 2/4, the terms' order can decide which form is among the constants.
 - Both evaluators give exactly what taking the steps in order gives, even for floats, on any processor and any number of cores.
 - The planner counts terms and their powers in 32 bits, and panics beyond that. Such an input has at least 16 GB of exponents.
 - `listing` needs a name for each variable, and panics otherwise.

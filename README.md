@@ -98,19 +98,44 @@ The search is greedy, so a plan isn't always the shortest. It doesn't find a pro
 merged or canceled when it was expanded, such as (x + y)² or (x + y)(x - y).
 
 ## What's proved
-The proofs are for Int coefficients. The same code serves every type.
+The proofs are for `Int`, `big.Integer`, `F64` and `F32`, and for calls that return. Your own type
+runs the same code as `Int`, but that's only tested unless a line here says otherwise.
+
 - **A plan never uses more multiplications than evaluating the terms one by one,** even if that uses
-  repeated squaring and gets coefficients of 0, 1 and -1 for free. The multiplications in `before`
-  are that count, and those in `after()` are the plan's own.
-- **Listing the same terms in a different order produces the same plan.**
-- `plan` fails just when a term has the wrong number of exponents. That it always finishes, and
-  doesn't panic, is only tested.
+  repeated squaring and gets coefficients of 0, 1 and -1 for free. It only uses more additions if it
+  saves multiplications.
+- **The counts are the real ones.** `before` has the multiplications and additions of the terms one
+  by one, and `after()` has those in the plan's steps.
+- **Listing the same terms in a different order produces the same plan,** bit for bit, with all NaNs
+  as one. That's so for your own type too, if different values have different identities.
+- **`evaluate` and `evaluate_many` give what taking the steps in order gives,** with one value for
+  each output at each point. Floats match bit for bit, and threads don't change that. This rests on
+  the second check below.
+- **For `Int` and `big.Integer`, those are the polynomials' exact values.** This rests on the first
+  check too. `expand` and `collect` never change such a polynomial's value at any point.
+- `plan` fails just when a term has the wrong number of exponents, and the evaluators just when they
+  get the wrong number of values.
+- For floats, the evaluators always finish and can't panic, if the results could fit in memory.
+- `map` keeps the steps and the counts, and converts each constant. That's proved for a few sample
+  conversions.
 
-Two rules are checked on every call of `plan`, for every type, and it panics if one is broken:
-- **Expanding the plan gives back exactly the original coefficients,** with like terms collected.
-  The expanding and collecting that this check uses are only tested.
-- Each step uses only earlier steps, and inputs that exist.
+### Checked on every call of `plan`
+The search for a plan isn't proved, and nor is the arranging of its steps for the evaluators. So
+`plan` checks these, for every type, and panics if one is broken:
+1. **Expanding the plan gives back exactly the original coefficients,** with like terms collected.
+   For `Int` and `big.Integer` the check itself is proved: a plan that passes it equals its
+   polynomial at every point, in exact arithmetic, and so has the same coefficients. For other types
+   the check is only tested.
+2. What the evaluators run works out the plan's steps. This check is proved too.
+3. Each step uses only earlier steps, and inputs that exist.
 
-The rest is only tested, against slow models and on generated polynomials: the evaluators' values,
-the counts of additions, how much is saved, and the other coefficient types. So is that the planner
-gives the same plans as the plain one in tests/plain/.
+### Only tested
+- That `plan` finishes and doesn't panic, which includes passing those checks. The guards and loops
+  that `stet add` warns of are nearly all in making a plan. None is known to fail short of the
+  32-bit limits in NOTES.md, or of an `Int` that overflows as it's evaluated or expanded.
+- That floats and your own types keep their coefficients. The tests work out both sides exactly,
+  without the package's expander.
+- That `collect` sorts the terms and adds up all that it can, the text of `listing`, and how much is
+  saved. The planner also has to give the same plans as the plain one in tests/plain/.
+- The compiled code, which the proofs don't see. test/builds.sh compares plans and values with
+  AVX-512, with AVX2 and with no vectors, on one core and on several. That has only run on x86-64.
