@@ -25,3 +25,5 @@
 - Both evaluators give exactly what taking the steps in order gives, even for floats, on any processor and any number of cores.
 - The planner counts terms and their powers in 32 bits, and panics beyond that. Such an input has at least 16 GB of exponents.
 - `listing` needs a name for each variable, and panics otherwise.
+- A listing's lines are called t0, t1, … and out0, out1, …. If a name or a constant has a word like that, underscores are added to avoid it, as in t_0.
+- A listing puts brackets around a name or a constant that has a space, a sign or other ASCII punctuation, such as 1 - u or -3. It doesn't for 1e-30, q[2], p.x or cos(a).

@@ -9,6 +9,7 @@ import ./coefficient { Ring }
 import ./lane_check
 import ./lane_schedule
 import ./lanes
+import ./listed
 import ./meaning { Inputs, inputs_of, nth, value_of }
 
 // A step's position in its plan, by which later steps and the outputs refer to its value.
@@ -293,11 +294,16 @@ pub fn Plan.map<T: Owned, U: Owned, E>(self, convert: fn(T) -> U fails E) -> Pla
 pub fn Plan.listing<T: Owned + Shown>(self, variable_names: [Str]) -> Text {
   require variable_names.size == @variable_count
 
+  variables = variable_names.map(name => listed.as_operand(name))
+  constants = @constants.map(constant => listed.as_operand("{constant}"))
+  step_prefix = listed.unused_prefix("t", variables + constants)
+  output_prefix = listed.unused_prefix("out", variables + constants)
+
   var names = List<Text>(), lines = List<Text>()
   for step in @steps {
     formula = match step {
-      :variable(index) => "{variable_names[index]}"
-      :constant(index) => "{@constants[index]}"
+      :variable(index) => variables[index]
+      :constant(index) => constants[index]
       :add(a, b) => "{names[a]} + {names[b]}"
       :subtract(a, b) => "{names[a]} - {names[b]}"
       :multiply(a, b) => "{names[a]} * {names[b]}"
@@ -307,11 +313,11 @@ pub fn Plan.listing<T: Owned + Shown>(self, variable_names: [Str]) -> Text {
     if step is :variable(_) | :constant(_) {
       names.push(formula)
     } else {
-      names.push("t{lines.size}")
-      lines.push("t{lines.size} = {formula}")
+      names.push("{step_prefix}{lines.size}")
+      lines.push("{step_prefix}{lines.size} = {formula}")
     }
   }
 
-  for index, slot in @outputs { lines.push("out{index} = {names[slot]}") }
+  for index, slot in @outputs { lines.push("{output_prefix}{index} = {names[slot]}") }
   lines.join("\n")
 }

@@ -64,12 +64,17 @@ test "a listing shows a negation, and outputs that need no steps" {
 
 test "a listing's own names don't clash with the variables'" {
   plan = horner.plan(2, [[Term(1, [2, 1])], [Term(1, [1, 0])]])
-  expect plan.listing(["t0", "t1"]) == "t_0 = t0 * t0\nt_1 = t1 * t_0\nout0 = t_1\nout1 = t0"
-  expect plan.listing(["out0", "y"]) == "t0 = out0 * out0\nt1 = y * t0\nout_0 = t1\nout_1 = out0"
+  expect plan.listing(["t0", "t1"]) == "t_0 = t0 * t0\nt_1 = t_0 * t1\nout0 = t_1\nout1 = t0"
+  expect plan.listing(["out0", "y"]) == "t0 = out0 * out0\nt1 = t0 * y\nout_0 = t1\nout_1 = out0"
 }
 
 test "a listing puts brackets around a constant or a name that has several parts" {
   plan = horner.plan(1, [[Term(3, [1])]])
   expect plan.map(n => "{n} + 2i").listing(["z"]) == "t0 = z * (3 + 2i)\nout0 = t0"
   expect plan.listing(["1 - u"]) == "t0 = (1 - u) * 3\nout0 = t0"
+}
+
+test "a listing needs no brackets around a plain name or number" {
+  name = each("θ₁", "q[2]", "p.x", "cos(a)", "weight1", "t")
+  expect horner.plan(1, [[Term(1e-30, [1])]]).listing([name]) == "t0 = {name} * 1e-30\nout0 = t0"
 }
