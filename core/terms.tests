@@ -36,3 +36,11 @@ test "a zero doesn't affect whether like terms are added" {
   nan = 0.0 / 0.0
   expect collect([Term(0.0, [1]), Term(nan, [1]), Term(nan, [1])]).size == 1
 }
+
+test "like terms are added up if their total is exact, even where a part of it isn't" {
+  expect collect([0.1, -0.1, 0.7, -0.7].map(number => Term(number, [1]))).is_empty()
+  expect collect([1e16, -1e16, 1.0].map(number => Term(number, [1]))) == [Term(1.0, [1])]
+
+  least = Int.min_value()
+  expect collect([5, -1, least].map(number => Term(number, [1]))) == [Term(least + 4, [1])]
+}

@@ -112,3 +112,8 @@ test "a user's type can be unlike the integers" (seed: Int) {
   expect_exact_modulo<6>(seed)
   expect_exact_modulo<256>(seed)
 }
+
+test "like terms that cancel don't swamp a small one" {
+  terms = [1e16, -1e16, 1.0].map(number => Term(number, [1]))
+  expect horner.plan(1, [terms]).evaluate([1.0]) == [1.0]
+}
