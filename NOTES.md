@@ -2,7 +2,7 @@
 
 ## Open questions
 - **What does "evaluating the terms one by one" cost?** SPEC.md doesn't say. We take the strict reading: each term raises its variables by repeated squaring, a coefficient of 1 or -1 is free, and so is a term whose coefficient is 0. A plan that meets this bound also meets the looser ones.
-- **What are "the original coefficients" when two terms have the same exponents?** We take their sum. If adding them would round or overflow, they stay separate terms, so that no coefficient is ever changed.
+- **What are "the original coefficients" when two terms have the same exponents?** We take their sum. If the total of all such terms would round or overflow, they all stay separate, so that no coefficient is ever changed.
 
 ## Rules that must always hold
 1. Expanding my plan gives back exactly my coefficients, even if they're floats.
@@ -16,6 +16,7 @@
 - A subtraction counts as an addition, and a change of sign isn't counted.
 - Plans are compared by their multiplications, and then by their additions. So a plan may have more additions than the terms did, but only if it has fewer multiplications.
 - The terms are left as they stand if that's cheaper. So x + x stays an addition, though it still expands to 2x.
+- In a user's type whose sums can round, like terms also stay separate if a partial sum would round, unless the type has its own `exact_total`.
 - An exponent is a u32, and x⁰ is 1 even where x is 0.
 - A polynomial with no terms is 0. A term whose coefficient is 0 or -0 is dropped, even where a variable is infinite.
 - Infinite and NaN coefficients are accepted, and all NaNs count as one number.

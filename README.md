@@ -33,7 +33,7 @@ demo/main.stet has two outputs, and prints their steps. Run it with `stet run de
 | `plan.listing(variable_names)` | The steps as text |
 | `plan.map(convert)` | The plan with its constants in another type, as in `plan.map(n => F64(n))` |
 | `horner.expand(plan)` | The polynomials again, each as `collect` would give it |
-| `horner.collect(terms)` | The terms sorted, with like terms added up where that's exact, and no zeros |
+| `horner.collect(terms)` | The terms sorted, with like terms added up where their total is exact, and no zeros |
 
 A step is `:variable(i)`, `:constant(i)`, `:add(a, b)`, `:subtract(a, b)`, `:multiply(a, b)` or
 `:negate(a)`, where `a` and `b` are the positions of earlier steps. Each output is a position too.
@@ -71,8 +71,9 @@ fn main() {
 }
 ```
 
-core/coefficient.stet has four optional ones, which let the planner use signs and divisors. A type
-that's only evaluated in, such as an interval, needs just `Ring`'s `zero`, `plus`, `minus` and `times`.
+core/coefficient.stet has five optional ones, which let the planner use signs and divisors, and tell
+it which sums are exact. A type that's only evaluated in, such as an interval, needs just `Ring`'s
+`zero`, `plus`, `minus` and `times`.
 
 ## What to expect
 These come from bench/main.stet. Times are for F64, on one core that has AVX-512.
@@ -135,7 +136,8 @@ The search for a plan isn't proved, and nor is the arranging of its steps for th
   32-bit limits in NOTES.md, or of an `Int` that overflows as it's evaluated or expanded.
 - That floats and your own types keep their coefficients. The tests work out both sides exactly,
   without the package's expander.
-- That `collect` sorts the terms and adds up all that it can, the text of `listing`, and how much is
-  saved. The planner also has to give the same plans as the plain one in tests/plain/.
+- That `collect` sorts the terms, and adds up like terms whenever their total is exact.
+- That a `listing`, read as formulas, gives the plan's values.
+- How much is saved. The planner also has to give the same plans as the plain one in tests/plain/.
 - The compiled code, which the proofs don't see. test/builds.sh compares plans and values with
   AVX-512, with AVX2 and with no vectors, on one core and on several. That has only run on x86-64.

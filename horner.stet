@@ -111,7 +111,7 @@ pub fn expand<T: Coefficient>(planned: Plan<T>) -> List<List<Term<T>>> {
 }
 
 // Returns the terms sorted by their exponents, with like terms added up and zeros left out. Like
-// terms stay apart if adding them would round or overflow.
+// terms stay apart if their total would round or overflow.
 pub fn collect<T: Coefficient>(polynomial: [Term<T>]) -> List<Term<T>> {
   claim every term in result { not coefficient.is_zero(term.coefficient) }
   claim if is_whole<T>() {

@@ -1,6 +1,7 @@
 // What the package needs of a number type, and the types that work out of the box.
 
 import big
+import math
 import ./blocks { Batch }
 import ./lanes
 import ./meaning { Number, inputs_of }
@@ -75,6 +76,19 @@ pub trait Coefficient: Ring {
     if is_same(sum.minus(self), other) and is_same(sum.minus(other), self) { sum } else { none }
   }
 
+  // Returns the total of like terms' coefficients, or none if it would be rounded or wouldn't fit.
+  // The default gives up as soon as a partial sum does, which only matters if some sums aren't
+  // exact.
+  exact_total(numbers: [Self]) -> Self? {
+    claim if are_whole(numbers) and result is some(total) and total.number() is :whole(value) {
+      value == numbers.sum(each => each.number().as_whole())
+    }
+
+    var total = numbers.first() else return Self.zero()
+    for number in numbers[1..] { total = try total.exact_sum(number) }
+    total
+  }
+
   // Returns minus this number if it's negative, and otherwise none. A plan then subtracts where it
   // would have added, so 3 and -3 share their work. The default only knows about -1.
   opposite_if_negative(self) -> Self? {
@@ -91,6 +105,10 @@ pub trait Coefficient: Ring {
 
   // Returns the number that gives exactly this one when multiplied by the divisor, if there is one.
   exact_quotient(self, _divisor: Self) -> Self? { none }
+}
+
+spec fn are_whole<T: Ring>(numbers: [T]) -> Bool {
+  every each in numbers { each.number() is :whole(_) }
 }
 
 pub fn is_same<T: Coefficient>(a: T, b: T) -> Bool { a.identity() == b.identity() }
@@ -120,6 +138,7 @@ pub Int is Ring, Coefficient {
   fn times(self, other: Int) -> Int { self * other }
   fn identity(self) -> Int { self }
   fn exact_sum(self, other: Int) -> Int? { @checked_add(other) }
+  fn exact_total(numbers: [Int]) -> Int? { Int.of(numbers.sum(number => i128(number))) }
 
   // The least Int has no opposite, so it keeps its sign.
   fn opposite_if_negative(self) -> Int? {
@@ -181,6 +200,17 @@ pub F64 is Ring, Coefficient {
     if self == 0.0 { 0 } else { @bits() }
   }
 
+  fn exact_total(numbers: [F64]) -> F64? {
+    var sum = math.ExactSum.new()
+    sum.add_all(numbers)
+    total = sum.value()
+    if numbers.all(number => number.is_nan()) { return total }
+
+    // This leaves what was rounded off, or NaN if the total isn't finite.
+    sum.add(-total)
+    if sum.value() == 0.0 { total } else { none }
+  }
+
   fn common_factor(self, other: F64) -> F64 {
     (some(a), some(b)) = (in_units(self), in_units(other)) else return 1.0
     F64(a.gcd(b)) / F64(units_in_one)
@@ -208,6 +238,11 @@ pub F32 is Ring, Coefficient {
 
   fn identity(self) -> u32 {
     if self == 0.0 { 0 } else { @bits() }
+  }
+
+  fn exact_total(numbers: [F32]) -> F32? {
+    total = try F64.exact_total(numbers.map(number => F64(number)))
+    if is_same(F64(F32(total)), total) { F32(total) } else { none }
   }
 
   // An exact factor has no more significant bits than the number does, so these lose nothing.

@@ -24,7 +24,7 @@ pub fn in_standard_order<T: Coefficient>(terms: [Term<T>]) -> List<Term<T>> {
 }
 
 // Returns the terms in standard order, with like terms added up and zeros left out. Like terms
-// stay apart if adding them would round or overflow.
+// stay apart if their total would round or overflow.
 pub fn collect<T: Coefficient>(terms: [Term<T>]) -> List<Term<T>> {
   claim every term in result { not is_zero(term.coefficient) }
   claim if is_whole<T>() {
@@ -96,15 +96,7 @@ fn add_up<T: Coefficient>(edit views: [TermView<T>], start: Size, end: Size) {
     }
   }
 
-  var total = views[start].coefficient
-  for at in start + 1..end {
-    invariant if is_whole<T>() {
-      whole(total) == views[start..at].sum(term => whole(term.coefficient))
-    }
-
-    total = total.exact_sum(views[at].coefficient) else return
-  }
-
+  total = T.exact_total(views[start..end].map(term => term.coefficient)) else return
   for at in start..end {
     invariant identical(views[at..], (old views)[at..])
     invariant every each in start..at { whole(views[each].coefficient) == 0 }

@@ -10,22 +10,17 @@ pub fn in_standard_order<T: Coefficient>(terms: [Term<T>]) -> List<Term<T>> {
 }
 
 // Returns the terms in standard order, with like terms added up and zeros left out. Like terms
-// stay apart if adding them would round or overflow.
+// stay apart if their total would round or overflow.
 pub fn collect<T: Coefficient>(terms: [Term<T>]) -> List<Term<T>> {
   sorted = in_standard_order(terms.filter(term => not is_zero(term.coefficient)))
   var collected = List<Term<T>>()
   for alike in sorted.chunks_by(term => term.exponents[..]) {
-    match exact_total(alike) {
+    numbers = alike.map(term => term.coefficient)
+    match if numbers.size == 1 { numbers[0] } else { T.exact_total(numbers) } {
       some(total) => if not is_zero(total) { collected.push(Term(total, alike[0].exponents)) }
       none => collected.extend(alike)
     }
   }
 
   collected
-}
-
-fn exact_total<T: Coefficient>(terms: [Term<T>]) -> T? {
-  var total = terms[0].coefficient
-  for term in terms[1..] { total = try total.exact_sum(term.coefficient) }
-  total
 }
