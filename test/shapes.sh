@@ -4,4 +4,11 @@
 set -e
 stet build bench/shapes.stet -o tmp/shapes
 ulimit -t 30
-tmp/shapes products 4000 1
+for kind in scattered products; do
+  for variables in 1 2 3 30 500 4000; do
+    for degree in 1 30 4000; do
+      echo "$kind, in $variables variables, of degree $degree"
+      tmp/shapes $kind $variables $degree
+    done
+  done
+done
