@@ -91,9 +91,10 @@ F64 and F32, `evaluate_many` shares a large batch among the cores. Both give exa
 taking the steps in order, and are as fast on a plan that came from `map`. Planning uses several
 cores too. Your own type's functions are only called on your thread.
 
-Several thousand terms take from 5 ms to half a second to plan. Allow a second or so if they have
-dozens of variables, or several with a degree in the thousands. In that last case, the time grows
-with the square of the terms. bench/load.stet times a mix of planning and evaluating.
+Several thousand terms take from 5 ms to a second to plan, on four cores. Allow a few seconds if they
+have thousands of variables, or several with a degree in the thousands, and then the time grows with
+the square of the terms. It grows faster still if each term has hundreds of the variables: 1,000
+terms that each have 1,000 take four seconds. bench/load.stet times a mix of planning and evaluating.
 
 The search is greedy, so a plan isn't always the shortest. It doesn't find a product whose terms
 merged or canceled when it was expanded, such as (x + y)² or (x + y)(x - y).
@@ -138,6 +139,6 @@ The search for a plan isn't proved, and nor is the arranging of its steps for th
   without the package's expander.
 - That `collect` sorts the terms, and adds up like terms whenever their total is exact.
 - That a `listing`, read as formulas, gives the plan's values.
-- How much is saved. The planner also has to give the same plans as the plain one in tests/plain/.
+- How much is saved, and how long planning takes. The planner also has to give the same plans as the plain one in tests/plain/.
 - The compiled code, which the proofs don't see. test/builds.sh compares plans and values with
   AVX-512, with AVX2 and with no vectors, on one core and on several. That has only run on x86-64.

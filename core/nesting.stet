@@ -7,6 +7,10 @@ import ./span { Span }
 import ./splits { Searcher, Split }
 import ./sums { Addend, Sum, Workspace }
 
+// In a sum that has more addends than this, only so many brackets in a row are judged.
+const max_small_size = 1000
+const max_judged_brackets = 4
+
 pub type BracketId = u32
 
 // A number, times some powers and up to two brackets.
@@ -69,6 +73,13 @@ fn Job.is_worth_searching(self) -> Bool {
   @sum.size() <= searched - searched / 8
 }
 
+// Where there was one bracket, there are often more, so the search is repeated at once. But judging
+// its candidates can take time with the square of the terms, and a large sum can have a thousand
+// brackets. So once brackets have won several times in a row there, the largest is just taken.
+fn Job.is_worth_judging_again(self, brackets_in_a_row: Int) -> Bool {
+  brackets_in_a_row <= max_judged_brackets or @sum.size() <= max_small_size
+}
+
 fn Nester.factor<T: Coefficient>(
   edit self,
   job: Job,
@@ -98,7 +109,7 @@ fn Nester.factor<T: Coefficient>(
 
 // Adds a product for each thing that it pulls out, until no variable repeats, and returns the rest.
 fn Nester.pull_out_best<T: Coefficient>(edit self, whole: Job, edit pool: Numbers<T>) -> Sum {
-  var job = whole
+  var job = whole, brackets_in_a_row = 0
   loop {
     decreases job.sum.size()
 
@@ -108,16 +119,25 @@ fn Nester.pull_out_best<T: Coefficient>(edit self, whole: Job, edit pool: Number
     split = if job.is_worth_searching() {
       job.searched_size = job.sum.size()
       @searcher.take_best(edit @work, edit job.sum, @hashes, edit pool)
+    } else if brackets_in_a_row > 0
+        and @searcher.take_largest_product(edit @work, edit job.sum, edit pool) is some(taken) {
+      taken
     } else {
       Split { group: @work.take_variable(edit job.sum, commonest) }
     }
 
     if job.sum.size() >= size { panic("a split takes some addends") }
 
-    // Where there was one bracket, there are often more.
-    if split.bracket is not none { job.searched_size = none }
-    var product = @product(split.group, job.searched_size)
-    if split.bracket is some(bracket) { product.brackets[1] = @bracket(bracket, none) }
+    var product =
+      @product(split.group, if split.bracket is none { job.searched_size } else { none })
+    if split.bracket is some(bracket) {
+      product.brackets[1] = @bracket(bracket, none)
+      brackets_in_a_row += 1
+      if job.is_worth_judging_again(brackets_in_a_row) { job.searched_size = none }
+    } else {
+      brackets_in_a_row = 0
+    }
+
     @nested.products.push(product)
   }
 }

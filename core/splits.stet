@@ -41,16 +41,13 @@ pub fn Searcher.take_best<T: Coefficient>(
   planned: Set<u64>,
   edit pool: Numbers<T>,
 ) -> Split {
-  @work.clear()
-  whole = @work.add_copy(work, sum)
+  whole = @start(work, sum)
 
   var candidates = List<Candidate>()
   for variable in work.repeated_variables().first_items(variable_candidates) {
     candidates.push(:variable(variable))
   }
 
-  @magnitudes.clear()
-  for addend in work.addends_of(sum) { @magnitudes.increment(sum.scalar_of(addend).magnitude) }
   for magnitude in repeated(@magnitudes).first_items(coefficient_candidates) {
     candidates.push(:magnitude(magnitude))
   }
@@ -61,6 +58,28 @@ pub fn Searcher.take_best<T: Coefficient>(
 
   best = if candidates.size == 1 { 0 } else { @find_cheapest(whole, candidates, planned) }
   candidates[best].take_from(edit work, edit sum, @work)
+}
+
+// Takes out the product of brackets that has the most addends, if there's any, without judging it.
+pub fn Searcher.take_largest_product<T: Coefficient>(
+  edit self,
+  edit work: Workspace,
+  edit sum: Sum,
+  edit pool: Numbers<T>,
+) -> Split? {
+  whole = @start(work, sum)
+  divisions = brackets.find(edit @work, whole, @magnitudes, edit pool)
+  largest = try divisions.max_by(division => division.divisor.size() * division.quotient.size())
+  Candidate.division(largest).take_from(edit work, edit sum, @work)
+}
+
+// Returns the searcher's own copy of the sum, and counts its magnitudes.
+fn Searcher.start(edit self, work: Workspace, sum: Sum) -> Sum {
+  @magnitudes.clear()
+  for addend in work.addends_of(sum) { @magnitudes.increment(sum.scalar_of(addend).magnitude) }
+
+  @work.clear()
+  @work.add_copy(work, sum)
 }
 
 fn repeated(magnitudes: Map<NumberId, Int>) -> List<NumberId> {

@@ -14,5 +14,5 @@ random, degree 8 in 12: 4,751 multiplications and 913 additions become 1,024 mul
   its values add up to 8917133.182269545
 degree 10 fit in 6: 61,494 multiplications and 8,007 additions become 8,007 multiplications and 8,007 additions
 random, degree 10 in 20: 51,411 multiplications and 7,883 additions become 12,905 multiplications and 7,883 additions
-random, degree 10 in 20: 25,630 multiplications and 4,109 additions become 5,779 multiplications and 4,018 additions
+random, degree 10 in 20: 25,630 multiplications and 4,109 additions become 5,817 multiplications and 3,966 additions
 series of 5000: 81,614 multiplications and 4,999 additions become 4,999 multiplications and 4,999 additions

@@ -25,6 +25,12 @@ test "typical formulas get the plain planner's plans" {
   expect_same_plan(samples.typical(each(0..samples.typical_count)), number => F64(number) / 4.0)
 }
 
+// This has enough terms and brackets that some are taken without being judged.
+test "a long sum of products gets the plain planner's plan" {
+  set_time_limit(120s)
+  expect_same_plan(formulas.hidden_products(60, 28), number => number)
+}
+
 test "generated formulas get the plain planner's plans" (seed: Int) {
   expect_same_plan(samples.any_formula(seed), number => number)
 }

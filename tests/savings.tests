@@ -107,3 +107,10 @@ test "products are recovered from hundreds of terms" {
   formula = formulas.hidden_products(20, 8)
   expect horner.plan(formula.variable_count, formula.outputs).after().multiplications <= 140
 }
+
+// Written as products, these would take about 1,000 multiplications.
+test "products are recovered from thousands of terms" {
+  set_time_limit(120s)
+  formula = formulas.hidden_products(60, 62)
+  expect horner.plan(formula.variable_count, formula.outputs).after().multiplications <= 1000
+}

@@ -6,6 +6,10 @@ import ./numbers { Numbers }
 import ./splits
 import ./sums { Addend, Sum }
 
+// In a sum that has more addends than this, only so many brackets in a row are judged.
+const max_small_size = 1000
+const max_judged_brackets = 4
+
 pub type BracketId = Size
 
 // A common factor, times some brackets.
@@ -68,27 +72,37 @@ fn Job.is_worth_searching(self) -> Bool {
   @sum.size <= searched - searched / 8
 }
 
+// Where there was one bracket, there are often more, so the search is repeated at once. But judging
+// its candidates can take time with the square of the terms, and a large sum can have a thousand
+// brackets. So once brackets have won several times in a row there, the largest is just taken.
+fn Job.is_worth_judging_again(self, brackets_in_a_row: Int) -> Bool {
+  brackets_in_a_row <= max_judged_brackets or @sum.size <= max_small_size
+}
+
 fn Nester.factor<T: Coefficient>(edit self, take whole: Job, edit pool: Numbers<T>) -> Bracket {
   term_count = whole.sum.size
-  var job = take whole, products = List<Product>()
+  var job = take whole, products = List<Product>(), brackets_in_a_row = 0
   while @method == :search and splits.repeated_variables(job.sum).first() is some(commonest) {
     split = if job.is_worth_searching() {
       job.searched_size = job.sum.size
       splits.best(job.sum, @hashes, edit pool)
+    } else if brackets_in_a_row > 0 and splits.largest_product(job.sum, edit pool) is some(found) {
+      found
     } else {
       splits.by_variable(replace(edit job.sum, []), commonest)
     }
 
+    job.sum = split.rest
     if split.bracket is some(bracket) {
-      job.searched_size = none  // Where there was one bracket, there are often more.
+      brackets_in_a_row += 1
+      if job.is_worth_judging_again(brackets_in_a_row) { job.searched_size = none }
       var product = @product(split.group, none)
       product.brackets.push(@bracket(bracket, none))
       products.push(product)
     } else {
+      brackets_in_a_row = 0
       products.push(@product(split.group, job.searched_size))
     }
-
-    job.sum = split.rest
   }
 
   for group in sums.horner_groups(job.sum) { products.push(@product(group, none)) }

@@ -38,6 +38,13 @@ pub fn best<T: Coefficient>(sum: Sum, planned: Set<u64>, edit pool: Numbers<T>) 
   candidates.remove(costs.find_min_by(cost => cost) else panic("the sum repeats a variable"))
 }
 
+// Returns the product of brackets that has the most addends, if there's any.
+pub fn largest_product<T: Coefficient>(sum: Sum, edit pool: Numbers<T>) -> Split? {
+  divisions = brackets.find(sum, edit pool)
+  largest = try divisions.min_by(division => division.remainder.size)
+  Split { bracket: largest.divisor, group: largest.quotient, rest: largest.remainder }
+}
+
 pub fn by_variable(take sum: Sum, variable: Size) -> Split {
   split_where(sum, addend => monomial.has_variable(addend.powers, variable))
 }
