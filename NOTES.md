@@ -3,6 +3,8 @@
 ## Open questions
 - **What does "evaluating the terms one by one" cost?** SPEC.md doesn't say. We take the strict reading: each term raises its variables by repeated squaring, a coefficient of 1 or -1 is free, and so is a term whose coefficient is 0. A plan that meets this bound also meets the looser ones.
 - **What are "the original coefficients" when two terms have the same exponents?** We take their sum. If the total of all such terms would round or overflow, they all stay separate, so that no coefficient is ever changed.
+- **May a plan overflow where the terms one by one wouldn't?** We let it, since any factoring can. 0.5x + 0.5y becomes 0.5(x + y), which is infinite where both are 1e308, and with Ints such a step panics. The alternative is to evaluate the terms one by one after an overflow, which means keeping them in the plan and testing every result.
+- **Is it "the same plan" if a constant has another form?** If a user's type has several forms of one number, such as 1/2 and 2/4, the terms' order can decide which form is among the constants, though not the steps or the numbers. We take that as the same plan. The alternative is to ask such types for a function that gives a standard form.
 
 ## Rules that must always hold
 1. Expanding my plan gives back exactly my coefficients, even if they're floats.
@@ -22,7 +24,6 @@
 - Infinite and NaN coefficients are accepted, and all NaNs count as one number.
 - A float coefficient is only split into factors if it's a multiple of 1/256 and at most 2³². Others are only shared where they're equal, apart from their sign.
 - The order of the variables and of the polynomials can affect the plan. Only the order of the terms can't.
-- If a user's type has several forms of one number, such as 1/2 and 2/4, the terms' order can decide which form is among the constants.
 - Both evaluators give exactly what taking the steps in order gives, even for floats, on any processor and any number of cores.
 - The planner counts terms and their powers in 32 bits, and panics beyond that. Such an input has at least 16 GB of exponents.
 - `listing` needs a name for each variable, and panics otherwise.

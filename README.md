@@ -37,13 +37,18 @@ demo/main.stet has two outputs, and prints their steps. Run it with `stet run de
 
 A step is `:variable(i)`, `:constant(i)`, `:add(a, b)`, `:subtract(a, b)`, `:multiply(a, b)` or
 `:negate(a)`, where `a` and `b` are the positions of earlier steps. Each output is a position too.
+The evaluators take `:negate(a)` as 0 - a, so negating a float's 0 doesn't give -0.
+
+A plan's constants are factors of the coefficients, and its signs and most 1s are in the steps. So
+`map` is for giving the same numbers in another type. To scale a polynomial, scale its terms.
 
 A term with the wrong number of exponents fails with `WrongExponentCount`, and a point of the wrong
 size with `WrongValueCount`.
 
 **The coefficients are exact, but a plan does its arithmetic in a new order.** So a float result may
-round differently from the term-by-term one. With Ints, evaluating panics if any step overflows,
-even one whose final result would fit. `big.Integer` has neither problem.
+round differently from the term-by-term one, or overflow where that doesn't: 0.5x + 0.5y becomes
+0.5(x + y). With Ints, evaluating panics if any step overflows, even one whose final result would
+fit. `big.Integer` has none of these problems.
 
 ## Your own coefficients
 `Int`, `big.Integer`, `F64` and `F32` work as they are. Another type needs six functions, and its
@@ -111,8 +116,8 @@ runs the same code as `Int`, but that's only tested unless a line here says othe
 - **Listing the same terms in a different order produces the same plan,** bit for bit, with all NaNs
   as one. That's so for your own type too, if different values have different identities.
 - **`evaluate` and `evaluate_many` give what taking the steps in order gives,** with one value for
-  each output at each point. Floats match bit for bit, and threads don't change that. This rests on
-  the second check below.
+  each output at each point. Floats match bit for bit, with all NaNs as one, and threads don't
+  change that. This rests on the second check below.
 - **For `Int` and `big.Integer`, those are the polynomials' exact values.** This rests on the first
   check too. `expand` and `collect` never change such a polynomial's value at any point.
 - `plan` fails just when a term has the wrong number of exponents, and the evaluators just when they
@@ -137,7 +142,8 @@ The search for a plan isn't proved, and nor is the arranging of its steps for th
   32-bit limits in NOTES.md, or of an `Int` that overflows as it's evaluated or expanded.
 - That floats and your own types keep their coefficients. The tests work out both sides exactly,
   without the package's expander.
-- That `collect` sorts the terms, and adds up like terms whenever their total is exact.
+- That `collect` sorts the terms, and for the four built-in types adds up like terms whenever their
+  total is exact.
 - That a `listing`, read as formulas, gives the plan's values.
 - How much is saved, and how long planning takes. The planner also has to give the same plans as the plain one in tests/plain/.
 - The compiled code, which the proofs don't see. test/builds.sh compares plans and values with
