@@ -1,20 +1,22 @@
 # Notes
 
 ## Open questions
-- **What does "evaluating the terms one by one" cost?** SPEC.md doesn't say. We take the strict reading: each term raises its variables by repeated squaring, a coefficient of 1 or -1 is free, and so is a term whose coefficient is 0. A plan that meets this bound also meets the looser ones.
-- **What are "the original coefficients" when two terms have the same exponents?** We take their sum. If the total of all such terms would round or overflow, they all stay separate, so that no coefficient is ever changed.
-- **May a plan overflow where the terms one by one wouldn't?** We let it, since any factoring can. 0.5x + 0.5y becomes 0.5(x + y), which is infinite where both are 1e308, and with Ints such a step panics. The alternative is to evaluate the terms one by one after an overflow, which means keeping them in the plan and testing every result.
-- **Is it "the same plan" if a constant has another form?** If a user's type has several forms of one number, such as 1/2 and 2/4, the terms' order can decide which form is among the constants, though not the steps or the numbers. We take that as the same plan. The alternative is to ask such types for a function that gives a standard form.
+None.
 
 ## Rules that must always hold
-1. Expanding my plan gives back exactly my coefficients, even if they're floats.
+1. Expanding my plan gives back exactly my coefficients, even floats, whatever sums I offer.
 2. My plan never uses more multiplications than evaluating the terms one by one.
-3. I get the same plan in whatever order I list the terms.
+3. I get the same plan in whatever order I list the terms, the sums or a sum's terms.
 4. The evaluator gives my polynomials' values, as far as my number type is exact.
 5. A step only uses steps that come before it, so I can run or translate them from top to bottom.
 6. The operation counts that I'm shown are the real ones.
+7. Offering sums never gives me a plan with more multiplications than I'd get without them.
 
 ## Other rules
+- "One by one" has the strict reading: each term raises its variables by repeated squaring, a coefficient of 1 or -1 is free, and so is a term whose coefficient is 0.
+- Like terms are added up only where their total is exact. If it would round or overflow, they all stay separate.
+- A plan may overflow as it's evaluated where the terms wouldn't, and there's no fallback.
+- A constant in another form of the same number, such as 2/4 for 1/2, is the same plan.
 - A subtraction counts as an addition, and a change of sign isn't counted.
 - Plans are compared by their multiplications, and then by their additions. So a plan may have more additions than the terms did, but only if it has fewer multiplications.
 - The terms are left as they stand if that's cheaper. So x + x stays an addition, though it still expands to 2x.
@@ -23,9 +25,18 @@
 - A polynomial with no terms is 0. A term whose coefficient is 0 or -0 is dropped, even where a variable is infinite.
 - Infinite and NaN coefficients are accepted, and all NaNs count as one number.
 - A float coefficient is only split into factors if it's a multiple of 1/256 and at most 2³². Others are only shared where they're equal, apart from their sign.
-- The order of the variables and of the polynomials can affect the plan. Only the order of the terms can't.
+- The order of the variables and of the polynomials can affect the plan.
 - Both evaluators give exactly what taking the steps in order gives, even for floats, on any processor and any number of cores.
 - The planner counts terms and their powers in 32 bits, and panics beyond that. Such an input has at least 16 GB of exponents.
 - `listing` needs a name for each variable, and panics otherwise.
 - A listing's lines are called t0, t1, … and out0, out1, …. If a name or a constant has a word like that, underscores are added to avoid it, as in t_0.
 - A listing puts brackets around a name or a constant that has a space, a sign or other ASCII punctuation, such as 1 - u or -3. It doesn't for 1e-30, q[2], p.x or cos(a).
+
+## Sums and powers
+- A plan may work out an offered sum once and use it like a variable. A point still holds just the original variables. The count before is that of the polynomials alone, and the count after includes the sums.
+- An unused sum leaves no step. If the sums give no cheaper plan, the plan is exactly the one without them.
+- Offering a sum twice is the same as offering it once. A sum that has fewer than two terms, once collected, is ignored.
+- A sum is only used where the plan, multiplied out with no rounding at all, has the original coefficients. Where it would round, overflow or take too long, it's left unused there, and planning doesn't fail.
+- Sums whose coefficients are all 1 or -1 work in a user's type, with nothing more asked of it.
+- A sum's term with the wrong number of exponents is refused, by the positions of the sum and the term as they were listed. A bad term in a polynomial is reported first.
+- A polynomial that's one term times the square or a higher power of a sum is planned that way if that's cheaper, with or without offered sums. That's required for the built-in types with whole coefficients, and for floats only up to 2³².
