@@ -89,6 +89,16 @@ pub trait Coefficient: Ring {
     total
   }
 
+  // Returns the product, or none if it would be rounded or wouldn't fit. The default can't tell,
+  // which limits the type to offered sums whose coefficients are all 1 or -1.
+  exact_product(self, other: Self) -> Self? {
+    claim if result is some(product) and (@number(), other.number()) is (:whole(a), :whole(b)) {
+      product.number() is :whole(value) and value == a * b
+    }
+
+    none
+  }
+
   // Returns minus this number if it's negative, and otherwise none. A plan then subtracts where it
   // would have added, so 3 and -3 share their work. The default only knows about -1.
   opposite_if_negative(self) -> Self? {
@@ -96,7 +106,7 @@ pub trait Coefficient: Ring {
     if is_minus_one { Self.one() } else { none }
   }
 
-  // The last two let a plan see that 2a + 4b and 3a + 6b are multiples of one bracket. They're
+  // The next two let a plan see that 2a + 4b and 3a + 6b are multiples of one bracket. They're
   // given numbers whose sign has been taken off, and never 0.
 
   // Returns a number that goes into both exactly, ideally their greatest common divisor. Where
@@ -105,6 +115,20 @@ pub trait Coefficient: Ring {
 
   // Returns the number that gives exactly this one when multiplied by the divisor, if there is one.
   exact_quotient(self, _divisor: Self) -> Self? { none }
+
+  // These two are how the built-in types get their powers found, and multiplied out with room to
+  // spare. Each returns none unless it's exact. A user's type leaves them out.
+  to_big_integer(self) -> big.Integer? {
+    claim if result is some(integer) and @number() is :whole(value) { integer.value() == value }
+
+    none
+  }
+
+  from_big_integer(integer: big.Integer) -> Self? {
+    claim if result is some(own) and own.number() is :whole(value) { value == integer.value() }
+
+    none
+  }
 }
 
 spec fn are_whole<T: Ring>(numbers: [T]) -> Bool {
@@ -129,6 +153,24 @@ pub fn split_sign<T: Coefficient>(number: T) -> (Bool, T) {
   if number.opposite_if_negative() is some(opposite) { (true, opposite) } else { (false, number) }
 }
 
+// Whether `exact_product` knows about this number. It doesn't about an infinity or a NaN, or any
+// number of a type that leaves it out.
+pub fn has_checked_products<T: Coefficient>(number: T) -> Bool {
+  number.exact_product(T.one()) is not none
+}
+
+// Returns the product, unless it's known to round or overflow.
+pub fn checked_product<T: Coefficient>(a: T, b: T) -> T? {
+  if a.exact_product(b) is some(product) { return product }
+  if has_checked_products(a) and has_checked_products(b) { none } else { a.times(b) }
+}
+
+// Returns minus the number, unless that's known to overflow, as it does for the least Int.
+pub fn checked_opposite<T: Coefficient>(number: T) -> T? {
+  if not has_checked_products(number) { return T.zero().minus(number) }
+  number.exact_product(T.zero().minus(T.one()))
+}
+
 pub Int is Ring, Coefficient {
   spec fn number(self) -> Number { :whole(self) }
   fn zero() -> Int { 0 }
@@ -139,6 +181,9 @@ pub Int is Ring, Coefficient {
   fn identity(self) -> Int { self }
   fn exact_sum(self, other: Int) -> Int? { @checked_add(other) }
   fn exact_total(numbers: [Int]) -> Int? { Int.of(numbers.sum(number => i128(number))) }
+  fn exact_product(self, other: Int) -> Int? { @checked_mul(other) }
+  fn to_big_integer(self) -> big.Integer? { big.Integer.from_int(self) }
+  fn from_big_integer(integer: big.Integer) -> Int? { integer.to_int() }
 
   // The least Int has no opposite, so it keeps its sign.
   fn opposite_if_negative(self) -> Int? {
@@ -162,6 +207,10 @@ pub big.Integer is Ring, Coefficient {
   fn minus(self, other: big.Integer) -> big.Integer { @sub(other) }
   fn times(self, other: big.Integer) -> big.Integer { @mul(other) }
   fn identity(self) -> (Bool, List<u64>) { (@negative, @magnitude.limbs) }
+  fn exact_sum(self, other: big.Integer) -> big.Integer? { @add(other) }
+  fn exact_product(self, other: big.Integer) -> big.Integer? { @mul(other) }
+  fn to_big_integer(self) -> big.Integer? { self }
+  fn from_big_integer(integer: big.Integer) -> big.Integer? { integer }
 
   fn opposite_if_negative(self) -> big.Integer? {
     if @negative { @neg() } else { none }
@@ -211,6 +260,22 @@ pub F64 is Ring, Coefficient {
     if sum.value() == 0.0 { total } else { none }
   }
 
+  // Rounding a product, even to a subnormal, changes its odd part.
+  fn exact_product(self, other: F64) -> F64? {
+    product = self * other
+    if not product.is_finite() { return none }
+    if odd_part(product) == i128(odd_part(self)) * i128(odd_part(other)) { product } else { none }
+  }
+
+  fn to_big_integer(self) -> big.Integer? {
+    if self == @floor() { big.Integer.from_float(self) } else { none }
+  }
+
+  fn from_big_integer(integer: big.Integer) -> F64? {
+    nearest = try integer.to_float()
+    if big.Integer.from_float(nearest) == integer { nearest } else { none }
+  }
+
   fn common_factor(self, other: F64) -> F64 {
     (some(a), some(b)) = (in_units(self), in_units(other)) else return 1.0
     F64(a.gcd(b)) / F64(units_in_one)
@@ -241,13 +306,27 @@ pub F32 is Ring, Coefficient {
   }
 
   fn exact_total(numbers: [F32]) -> F32? {
-    total = try F64.exact_total(numbers.map(number => F64(number)))
-    if is_same(F64(F32(total)), total) { F32(total) } else { none }
+    as_single(try F64.exact_total(numbers.map(number => F64(number))))
   }
+
+  fn exact_product(self, other: F32) -> F32? { as_single(try F64(self).exact_product(F64(other))) }
+  fn to_big_integer(self) -> big.Integer? { F64(self).to_big_integer() }
+  fn from_big_integer(integer: big.Integer) -> F32? { as_single(try F64.from_big_integer(integer)) }
 
   // An exact factor has no more significant bits than the number does, so these lose nothing.
   fn common_factor(self, other: F32) -> F32 { F32(F64(self).common_factor(F64(other))) }
   fn exact_quotient(self, divisor: F32) -> F32? { F32(try F64(self).exact_quotient(F64(divisor))) }
+}
+
+fn as_single(number: F64) -> F32? {
+  if is_same(F64(F32(number)), number) { F32(number) } else { none }
+}
+
+// A finite float is 0, or an odd number times a power of 2.
+fn odd_part(number: F64) -> u64 {
+  bits = number.abs().bits()
+  significand = if bits < 1 << 52 { bits } else { bits % (1 << 52) + (1 << 52) }
+  if significand == 0 { 0 } else { significand >> significand.trailing_zeros() }
 }
 
 // A float is only split into factors if it's a modest multiple of 1/256, such as 6 or 0.375. Every
