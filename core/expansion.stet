@@ -1,8 +1,10 @@
 // Multiplies a plan back out into terms. It reads only the steps, and knows nothing of how they
 // were chosen, so it can serve as the check on the planner.
 //
-// It works down from an output, carrying the term that everything below is multiplied by. So each
-// term is only written once, however deeply it's nested.
+// It works down from an output, carrying the terms that everything below is multiplied by. So a
+// term isn't written again for each bracket that it's in. A product of brackets is multiplied by
+// one at a time, and its like terms are added up as they come, so (x + y)⁶⁰ doesn't make 2⁶⁰ of
+// them.
 
 part proofs/expansion
 
@@ -11,6 +13,7 @@ import ./coefficient { Coefficient, is_same, is_zero }
 import ./monomial { Monomial, Power }
 import ./steps { Plan, Slot, Step }
 import ./terms { Term, value_of_views }
+import ./wide { Arithmetic, Wide }
 
 pub fn expand<T: Coefficient>(plan: Plan<T>) -> List<List<Term<T>>> {
   claim if is_whole<T>() { is_plan_of(plan, result) }
@@ -28,7 +31,11 @@ pub fn expand<T: Coefficient>(plan: Plan<T>) -> List<List<Term<T>>> {
       }
     }
 
-    polynomials.push(terms.collect(expander.terms_of(slot)))
+    // A plan is exact as it's made, but may not be in a type that `map` has converted it to.
+    expanded = expander.terms_of(slot, :exact)
+      else expander.terms_of(slot, :ordinary)
+      else panic("ordinary arithmetic always has an answer")
+    polynomials.push(terms.collect(expanded))
   }
 
   polynomials
@@ -42,7 +49,8 @@ pub fn expands_to<T: Coefficient>(plan: Plan<T>, polynomials: [List<Term<T>>]) -
 
   expander = Expander(plan)
   for done, slot in plan.outputs {
-    if not collect_alike(expander.terms_of(slot), polynomials[done]) { return false }
+    expanded = expander.terms_of(slot, :exact) else return false
+    if not collect_alike(expanded, polynomials[done]) { return false }
   }
 
   true
@@ -72,12 +80,22 @@ fn collect_alike<T: Coefficient>(a: [Term<T>], b: [Term<T>]) -> Bool {
 }
 
 // A step has a monomial if it's a product of variables alone.
-type Expander<T: Coefficient> { plan: read Plan<T>, monomials: List<Monomial?> }
-  where monomials.size == plan.steps.size
+type Expander<T: Coefficient> {
+  plan: read Plan<T>,
+  monomials: List<Monomial?>,
+  has_constants: List<Bool>,
+} where monomials.size == plan.steps.size, has_constants.size == plan.steps.size
 
-// A term, times some steps that are still to be multiplied out. The sign is kept apart until the
-// end, since the least Int can't be negated even for a moment.
-data Piece<T: Owned> { is_negative: Bool, term: Term<T>, factors: List<Slot> }
+// Some terms, times a step that's still to be multiplied out.
+data Piece<T: Owned> { carried: List<Term<Wide<T>>>, slot: Slot }
+
+// The terms that are finished. Like terms are only added up inside a product of brackets, since
+// elsewhere they may be the user's own, which have to stay apart unless their whole total is exact.
+data Total<T: Owned> {
+  is_in_product: Bool,
+  finished: List<Term<Wide<T>>> = [],
+  positions: Map<List<u32>, Size> = Map(),
+}
 
 fn Expander.new(plan: read Plan<T>) -> Expander<T> {
   claim result.plan.steps.size == plan.steps.size
@@ -100,19 +118,32 @@ fn Expander.new(plan: read Plan<T>) -> Expander<T> {
     monomials.push(found)
   }
 
-  Expander { plan, monomials }
+  Expander { plan, monomials, has_constants: find_constants(plan.steps) }
 }
 
-fn Expander.terms_of(self, output: Slot) -> List<Term<T>> {
+// Returns whether each step is a constant, or is worked out from one.
+fn find_constants(all: [Step]) -> List<Bool> {
+  claim result.size == all.size
+
+  var found = List.filled(all.size, false)
+  for slot, step in all {
+    found[slot] = step is :constant(_)
+    step.each_operand(operand => found[slot] = found[slot] or found[operand])
+  }
+
+  found
+}
+
+fn Expander.terms_of(self, output: Slot, arithmetic: Arithmetic) -> List<Term<T>>? {
   require output < @plan.steps.size
-  claim if @is_exact() {
-    every point: Point { point.polynomial(result) == value_in(@plan, point, output) }
+  claim if result is some(expanded) and @is_exact() {
+    every point: Point { point.polynomial(expanded) == value_in(@plan, point, output) }
   }
 
   // A plan with no terms can have more variables than there's room to list exponents for.
   if @plan.steps[output] is :constant(index) and is_zero(@plan.constants[index]) { return [] }
 
-  one = Term(T.one(), List.filled(@plan.variable_count, u32(0)))
+  one = Term<Wide<T>>(:own(T.one()), List.filled(@plan.variable_count, u32(0)))
   prove if @is_exact() {
     every point: Point { point.monomial(one.exponents) == 1 }
   } by {
@@ -121,93 +152,122 @@ fn Expander.terms_of(self, output: Slot) -> List<Term<T>> {
     }
   }
 
-  // A list of pieces stands in for recursion, since the depth can be as great as the degree.
-  var pieces = [@times(Piece { is_negative: false, term: one, factors: [] }, output)].list()
-  var expanded = List<Term<T>>()
+  narrowed(try @multiply_out(Piece { carried: [one], slot: output }, false, arithmetic), arithmetic)
+}
+
+fn Expander.multiply_out(
+  self,
+  take top: Piece<T>,
+  is_in_product: Bool,
+  arithmetic: Arithmetic,
+) -> List<Term<Wide<T>>>? {
+  decreases top.slot
+  claim if result is some(expanded) and @is_exact() {
+    every point: Point { sum_of(expanded, point) == (old top).value(@plan, point) }
+  }
+
+  // A list of pieces stands in for most recursion, since the depth can be as great as the degree.
+  var pieces: List<Piece<T>> = [top]
+  var total = Total<T> { is_in_product }
   while not pieces.is_empty() {
+    invariant every piece in pieces { piece.slot <= (old top).slot }
     invariant if @is_exact() {
       every point: Point {
-        point.polynomial(expanded) + total_of(pieces, @plan, point)
-          == value_in(@plan, point, output)
+        sum_of(total.finished, point) + total_of(pieces, @plan, point)
+          == (old top).value(@plan, point)
       }
     }
 
     decreases work_in(pieces, @plan.steps)
 
-    var piece = pieces.pop() else break
-    spec popped = piece
-    if piece.factors.pop() is some(slot) {
-      prove every point: Point {
-        popped.value(@plan, point) == piece.value(@plan, point) * value_in(@plan, point, slot)
-      }
-
-      @multiply_out(piece, slot, edit pieces)
+    Piece { carried, slot } = pieces.pop() else break
+    if @is_term(slot) {
+      if not total.add(try @scaled(carried, slot, arithmetic), arithmetic) { return none }
+    } else if @brackets_of(slot) is some((first, second)) {
+      half = try @multiply_out(Piece { carried, slot: first }, true, arithmetic)
+      product = try @multiply_out(Piece { carried: half, slot: second }, true, arithmetic)
+      if not total.add(product, arithmetic) { return none }
     } else {
-      term = piece.into_term()
-      prove if @is_exact() {
-        every point: Point {
-          whole(term.coefficient) * point.monomial(term.exponents) == popped.value(@plan, point)
-        }
-      }
-
-      expanded.push(term)
+      pieces.append(try @split(carried, slot, arithmetic))
     }
   }
 
-  expanded
+  total.finished
 }
 
-// Adds pieces that come to this one times a step.
-fn Expander.multiply_out(self, take piece: Piece<T>, slot: Slot, edit pieces: List<Piece<T>>) {
-  claim if @is_exact() {
-    every point: Point {
-      total_of(pieces, @plan, point)
-        == total_of(old pieces, @plan, point)
-          + piece.value(@plan, point) * value_in(@plan, point, slot)
+// A monomial or a constant can go straight into the terms.
+fn Expander.is_term(self, slot: Slot) -> Bool {
+  @monomials[slot] is not none or @plan.steps[slot] is :constant(_)
+}
+
+// If a step is a product of two brackets, this returns them in the order to multiply by. Constants
+// go first, so that a power such as (x + y)² only takes additions, which any type can check.
+fn Expander.brackets_of(self, slot: Slot) -> (Slot, Slot)? {
+  claim if result is some((first, second)) {
+    first < slot and second < slot and every point: Point {
+      value_in(@plan, point, slot) == value_in(@plan, point, first) * value_in(@plan, point, second)
     }
   }
 
-  claim work_in(pieces, @plan.steps)
-    < work_in(old pieces, @plan.steps)
-      + work_of_all(piece.factors, @plan.steps) * work_of(slot, @plan.steps)
+  :multiply(a, b) = @plan.steps[slot] else return none
+  if @is_term(a) or @is_term(b) { return none }
+  if @has_constants[a] and not @has_constants[b] { (a, b) } else { (b, a) }
+}
+
+// Returns pieces that come to the terms times a step, which isn't a term or a product of brackets.
+fn Expander.split(
+  self,
+  take carried: List<Term<Wide<T>>>,
+  slot: Slot,
+  arithmetic: Arithmetic,
+) -> List<Piece<T>>? {
+  claim if result is some(pieces) and @is_exact() {
+    every point: Point {
+      total_of(pieces, @plan, point) == sum_of(old carried, point) * value_in(@plan, point, slot)
+    }
+  }
+
+  claim if result is some(pieces) {
+    work_in(pieces, @plan.steps) < work_of(slot, @plan.steps)
+      and every piece in pieces { piece.slot < slot }
+  }
 
   match @plan.steps[slot] {
-    :variable(_) | :constant(_) => panic("an input is multiplied in at once")
-    :add(a, b) => {
-      pieces.push(@times(piece, a))
-      pieces.push(@times(piece, b))
+    :variable(_) | :constant(_) => panic("an input is a term")
+    :add(a, b) => [Piece { carried, slot: a }, Piece { carried, slot: b }]
+    :subtract(a, b) => [Piece { carried, slot: a }, Piece { carried: negated(carried), slot: b }]
+    :multiply(a, b) => {
+      (term, other) = if @is_term(a) { (a, b) } else { (b, a) }
+      [Piece { carried: try @scaled(carried, term, arithmetic), slot: other }]
     }
-    :subtract(a, b) => {
-      pieces.push(@times(piece, a))
-      pieces.push(@times(piece.negated(), b))
-    }
-    :multiply(a, b) => pieces.push(@times(@times(piece, a), b))
-    :negate(a) => pieces.push(@times(piece.negated(), a))
+    :negate(a) => [Piece { carried: negated(carried), slot: a }]
   }
 }
 
-// A monomial or a constant goes straight into the term, and any other step is left for later.
-fn Expander.times(self, take piece: Piece<T>, slot: Slot) -> Piece<T> {
-  require slot < @plan.steps.size
-  claim if @is_exact() {
+// Multiplies each term by a step that's a monomial or a constant.
+fn Expander.scaled(
+  self,
+  take carried: List<Term<Wide<T>>>,
+  slot: Slot,
+  arithmetic: Arithmetic,
+) -> List<Term<Wide<T>>>? {
+  claim if result is some(products) and @is_exact() {
     every point: Point {
-      result.value(@plan, point) == piece.value(@plan, point) * value_in(@plan, point, slot)
+      sum_of(products, point) == sum_of(old carried, point) * value_in(@plan, point, slot)
     }
   }
 
-  claim work_of_all(result.factors, @plan.steps)
-    <= work_of_all(piece.factors, @plan.steps) * work_of(slot, @plan.steps)
-
-  var product = take piece
-  if @monomials[slot] is some(powers) {
-    raise(edit product.term.exponents, powers)
-  } else if @plan.steps[slot] is :constant(index) {
-    product.term.coefficient = product.term.coefficient.times(@plan.constants[index])
-  } else {
-    product.factors.push(slot)
+  var products = take carried
+  for edit term in products {
+    if @monomials[slot] is some(powers) {
+      raise(edit term.exponents, powers)
+    } else {
+      :constant(index) = @plan.steps[slot] else panic("the step is a term")
+      term.coefficient = try term.coefficient.times(@plan.constants[index], arithmetic)
+    }
   }
 
-  product
+  products
 }
 
 fn raise(edit exponents: [u32], powers: [Power]) {
@@ -226,19 +286,55 @@ fn raise(edit exponents: [u32], powers: [Power]) {
   }
 }
 
-fn Piece.negated(take self) -> Piece<T> { Piece { ..self, is_negative: not @is_negative } }
+fn negated<T: Coefficient>(take carried: List<Term<Wide<T>>>) -> List<Term<Wide<T>>> {
+  claim every point: Point { sum_of(result, point) == -sum_of(old carried, point) }
 
-fn Piece.into_term<T: Coefficient>(take self) -> Term<T> {
-  claim result.exponents == @term.exponents
-  claim if is_whole<T>() {
-    whole(result.coefficient)
-      == if @is_negative { -whole(@term.coefficient) } else { whole(@term.coefficient) }
+  var opposites = take carried
+  for edit term in opposites { term.coefficient = term.coefficient.negated() }
+  opposites
+}
+
+// Returns false if the arithmetic gives up.
+fn Total.add<T: Coefficient>(
+  edit self,
+  take added: List<Term<Wide<T>>>,
+  arithmetic: Arithmetic,
+) -> Bool {
+  claim if result and is_whole<T>() {
+    every point: Point {
+      sum_of(@finished, point) == sum_of(old @finished, point) + sum_of(old added, point)
+    }
   }
 
-  Piece { is_negative, term, .. } = take self
-  if is_negative {
-    Term { ..term, coefficient: T.zero().minus(term.coefficient) }
-  } else {
-    term
+  for term in take added {
+    if term.coefficient.is_zero() { continue }
+
+    end = @finished.size
+    at = if @is_in_product { @positions.get_or_insert(term.exponents, end) } else { end }
+    if at == end {
+      @finished.push(term)
+    } else {
+      if @finished[at].exponents != term.exponents { panic("a term stays in its position") }
+      @finished[at].coefficient =
+        @finished[at].coefficient.plus(term.coefficient, arithmetic) else return false
+    }
   }
+
+  true
+}
+
+fn narrowed<T: Coefficient>(
+  take finished: List<Term<Wide<T>>>,
+  arithmetic: Arithmetic,
+) -> List<Term<T>>? {
+  claim if result is some(own) and is_whole<T>() {
+    every point: Point { point.polynomial(own) == sum_of(old finished, point) }
+  }
+
+  var own = List<Term<T>>()
+  for term in take finished {
+    own.push(Term(try term.coefficient.narrowed(arithmetic), take term.exponents))
+  }
+
+  own
 }

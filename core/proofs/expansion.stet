@@ -14,15 +14,12 @@ spec fn are_monomials_of<T: Coefficient>(plan: Plan<T>, monomials: [Monomial?]) 
 
 spec fn Expander.is_exact(self) -> Bool { is_whole<T>() and are_monomials_of(@plan, @monomials) }
 
-spec fn product_of<T: Coefficient>(slots: [Slot], plan: Plan<T>, point: Point) -> Int {
-  last = slots.last() else return 1
-  product_of(slots[..slots.size - 1], plan, point) * value_in(plan, point, last)
+spec fn sum_of<T: Coefficient>(carried: [Term<Wide<T>>], point: Point) -> Int {
+  carried.sum(term => term.coefficient.value() * point.monomial(term.exponents))
 }
 
 spec fn Piece.value<T: Coefficient>(self, plan: Plan<T>, point: Point) -> Int {
-  magnitude =
-    whole(@term.coefficient) * point.monomial(@term.exponents) * product_of(@factors, plan, point)
-  if @is_negative { -magnitude } else { magnitude }
+  sum_of(@carried, point) * value_in(plan, point, @slot)
 }
 
 spec fn total_of<T: Coefficient>(pieces: [Piece<T>], plan: Plan<T>, point: Point) -> Int {
@@ -36,21 +33,13 @@ spec fn work_of(slot: Int, steps: [Step]) -> Int {
 
   if not 0 <= slot < steps.size { return 1 }
   match steps[slot] {
-    :add(a, b) | :subtract(a, b) if a < slot and b < slot =>
+    :add(a, b) | :subtract(a, b) | :multiply(a, b) if a < slot and b < slot =>
       work_of(a, steps) + work_of(b, steps) + 1
-    :multiply(a, b) if a < slot and b < slot => work_of(a, steps) * work_of(b, steps) + 1
     :negate(a) if a < slot => work_of(a, steps) + 1
     else => 1
   }
 }
 
-spec fn work_of_all(slots: [Slot], steps: [Step]) -> Int {
-  claim result >= 1
-
-  last = slots.last() else return 1
-  work_of_all(slots[..slots.size - 1], steps) * work_of(last, steps)
-}
-
 spec fn work_in<T: Coefficient>(pieces: [Piece<T>], steps: [Step]) -> Int {
-  pieces.sum(piece => work_of_all(piece.factors, steps))
+  pieces.sum(piece => work_of(piece.slot, steps))
 }
