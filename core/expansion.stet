@@ -258,7 +258,15 @@ fn Expander.scaled(
   }
 
   var products = take carried
-  for edit term in products {
+  for done, edit term in products {
+    invariant identical(products[done..], (old carried)[done..])
+    invariant if @is_exact() {
+      every point: Point {
+        sum_of(products[..done], point)
+          == sum_of((old carried)[..done], point) * value_in(@plan, point, slot)
+      }
+    }
+
     if @monomials[slot] is some(powers) {
       raise(edit term.exponents, powers)
     } else {
@@ -306,7 +314,14 @@ fn Total.add<T: Coefficient>(
     }
   }
 
-  for term in take added {
+  for done, term in take added {
+    invariant if is_whole<T>() {
+      every point: Point {
+        sum_of(@finished, point)
+          == sum_of(old @finished, point) + sum_of((old added)[..done], point)
+      }
+    }
+
     if term.coefficient.is_zero() { continue }
 
     end = @finished.size

@@ -28,10 +28,10 @@ pub fn Wide.is_zero<T: Coefficient>(self) -> Bool {
   }
 }
 
-pub fn Wide.negated<T: Coefficient>(self) -> Wide<T> {
-  claim result.value() == -@value()
+pub fn Wide.negated<T: Coefficient>(take self) -> Wide<T> {
+  claim result.value() == -(old self).value()
 
-  match self {
+  match take self {
     :own(number) => :opposite(number)
     :opposite(number) => :own(number)
     :large(integer) => :large(integer.neg())
