@@ -15,6 +15,36 @@ pub fn to_exponents(powers: [Power], variable_count: Size) -> List<u32> {
   exponents
 }
 
+pub fn from_exponents(exponents: [u32]) -> Monomial {
+  var powers = Monomial()
+  for variable, exponent in exponents {
+    if exponent > 0 { powers.push(Power { variable: u32(variable), exponent }) }
+  }
+
+  powers
+}
+
+pub fn exponent_of(powers: [Power], variable: u32) -> u32 {
+  found = powers.get(powers.partition_point(power => power.variable < variable)) else return 0
+  if found.variable == variable { found.exponent } else { 0 }
+}
+
+pub fn divides(divisor: [Power], powers: [Power]) -> Bool {
+  divisor.all(power => exponent_of(powers, power.variable) >= power.exponent)
+}
+
+pub fn common_factor(a: [Power], b: [Power]) -> Monomial {
+  a
+    .map(power => Power { ..power, exponent: min(power.exponent, exponent_of(b, power.variable)) })
+    .into_filtered(power => power.exponent > 0)
+}
+
+// Says how far a monomial goes in the direction of another, by the dot product of their exponents.
+// A product's height is the sum of its factors' heights, so long division can work down by it.
+pub fn height(powers: [Power], direction: [Power]) -> i128 {
+  direction.sum(power => i128(power.exponent) * i128(exponent_of(powers, power.variable)))
+}
+
 pub fn product(a: [Power], b: [Power]) -> Monomial {
   claim every point: Point { point.powers(result) == point.powers(a) * point.powers(b) }
 
