@@ -7,6 +7,7 @@ import ./core/algebra { Point, is_plan_of, is_whole }
 import ./core/baseline
 import ./core/coefficient
 import ./core/expansion
+import ./core/hidden
 import ./core/nested
 import ./core/one_by_one
 import ./core/steps
@@ -100,6 +101,10 @@ fn cheapest_plan<T: Coefficient>(variable_count: Size, polynomials: [List<Term<T
 
   // Factoring can lose. For instance, x + x collects to 2x, which takes a multiplication.
   if not clearly_wins { found = steps.cheaper(found, one_by_one.plan(polynomials)) }
+  if hidden.plan(variable_count, polynomials, steps.count(found.steps)) is some(with_powers) {
+    found = steps.cheaper(found, with_powers)
+  }
+
   steps.new_plan(variable_count, found, before)
 }
 

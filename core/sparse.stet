@@ -1,7 +1,7 @@
 // Polynomials as they're held while sums are looked for in them. A term lists only the variables
 // that it has, so a sum can become one more variable without changing the other terms.
 
-import ./coefficient { Coefficient }
+import ./coefficient { Coefficient, is_same }
 import ./monomial { Monomial }
 import ./terms { Term }
 
@@ -12,5 +12,33 @@ pub type Polynomial<T: Owned> = List<SparseTerm<T>>
 pub fn collect<T: Coefficient>(listed: [Term<T>]) -> Polynomial<T> {
   terms.collected(listed).map(term => {
     SparseTerm { coefficient: term.coefficient, powers: monomial.from_exponents(term.exponents) }
+  })
+}
+
+// Whether the term in this position is like another, which it couldn't be added to.
+pub fn has_like_term<T: Owned>(collected: Polynomial<T>, at: Size) -> Bool {
+  [at - 1, at + 1].any(
+    next => collected.get(next) is some(term) and term.powers == collected[at].powers
+  )
+}
+
+// Returns none unless every coefficient can be converted.
+pub fn convert<T: Owned, U: Owned>(
+  polynomial: Polynomial<T>,
+  convert_number: fn(T) -> U?,
+) -> Polynomial<U>? {
+  var converted = Polynomial<U>()
+  for term in polynomial {
+    number = try convert_number(term.coefficient)
+    converted.push(SparseTerm { coefficient: number, powers: term.powers })
+  }
+
+  converted
+}
+
+// Whether they have the same terms in the same order.
+pub fn are_same<T: Coefficient>(a: Polynomial<T>, b: Polynomial<T>) -> Bool {
+  a.size == b.size and a.size.all_below(at => {
+    a[at].powers == b[at].powers and is_same(a[at].coefficient, b[at].coefficient)
   })
 }

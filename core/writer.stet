@@ -100,7 +100,7 @@ pub fn Writer.finish(take self, results: [Signed]) -> Draft<T> {
   Draft { constants: writer.constants, steps: writer.steps, outputs }
 }
 
-fn Writer.write(edit self, step: Step) -> Slot {
+pub fn Writer.write(edit self, step: Step) -> Slot {
   if @slots.get(step) is some(slot) { return slot }
   @slots[step] = @steps.size
   @steps.push(step)

@@ -1,12 +1,16 @@
-// The planner has to give exactly the plans that the plain one does.
+// The planner has to give exactly the plans that the plain one does, unless it does better with a
+// polynomial that's a power of a sum.
 
 import big
 import horner { Coefficient, Term }
 import random
+import /core/steps
 import ../bench/formulas { Formula }
+import ../bench/written
 import ./models { fraction, residue }
 import ./plain/monomial
 import ./plain/planner
+import ./plain/powers { is_power }
 import ./samples
 
 fn expect_same_plan<T: Coefficient>(formula: Formula, convert: fn(Int) -> T) {
@@ -16,8 +20,21 @@ fn expect_same_plan<T: Coefficient>(formula: Formula, convert: fn(Int) -> T) {
 
   fast = horner.plan(formula.variable_count, polynomials)
   plain = planner.plan(polynomials)
+  if fast.after() < steps.count(plain.steps) and polynomials.any(terms => is_power(terms)) {
+    return
+  }
+
   expect (fast.steps, fast.outputs) == (plain.steps, plain.outputs)
   expect fast.constants.map(each => each.identity()) == plain.constants.map(each => each.identity())
+}
+
+test "a formula that's nearly a power gets the plain planner's plan" {
+  power = each("(x + y)^2", "-5z(2x - 3y)^4", "(1 + xy - z)^3")
+  expect is_power(written.expand("xyz", power))
+
+  terms = written.expand("xyz", power + each(" + 1", " + xyz", "(x + 2)"))
+  expect not is_power(terms)
+  expect_same_plan(Formula { name: "near", variable_count: 3, outputs: [terms] }, number => number)
 }
 
 test "typical formulas get the plain planner's plans" {

@@ -1,0 +1,125 @@
+// Chooses a form for each output and sum, by planning them. Outputs share their work, so a form
+// that loses by itself can win among others. No plan is kept unless it expands to exactly its
+// polynomials.
+
+import ./coefficient { Coefficient }
+import ./expansion
+import ./forms { Choice, Forms }
+import ./sparse
+import ./steps { Counts, Draft }
+import ./terms { Term }
+
+// Changes to a single row are tried until this many terms have been planned in all.
+const term_budget = 4000
+
+type Chooser<T: Coefficient> {
+  forms: read Forms<T>,
+  outputs: List<Size>,
+  polynomials: [List<Term<T>>],  // There's one for each of those outputs.
+  cost_to_beat: Counts?,
+  best: Draft<T>? = none,
+  costs: Map<Choice, Counts?> = Map(),
+  terms_planned: Int = 0,
+}
+
+// Returns the cheapest plan that it finds, if that beats the cost.
+pub fn cheapest<T: Coefficient>(
+  forms: Forms<T>,
+  polynomials: [List<Term<T>>],
+  cost_to_beat: Counts,
+) -> Draft<T>? {
+  // Equal forms all go by the position of the first, so that none is planned twice.
+  options = forms.rows.map(row => row.map(form => {
+    Size(row.find_where(other => sparse.are_same(form, other)) else panic("a form is in its row"))
+  }))
+
+  if options[..forms.output_count].all(row => row.all(form => form == 0)) { return none }
+
+  outputs = List<Size>.filled_by(forms.output_count, row => row)
+  var chooser = Chooser { forms, outputs, polynomials, cost_to_beat }
+  starts = starting_choices(forms, options, polynomials)
+    .filter_map(choice => { (try chooser.cost_of(choice), choice) })
+
+  for (cost, choice) in starts.sorted() { chooser.improve(choice, cost, options) }
+  chooser.best
+}
+
+// Forms in the same position were made in the same way, and so tend to have work in common. The
+// first start has each output's best form by itself, and the others each favor one position.
+fn starting_choices<T: Coefficient>(
+  forms: Forms<T>,
+  options: [List<Size>],
+  polynomials: [List<Term<T>>],
+) -> List<Choice> {
+  var alone = Choice.filled(options.size, 0)
+  for row in 0..forms.output_count {
+    if forms.output_count == 1 or options[row].all(form => form == 0) { continue }
+    alone[row] = best_alone(forms, row, options[row], polynomials[row..row + 1])
+  }
+
+  List.filled_by(options.map(row => row.size).max() else 0, position => {
+    Choice.filled_by(options.size, row => {
+      if options[row].get(position) is some(form) and form != 0 { form } else { alone[row] }
+    })
+  })
+}
+
+fn best_alone<T: Coefficient>(
+  forms: Forms<T>,
+  row: Size,
+  options: [Size],
+  polynomials: [List<Term<T>>],
+) -> Size {
+  var chooser = Chooser { forms, outputs: [row], polynomials, cost_to_beat: none }
+  var choice = Choice.filled(forms.rows.size, 0)
+  costs = options.filter_map(form => {
+    choice[row] = form
+    (try chooser.cost_of(choice), form)
+  })
+
+  costs.min().map(((_, form)) => form) else 0
+}
+
+// Changes one row at a time, for as long as that helps.
+fn Chooser.improve(edit self, start: Choice, start_cost: Counts, options: [List<Size>]) {
+  var choice = copy start, cost = start_cost
+  loop {
+    cost_before = cost
+    for row in @outputs + @forms.sums_used(choice, @outputs) {
+      for form in options[row] {
+        if @terms_planned >= term_budget { return }
+
+        previous = replace(edit choice[row], form)
+        if @cost_of(choice) is some(found) and found < cost {
+          cost = found
+        } else {
+          choice[row] = previous
+        }
+      }
+    }
+
+    if cost == cost_before { return }
+  }
+}
+
+// Plans a choice, and keeps the plan if it's the best yet. It returns none if that isn't exact.
+fn Chooser.cost_of(edit self, choice: Choice) -> Counts? {
+  if @costs.get(choice) is some(known) { return known }
+
+  draft = @forms.plan(choice, @outputs)
+  @terms_planned += (@outputs + @forms.sums_used(choice, @outputs)).sum(
+    row => @forms.rows[row][choice[row]].size
+  )
+  cost = steps.count(draft.steps)
+  @costs[choice] = cost
+  if @cost_to_beat is some(least) and cost >= least { return cost }
+
+  if not expansion.expands_to(steps.new_plan(@forms.variable_count, draft, cost), @polynomials) {
+    @costs[choice] = none
+    return none
+  }
+
+  @best = draft
+  @cost_to_beat = cost
+  cost
+}

@@ -1,0 +1,87 @@
+// A form is a way to write a polynomial in which sums may stand as variables. This plans a choice
+// of forms, as ordinary steps that work out each sum once.
+
+import ./coefficient { Coefficient }
+import ./nested
+import ./sparse { Polynomial }
+import ./steps { Draft, Slot, Step }
+import ./terms { Term }
+import ./writer { Signed, Writer }
+
+// There's a row for each output and then for each sum, and its first form has no sums. The sums'
+// variables are numbered after the real ones, and a sum only uses the sums before it.
+pub data Forms<T: Owned> {
+  variable_count: Size,
+  output_count: Size,
+  rows: List<List<Polynomial<T>>>,
+}
+
+// Which form each row takes.
+pub type Choice = List<Size>
+
+// Returns the variable that stands for the sum.
+pub fn Forms.add_sum(edit self, take sum: Polynomial<T>) -> u32 {
+  @rows.push([sum])
+  u32(@variable_count + @rows.size - 1 - @output_count)
+}
+
+// Returns the rows of the sums that these outputs need, in order.
+pub fn Forms.sums_used(self, choice: Choice, outputs: [Size]) -> List<Size> {
+  var used = Set<Size>(), waiting = copy outputs
+  while waiting.pop() is some(row) {
+    for term in @rows[row][choice[row]] {
+      for power in term.powers {
+        if @row_of(power.variable) is some(sum) and used.add(sum) { waiting.push(sum) }
+      }
+    }
+  }
+
+  used.keys().sorted()
+}
+
+fn Forms.row_of(self, variable: u32) -> Size? {
+  if variable < @variable_count { none } else { Int(variable) - @variable_count + @output_count }
+}
+
+// The sums are planned as outputs too, so that they share powers and brackets with the rest.
+pub fn Forms.plan<T: Coefficient>(self, choice: Choice, outputs: [Size]) -> Draft<T> {
+  used = @sums_used(choice, outputs)
+  polynomials = (used + outputs).map(row => @rows[row][choice[row]].map(term => {
+    var exponents = List.filled(@variable_count + used.size, u32(0))
+    for power in term.powers {
+      rank = @row_of(power.variable).map(sum => used.partition_point(other => other < sum))
+      exponents[rank.map(at => @variable_count + at) else power.variable] = power.exponent
+    }
+
+    Term(term.coefficient, exponents)
+  }))
+
+  substitute(nested.plan(polynomials), @variable_count, used.size)
+}
+
+// Puts the first few outputs in place of the variables that stand for them, and keeps the others.
+fn substitute<T: Coefficient>(draft: Draft<T>, variable_count: Size, sum_count: Size) -> Draft<T> {
+  // A step has to wait for the last of the sums that it uses.
+  var sums_needed = List.filled(draft.steps.size, 0)
+  for slot, step in draft.steps {
+    if step is :variable(index) { sums_needed[slot] = max(index + 1 - variable_count, 0) }
+    step.each_operand(operand => sums_needed[slot] = max(sums_needed[slot], sums_needed[operand]))
+  }
+
+  var writer = Writer<T>.new(), written = Map<Slot, Slot>()
+  for slot in List<Slot>.filled_by(draft.steps.size, at => at).sorted_by(at => sums_needed[at]) {
+    written[slot] = match draft.steps[slot] {
+      :variable(index) if index < variable_count => writer.variable(index)
+      :variable(index) => written[draft.outputs[index - variable_count]]
+      :constant(index) => writer.constant(draft.constants[index])
+      :add(a, b) => writer.write(:add(min(written[a], written[b]), max(written[a], written[b])))
+      :subtract(a, b) => writer.write(:subtract(written[a], written[b]))
+      :multiply(a, b) => writer.multiply(written[a], written[b])
+      :negate(a) => writer.write(:negate(written[a]))
+    }
+  }
+
+  writer.finish(draft.outputs[sum_count..].map(slot => {
+    Signed { slot: written[slot], is_negative: false }
+  }))
+}

@@ -1,0 +1,96 @@
+// Powers of sums, which the planner has to find with no help.
+
+import big
+import horner { Coefficient, Counts, Term }
+import random
+import ../bench/formulas
+import ../bench/written { expand, expand_big, expand_each }
+import ./models { is_tidy, one_by_one_cost, residue, value_at }
+import ./plain/planner
+
+fn cost_in<T: Coefficient + Equal>(outputs: [Text], convert: fn(Int) -> T) -> Counts {
+  polynomials = expand_each("xyzw", outputs, convert)
+  plan = horner.plan(4, polynomials)
+  expect horner.expand(plan) == polynomials
+  plan.after()
+}
+
+fn multiplications(outputs: [Text]) -> Int { cost_in(outputs, number => number).multiplications }
+
+test "an eighth power takes three squarings in every built-in type" {
+  best = Counts { multiplications: 3, additions: 3 }
+  expect cost_in(["(x + y + z + w)^8"], number => number) == best
+  expect cost_in(["(x + y + z + w)^8"], big.Integer.from_int) == best
+  expect cost_in(["(x + y + z + w)^8"], number => F64(number)) == best
+  expect cost_in(["(x + y + z + w)^8"], number => F32(number)) == best
+}
+
+test "a power can have a factor, and coefficients in its sum" {
+  expect multiplications(["5z(2x - 3y)^4"]) <= 6
+  expect multiplications(["-(x - 1)^2"]) == 1
+}
+
+test "a factor goes inside the sum if that's cheaper" {
+  expect multiplications(["(4x + 6y)^2"]) == 3
+  expect multiplications(["(xx + xy)^2"]) == 2
+}
+
+test "high powers are found" {
+  expect multiplications(["(x + y)^60"]) <= 8
+  expect horner.plan(2, [expand_big("xy", "(x - y)^128")]).after().multiplications == 7
+}
+
+test "powers are found at the ends of a type's range" {
+  expect multiplications(["-{1 << 62}(x + y)^2"]) == 2
+  expect multiplications(["{(1 << 60) + 1}(1 + 3x - xx)^2"]) == 3
+  expect cost_in(["(100 + 4097x - 100xx)^2"], number => F32(number)).multiplications <= 4
+  expect cost_in(["{1 << 31}(x + y)^2"], number => F32(number)).multiplications == 2
+}
+
+test "like terms that an Int can't add up stay apart, though their total is a power" {
+  half = expand("xy", "{1 << 60}(x + y)^4")
+  expect horner.expand(horner.plan(2, [half + half])) == [horner.collect(half + half)]
+}
+
+test "outputs share a sum and its powers" {
+  expect multiplications(["(x + y)^2", "z(x + y)^4", "(x + y)^5", "(z - w)^2", "xy + 1"]) == 6
+}
+
+test "each output is only planned as a power if that helps" {
+  expect multiplications(["(x + y)^2", "xx + 2xy", "yy", "(z + w)^8"]) == 3 + 3
+
+  polynomials = expand_each("xy", ["(x + y)^2", "xx + 2xy", "yy"], number => number)
+  expect horner.plan(2, polynomials).steps == planner.plan(polynomials).steps
+}
+
+test "floats that were rounded aren't taken for the power that they came from" {
+  polynomials = expand_each("xy", ["(x + y)^60"], number => F64(number))
+  expect horner.plan(2, polynomials).steps == planner.plan(polynomials).steps
+}
+
+test "a power's plan can be converted to a type in which expanding it rounds" {
+  plan = horner.plan(2, [expand("xy", "(x + y)^60")]).map(number => F32(number))
+  expect plan.evaluate([0.5, 1.5]) == [F32(1 << 60)]
+  expect horner.expand(plan)[0].size == 61
+}
+
+test "a drawn power takes no more multiplications than it does as it's written" (seed: Int) {
+  var rng = random.new(seed)
+  factor = formulas.random_terms(edit rng, 4, 1, 3)
+  sum = formulas.random_terms(edit rng, 4, rng.between(2, 4), 2)
+  exponent = rng.between(2, 6)
+  var power = copy factor
+  for _ in 0..exponent { power = formulas.product(power, sum) }
+
+  plan = horner.plan(4, [power])
+  outside = Term(factor[0].coefficient, factor[0].exponents + [u32(exponent)])
+  as_written = sum.sum(one_by_one_cost) + one_by_one_cost(outside)
+  if sum.size > 1 { expect plan.after().multiplications <= as_written }
+  expect is_tidy(plan)
+
+  point = List.filled_by(4, _ => residue(rng.below(1 << 40)))
+  expect plan.map(residue).evaluate(point) == [value_at(power, point)]
+
+  rng.shuffle(edit power)
+  expect horner.plan(4, [power]) == plan
+}
