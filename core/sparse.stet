@@ -1,7 +1,7 @@
 // Polynomials as they're held while sums are looked for in them. A term lists only the variables
 // that it has, so a sum can become one more variable without changing the other terms.
 
-import ./coefficient { Coefficient, is_same }
+import ./coefficient { Coefficient, is_one, is_same, split_sign }
 import ./monomial { Monomial }
 import ./terms { Term }
 
@@ -40,5 +40,13 @@ pub fn convert<T: Owned, U: Owned>(
 pub fn are_same<T: Coefficient>(a: Polynomial<T>, b: Polynomial<T>) -> Bool {
   a.size == b.size and a.size.all_below(at => {
     a[at].powers == b[at].powers and is_same(a[at].coefficient, b[at].coefficient)
+  })
+}
+
+// A rough measure of the work in a polynomial, which is far quicker than planning it.
+pub fn bulk<T: Coefficient>(polynomial: Polynomial<T>) -> Int {
+  polynomial.sum(term => {
+    for_powers = term.powers.sum(power => Int(power.exponent).bit_width())
+    1 + Int(not is_one(split_sign(term.coefficient).1)) + for_powers
   })
 }
