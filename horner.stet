@@ -30,6 +30,15 @@ WrongExponentCount is Shown {
   }
 }
 
+// The same, for a term of an offered sum.
+pub data WrongSumExponentCount { sum: Size, term: Size }
+
+WrongSumExponentCount is Shown {
+  fn text(self) -> Text {
+    "term {@term} of sum {@sum} doesn't have one exponent for each variable"
+  }
+}
+
 // Returns one plan that evaluates all of the polynomials.
 pub fn plan<T: Coefficient>(variable_count: Size, polynomials: [List<Term<T>>]) -> Plan<T>
     fails WrongExponentCount {
@@ -41,7 +50,7 @@ pub fn plan<T: Coefficient>(variable_count: Size, polynomials: [List<Term<T>>]) 
   claim if succeeds { expansion.expands_to(result, polynomials) }
   claim if succeeds and is_whole<T>() { is_plan_of(result, polynomials) }
   claim if succeeds {
-    identical(result, cheapest_plan(variable_count, each_in_standard_order(polynomials)))
+    identical(result, cheapest_plan(variable_count, each_in_standard_order(polynomials), []))
   }
 
   claim if succeeds {
@@ -58,13 +67,44 @@ pub fn plan<T: Coefficient>(variable_count: Size, polynomials: [List<Term<T>>]) 
     steps.additions_in(result.steps) <= result.before.additions
   }
 
-  for index, polynomial in polynomials {
-    if polynomial.find_where(term => term.exponents.size != variable_count) is some(term) {
-      fail WrongExponentCount { polynomial: index, term }
+  if first_bad_term(variable_count, polynomials) is some((polynomial, term)) {
+    fail WrongExponentCount { polynomial, term }
+  }
+
+  checked(cheapest_plan(variable_count, each_in_standard_order(polynomials), []), polynomials)
+}
+
+// The same, with some sums that are expected to help, such as x² + y². The plan may work out any of
+// them once and use it like a variable. Unless that's cheaper, it's just the one that `plan` gives.
+pub fn plan_with_sums<T: Coefficient>(
+  variable_count: Size,
+  polynomials: [List<Term<T>>],
+  sums: [List<Term<T>>],
+) -> Plan<T> fails WrongExponentCount | WrongSumExponentCount {
+  if first_bad_term(variable_count, polynomials) is some((polynomial, term)) {
+    fail WrongExponentCount { polynomial, term }
+  }
+
+  if first_bad_term(variable_count, sums) is some((sum, term)) {
+    fail WrongSumExponentCount { sum, term }
+  }
+
+  sorted = each_in_standard_order(polynomials)
+  checked(cheapest_plan(variable_count, sorted, terms.distinct_sums(sums)), polynomials)
+}
+
+// Returns the positions of a list and of its term that has the wrong number of exponents.
+fn first_bad_term<T: Coefficient>(variable_count: Size, lists: [List<Term<T>>]) -> (Size, Size)? {
+  for index, listed in lists {
+    if listed.find_where(term => term.exponents.size != variable_count) is some(term) {
+      return (index, term)
     }
   }
 
-  found = cheapest_plan(variable_count, each_in_standard_order(polynomials))
+  none
+}
+
+fn checked<T: Coefficient>(take found: Plan<T>, polynomials: [List<Term<T>>]) -> Plan<T> {
   if not expansion.expands_to(found, polynomials) {
     panic("the plan doesn't expand to its terms: is the coefficient type's arithmetic exact?")
   }
@@ -84,7 +124,11 @@ fn each_in_standard_order<T: Coefficient>(polynomials: [List<Term<T>>]) -> List<
   sorted
 }
 
-fn cheapest_plan<T: Coefficient>(variable_count: Size, polynomials: [List<Term<T>>]) -> Plan<T> {
+fn cheapest_plan<T: Coefficient>(
+  variable_count: Size,
+  polynomials: [List<Term<T>>],
+  sums: [List<Term<T>>],
+) -> Plan<T> {
   claim result.variable_count == variable_count and result.is_sound()
   claim steps.multiplications_in(result.steps) <= baseline.of_all(polynomials)
   claim result.before.multiplications == baseline.of_all(polynomials)
@@ -101,8 +145,9 @@ fn cheapest_plan<T: Coefficient>(variable_count: Size, polynomials: [List<Term<T
 
   // Factoring can lose. For instance, x + x collects to 2x, which takes a multiplication.
   if not clearly_wins { found = steps.cheaper(found, one_by_one.plan(polynomials)) }
-  if hidden.plan(variable_count, polynomials, steps.count(found.steps)) is some(with_powers) {
-    found = steps.cheaper(found, with_powers)
+  found = hidden.improve(found, variable_count, polynomials, [])
+  if not sums.is_empty() {
+    found = hidden.improve(found, variable_count, polynomials, sums)
   }
 
   steps.new_plan(variable_count, found, before)

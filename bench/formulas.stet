@@ -77,6 +77,40 @@ fn minor(size: Int, rows: [Int], columns: [Int]) -> Polynomial {
   terms
 }
 
+// Each of some points less the last one, an axis at a time.
+pub fn differences(dimensions: Size) -> List<Polynomial> {
+  (count, last) = (dimensions * (dimensions + 2), dimensions * (dimensions + 1))
+  List.filled_by(
+    last,
+    at => variable(count, at) + scaled(variable(count, last + at % dimensions), -1),
+  )
+}
+
+// Whether the last point is inside the circle or the sphere through the others. Each row of this
+// determinant has a point's differences, and then the sum of their squares.
+pub fn in_sphere(dimensions: Size) -> Formula {
+  count = dimensions * (dimensions + 2)
+  entries = differences(dimensions)
+    .chunks(dimensions)
+    .list()
+    .flat_map(row => { row + [row.flat_map(each => product(each, each))] })
+
+  terms = determinant(dimensions + 1).outputs[0].flat_map(term => {
+    var expanded = constant(count, term.coefficient)
+    for at, entry in entries {
+      if term.exponents[at] > 0 { expanded = product(expanded, entry) }
+    }
+
+    expanded
+  })
+
+  Formula {
+    name: "in-sphere test in {dimensions}D",
+    variable_count: count,
+    outputs: [horner.collect(terms)],
+  }
+}
+
 // The position and orientation of an arm's hand. Each joint has a cosine, a sine and a length, and
 // is at right angles to the one before.
 pub fn robot_arm(joints: Int) -> Formula {

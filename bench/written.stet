@@ -28,7 +28,7 @@ pub fn expand_each<T: Coefficient>(
   })
 }
 
-// allow(deep-input): it goes one level deeper for each bracket.
+// allow(may-not-terminate): it goes one level deeper for each bracket.
 fn Reader.sum(edit self) -> List<Term<Integer>> {
   var terms = List<Term<Integer>>()
   while not @rest.is_empty() and not @skip(")") {

@@ -9,8 +9,8 @@ import ./sparse
 import ./steps { Counts, Draft }
 import ./terms { Term }
 
-// Changes to a single row are tried until this many terms have been planned in all.
-const term_budget = 4000
+// Changes to a single row are tried until they've had this many terms planned.
+const term_budget = 3000
 
 type Chooser<T: Coefficient> {
   forms: read Forms<T>,
@@ -19,7 +19,7 @@ type Chooser<T: Coefficient> {
   cost_to_beat: Counts?,
   best: Draft<T>? = none,
   costs: Map<Choice, Counts?> = Map(),
-  terms_planned: Int = 0,
+  budget: Int = term_budget,
 }
 
 // Returns the cheapest plan that it finds, if that beats the cost.
@@ -37,9 +37,13 @@ pub fn cheapest<T: Coefficient>(
 
   outputs = List<Size>.filled_by(forms.output_count, row => row)
   var chooser = Chooser { forms, outputs, polynomials, cost_to_beat }
+
+  // The polynomials as they stand have already been planned.
+  chooser.costs[Choice.filled(options.size, 0)] = cost_to_beat
   starts = starting_choices(forms, options, polynomials)
     .filter_map(choice => { (try chooser.cost_of(choice), choice) })
 
+  chooser.budget = term_budget
   for (cost, choice) in starts.sorted() { chooser.improve(choice, cost, options) }
   chooser.best
 }
@@ -85,9 +89,9 @@ fn Chooser.improve(edit self, start: Choice, start_cost: Counts, options: [List<
   var choice = copy start, cost = start_cost
   loop {
     cost_before = cost
-    for row in @outputs + @forms.sums_used(choice, @outputs) {
+    for row in @rows_used(choice) {
       for form in options[row] {
-        if @terms_planned >= term_budget { return }
+        if @budget <= 0 { return }
 
         previous = replace(edit choice[row], form)
         if @cost_of(choice) is some(found) and found < cost {
@@ -102,14 +106,19 @@ fn Chooser.improve(edit self, start: Choice, start_cost: Counts, options: [List<
   }
 }
 
+fn Chooser.rows_used(self, choice: Choice) -> List<Size> {
+  @outputs + @forms.sums_used(choice, @outputs)
+}
+
 // Plans a choice, and keeps the plan if it's the best yet. It returns none if that isn't exact.
 fn Chooser.cost_of(edit self, choice: Choice) -> Counts? {
   if @costs.get(choice) is some(known) { return known }
 
   draft = @forms.plan(choice, @outputs)
-  @terms_planned += (@outputs + @forms.sums_used(choice, @outputs)).sum(
-    row => @forms.rows[row][choice[row]].size
-  )
+  for row in @rows_used(choice) {
+    @budget -= @forms.rows[row][choice[row]].sum(term => sparse.effort(term.powers))
+  }
+
   cost = steps.count(draft.steps)
   @costs[choice] = cost
   if @cost_to_beat is some(least) and cost >= least { return cost }

@@ -48,7 +48,7 @@ pub fn divisors<T: Coefficient>(sum: Polynomial<T>, variable: u32) -> List<Divis
 
 // Divides as many times as the method allows. The polynomial mustn't have like terms. Each term
 // that's handled is taken from the budget, and the result is none if that runs out.
-// allow(deep-input): n levels take about n² of the budget.
+// allow(may-not-terminate): it ends with the budget, and n levels take about n² of that.
 pub fn rewrite<T: Coefficient>(
   polynomial: Polynomial<T>,
   divisor: Divisor<T>,
@@ -95,9 +95,9 @@ fn divide<T: Coefficient>(
   var work = LongDivision { divisor }
   for term in polynomial { _ = work.add(term, steps_per_term) }
 
-  budget -= polynomial.size
+  budget -= polynomial.sum(term => sparse.effort(term.powers))
   while work.waiting.pop((a, b) => a > b) is some((_, at)) {
-    budget -= 1 + divisor.others.size
+    budget -= (1 + divisor.others.size) * sparse.effort(work.cells.key_at(at))
     if budget < 0 { return none }
     if not work.cancel(at) { work.failed.push(at) }
   }

@@ -155,6 +155,7 @@ fn Expander.terms_of(self, output: Slot, arithmetic: Arithmetic) -> List<Term<T>
   narrowed(try @multiply_out(Piece { carried: [one], slot: output }, false, arithmetic), arithmetic)
 }
 
+// allow(deep-input): n levels make about n² terms, and the planner has had to go through those.
 fn Expander.multiply_out(
   self,
   take top: Piece<T>,
@@ -268,6 +269,7 @@ fn Expander.scaled(
     }
 
     if @monomials[slot] is some(powers) {
+      if not can_raise(term.exponents, powers) { return none }
       raise(edit term.exponents, powers)
     } else {
       :constant(index) = @plan.steps[slot] else panic("the step is a term")
@@ -276,6 +278,10 @@ fn Expander.scaled(
   }
 
   products
+}
+
+fn can_raise(exponents: [u32], powers: [Power]) -> Bool {
+  powers.all(power => exponents[power.variable].checked_add(power.exponent) is not none)
 }
 
 fn raise(edit exponents: [u32], powers: [Power]) {

@@ -25,6 +25,11 @@ pub fn Forms.add_sum(edit self, take sum: Polynomial<T>) -> u32 {
   u32(@variable_count + @rows.size - 1 - @output_count)
 }
 
+pub fn Forms.may_use(self, row: Size, variable: u32) -> Bool {
+  sum = @row_of(variable) else return true
+  row < @output_count or sum < row
+}
+
 // Returns the rows of the sums that these outputs need, in order.
 pub fn Forms.sums_used(self, choice: Choice, outputs: [Size]) -> List<Size> {
   var used = Set<Size>(), waiting = copy outputs

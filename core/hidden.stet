@@ -5,21 +5,55 @@ import ./choices
 import ./coefficient { Coefficient }
 import ./forms { Forms }
 import ./monomial { Power }
+import ./offered { Option }
 import ./roots { Root }
 import ./sparse { Polynomial, SparseTerm }
-import ./steps { Counts, Draft }
+import ./steps { Draft }
 import ./terms { Term }
 
-// Returns a plan that uses sums and expands to exactly the polynomials, if one beats the cost.
-pub fn plan<T: Coefficient>(
+// A search with offered sums may handle this many terms for each that a polynomial has, or an equal
+// share of the second number if that's more. A limit on time would give different plans in each
+// run.
+const budget_per_term = 600
+const shared_budget = 300_000
+
+// Returns a plan that uses powers of sums or the offered sums, or the given one if none is cheaper.
+pub fn improve<T: Coefficient>(
+  take given: Draft<T>,
   variable_count: Size,
   polynomials: [List<Term<T>>],
-  cost_to_beat: Counts,
-) -> Draft<T>? {
+  sums: [List<Term<T>>],
+) -> Draft<T> {
   var forms = Forms<T> { variable_count, output_count: polynomials.size, rows: [] }
   for polynomial in polynomials { forms.rows.push([sparse.collect(polynomial)]) }
+  options = add_sums(edit forms, sums)
   add_powers(edit forms)
-  choices.cheapest(forms, polynomials, cost_to_beat)
+  if not options.is_empty() { add_divided_forms(edit forms, options) }
+
+  found = choices.cheapest(forms, polynomials, steps.count(given.steps)) else return given
+  steps.cheaper(given, found)
+}
+
+// Smaller sums go first, so that larger ones can be written with them.
+fn add_sums<T: Coefficient>(edit forms: Forms<T>, sums: [List<Term<T>>]) -> List<Option<T>> {
+  var usable = sums.map(sum => sparse.collect(sum)).filter(sum => offered.is_usable(sum))
+  usable.sort_by(sum => sparse.bulk(sum))
+  for sum in usable { _ = forms.add_sum(sum) }
+  offered.options(usable, forms.variable_count)
+}
+
+// Adds forms that use the offered sums, to the outputs and to the sums themselves.
+fn add_divided_forms<T: Coefficient>(edit forms: Forms<T>, options: [Option<T>]) {
+  for row in 0..forms.rows.size {
+    usable =
+      options[..options.partition_point(option => forms.may_use(row, option.divisor.variable))]
+    shared = if row < forms.output_count { shared_budget / forms.output_count } else { 0 }
+    collected = forms.rows[row][0]
+    found = offered.forms_of(collected, usable, max(shared, budget_per_term * collected.size))
+
+    // Each method's form has the same position in every row, whether or not that's a power.
+    for at, form in take found { forms.rows[row].insert(1 + at, form) }
+  }
 }
 
 // Adds forms for each output that's one term times a power of a sum.

@@ -6,6 +6,8 @@ import ./span { Span }
 
 pub data Power { variable: u32, exponent: u32 }
 
+Power is Ordered
+
 // The variables ascend, and each exponent is positive. The empty list is 1.
 pub type Monomial = List<Power>
 

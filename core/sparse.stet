@@ -1,7 +1,7 @@
 // Polynomials as they're held while sums are looked for in them. A term lists only the variables
 // that it has, so a sum can become one more variable without changing the other terms.
 
-import ./coefficient { Coefficient, is_one, is_same, split_sign }
+import ./coefficient { Coefficient, is_one, is_same, is_zero, split_sign }
 import ./monomial { Monomial }
 import ./terms { Term }
 
@@ -49,4 +49,21 @@ pub fn bulk<T: Coefficient>(polynomial: Polynomial<T>) -> Int {
     for_powers = term.powers.sum(power => Int(power.exponent).bit_width())
     1 + Int(not is_one(split_sign(term.coefficient).1)) + for_powers
   })
+}
+
+// What a term takes from a budget of terms. One that has many variables is slower to work with.
+pub fn effort(powers: Monomial) -> Int { 1 + powers.size / 16 }
+
+// Sorts the terms and adds up like ones, or returns none if that isn't exact.
+pub fn in_order<T: Coefficient>(take polynomial: Polynomial<T>) -> Polynomial<T>? {
+  var sorted = take polynomial
+  sorted.sort_with((a, b) => a.powers < b.powers)
+  for at in 1..sorted.size {
+    if sorted[at].powers != sorted[at - 1].powers { continue }
+
+    earlier = replace(edit sorted[at - 1].coefficient, T.zero())
+    sorted[at].coefficient = try sorted[at].coefficient.exact_sum(earlier)
+  }
+
+  sorted.into_filtered(term => not is_zero(term.coefficient))
 }

@@ -158,6 +158,11 @@ pub fn cheaper<T: Owned>(take first: Draft<T>, take second: Draft<T>) -> Draft<T
     additions_in(result.steps) <= additions_in((old second).steps)
   }
 
+  claim multiplications_in(result.steps) <= multiplications_in((old first).steps)
+  claim if multiplications_in(result.steps) == multiplications_in((old first).steps) {
+    additions_in(result.steps) <= additions_in((old first).steps)
+  }
+
   if count(first.steps) <= count(second.steps) { first } else { second }
 }
 

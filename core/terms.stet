@@ -34,6 +34,18 @@ pub fn collect<T: Coefficient>(terms: [Term<T>]) -> List<Term<T>> {
   collected(terms).map(term => Term(term.coefficient, term.exponents))
 }
 
+// Collects each sum, and sorts them. Those that repeat or have fewer than two terms are left out.
+pub fn distinct_sums<T: Coefficient>(sums: [List<Term<T>>]) -> List<List<Term<T>>> {
+  var kept = sums.map(sum => collect(sum)).filter(sum => sum.size > 1)
+  kept.sort_by(sum => key_of(sum))
+  kept.dedup_by(sum => key_of(sum))
+  kept
+}
+
+fn key_of<T: Coefficient>(sum: [Term<T>]) -> List<(List<u32>, T.Identity)> {
+  sum.map(term => (term.exponents, term.coefficient.identity()))
+}
+
 // A term that borrows its exponents.
 pub data TermView<T: Owned> { coefficient: T, exponents: [u32] }
 

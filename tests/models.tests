@@ -148,3 +148,17 @@ pub Fraction is Ring, Coefficient {
     quotient
   }
 }
+
+// The README's type. In it, (x + y)⁷ is x⁷ + y⁷.
+pub data Mod7 { value: Int }
+
+pub fn mod7(number: Int) -> Mod7 { Mod7 { value: number.floor_mod(7) } }
+
+pub Mod7 is Ring, Coefficient {
+  fn zero() -> Mod7 { mod7(0) }
+  fn one() -> Mod7 { mod7(1) }
+  fn plus(self, other: Mod7) -> Mod7 { mod7(@value + other.value) }
+  fn minus(self, other: Mod7) -> Mod7 { mod7(@value - other.value) }
+  fn times(self, other: Mod7) -> Mod7 { mod7(@value * other.value) }
+  fn identity(self) -> Int { @value }
+}

@@ -1,0 +1,142 @@
+// Looks for short ways to write a polynomial with the sums that the user offered.
+
+import ./coefficient { Coefficient, has_checked_products, is_one, is_zero, split_sign }
+import ./division { Divisor, Method }
+import ./monomial
+import ./sparse { Polynomial }
+
+// A search is repeated with more care, for as long as its budget lasts. Each pass has a number of
+// forms that it keeps at each level. The first takes the sums in turn, without comparing them.
+table Pass | width: Size | tries_every_lead: Bool {
+  in_turn  | 1           | false
+  greedy   | 1           | false
+  narrow   | 3           | true
+  broad    | 16          | true
+}
+
+// A form, and the variables of the sums that this search has divided it by.
+data Attempt<T: Owned> { form: Polynomial<T>, bulk: Int, used: List<u32> }
+
+type Search<T: Coefficient> { options: [Option<T>], sum_count: Size, budget: Int }
+
+// Each sum has one leading term that's the likeliest to help.
+pub data Option<T: Owned> { divisor: Divisor<T>, is_likeliest: Bool }
+
+// Dividing by x - a gets rid of x or of a. It had better be one that the other sums don't have, or
+// they'd no longer be recognized. The sums' variables are numbered from the given one.
+pub fn options<T: Coefficient>(sums: [Polynomial<T>], first_variable: Size) -> List<Option<T>> {
+  var uses = Map<u32, Int>(), found = List<Option<T>>()
+  for term in sums.flatten() {
+    for power in term.powers { uses.increment(power.variable) }
+  }
+
+  for index, sum in sums {
+    divisors = division.divisors(sum, u32(first_variable + index))
+    likeliest =
+      divisors.find_min_by(divisor => divisor.lead.powers.sum(power => uses[power.variable]))
+    for at, divisor in take divisors {
+      found.push(Option { divisor, is_likeliest: likeliest == at })
+    }
+  }
+
+  found
+}
+
+// Dividing by a sum takes products, unless its coefficients are all 1 or -1.
+pub fn is_usable<T: Coefficient>(sum: Polynomial<T>) -> Bool {
+  sum.size > 1 and sum.size.all_below(at => {
+    number = sum[at].coefficient
+    is_ordinary(sum, at) and (is_one(split_sign(number).1) or has_checked_products(number))
+  })
+}
+
+// Like terms that stayed apart can't be divided, and nor can infinities and NaNs.
+fn is_ordinary<T: Coefficient>(collected: Polynomial<T>, at: Size) -> Bool {
+  number = collected[at].coefficient
+  is_zero(number.minus(number)) and not sparse.has_like_term(collected, at)
+}
+
+// Returns a form for each method, which is the polynomial as it stands if nothing shorter is found.
+// The budget is the number of terms that each method may handle.
+pub fn forms_of<T: Coefficient>(
+  collected: Polynomial<T>,
+  all: [Option<T>],
+  budget: Int,
+) -> List<Polynomial<T>> {
+  var ordinary = Polynomial<T>(), others = Polynomial<T>()
+  for at, term in collected {
+    if is_ordinary(collected, at) { ordinary.push(term) } else { others.push(term) }
+  }
+
+  sum_count = all.count(option => option.is_likeliest)
+  Method.all.map(method => {
+    var search = Search { options: all, sum_count, budget: budget - budget / 4 }
+    rough = search.shortest(ordinary, method)
+    search.budget = budget / 4
+    found = search.shortest(rough, :where_smaller)
+    if sparse.are_same(found, ordinary) { collected } else { found + others }
+  })
+}
+
+// Divides by one sum after another. That goes on even where it makes the form longer, since the
+// terms of a formula in differences only cancel once most of the differences are in.
+fn Search.shortest(edit self, start: Polynomial<T>, method: Method) -> Polynomial<T> {
+  first = Attempt { form: start, bulk: sparse.bulk(start), used: [] }
+  var best = first
+  for pass in Pass.all {
+    var level: List<Attempt<T>> = [first]
+    var is_complete = pass.tries_every_lead
+    while not level.is_empty() {
+      if @rank(level[0]) < @rank(best) { best = level[0] }
+      level = @next_level(level, method, pass)
+      if level.size > pass.width { is_complete = false }
+      level.truncate(pass.width)
+    }
+
+    if is_complete { break }
+  }
+
+  best.form
+}
+
+// A form with sums wins a tie, since the polynomial as it stands is planned anyway.
+fn Search.rank(self, attempt: Attempt<T>) -> (Int, Bool) {
+  (attempt.bulk, @options.all(option => uses_of(attempt.form, option.divisor) == 0))
+}
+
+// Returns the different forms that one more sum gives, shortest first.
+fn Search.next_level(
+  edit self,
+  level: [Attempt<T>],
+  method: Method,
+  pass: Pass,
+) -> List<Attempt<T>> {
+  var found = List<Attempt<T>>()
+  for attempt in level {
+    for Option { divisor, is_likeliest } in @options {
+      if @budget <= 0 or pass == :in_turn and not found.is_empty() { break }
+      if not is_likeliest and not pass.tries_every_lead { continue }
+      if attempt.used.has(divisor.variable) { continue }
+
+      // No division gets the whole budget, since a sum that's no use can take any amount.
+      share = @budget / (@sum_count + 1)
+      var left = share
+      divided = division.rewrite(attempt.form, divisor, method, edit left)
+      @budget -= 1 + share - left
+
+      form = sparse.in_order(divided else continue) else continue
+      if uses_of(form, divisor) == uses_of(attempt.form, divisor) { continue }
+
+      bulk = sparse.bulk(form)
+      if found.any(other => other.bulk == bulk and sparse.are_same(other.form, form)) { continue }
+      found.push(Attempt { form, bulk, used: attempt.used + [divisor.variable] })
+    }
+  }
+
+  found.sort_by(attempt => attempt.bulk)
+  found
+}
+
+fn uses_of<T: Coefficient>(form: Polynomial<T>, divisor: Divisor<T>) -> Int {
+  form.sum(term => Int(monomial.exponent_of(term.powers, divisor.variable)))
+}
