@@ -167,8 +167,14 @@ pub fn checked_product<T: Coefficient>(a: T, b: T) -> T? {
 
 // Returns minus the number, unless that's known to overflow, as it does for the least Int.
 pub fn checked_opposite<T: Coefficient>(number: T) -> T? {
-  if not has_checked_products(number) { return T.zero().minus(number) }
-  number.exact_product(T.zero().minus(T.one()))
+  minus_one = T.zero().minus(T.one())
+  if has_checked_products(number) { return number.exact_product(minus_one) }
+
+  // A type's least number can be told from one that merely rounds, since that can be doubled.
+  is_least = number.exact_sum(minus_one) is none
+    and number.exact_sum(number) is none
+    and number.exact_sum(T.one()) is not none
+  if is_least { none } else { T.zero().minus(number) }
 }
 
 pub Int is Ring, Coefficient {

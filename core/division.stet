@@ -178,8 +178,10 @@ fn opposite_product<T: Coefficient>(
     _ = try power.exponent.checked_add(monomial.exponent_of(powers, power.variable))
   }
 
+  (is_negative, magnitude) = split_sign(term.coefficient)
+  product = try checked_product(number, magnitude)
   SparseTerm {
-    coefficient: try checked_opposite(try checked_product(number, term.coefficient)),
+    coefficient: if is_negative { product } else { try checked_opposite(product) },
     powers: monomial.product(powers, term.powers),
   }
 }

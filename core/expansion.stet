@@ -9,7 +9,7 @@
 part proofs/expansion
 
 import ./algebra { Point, is_plan_of, is_whole, whole }
-import ./coefficient { Coefficient, is_same, is_zero }
+import ./coefficient { Coefficient, is_one, is_same, is_zero }
 import ./monomial { Monomial, Power }
 import ./steps { Plan, Slot, Step }
 import ./terms { Term, value_of_views }
@@ -118,16 +118,16 @@ fn Expander.new(plan: read Plan<T>) -> Expander<T> {
     monomials.push(found)
   }
 
-  Expander { plan, monomials, has_constants: find_constants(plan.steps) }
+  Expander { plan, monomials, has_constants: find_constants(plan) }
 }
 
-// Returns whether each step is a constant, or is worked out from one.
-fn find_constants(all: [Step]) -> List<Bool> {
-  claim result.size == all.size
+// Returns whether each step is a constant other than 1, or is worked out from one.
+fn find_constants<T: Coefficient>(plan: Plan<T>) -> List<Bool> {
+  claim result.size == plan.steps.size
 
-  var found = List.filled(all.size, false)
-  for slot, step in all {
-    found[slot] = step is :constant(_)
+  var found = List.filled(plan.steps.size, false)
+  for slot, step in plan.steps {
+    found[slot] = step is :constant(index) and not is_one(plan.constants[index])
     step.each_operand(operand => found[slot] = found[slot] or found[operand])
   }
 

@@ -52,7 +52,10 @@ fn add_divided_forms<T: Coefficient>(edit forms: Forms<T>, options: [Option<T>])
     found = offered.forms_of(collected, usable, max(shared, budget_per_term * collected.size))
 
     // Each method's form has the same position in every row, whether or not that's a power.
-    for at, form in take found { forms.rows[row].insert(1 + at, form) }
+    for at, form in take found {
+      is_allowed = row < forms.output_count or offered.can_be_checked(form)
+      forms.rows[row].insert(1 + at, if is_allowed { form } else { copy collected })
+    }
   }
 }
 

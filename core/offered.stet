@@ -42,12 +42,13 @@ pub fn options<T: Coefficient>(sums: [Polynomial<T>], first_variable: Size) -> L
   found
 }
 
-// Dividing by a sum takes products, unless its coefficients are all 1 or -1.
 pub fn is_usable<T: Coefficient>(sum: Polynomial<T>) -> Bool {
-  sum.size > 1 and sum.size.all_below(at => {
-    number = sum[at].coefficient
-    is_ordinary(sum, at) and (is_one(split_sign(number).1) or has_checked_products(number))
-  })
+  can_be_checked(sum) and sum.size.all_below(at => is_ordinary(sum, at))
+}
+
+// Dividing or multiplying by a sum takes products, unless its coefficients are all 1 or -1.
+pub fn can_be_checked<T: Coefficient>(sum: Polynomial<T>) -> Bool {
+  sum.all(term => is_one(split_sign(term.coefficient).1) or has_checked_products(term.coefficient))
 }
 
 // Like terms that stayed apart can't be divided, and nor can infinities and NaNs.
