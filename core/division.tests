@@ -1,4 +1,4 @@
-import ../bench/written { expand }
+import ../tests/written { expand }
 import ./terms { Term }
 
 // The sum is called s, and is led by its term in x.

@@ -2,8 +2,8 @@
 
 import horner { Coefficient, Counts, Plan, Term, WrongExponentCount, WrongSumExponentCount }
 import ../bench/formulas
-import ../bench/written { expand, expand_each }
 import ./models { mod7 }
+import ./written { expand, expand_each }
 
 const r = "(xx + yy)"
 

@@ -4,9 +4,9 @@ import big
 import horner { Coefficient, Counts, Term }
 import random
 import ../bench/formulas
-import ../bench/written { expand, expand_big, expand_each }
 import ./models { is_tidy, one_by_one_cost, residue, value_at }
 import ./plain/planner
+import ./written { expand, expand_big, expand_each }
 
 fn cost_in<T: Coefficient + Equal>(outputs: [Text], convert: fn(Int) -> T) -> Counts {
   polynomials = expand_each("xyzw", outputs, convert)

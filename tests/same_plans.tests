@@ -6,12 +6,12 @@ import horner { Coefficient, Term }
 import random
 import /core/steps
 import ../bench/formulas { Formula }
-import ../bench/written
 import ./models { fraction, residue }
 import ./plain/monomial
 import ./plain/planner
 import ./plain/powers { is_power }
 import ./samples
+import ./written
 
 fn expect_same_plan<T: Coefficient>(formula: Formula, convert: fn(Int) -> T) {
   polynomials = formula.outputs.map(terms => {
