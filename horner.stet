@@ -50,7 +50,7 @@ pub fn plan<T: Coefficient>(variable_count: Size, polynomials: [List<Term<T>>]) 
   claim if succeeds { expansion.expands_to(result, polynomials) }
   claim if succeeds and is_whole<T>() { is_plan_of(result, polynomials) }
   claim if succeeds {
-    identical(result, cheapest_plan(variable_count, each_in_standard_order(polynomials), []))
+    identical(result, cheapest_plan(variable_count, each_in_standard_order(polynomials)))
   }
 
   claim if succeeds {
@@ -71,7 +71,7 @@ pub fn plan<T: Coefficient>(variable_count: Size, polynomials: [List<Term<T>>]) 
     fail WrongExponentCount { polynomial, term }
   }
 
-  checked(cheapest_plan(variable_count, each_in_standard_order(polynomials), []), polynomials)
+  checked(cheapest_plan(variable_count, each_in_standard_order(polynomials)), polynomials)
 }
 
 // The same, with some sums that are expected to help, such as x² + y². The plan may work out any of
@@ -81,6 +81,34 @@ pub fn plan_with_sums<T: Coefficient>(
   polynomials: [List<Term<T>>],
   sums: [List<Term<T>>],
 ) -> Plan<T> fails WrongExponentCount | WrongSumExponentCount {
+  claim fails == (has_bad_term(variable_count, polynomials) or has_bad_term(variable_count, sums))
+  claim if has_bad_term(variable_count, polynomials) {
+    fails WrongExponentCount
+  } else {
+    succeeds or fails WrongSumExponentCount
+  }
+
+  claim if succeeds {
+    result.variable_count == variable_count and result.is_sound()
+  }
+
+  claim if succeeds { expansion.expands_to(result, polynomials) }
+  claim if succeeds and is_whole<T>() { is_plan_of(result, polynomials) }
+  claim if succeeds {
+    identical(
+      result,
+      cheapest_with_sums(
+        variable_count,
+        each_in_standard_order(polynomials),
+        terms.distinct_sums(sums),
+      ),
+    )
+  }
+
+  claim if succeeds and plan(variable_count, polynomials) returns without {
+    is_same_or_cheaper(result, without)
+  }
+
   if first_bad_term(variable_count, polynomials) is some((polynomial, term)) {
     fail WrongExponentCount { polynomial, term }
   }
@@ -90,11 +118,24 @@ pub fn plan_with_sums<T: Coefficient>(
   }
 
   sorted = each_in_standard_order(polynomials)
-  checked(cheapest_plan(variable_count, sorted, terms.distinct_sums(sums)), polynomials)
+  checked(cheapest_with_sums(variable_count, sorted, terms.distinct_sums(sums)), polynomials)
+}
+
+spec fn has_bad_term<T: Coefficient>(variable_count: Size, lists: [List<Term<T>>]) -> Bool {
+  lists.any(each => each.any(term => term.exponents.size != variable_count))
+}
+
+spec fn is_same_or_cheaper<T: Coefficient>(found: Plan<T>, other: Plan<T>) -> Bool {
+  saved = steps.multiplications_in(other.steps) - steps.multiplications_in(found.steps)
+  has_fewer_additions = steps.additions_in(found.steps) < steps.additions_in(other.steps)
+  found.before == other.before
+    and (identical(found, other) or saved > 0 or saved == 0 and has_fewer_additions)
 }
 
 // Returns the positions of a list and of its term that has the wrong number of exponents.
 fn first_bad_term<T: Coefficient>(variable_count: Size, lists: [List<Term<T>>]) -> (Size, Size)? {
+  claim (result is not none) == has_bad_term(variable_count, lists)
+
   for index, listed in lists {
     if listed.find_where(term => term.exponents.size != variable_count) is some(term) {
       return (index, term)
@@ -124,11 +165,7 @@ fn each_in_standard_order<T: Coefficient>(polynomials: [List<Term<T>>]) -> List<
   sorted
 }
 
-fn cheapest_plan<T: Coefficient>(
-  variable_count: Size,
-  polynomials: [List<Term<T>>],
-  sums: [List<Term<T>>],
-) -> Plan<T> {
+fn cheapest_plan<T: Coefficient>(variable_count: Size, polynomials: [List<Term<T>>]) -> Plan<T> {
   claim result.variable_count == variable_count and result.is_sound()
   claim steps.multiplications_in(result.steps) <= baseline.of_all(polynomials)
   claim result.before.multiplications == baseline.of_all(polynomials)
@@ -145,12 +182,29 @@ fn cheapest_plan<T: Coefficient>(
 
   // Factoring can lose. For instance, x + x collects to 2x, which takes a multiplication.
   if not clearly_wins { found = steps.cheaper(found, one_by_one.plan(polynomials)) }
-  found = hidden.improve(found, variable_count, polynomials, [])
-  if not sums.is_empty() {
-    found = hidden.improve(found, variable_count, polynomials, sums)
+  if hidden.plan(variable_count, polynomials, [], steps.count(found.steps)) is some(with_powers) {
+    found = steps.cheaper(found, with_powers)
   }
 
   steps.new_plan(variable_count, found, before)
+}
+
+fn cheapest_with_sums<T: Coefficient>(
+  variable_count: Size,
+  polynomials: [List<Term<T>>],
+  sums: [List<Term<T>>],
+) -> Plan<T> {
+  claim result.variable_count == variable_count and result.is_sound()
+  claim is_same_or_cheaper(result, cheapest_plan(variable_count, polynomials))
+
+  without = cheapest_plan(variable_count, polynomials)
+  if not sums.is_empty()
+      and hidden.plan(variable_count, polynomials, sums, without.after()) is some(found)
+      and steps.count(found.steps) < without.after() {
+    return steps.new_plan(variable_count, found, without.before)
+  }
+
+  without
 }
 
 // Multiplies a plan back out. Each polynomial comes back as `collect` would return it.

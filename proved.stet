@@ -117,6 +117,7 @@ fn use_each_call<T: Coefficient>(
   _ = values_at(variable_count, polynomials, points)
   _ = values_at_each(variable_count, polynomials, point_count, points)
   planned = plan(variable_count, polynomials)
+  _ = horner.plan_with_sums(variable_count, polynomials, polynomials)
   _ = planned.map(constant => constant)
   _ = (planned.after(), horner.expand(planned).map(each => horner.collect(each)))
 }

@@ -8,7 +8,7 @@ import ./monomial { Power }
 import ./offered { Option }
 import ./roots { Root }
 import ./sparse { Polynomial, SparseTerm }
-import ./steps { Draft }
+import ./steps { Counts, Draft }
 import ./terms { Term }
 
 // A search with offered sums may handle this many terms for each that a polynomial has, or an equal
@@ -17,21 +17,20 @@ import ./terms { Term }
 const budget_per_term = 600
 const shared_budget = 300_000
 
-// Returns a plan that uses powers of sums or the offered sums, or the given one if none is cheaper.
-pub fn improve<T: Coefficient>(
-  take given: Draft<T>,
+// Returns a plan that uses powers of sums or the offered sums, if it finds one that beats the cost.
+pub fn plan<T: Coefficient>(
   variable_count: Size,
   polynomials: [List<Term<T>>],
   sums: [List<Term<T>>],
-) -> Draft<T> {
+  cost_to_beat: Counts,
+) -> Draft<T>? {
   var forms = Forms<T> { variable_count, output_count: polynomials.size, rows: [] }
   for polynomial in polynomials { forms.rows.push([sparse.collect(polynomial)]) }
   options = add_sums(edit forms, sums)
   add_powers(edit forms)
   if not options.is_empty() { add_divided_forms(edit forms, options) }
 
-  found = choices.cheapest(forms, polynomials, steps.count(given.steps)) else return given
-  steps.cheaper(given, found)
+  choices.cheapest(forms, polynomials, cost_to_beat)
 }
 
 // Smaller sums go first, so that larger ones can be written with them.
