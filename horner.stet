@@ -100,7 +100,7 @@ pub fn plan_with_sums<T: Coefficient>(
       cheapest_with_sums(
         variable_count,
         each_in_standard_order(polynomials),
-        terms.distinct_sums(sums),
+        terms.sums_in_standard_order(sums),
       ),
     )
   }
@@ -118,7 +118,10 @@ pub fn plan_with_sums<T: Coefficient>(
   }
 
   sorted = each_in_standard_order(polynomials)
-  checked(cheapest_with_sums(variable_count, sorted, terms.distinct_sums(sums)), polynomials)
+  checked(
+    cheapest_with_sums(variable_count, sorted, terms.sums_in_standard_order(sums)),
+    polynomials,
+  )
 }
 
 spec fn has_bad_term<T: Coefficient>(variable_count: Size, lists: [List<Term<T>>]) -> Bool {

@@ -5,7 +5,7 @@ import ./core/algebra { Point, is_plan_of, is_whole, steps_are_exact, whole }
 import ./core/coefficient { has_distinct_identities }
 import ./core/meaning { nth }
 import ./core/terms
-import ./horner { Coefficient, Plan, Ring, Term, plan }
+import ./horner { Coefficient, Plan, Ring, Term, plan, plan_with_sums }
 
 // Listing the same terms in a different order produces the same plan.
 pub proof fn order_is_ignored<T: Coefficient>(
@@ -19,7 +19,42 @@ pub proof fn order_is_ignored<T: Coefficient>(
     identical(first, second)
   }
 
-  prove every at in 0..a.size {
+  have_one_order(a, b)
+}
+
+// So does listing the sums in another order, or their terms. `moved` has the first list's sums, in
+// the second list's order.
+pub proof fn order_of_sums_is_ignored<T: Coefficient>(
+  variable_count: Size,
+  a: [List<Term<T>>],
+  b: [List<Term<T>>],
+  a_sums: [List<Term<T>>],
+  moved: [List<Term<T>>],
+  b_sums: [List<Term<T>>],
+) {
+  require has_distinct_identities<T>()
+  require a.size == b.size, every at in 0..a.size { is_permutation(a[at], b[at]) }
+  require is_permutation(a_sums, moved), moved.size == b_sums.size
+  require every at in 0..moved.size { is_permutation(moved[at], b_sums[at]) }
+  claim if plan_with_sums(variable_count, a, a_sums) returns first
+      and plan_with_sums(variable_count, b, b_sums) returns second {
+    identical(first, second)
+  }
+
+  have_one_order(a, b)
+  have_one_order(moved, b_sums)
+  permutation_map(a_sums, moved, sum => terms.in_standard_order(sum))
+  prove identical(
+    moved.map(sum => terms.in_standard_order(sum)),
+    b_sums.map(sum => terms.in_standard_order(sum)),
+  )
+  terms.sums_have_one_order(a_sums, b_sums)
+}
+
+proof fn have_one_order<T: Coefficient>(a: [List<Term<T>>], b: [List<Term<T>>]) {
+  require has_distinct_identities<T>()
+  require a.size == b.size, every at in 0..a.size { is_permutation(a[at], b[at]) }
+  claim every at in 0..a.size {
     identical(terms.in_standard_order(a[at]), terms.in_standard_order(b[at]))
   } by {
     terms.has_one_order(a[at], b[at])
@@ -117,7 +152,7 @@ fn use_each_call<T: Coefficient>(
   _ = values_at(variable_count, polynomials, points)
   _ = values_at_each(variable_count, polynomials, point_count, points)
   planned = plan(variable_count, polynomials)
-  _ = horner.plan_with_sums(variable_count, polynomials, polynomials)
+  _ = plan_with_sums(variable_count, polynomials, polynomials)
   _ = planned.map(constant => constant)
   _ = (planned.after(), horner.expand(planned).map(each => horner.collect(each)))
 }

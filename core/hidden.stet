@@ -27,6 +27,8 @@ pub fn plan<T: Coefficient>(
   var forms = Forms<T> { variable_count, output_count: polynomials.size, rows: [] }
   for polynomial in polynomials { forms.rows.push([sparse.collect(polynomial)]) }
   options = add_sums(edit forms, sums)
+  if options.is_empty() and not sums.is_empty() { return none }
+
   add_powers(edit forms)
   if not options.is_empty() { add_divided_forms(edit forms, options) }
 
@@ -35,7 +37,8 @@ pub fn plan<T: Coefficient>(
 
 // Smaller sums go first, so that larger ones can be written with them.
 fn add_sums<T: Coefficient>(edit forms: Forms<T>, sums: [List<Term<T>>]) -> List<Option<T>> {
-  var usable = sums.map(sum => sparse.collect(sum)).filter(sum => offered.is_usable(sum))
+  var usable =
+    terms.distinct_sums(sums).map(sum => sparse.collect(sum)).filter(sum => offered.is_usable(sum))
   usable.sort_by(sum => sparse.bulk(sum))
   for sum in usable { _ = forms.add_sum(sum) }
   offered.options(usable, forms.variable_count)

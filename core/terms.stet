@@ -34,6 +34,16 @@ pub fn collect<T: Coefficient>(terms: [Term<T>]) -> List<Term<T>> {
   collected(terms).map(term => Term(term.coefficient, term.exponents))
 }
 
+// Puts each sum's terms in standard order, and then the sums.
+pub fn sums_in_standard_order<T: Coefficient>(sums: [List<Term<T>>]) -> List<List<Term<T>>> {
+  claim is_permutation(result, sums.map(sum => in_standard_order(sum)))
+  claim result.sorted((a, b) => key_of(a) < key_of(b))
+
+  ordered = sums.map(sum => in_standard_order(sum))
+  proof sums_sort_validly(ordered)
+  ordered.sorted_by(sum => key_of(sum))
+}
+
 // Collects each sum, and sorts them. Those that repeat or have fewer than two terms are left out.
 pub fn distinct_sums<T: Coefficient>(sums: [List<Term<T>>]) -> List<List<Term<T>>> {
   var kept = sums.map(sum => collect(sum)).filter(sum => sum.size > 1)
@@ -141,6 +151,34 @@ pub proof fn has_one_order<T: Coefficient>(a: [Term<T>], b: [Term<T>]) {
 
   // With no ties between different terms, there's only one sorted order.
   permutation_sorted(first, second, (x, y) => comes_before(x, y))
+}
+
+pub proof fn sums_have_one_order<T: Coefficient>(a: [List<Term<T>>], b: [List<Term<T>>]) {
+  require has_distinct_identities<T>()
+  require is_permutation(a.map(sum => in_standard_order(sum)), b.map(sum => in_standard_order(sum)))
+  claim identical(sums_in_standard_order(a), sums_in_standard_order(b))
+
+  (first, second) = (sums_in_standard_order(a), sums_in_standard_order(b))
+  prove every sum in second {
+    every term in sum { not is_zero(term.coefficient) }
+  }
+
+  prove every at in 1..second.size {
+    key_of(second[at - 1]) < key_of(second[at]) or identical(second[at - 1], second[at])
+  } by {
+    only_equal_sums_tie(second[at - 1], second[at])
+  }
+
+  permutation_sorted(first, second, (x, y) => key_of(x) < key_of(y))
+}
+
+proof fn sums_sort_validly<T: Coefficient>(sums: [List<Term<T>>]) {
+  claim is_strict_weak_order(sums, (a, b) => key_of(a) < key_of(b))
+}
+
+proof fn only_equal_sums_tie<T: Coefficient>(a: List<Term<T>>, b: List<Term<T>>) {
+  require has_distinct_identities<T>(), every term in a { not is_zero(term.coefficient) }
+  claim key_of(a) < key_of(b) or key_of(b) < key_of(a) or identical(a, b)
 }
 
 proof fn sorts_validly<T: Coefficient>(terms: [Term<T>]) {
