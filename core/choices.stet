@@ -123,6 +123,15 @@ fn Chooser.cost_of(edit self, choice: Choice) -> Counts? {
   @costs[choice] = cost
   if @cost_to_beat is some(least) and cost >= least { return cost }
 
+  // Offering sums mustn't change the plan unless it uses one.
+  offered_end = @forms.output_count + @forms.offered_count
+  is_whole_plan = @outputs.size == @forms.output_count
+  if is_whole_plan
+      and @forms.offered_count > 0
+      and @forms.sums_used(choice, @outputs).all(row => row >= offered_end) {
+    return cost
+  }
+
   if not expansion.expands_to(steps.new_plan(@forms.variable_count, draft, cost), @polynomials) {
     @costs[choice] = none
     return none

@@ -13,6 +13,7 @@ import ./writer { Signed, Writer }
 pub data Forms<T: Owned> {
   variable_count: Size,
   output_count: Size,
+  offered_count: Size = 0,  // These are the first of the sums.
   rows: List<List<Polynomial<T>>>,
 }
 

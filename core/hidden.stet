@@ -41,6 +41,7 @@ fn add_sums<T: Coefficient>(edit forms: Forms<T>, sums: [List<Term<T>>]) -> List
     terms.distinct_sums(sums).map(sum => sparse.collect(sum)).filter(sum => offered.is_usable(sum))
   usable.sort_by(sum => sparse.bulk(sum))
   for sum in usable { _ = forms.add_sum(sum) }
+  forms.offered_count = usable.size
   offered.options(usable, forms.variable_count)
 }
 
