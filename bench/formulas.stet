@@ -21,6 +21,16 @@ pub fn product(left: Polynomial, right: Polynomial) -> Polynomial {
   })))
 }
 
+pub fn power(sum: Polynomial, exponent: Int) -> Polynomial {
+  var terms = copy sum
+  for _ in 1..exponent { terms = product(terms, sum) }
+  terms
+}
+
+pub fn sum_of_variables(variable_count: Size) -> Polynomial {
+  List.filled_by(variable_count, index => variable(variable_count, index)).flatten()
+}
+
 fn scaled(terms: Polynomial, factor: Int) -> Polynomial {
   terms.map(term => Term(term.coefficient * factor, term.exponents))
 }
