@@ -73,6 +73,11 @@ fn highest_exponent(polynomial: Polynomial<Integer>) -> Int {
 // Each value of a kth power is one, and modulo a prime nk + 1, only one number in k is. So this
 // soon rules out other polynomials, even those that differ from a power in just one term.
 fn has_values_of_power(polynomial: Polynomial<Integer>, exponent: Int) -> Bool {
+  // The value where every variable is 1 is the quickest to try.
+  var total = Integer.from_int(0)
+  for term in polynomial { total = total.add(term.coefficient) }
+  if whole_root(total, exponent) is none { return false }
+
   var prime = least_prime.round_up(exponent) + 1
   while (prime.isqrt() - 1).any_below(at => prime % (at + 2) == 0) { prime += exponent }
 
