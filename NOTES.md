@@ -1,7 +1,7 @@
 # Notes
 
 ## Open questions
-None.
+- **Must planning with sums survive a user's type whose own `plus` panics on overflow?** The ticket asks nothing more of such a type, and also says that planning never fails for an overflow. But the package can't see one coming in a type that has only the six required functions, so that type's panic ends the call. With its own `exact_sum` it's safe, as README.md says. The alternative is to require `exact_sum`.
 
 ## Rules that must always hold
 1. Expanding my plan gives back exactly my coefficients, even floats, whatever sums I offer.
@@ -37,6 +37,8 @@ None.
 - An unused sum leaves no step. If the sums give no cheaper plan, the plan is exactly the one without them.
 - Offering a sum twice is the same as offering it once. A sum that has fewer than two terms, once collected, is ignored.
 - A sum is only used where the plan, multiplied out with no rounding at all, has the original coefficients. Where it would round, overflow or take too long, it's left unused there, and planning doesn't fail.
-- Sums whose coefficients are all 1 or -1 work in a user's type, with nothing more asked of it.
+- Sums whose coefficients are all 1 or -1 work in a user's type, with nothing more asked of it. Others are left unused unless the type has `exact_product`.
+- A sum is left unused if it has an infinity, a NaN, or like terms that stay apart. Such terms in a polynomial are left as they are, and its other terms can still use sums.
+- `expand` is exact for a plan as it was made. After `map`, it rounds or panics as the new type does, if that can't hold the coefficients.
 - A sum's term with the wrong number of exponents is refused, by the positions of the sum and the term as they were listed. A bad term in a polynomial is reported first.
 - A polynomial that's one term times the square or a higher power of a sum is planned that way if that's cheaper, with or without offered sums. That's required for the built-in types with whole coefficients, and for floats only up to 2³².

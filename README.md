@@ -2,7 +2,8 @@
 
 Turns expanded polynomials in many variables into plans that take fewer multiplications. It
 repeatedly pulls out the variable, coefficient or bracketed sum that saves the most, builds powers
-from one another, and shares powers and equal brackets between outputs.
+from one another, and shares powers and equal brackets between outputs. It also finds powers such as
+(x + y)⁸, and can use sums that you offer it, such as x² + y².
 
 Add it to a project with `stet add PATH/TO/THIS/FOLDER me/horner`, and then:
 
@@ -26,6 +27,7 @@ demo/main.stet has two outputs, and prints their steps. Run it with `stet run de
 | Call | What it gives |
 |-|-|
 | `horner.plan(variable_count, polynomials)` | One plan, with an output for each polynomial |
+| `horner.plan_with_sums(variable_count, polynomials, sums)` | The same, using any of the sums that help |
 | `plan.evaluate(point)` | Each output's value |
 | `plan.evaluate_many(point_count, points)` | The same for points laid end to end in one list, several times faster |
 | `plan.before`, `plan.after()` | The multiplications and additions, term by term and in the plan |
@@ -42,13 +44,45 @@ The evaluators take `:negate(a)` as 0 - a, so negating a float's 0 doesn't give 
 A plan's constants are factors of the coefficients, and its signs and most 1s are in the steps. So
 `map` is for giving the same numbers in another type. To scale a polynomial, scale its terms.
 
-A term with the wrong number of exponents fails with `WrongExponentCount`, and a point of the wrong
-size with `WrongValueCount`.
+A term with the wrong number of exponents fails with `WrongExponentCount`, or in an offered sum with
+`WrongSumExponentCount`. A point of the wrong size fails with `WrongValueCount`.
 
 **The coefficients are exact, but a plan does its arithmetic in a new order.** So a float result may
 round differently from the term-by-term one, or overflow where that doesn't: 0.5x + 0.5y becomes
 0.5(x + y). With Ints, evaluating panics if any step overflows, even one whose final result would
 fit. `big.Integer` has none of these problems.
+
+## Offering sums
+Expanding hides the sums that a formula was built from. If you know what they might be, list them.
+Each is a list of terms, just as a polynomial is:
+
+```stet
+import me/horner { Term }
+
+fn main() {
+  // k(x² + y²)³ + x, in x, y and k.
+  lens: List<Term<Int>> = [
+    Term(1, [6, 0, 1]), Term(3, [4, 2, 1]), Term(3, [2, 4, 1]), Term(1, [0, 6, 1]), Term(1, [1, 0, 0]),
+  ]
+  radius: List<Term<Int>> = [Term(1, [2, 0, 0]), Term(1, [0, 2, 0])]  // x² + y²
+
+  plan = horner.plan_with_sums(3, [lens], [radius])
+  Console.print("{plan.after()}")  // 5 multiplications and 2 additions
+  Console.print("{plan.evaluate([1, 2, 3])}")  // [376]
+}
+```
+
+The plan works out a sum once and uses it like a variable, in any output. It's an ordinary plan, and
+its points have just your variables. A wrong guess only costs planning time: unless the sums give a
+cheaper plan, you get the one without them.
+
+You needn't offer anything for a polynomial that's one term times a power of a sum, such as
+5z(2x - 3y)⁴, if its coefficients are whole numbers in a built-in type.
+
+**Coefficients that were rounded when the formula was expanded can hide a sum for good.** A sum is
+only used where it gives back your coefficients with no rounding at all. Expanding 0.1(x + y)³ in
+floats gives 0.30000000000000004, which isn't three times 0.1, so the result is no longer a cube. To
+avoid that, make each measured number a variable, as k is above, and pass its value in the point.
 
 ## Your own coefficients
 `Int`, `big.Integer`, `F64` and `F32` work as they are. Another type needs six functions, and its
@@ -76,9 +110,13 @@ fn main() {
 }
 ```
 
-core/coefficient.stet has five optional ones, which let the planner use signs and divisors, and tell
-it which sums are exact. A type that's only evaluated in, such as an interval, needs just `Ring`'s
-`zero`, `plus`, `minus` and `times`.
+core/coefficient.stet has six optional ones, which let the planner use signs and divisors, and tell
+it which sums and products are exact. A type that's only evaluated in, such as an interval, needs
+just `Ring`'s `zero`, `plus`, `minus` and `times`.
+
+Offered sums whose coefficients are all 1 or -1 work in any type. Others need `exact_product`, and
+often `exact_quotient`. Trying a sum can make coefficients grow, so if your type's `plus` can
+overflow and panic, give it an `exact_sum` that returns none instead.
 
 ## What to expect
 These come from bench/main.stet. Times are for F64, on one core that has AVX-512.
@@ -101,20 +139,26 @@ have thousands of variables, or several with a degree in the thousands, and then
 the square of the terms. It grows faster still if each term has hundreds of the variables: 1,000
 terms that each have 1,000 take four seconds. bench/load.stet times a mix of planning and evaluating.
 
-The search is greedy, so a plan isn't always the shortest. It doesn't find a product whose terms
-merged or canceled when it was expanded, such as (x + y)² or (x + y)(x - y).
+The search is greedy, so a plan isn't always the shortest. Apart from a power, it doesn't find a
+product whose terms merged or canceled, such as (x + y)(x - y), unless you offer its sums. Even then
+it can miss them where several products' terms merged with one another, as in (x + y)⁵ + (x - y)⁵.
+Several hundred terms with a dozen sums take 0.1 to 0.5 seconds to plan.
 
 ## What's proved
 The proofs are for `Int`, `big.Integer`, `F64` and `F32`, and for calls that return. Your own type
-runs the same code as `Int`, but that's only tested unless a line here says otherwise.
+runs the same code as `Int`, but that's only tested unless a line here says otherwise. What's said of
+`plan` holds for `plan_with_sums` too.
 
 - **A plan never uses more multiplications than evaluating the terms one by one,** even if that uses
   repeated squaring and gets coefficients of 0, 1 and -1 for free. It only uses more additions if it
   saves multiplications.
+- **Offering sums never gives a plan with more multiplications.** It's exactly the plan without them,
+  or has fewer multiplications, or as many and fewer additions.
 - **The counts are the real ones.** `before` has the multiplications and additions of the terms one
   by one, and `after()` has those in the plan's steps.
 - **Listing the same terms in a different order produces the same plan,** bit for bit, with all NaNs
-  as one. That's so for your own type too, if different values have different identities.
+  as one. So does reordering the sums, or their terms. That's so for your own type too, if different
+  values have different identities.
 - **`evaluate` and `evaluate_many` give what taking the steps in order gives,** with one value for
   each output at each point. Floats match bit for bit, with all NaNs as one, and threads don't
   change that. This rests on the second check below.
@@ -132,7 +176,8 @@ The search for a plan isn't proved, and nor is the arranging of its steps for th
 1. **Expanding the plan gives back exactly the original coefficients,** with like terms collected.
    For `Int` and `big.Integer` the check itself is proved: a plan that passes it equals its
    polynomial at every point, in exact arithmetic, and so has the same coefficients. For other types
-   the check is only tested.
+   the check is only tested. A plan that uses a sum has already passed it during the search, where
+   failing just leaves the sum unused.
 2. What the evaluators run works out the plan's steps. This check is proved too.
 3. Each step uses only earlier steps, and inputs that exist.
 
@@ -144,7 +189,10 @@ The search for a plan isn't proved, and nor is the arranging of its steps for th
   without the package's expander.
 - That `collect` sorts the terms, and for the four built-in types adds up like terms whenever their
   total is exact.
+- That powers are found, that offering a sum twice is the same as once, that an unused sum leaves no
+  step, and which positions a failure gives.
 - That a `listing`, read as formulas, gives the plan's values.
-- How much is saved, and how long planning takes. The planner also has to give the same plans as the plain one in tests/plain/.
+- How much is saved, and how long planning takes. The planner also has to give the same plans as the
+  plain one in tests/plain/, or a cheaper one if a polynomial is a power.
 - The compiled code, which the proofs don't see. test/builds.sh compares plans and values with
   AVX-512, with AVX2 and with no vectors, on one core and on several. That has only run on x86-64.

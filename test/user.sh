@@ -31,12 +31,26 @@ fn in_floats(plan: Plan<F64>, x: F64) -> List<F64> {
   plan.evaluate([x])
 }
 
+fn in_mod7(terms: [Term<Int>]) -> List<Term<Mod7>> {
+  terms.map(term => Term(mod7(term.coefficient), term.exponents))
+}
+
 fn main() {
   plan = horner.plan(1, [[Term(mod7(3), [2]), Term(mod7(5), [1])]])
   one = plan.evaluate([mod7(4)])[0]
   many = plan.evaluate_many(40, List.filled(40, mod7(4)))[0]
   Console.print("{one.value} {many.value} {in_floats(plan.map(n => F64(n.value)), 4.0)[0]}")
+
+  // k(x² + y²)³ + x, in x, y and k.
+  lens: List<Term<Int>> = [
+    Term(1, [6, 0, 1]), Term(3, [4, 2, 1]), Term(3, [2, 4, 1]), Term(1, [0, 6, 1]), Term(1, [1, 0, 0]),
+  ]
+  radius: List<Term<Int>> = [Term(1, [2, 0, 0]), Term(1, [0, 2, 0])]
+  whole = horner.plan_with_sums(3, [lens], [radius])
+  modular = horner.plan_with_sums(3, [in_mod7(lens)], [in_mod7(radius)])
+  Console.print("{whole.after()} {whole.evaluate([1, 2, 3])} {modular.after() == whole.after()}")
 }
 END
 stet release
-test "$(out/main)" = "5 5 68"
+test "$(out/main)" = "5 5 68
+5 multiplications and 2 additions [376] true"
