@@ -44,10 +44,6 @@ pub proof fn order_of_sums_is_ignored<T: Coefficient>(
   have_one_order(a, b)
   have_one_order(moved, b_sums)
   permutation_map(a_sums, moved, sum => terms.in_standard_order(sum))
-  prove identical(
-    moved.map(sum => terms.in_standard_order(sum)),
-    b_sums.map(sum => terms.in_standard_order(sum)),
-  )
   terms.sums_have_one_order(a_sums, b_sums)
 }
 

@@ -169,6 +169,7 @@ pub proof fn sums_have_one_order<T: Coefficient>(a: [List<Term<T>>], b: [List<Te
     only_equal_sums_tie(second[at - 1], second[at])
   }
 
+  // With no ties between different sums, there's only one sorted order.
   permutation_sorted(first, second, (x, y) => key_of(x) < key_of(y))
 }
 
