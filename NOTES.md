@@ -1,7 +1,7 @@
 # Notes
 
 ## Open questions
-- **Must planning with sums survive a user's type whose own `plus` panics on overflow?** The ticket asks nothing more of such a type, and also says that planning never fails for an overflow. But the package can't see one coming in a type that has only the six required functions, so that type's panic ends the call. With its own `exact_sum` it's safe, as README.md says. The alternative is to require `exact_sum`.
+None.
 
 ## Rules that must always hold
 1. Expanding my plan gives back exactly my coefficients, even floats, whatever sums I offer.
@@ -11,6 +11,8 @@
 5. A step only uses steps that come before it, so I can run or translate them from top to bottom.
 6. The operation counts that I'm shown are the real ones.
 7. Offering sums never gives me a plan with more multiplications than I'd get without them.
+8. Each output that I keep expands to exactly what it did in the whole plan.
+9. Keeping outputs never gives me more multiplications than the plan that I started from.
 
 ## Other rules
 - "One by one" has the strict reading: each term raises its variables by repeated squaring, a coefficient of 1 or -1 is free, and so is a term whose coefficient is 0.
@@ -38,7 +40,16 @@
 - Offering a sum twice is the same as offering it once. A sum that has fewer than two terms, once collected, is ignored.
 - A sum is only used where the plan, multiplied out with no rounding at all, has the original coefficients. Where it would round, overflow or take too long, it's left unused there, and planning doesn't fail.
 - Sums whose coefficients are all 1 or -1 work in a user's type, with nothing more asked of it. Others are left unused unless the type has `exact_product`.
+- A user's type needs only the six required functions. If its own `plus` panics on overflow, and it has no `exact_sum`, then offering sums may cause that panic.
 - A sum is left unused if it has an infinity, a NaN, or like terms that stay apart. Such terms in a polynomial are left as they are, and its other terms can still use sums.
 - `expand` is exact for a plan as it was made. After `map`, it rounds or panics as the new type does, if that can't hold the coefficients.
 - A sum's term with the wrong number of exponents is refused, by the positions of the sum and the term as they were listed. A bad term in a polynomial is reported first.
 - A polynomial that's one term times the square or a higher power of a sum is planned that way if that's cheaper, with or without offered sums. That's required for the built-in types with whole coefficients, and for floats only up to 2³².
+
+## Keeping outputs
+- A kept plan has the listed outputs in the order listed, and the same variables. It has no step or constant that those outputs don't need, so an empty list gives no steps.
+- Listing a position again repeats the output, and leaves the steps as they are. So does changing the list's order.
+- Its count before is that of the polynomials that it expands to, with like terms collected, once for each listed position.
+- Rule 2 holds for a kept plan too. It has the whole plan's own steps, unless those cost more than its terms do one by one, with a repeated output counted once. Then its polynomials are planned again, without offered sums.
+- A position that the plan doesn't have is refused, even a negative one. The failure gives the first in the list, and how many outputs the plan has.
+- Keeping needs a type that can be planned. It expands the kept outputs, so after `map` it panics where expanding those would.
