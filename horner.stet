@@ -10,6 +10,7 @@ import ./core/expansion
 import ./core/hidden
 import ./core/nested
 import ./core/one_by_one
+import ./core/pruning
 import ./core/steps
 import ./core/terms
 
@@ -36,6 +37,15 @@ pub data WrongSumExponentCount { sum: Size, term: Size }
 WrongSumExponentCount is Shown {
   fn text(self) -> Text {
     "term {@term} of sum {@sum} doesn't have one exponent for each variable"
+  }
+}
+
+// A plan has no output at a position, which counts from 0.
+pub data NoSuchOutput { position: Int, output_count: Size }
+
+NoSuchOutput is Shown {
+  fn text(self) -> Text {
+    "there's no output at position {@position}, as the plan has {@output_count.with_noun("output")}"
   }
 }
 
@@ -208,6 +218,25 @@ fn cheapest_with_sums<T: Coefficient>(
   }
 
   without
+}
+
+// Returns a plan with just the outputs at these positions, in the order listed, and with only the
+// steps that they need. It has the same variables.
+pub fn keep_outputs<T: Coefficient>(planned: Plan<T>, positions: [Int]) -> Plan<T>
+    fails NoSuchOutput {
+  output_count = planned.outputs.size
+  if positions.first_where(position => not 0 <= position < output_count) is some(position) {
+    fail NoSuchOutput { position, output_count }
+  }
+
+  slots = positions.map(position => planned.outputs[position])
+  distinct = Set.of(slots).keys().sorted()
+  ranks = slots.map(slot => distinct.partition_point(other => other < slot))
+  polynomials = expansion.expand_slots(planned, distinct)
+  costs = polynomials.map(polynomial => one_by_one.count([polynomial]))
+
+  kept = pruning.prune(planned, slots)
+  steps.new_plan(planned.variable_count, kept, steps.total(ranks.map(rank => costs[rank])))
 }
 
 // Multiplies a plan back out. Each polynomial comes back as `collect` would return it.

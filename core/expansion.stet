@@ -19,14 +19,27 @@ pub fn expand<T: Coefficient>(plan: Plan<T>) -> List<List<Term<T>>> {
   claim if is_whole<T>() { is_plan_of(plan, result) }
   claim terminates
 
+  expand_slots(plan, plan.outputs)
+}
+
+// Returns the polynomial that each of these steps works out.
+pub fn expand_slots<T: Coefficient>(plan: Plan<T>, slots: [Slot]) -> List<List<Term<T>>> {
+  require every slot in slots { slot < plan.steps.size }
+  claim result.size == slots.size
+  claim if is_whole<T>() {
+    every at, slot in slots {
+      every point: Point { point.polynomial(result[at]) == value_in(plan, point, slot) }
+    }
+  }
+
   expander = Expander(plan)
   var polynomials = List<List<Term<T>>>()
-  for done, slot in plan.outputs {
+  for done, slot in slots {
     invariant polynomials.size == done
     invariant if is_whole<T>() {
       every at in 0..done {
         every point: Point {
-          point.polynomial(polynomials[at]) == value_in(plan, point, plan.outputs[at])
+          point.polynomial(polynomials[at]) == value_in(plan, point, slots[at])
         }
       }
     }

@@ -1,0 +1,120 @@
+// Examples of keeping some of a plan's outputs.
+
+import horner { Coefficient, Counts, NoSuchOutput, Plan, Term, WrongValueCount }
+import ./models { Mod7, is_tidy, mod7 }
+import ./written { expand_each }
+
+fn plan_of(variables: Str, outputs: [Text]) -> Plan<Int> {
+  horner.plan(variables.size, expand_each(variables, outputs, number => number))
+}
+
+fn keep<T: Coefficient + Equal>(plan: Plan<T>, positions: [Int]) -> Plan<T> {
+  kept = horner.keep_outputs(plan, positions)
+  polynomials = horner.expand(plan)
+  expect horner.expand(kept) == positions.map(position => polynomials[position])
+  expect kept.after().multiplications <= plan.after().multiplications
+  expect is_tidy(kept.map(_ => 0))
+  kept
+}
+
+fn rotation() -> Plan<Int> {
+  plan_of("wxyz", [
+    "1 - 2yy - 2zz", "2xy - 2wz", "2xz + 2wy",
+    "2xy + 2wz", "1 - 2xx - 2zz", "2yz - 2wx",
+    "2xz - 2wy", "2yz + 2wx", "1 - 2xx - 2yy",
+  ])
+}
+
+test "one column of a rotation is kept, and the whole plan stays as it was" {
+  whole = rotation()
+  column = keep(whole, [2, 5, 8])
+  expect column.after().multiplications <= 12
+  expect column.before == Counts { multiplications: 12, additions: 4 }
+  expect column.evaluate([1, 2, 3, 4]) == [22, 20, -25]
+
+  expect whole.after().multiplications == 18
+  expect whole.evaluate([1, 2, 3, 4]) == [-49, 4, 22, 20, -39, 20, 10, 28, -25]
+}
+
+test "outputs come in the order listed, and can be repeated and kept again" {
+  kept = keep(rotation(), [8, 2, 8])
+  expect kept.evaluate([1, 2, 3, 4]) == [-25, 22, -25]
+  expect kept.after().multiplications <= 8
+  expect kept.before == Counts { multiplications: 12, additions: 5 }
+  expect kept.steps == keep(rotation(), [2, 8]).steps
+  expect keep(kept, [1]).evaluate([1, 2, 3, 4]) == [22]
+}
+
+fn expect_half_of_lens<T: Coefficient + Equal>(convert: fn(Int) -> T) {
+  r = "(xx + yy)"
+  g = "(1 + a{r} + b{r}^2 + c{r}^3)"
+  outputs: List<Text> = ["x{g} + 2pxy + q({r} + 2xx)", "y{g} + 2qxy + p({r} + 2yy)"]
+  sums = expand_each("xyabcpq", [r], convert)
+  kept = keep(horner.plan_with_sums(7, expand_each("xyabcpq", outputs, convert), sums), [1])
+  expect kept.after().multiplications <= 10
+  expect kept.before == Counts { multiplications: 52, additions: 12 }
+
+  point = [1, 2, 3, -1, 2, 5, -4].map(convert)
+  expect kept.evaluate(point) == [convert(531)]
+  expect kept.evaluate_many(100, List.filled(100, point).flatten())
+    == List.filled(100, convert(531))
+}
+
+test "a kept output still uses the sum that was offered" {
+  expect_half_of_lens(number => number)
+  expect_half_of_lens(number => F64(number))
+}
+
+fn assorted() -> Plan<Int> { plan_of("xyz", ["xy + z", "7xz", "5", "", "(x + y)^8"]) }
+
+const free = Counts { multiplications: 0, additions: 0 }
+
+test "nothing is left over from the other outputs" {
+  first = keep(assorted(), [0])
+  expect first.after() == Counts { multiplications: 1, additions: 1 }
+  expect first.constants.is_empty()
+
+  numbers = keep(assorted(), [2, 3])
+  expect numbers.after() == free
+  expect numbers.evaluate([2, 3, 4]) == [5, 0]
+}
+
+test "a point still has a value for a variable that's no longer used" {
+  power = keep(assorted(), [4])
+  expect power.after() == Counts { multiplications: 3, additions: 1 }
+  expect power.evaluate([2, 3, 4]) == [390_625]
+  expect power.evaluate([2, 3]) fails WrongValueCount { expected: 3, given: 2 }
+}
+
+test "keeping no outputs leaves no steps" {
+  empty = keep(assorted(), [])
+  expect empty.steps.is_empty() and empty.constants.is_empty()
+  expect empty.evaluate([2, 3, 4]).is_empty()
+  expect empty.before == free and empty.after() == free
+}
+
+test "like terms are collected for the count before, even in a user's type" {
+  like_terms: List<Term<Mod7>> = [
+    Term(mod7(2), [1, 1, 0]),
+    Term(mod7(3), [1, 1, 0]),
+    Term(mod7(1), [0, 0, 1]),
+  ]
+  kept = keep(horner.plan(3, [[Term(mod7(1), [1, 0, 1])], like_terms]), [1])
+  expect horner.expand(kept) == expand_each("xyz", ["5xy + z"], mod7)
+  expect kept.before == Counts { multiplications: 2, additions: 1 }
+  expect kept.evaluate([2, 3, 4].map(mod7)) == [mod7(6)]
+}
+
+test "the first position that the plan doesn't have is refused" {
+  plan = assorted()
+  expect horner.keep_outputs(plan, [0, 9, 5]) fails NoSuchOutput { position: 9, output_count: 5 }
+  expect horner.keep_outputs(plan, [5]) fails NoSuchOutput { position: 5, output_count: 5 }
+  expect horner.keep_outputs(plan, [4, -1]) fails NoSuchOutput { position: -1, output_count: 5 }
+  expect horner.keep_outputs(keep(plan, []), [0]) fails NoSuchOutput {
+    position: 0,
+    output_count: 0,
+  }
+
+  expect "{NoSuchOutput { position: 9, output_count: 5 }}"
+    == "there's no output at position 9, as the plan has 5 outputs"
+}
