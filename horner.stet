@@ -235,7 +235,14 @@ pub fn keep_outputs<T: Coefficient>(planned: Plan<T>, positions: [Int]) -> Plan<
   polynomials = expansion.expand_slots(planned, distinct)
   costs = polynomials.map(polynomial => one_by_one.count([polynomial]))
 
-  kept = pruning.prune(planned, slots)
+  // Steps that paid while the other outputs shared them can now cost more than the terms do. An
+  // output only counts once here, so that repeating it can't change the steps.
+  var kept = pruning.prune(planned, slots)
+  if steps.count(kept.steps) > steps.total(costs) {
+    again = cheapest_plan(planned.variable_count, each_in_standard_order(polynomials))
+    kept = pruning.prune(checked(again, polynomials), ranks.map(rank => again.outputs[rank]))
+  }
+
   steps.new_plan(planned.variable_count, kept, steps.total(ranks.map(rank => costs[rank])))
 }
 

@@ -2,7 +2,7 @@
 
 import horner { Coefficient, Counts, NoSuchOutput, Plan, Term, WrongValueCount }
 import ./models { Mod7, is_tidy, mod7 }
-import ./written { expand_each }
+import ./written { expand_big, expand_each }
 
 fn plan_of(variables: Str, outputs: [Text]) -> Plan<Int> {
   horner.plan(variables.size, expand_each(variables, outputs, number => number))
@@ -13,6 +13,7 @@ fn keep<T: Coefficient + Equal>(plan: Plan<T>, positions: [Int]) -> Plan<T> {
   polynomials = horner.expand(plan)
   expect horner.expand(kept) == positions.map(position => polynomials[position])
   expect kept.after().multiplications <= plan.after().multiplications
+  expect kept.after() <= kept.before
   expect is_tidy(kept.map(_ => 0))
   kept
 }
@@ -103,6 +104,32 @@ test "like terms are collected for the count before, even in a user's type" {
   expect horner.expand(kept) == expand_each("xyz", ["5xy + z"], mod7)
   expect kept.before == Counts { multiplications: 2, additions: 1 }
   expect kept.evaluate([2, 3, 4].map(mod7)) == [mod7(6)]
+}
+
+// The whole plan takes x⁸ as x³ times x⁵, which by itself would be 4 multiplications.
+test "a kept output never costs more than its terms, however often it's listed" {
+  kept = keep(plan_of("x", ["x^3", "x^5", "x^8"]), List.filled(each(1..4), 2))
+  expect kept.after().multiplications == 3
+}
+
+// The whole plan leaves the terms as they stand, since 2x would take a multiplication.
+test "a kept output only takes more additions than its terms if that saves multiplications" {
+  plan = horner.plan(1, [[Term(1, [1]), Term(1, [1])], [Term(1, [2]), Term(-1, [2]), Term(1, [2])]])
+  expect plan.after() == Counts { multiplications: 1, additions: 3 }
+  expect keep(plan, [0]).after() == Counts { multiplications: 0, additions: 1 }
+  expect keep(plan, [1]).after() == Counts { multiplications: 1, additions: 0 }
+}
+
+test "after `map`, the terms are those of the new type" {
+  kept = keep(plan_of("xy", ["(x + y)^7", "7xy"]).map(mod7), [1, 0])
+  expect kept.before == Counts { multiplications: 8, additions: 1 }
+  expect keep(kept, [0]).after() == free
+}
+
+test "an output that's left out needn't fit the type" {
+  plan = horner.plan(2, [expand_big("xy", "(x + y)^70"), expand_big("xy", "xy")])
+  in_ints = plan.map(number => number.to_int() else panic("a power has no large constants"))
+  expect horner.keep_outputs(in_ints, [1]).evaluate([2, 3]) == [6]
 }
 
 test "the first position that the plan doesn't have is refused" {
