@@ -4,6 +4,7 @@ import big
 import horner { Coefficient, Ring, Term }
 import random
 import ../bench/formulas { Polynomial }
+import ./keeping_rules { expect_kept }
 import ./models { exact_residue, fraction, is_tidy, mod7, residue, stepwise, value_in }
 
 data Sample { variable_count: Size, outputs: List<Polynomial>, sums: List<Polynomial>, seed: Int }
@@ -61,6 +62,8 @@ fn Sample.expect_rules<T: Coefficient + Equal, U: Ring + Equal>(
   expect stepwise(plan.map(exact), point) == outputs.map(terms => {
     value_in(terms.map(term => Term(exact(term.coefficient), term.exponents)), point)
   })
+
+  expect_kept(plan, point, @seed, exact)
 
   sums.push(sums[0])
   rng.shuffle(edit sums)
