@@ -133,10 +133,10 @@ proof fn gives_values<T: Coefficient>(
 // A generic function is proved for the types that it's used with, so this uses each call with
 // every type that works out of the box.
 pub fn use_each_type(variable_count: Size) {
-  use_each_call<Int>(variable_count, [], 0, [])
-  use_each_call<big.Integer>(variable_count, [], 0, [])
-  use_each_call<F64>(variable_count, [], 0, [])
-  use_each_call<F32>(variable_count, [], 0, [])
+  use_each_call<Int>(variable_count, [], 0, [], [])
+  use_each_call<big.Integer>(variable_count, [], 0, [], [])
+  use_each_call<F64>(variable_count, [], 0, [], [])
+  use_each_call<F32>(variable_count, [], 0, [], [])
 }
 
 fn use_each_call<T: Coefficient>(
@@ -144,12 +144,14 @@ fn use_each_call<T: Coefficient>(
   polynomials: [List<Term<T>>],
   point_count: Size,
   points: [T],
+  positions: [Int],
 ) {
   _ = values_at(variable_count, polynomials, points)
   _ = values_at_each(variable_count, polynomials, point_count, points)
   planned = plan(variable_count, polynomials)
   _ = plan_with_sums(variable_count, polynomials, polynomials)
   _ = planned.map(constant => constant)
+  _ = horner.keep_outputs(planned, positions)
   _ = (planned.after(), horner.expand(planned).map(each => horner.collect(each)))
 }
 
