@@ -224,26 +224,71 @@ fn cheapest_with_sums<T: Coefficient>(
 // steps that they need. It has the same variables.
 pub fn keep_outputs<T: Coefficient>(planned: Plan<T>, positions: [Int]) -> Plan<T>
     fails NoSuchOutput {
+  claim if positions.first_where(each => not 0 <= each < planned.outputs.size) is some(first) {
+    fails NoSuchOutput(refusal)
+      and refusal.position == first
+      and refusal.output_count == planned.outputs.size
+  } else {
+    succeeds
+  }
+
+  claim if succeeds {
+    result.variable_count == planned.variable_count and result.is_sound()
+  }
+
+  claim if succeeds and is_whole<T>() { has_outputs_of(result, planned, positions) }
+  claim if succeeds { result.outputs.size == positions.size }
+  claim if succeeds {
+    result.after() <= planned.after() and result.after() <= result.before
+  }
+
+  claim if succeeds and expand(planned) returns whole {
+    listed = positions.map(position => whole[position])
+    result.before.multiplications == baseline.of_all(listed)
+      and result.before.additions == baseline.additions_of_all(listed)
+  }
+
   output_count = planned.outputs.size
   if positions.first_where(position => not 0 <= position < output_count) is some(position) {
     fail NoSuchOutput { position, output_count }
   }
 
   slots = positions.map(position => planned.outputs[position])
-  distinct = Set.of(slots).keys().sorted()
-  ranks = slots.map(slot => distinct.partition_point(other => other < slot))
+  (distinct, ranks) = ranked(slots)
   polynomials = expansion.expand_slots(planned, distinct)
-  costs = polynomials.map(polynomial => one_by_one.count([polynomial]))
 
   // Steps that paid while the other outputs shared them can now cost more than the terms do. An
   // output only counts once here, so that repeating it can't change the steps.
   var kept = pruning.prune(planned, slots)
-  if steps.count(kept.steps) > steps.total(costs) {
-    again = cheapest_plan(planned.variable_count, each_in_standard_order(polynomials))
-    kept = pruning.prune(checked(again, polynomials), ranks.map(rank => again.outputs[rank]))
+  if steps.count(kept.steps) > one_by_one.count(polynomials) {
+    sorted = each_in_standard_order(polynomials)
+    again = checked(cheapest_plan(planned.variable_count, sorted), polynomials)
+    kept = pruning.prune(again, ranks.map(rank => again.outputs[rank]))
   }
 
-  steps.new_plan(planned.variable_count, kept, steps.total(ranks.map(rank => costs[rank])))
+  steps.new_plan(planned.variable_count, kept, one_by_one.count_listed(polynomials, ranks))
+}
+
+// Returns the different slots in order, and the position among those of each that's listed.
+fn ranked(slots: [Size]) -> (List<Size>, List<Size>) {
+  claim result.1.size == slots.size
+  claim every at, rank in result.1 { result.0.get(rank) == slots[at] }
+  claim every rank in 0..result.0.size { result.1.has(rank) }
+
+  var distinct = slots.sorted()
+  distinct.dedup()
+  ranks = slots.map(slot => Size(distinct.partition_point(other => other < slot)))
+  (distinct, ranks)
+}
+
+// Whether each kept output is the same polynomial as the whole plan's output at its position.
+spec fn has_outputs_of<T: Coefficient>(kept: Plan<T>, whole: Plan<T>, positions: [Int]) -> Bool {
+  kept.outputs.size == positions.size and every at, position in positions {
+    0 <= position < whole.outputs.size and every point: Point {
+      point.step(kept.steps, kept.constants, kept.outputs[at])
+        == point.step(whole.steps, whole.constants, whole.outputs[position])
+    }
+  }
 }
 
 // Multiplies a plan back out. Each polynomial comes back as `collect` would return it.

@@ -17,6 +17,8 @@ import ./wide { Arithmetic, Wide }
 
 pub fn expand<T: Coefficient>(plan: Plan<T>) -> List<List<Term<T>>> {
   claim if is_whole<T>() { is_plan_of(plan, result) }
+  claim result.size == plan.outputs.size
+  claim every at, slot in plan.outputs { identical(result[at], Expander(plan).polynomial_of(slot)) }
   claim terminates
 
   expand_slots(plan, plan.outputs)
@@ -26,6 +28,7 @@ pub fn expand<T: Coefficient>(plan: Plan<T>) -> List<List<Term<T>>> {
 pub fn expand_slots<T: Coefficient>(plan: Plan<T>, slots: [Slot]) -> List<List<Term<T>>> {
   require every slot in slots { slot < plan.steps.size }
   claim result.size == slots.size
+  claim every at, slot in slots { identical(result[at], Expander(plan).polynomial_of(slot)) }
   claim if is_whole<T>() {
     every at, slot in slots {
       every point: Point { point.polynomial(result[at]) == value_in(plan, point, slot) }
@@ -33,25 +36,7 @@ pub fn expand_slots<T: Coefficient>(plan: Plan<T>, slots: [Slot]) -> List<List<T
   }
 
   expander = Expander(plan)
-  var polynomials = List<List<Term<T>>>()
-  for done, slot in slots {
-    invariant polynomials.size == done
-    invariant if is_whole<T>() {
-      every at in 0..done {
-        every point: Point {
-          point.polynomial(polynomials[at]) == value_in(plan, point, slots[at])
-        }
-      }
-    }
-
-    // A plan is exact as it's made, but may not be in a type that `map` has converted it to.
-    expanded = expander.terms_of(slot, :exact)
-      else expander.terms_of(slot, :ordinary)
-      else panic("ordinary arithmetic always has an answer")
-    polynomials.push(terms.collect(expanded))
-  }
-
-  polynomials
+  slots.map(slot => expander.polynomial_of(slot))
 }
 
 // Whether the plan expands to exactly these polynomials, once their like terms are collected.
@@ -145,6 +130,19 @@ fn find_constants<T: Coefficient>(plan: Plan<T>) -> List<Bool> {
   }
 
   found
+}
+
+fn Expander.polynomial_of(self, slot: Slot) -> List<Term<T>> {
+  require slot < @plan.steps.size
+  claim if @is_exact() {
+    every point: Point { point.polynomial(result) == value_in(@plan, point, slot) }
+  }
+
+  // A plan is exact as it's made, but may not be in a type that `map` has converted it to.
+  expanded = @terms_of(slot, :exact)
+    else @terms_of(slot, :ordinary)
+    else panic("ordinary arithmetic always has an answer")
+  terms.collect(expanded)
 }
 
 fn Expander.terms_of(self, output: Slot, arithmetic: Arithmetic) -> List<Term<T>>? {

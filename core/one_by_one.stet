@@ -21,6 +21,47 @@ pub fn count<T: Coefficient>(polynomials: [List<Term<T>>]) -> Counts {
   Counts { multiplications, additions }
 }
 
+// The same for a list that gives the polynomials by their positions, and may repeat them.
+pub fn count_listed<T: Coefficient>(polynomials: [List<Term<T>>], listed: [Size]) -> Counts {
+  require every at in listed { at < polynomials.size }
+  claim result.multiplications == baseline.of_all(listed.map(at => polynomials[at]))
+  claim result.additions == baseline.additions_of_all(listed.map(at => polynomials[at]))
+  claim if (every at in 0..polynomials.size { listed.has(at) }) {
+    result.multiplications >= baseline.of_all(polynomials)
+      and result.additions >= baseline.additions_of_all(polynomials)
+  }
+
+  costs = polynomials.map(polynomial => count([polynomial]))
+  spec (multiplications, additions) =
+    (costs.map(cost => cost.multiplications), costs.map(cost => cost.additions))
+  prove multiplications.sum() == baseline.of_all(polynomials)
+  prove additions.sum() == baseline.additions_of_all(polynomials)
+  proof if (every at in 0..polynomials.size { listed.has(at) }) {
+    repeats_only_add(multiplications, listed)
+    repeats_only_add(additions, listed)
+    sum_same(listed, at => multiplications.get(at) else 0, at => costs[at].multiplications)
+    sum_same(listed, at => additions.get(at) else 0, at => costs[at].additions)
+  }
+
+  Counts {
+    multiplications: listed.sum(at => costs[at].multiplications),
+    additions: listed.sum(at => costs[at].additions),
+  }
+}
+
+proof fn repeats_only_add(costs: [Int], listed: [Size]) {
+  require every at, cost in costs { cost >= 0 and listed.has(at) }
+  decreases costs.size
+  claim costs.sum() <= listed.sum(at => costs.get(at) else 0)
+
+  last = costs.size - 1
+  if last >= 0 and listed.find(last) is some(found) {
+    repeats_only_add(costs[..last], listed.without(found))
+    sum_without(listed, found, at => costs.get(at) else 0)
+    sum_le(listed.without(found), at => costs[..last].get(at) else 0, at => costs.get(at) else 0)
+  }
+}
+
 fn term_multiplications<T: Coefficient>(term: Term<T>) -> Int {
   claim result == baseline.of_term(term)
 

@@ -58,13 +58,6 @@ pub data Counts { multiplications: Int, additions: Int }
 // Fewer multiplications win, and additions break a tie.
 Counts is Ordered
 
-pub fn total(counts: [Counts]) -> Counts {
-  Counts {
-    multiplications: counts.sum(each => each.multiplications),
-    additions: counts.sum(each => each.additions),
-  }
-}
-
 Counts is Shown {
   fn text(self) -> Text {
     "{@multiplications.with_noun("multiplication")} and {@additions.with_noun("addition")}"
