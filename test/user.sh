@@ -49,8 +49,12 @@ fn main() {
   whole = horner.plan_with_sums(3, [lens], [radius])
   modular = horner.plan_with_sums(3, [in_mod7(lens)], [in_mod7(radius)])
   Console.print("{whole.after()} {whole.evaluate([1, 2, 3])} {modular.after() == whole.after()}")
+
+  kept = horner.keep_outputs(horner.plan(3, [in_mod7(lens), in_mod7(radius)]), [1])
+  Console.print("{kept.after()} {kept.evaluate([1, 2, 3].map(mod7))[0].value}")
 }
 END
 stet release
 test "$(out/main)" = "5 5 68
-5 multiplications and 2 additions [376] true"
+5 multiplications and 2 additions [376] true
+2 multiplications and 1 addition 5"
