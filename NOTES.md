@@ -48,8 +48,8 @@ None.
 
 ## Keeping outputs
 - A kept plan has the listed outputs in the order listed, and the same variables. It has no step or constant that those outputs don't need, so an empty list gives no steps.
-- Listing a position again repeats the output, and leaves the steps as they are. So does changing the list's order.
+- Listing a position again repeats the output. Neither that nor the list's order affects the steps.
 - Its count before is that of the polynomials that it expands to, with like terms collected, once for each listed position.
-- Rule 2 holds for a kept plan too. It has the whole plan's own steps, unless those cost more than its terms do one by one, with a repeated output counted once. Then its polynomials are planned again, without offered sums.
+- It has the whole plan's own steps, unless it's cheaper to plan the kept polynomials again: once each, in the whole plan's order, and without offered sums. So it never costs more than that plan (rule 7), or than its terms one by one (rule 2).
 - A position that the plan doesn't have is refused, even a negative one. The failure gives the first in the list, and how many outputs the plan has.
 - Keeping needs a type that can be planned. It expands the kept outputs, so after `map` it panics where expanding those would.

@@ -248,36 +248,45 @@ pub fn keep_outputs<T: Coefficient>(planned: Plan<T>, positions: [Int]) -> Plan<
       and result.before.additions == baseline.additions_of_all(listed)
   }
 
+  claim if succeeds
+      and expand(planned) returns whole
+      and plan(
+        planned.variable_count,
+        ranked(positions).0.map(position => whole[position]),
+      ) returns again {
+    result.after() <= again.after()
+  }
+
   output_count = planned.outputs.size
   if positions.first_where(position => not 0 <= position < output_count) is some(position) {
     fail NoSuchOutput { position, output_count }
   }
 
-  slots = positions.map(position => planned.outputs[position])
-  (distinct, ranks) = ranked(slots)
-  polynomials = expansion.expand_slots(planned, distinct)
+  // Each output is only planned once, in the whole plan's order, so that repeating or reordering
+  // the positions can't change the steps.
+  (distinct, ranks) = ranked(positions)
+  polynomials = expansion.expand_slots(planned, distinct.map(position => planned.outputs[position]))
+  again = cheapest_plan(planned.variable_count, each_in_standard_order(polynomials))
 
-  // Steps that paid while the other outputs shared them can now cost more than the terms do. An
-  // output only counts once here, so that repeating it can't change the steps.
-  var kept = pruning.prune(planned, slots)
-  if steps.count(kept.steps) > one_by_one.count(polynomials) {
-    sorted = each_in_standard_order(polynomials)
-    again = checked(cheapest_plan(planned.variable_count, sorted), polynomials)
-    kept = pruning.prune(again, ranks.map(rank => again.outputs[rank]))
+  // Powers and sums that paid while other outputs shared them may now cost more than they save.
+  var kept = pruning.prune(planned, positions.map(position => planned.outputs[position]))
+  if again.after() < steps.count(kept.steps) {
+    kept = pruning.prune(checked(again, polynomials), ranks.map(rank => again.outputs[rank]))
   }
 
   steps.new_plan(planned.variable_count, kept, one_by_one.count_listed(polynomials, ranks))
 }
 
-// Returns the different slots in order, and the position among those of each that's listed.
-fn ranked(slots: [Size]) -> (List<Size>, List<Size>) {
-  claim result.1.size == slots.size
-  claim every at, rank in result.1 { result.0.get(rank) == slots[at] }
+// Returns the different positions in ascending order, and where each listed one is among them.
+fn ranked(positions: [Int]) -> (List<Int>, List<Size>) {
+  claim every at in 1..result.0.size { result.0[at - 1] < result.0[at] }
+  claim result.1.size == positions.size
+  claim every at, rank in result.1 { result.0.get(rank) == positions[at] }
   claim every rank in 0..result.0.size { result.1.has(rank) }
 
-  var distinct = slots.sorted()
+  var distinct = positions.sorted()
   distinct.dedup()
-  ranks = slots.map(slot => Size(distinct.partition_point(other => other < slot)))
+  ranks = positions.map(position => Size(distinct.partition_point(other => other < position)))
   (distinct, ranks)
 }
 

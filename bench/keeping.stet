@@ -13,7 +13,7 @@ fn keep(formula: Formula, positions: [Int]) {
   Console.print("{formula.name}: {plan.after()} become {kept.after()}, in {time.ms()} ms")
 }
 
-// Each power is worked out from the one before, so a few of them have to be planned again.
+// Each power is worked out from the one before, so a few of them are better planned again.
 fn powers(count: Size) -> Formula {
   outputs = List.filled_by(count, at => List.filled(1, Term(1, [u32(2 * at + 1)])))
   Formula { name: "{count} powers", variable_count: 1, outputs }

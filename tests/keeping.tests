@@ -112,6 +112,22 @@ test "a kept output never costs more than its terms, however often it's listed" 
   expect kept.after().multiplications == 3
 }
 
+// The whole plan adds xy to the sum, which by itself would be 3 multiplications.
+test "a sum that only paid while it was shared is dropped" {
+  polynomials = expand_each("xy", ["xx + xy + yy", "xx + yy"], number => number)
+  expect keep(horner.plan_with_sums(2, polynomials, polynomials[1..]), [0]).after().multiplications
+    == 2
+}
+
+test "the whole plan's own steps are used unless others are cheaper" {
+  expect keep(plan_of("x", ["x^3", "x^6"]), [1]).listing(["x"]) == """
+    t0 = x * x
+    t1 = x * t0
+    t2 = t1 * t1
+    out0 = t2
+    """
+}
+
 // The whole plan leaves the terms as they stand, since 2x would take a multiplication.
 test "a kept output only takes more additions than its terms if that saves multiplications" {
   plan = horner.plan(1, [[Term(1, [1]), Term(1, [1])], [Term(1, [2]), Term(-1, [2]), Term(1, [2])]])

@@ -33,13 +33,17 @@ fn expect_rules<T: Coefficient + Equal>(plan: Plan<T>, positions: [Int]) -> Plan
   expect is_tidy(kept.map(_ => 0))
   expect kept.constants.size == kept.steps.count(step => step is :constant(_))
 
-  once = horner.keep_outputs(plan, Set.of(positions).keys().sorted())
+  distinct = Set.of(positions).keys().sorted()
+  expect kept.after()
+    <= horner.plan(plan.variable_count, distinct.map(position => whole[position])).after()
+
+  once = horner.keep_outputs(plan, distinct)
   expect (once.steps, once.constants) == (kept.steps, kept.constants)
-  expect horner.keep_outputs(kept, List.filled_by(positions.size, at => at)) == kept
+  expect horner.keep_outputs(once, List.filled_by(distinct.size, at => at)) == once
   kept
 }
 
-// Short outputs lean on one another's powers, so these often have to be planned again.
+// Short outputs lean on one another's powers, so these are often better planned again.
 fn short_outputs(edit rng: random.Rng) -> List<List<Term<Int>>> {
   List.filled_by(rng.between(1, 12), _ => formulas.random_terms(edit rng, 2, rng.below(4), 30))
 }
@@ -70,14 +74,14 @@ test "the rules hold for a plan that `map` has converted" (seed: Int) {
   _ = expect_rules(plan.map(number => F32(number) / 7.0), [rng.below(plan.outputs.size)])
 }
 
-test "a typical plan's kept outputs give the same floats, one at a time and in a batch" {
+test "a typical plan's kept outputs follow their steps, one point at a time and in a batch" {
   formula = samples.typical(each(0..4))
   plan = horner.plan(formula.variable_count, formula.in_floats(1.0))
   kept = horner.keep_outputs(plan, [2, 0])
 
   var rng = random.new(1)
   points = List.filled_by(100, _ => List.filled_by(plan.variable_count, _ => rng.normal()))
-  expected = points.map(point => plan.evaluate(point)).flat_map(all => [all[2], all[0]])
+  expected = points.flat_map(point => stepwise(kept, point))
   expect points.flat_map(point => kept.evaluate(point)) == expected
   expect kept.evaluate_many(100, points.flatten()) == expected
 }
