@@ -28,6 +28,7 @@ demo/main.stet has two outputs, and prints their steps. Run it with `stet run de
 |-|-|
 | `horner.plan(variable_count, polynomials)` | One plan, with an output for each polynomial |
 | `horner.plan_with_sums(variable_count, polynomials, sums)` | The same, using any of the sums that help |
+| `horner.keep_outputs(plan, positions)` | A smaller plan, with just those outputs |
 | `plan.evaluate(point)` | Each output's value |
 | `plan.evaluate_many(point_count, points)` | The same for points laid end to end in one list, several times faster |
 | `plan.before`, `plan.after()` | The multiplications and additions, term by term and in the plan |
@@ -45,12 +46,46 @@ A plan's constants are factors of the coefficients, and its signs and most 1s ar
 `map` is for giving the same numbers in another type. To scale a polynomial, scale its terms.
 
 A term with the wrong number of exponents fails with `WrongExponentCount`, or in an offered sum with
-`WrongSumExponentCount`. A point of the wrong size fails with `WrongValueCount`.
+`WrongSumExponentCount`. A point of the wrong size fails with `WrongValueCount`, and a position that
+a plan doesn't have with `NoSuchOutput`.
 
 **The coefficients are exact, but a plan does its arithmetic in a new order.** So a float result may
 round differently from the term-by-term one, or overflow where that doesn't: 0.5x + 0.5y becomes
 0.5(x + y). With Ints, evaluating panics if any step overflows, even one whose final result would
 fit. `big.Integer` has none of these problems.
+
+## Keeping some outputs
+If one caller only wants some of a plan's outputs, give it a smaller plan. All that takes is their
+positions, counted from 0:
+
+```stet
+import me/horner { Term }
+
+fn main() {
+  whole = horner.plan(3, [
+    [Term(1, [1, 1, 0]), Term(1, [0, 0, 1])],  // xy + z
+    [Term(7, [1, 0, 1])],                      // 7xz
+    [Term(1, [0, 8, 0])],                      // y⁸
+  ])
+
+  kept = horner.keep_outputs(whole, [1, 0])
+  Console.print("{whole.after()}")  // 6 multiplications and 1 addition
+  Console.print("{kept.after()}")  // 3 multiplications and 1 addition
+  Console.print("{kept.evaluate([2, 3, 4])}")  // [56, 10]
+}
+```
+
+The outputs come in the order listed, and listing one twice takes no more steps. It's an ordinary
+plan, and its points still have all of your variables. Its `before` counts the terms that it expands
+to, with like terms collected, once for each position listed.
+
+It has the whole plan's own steps, including any sums, unless it's cheaper to plan the kept
+polynomials again. That can happen where they leaned on work that other outputs shared, and then
+floats may round differently. Finding out takes about as long as planning them, so keep the outputs
+once, outside your loop.
+
+Keeping works in any type that can be planned. If you also `map` to a type that's only evaluated in,
+or that can't hold the coefficients, keep the outputs first.
 
 ## Offering sums
 Expanding hides the sums that a formula was built from. If you know what they might be, list them.
@@ -164,6 +199,15 @@ runs the same code as `Int`, but that's only tested unless a line here says othe
   change that. This rests on the second check below.
 - **For `Int` and `big.Integer`, those are the polynomials' exact values.** This rests on the first
   check too. `expand` and `collect` never change such a polynomial's value at any point.
+- **Keeping outputs never gives more multiplications than the whole plan,** or than the kept terms
+  one by one, or than `plan` gives for the kept polynomials, once each and in the whole plan's
+  order. It only has more additions than one of those if it has fewer multiplications. Its `before`
+  counts what `expand` gives for the whole plan, once for each listed position.
+- **For `Int` and `big.Integer`, each kept output is the same polynomial as in the whole plan,** in
+  the order listed and with the same variables. Where it takes a new plan, this rests on the first
+  check below.
+- `keep_outputs` fails just when the plan doesn't have a listed position, and then gives the first
+  such position and the number of outputs.
 - `plan` fails just when a term has the wrong number of exponents, and the evaluators just when they
   get the wrong number of values.
 - For floats, the evaluators always finish and can't panic, if the results could fit in memory.
@@ -172,7 +216,8 @@ runs the same code as `Int`, but that's only tested unless a line here says othe
 
 ### Checked on every call of `plan`
 The search for a plan isn't proved, and nor is the arranging of its steps for the evaluators. So
-`plan` checks these, for every type, and panics if one is broken:
+`plan` checks these, for every type, and panics if one is broken. `keep_outputs` checks the last two,
+and the first whenever it takes a new plan.
 1. **Expanding the plan gives back exactly the original coefficients,** with like terms collected.
    For `Int` and `big.Integer` the check itself is proved: a plan that passes it equals its
    polynomial at every point, in exact arithmetic, and so has the same coefficients. For other types
@@ -191,6 +236,9 @@ The search for a plan isn't proved, and nor is the arranging of its steps for th
   total is exact.
 - That powers are found, that offering a sum twice is the same as once, that an unused sum leaves no
   step, and which positions a failure gives.
+- That `keep_outputs` doesn't panic, that `expand` lists a kept output's terms exactly as it did in
+  the whole plan, in any type, that no unneeded step or constant is left, and that repeating or
+  reordering the positions leaves the steps as they are.
 - That a `listing`, read as formulas, gives the plan's values.
 - How much is saved, and how long planning takes. The planner also has to give the same plans as the
   plain one in tests/plain/, or a cheaper one if a polynomial is a power.
