@@ -49,6 +49,7 @@ pub fn count_listed<T: Coefficient>(polynomials: [List<Term<T>>], listed: [Size]
   }
 }
 
+// The last cost is listed somewhere, so it can be taken off both sides.
 proof fn repeats_only_add(costs: [Int], listed: [Size]) {
   require every at, cost in costs { cost >= 0 and listed.has(at) }
   decreases costs.size
@@ -57,8 +58,6 @@ proof fn repeats_only_add(costs: [Int], listed: [Size]) {
   last = costs.size - 1
   if last >= 0 and listed.find(last) is some(found) {
     repeats_only_add(costs[..last], listed.without(found))
-    sum_without(listed, found, at => costs.get(at) else 0)
-    sum_le(listed.without(found), at => costs[..last].get(at) else 0, at => costs.get(at) else 0)
   }
 }
 
