@@ -1,7 +1,7 @@
 # Notes
 
 ## Open questions
-None.
+- **What does rule 7 compare a kept plan with?** It's taken to be a new plan of the kept polynomials, without sums. The other reading is the same outputs kept from a whole plan that was made without sums. The search is greedy, so that one could happen to be cheaper still. Ruling that out would mean storing a second plan inside each plan that uses sums.
 
 ## Rules that must always hold
 1. Expanding my plan gives back exactly my coefficients, even floats, whatever sums I offer.

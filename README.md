@@ -236,9 +236,9 @@ and the first whenever it takes a new plan.
   total is exact.
 - That powers are found, that offering a sum twice is the same as once, that an unused sum leaves no
   step, and which positions a failure gives.
-- That `keep_outputs` doesn't panic, that `expand` lists a kept output's terms exactly as it did in
-  the whole plan, in any type, that no unneeded step or constant is left, and that repeating or
-  reordering the positions leaves the steps as they are.
+- That `keep_outputs` doesn't panic where `expand` wouldn't, and that in any type `expand` lists a
+  kept output's terms exactly as it did in the whole plan. Also that no unneeded step or constant is
+  left, and that repeating or reordering the positions leaves the steps as they are.
 - That a `listing`, read as formulas, gives the plan's values.
 - How much is saved, and how long planning takes. The planner also has to give the same plans as the
   plain one in tests/plain/, or a cheaper one if a polynomial is a power.
