@@ -180,9 +180,10 @@ it can miss them where several products' terms merged with one another, as in (x
 Several hundred terms with a dozen sums take 0.1 to 0.5 seconds to plan.
 
 ## What's proved
-The proofs are for `Int`, `big.Integer`, `F64` and `F32`, and for calls that return. Your own type
-runs the same code as `Int`, but that's only tested unless a line here says otherwise. What's said of
-`plan` holds for `plan_with_sums` too.
+The proofs are for `Int`, `big.Integer`, `F64` and `F32`. Your own type runs the same code as `Int`,
+but that's only tested unless a line here says otherwise. They don't rule out a panic, such as an
+`Int` that overflows, except where they say so. What's said of `plan` holds for `plan_with_sums`
+too. "Check 1" and "check 2" are in the list after this one.
 
 - **A plan never uses more multiplications than evaluating the terms one by one,** even if that uses
   repeated squaring and gets coefficients of 0, 1 and -1 for free. It only uses more additions if it
@@ -196,16 +197,18 @@ runs the same code as `Int`, but that's only tested unless a line here says othe
   values have different identities.
 - **`evaluate` and `evaluate_many` give what taking the steps in order gives,** with one value for
   each output at each point. Floats match bit for bit, with all NaNs as one, and threads don't
-  change that. This rests on the second check below.
-- **For `Int` and `big.Integer`, those are the polynomials' exact values.** This rests on the first
-  check too. `expand` and `collect` never change such a polynomial's value at any point.
-- **Keeping outputs never gives more multiplications than the whole plan,** or than the kept terms
-  one by one, or than `plan` gives for the kept polynomials, once each and in the whole plan's
-  order. It only has more additions than one of those if it has fewer multiplications. Its `before`
-  counts what `expand` gives for the whole plan, once for each listed position.
+  change that. This rests on check 2.
+- **For `Int` and `big.Integer`, evaluating gives the polynomials' exact values.** This rests on
+  checks 1 and 2. `expand` and `collect` never change such a polynomial's value at any point.
+- **Keeping outputs never gives more multiplications than the whole plan.** It only gives more
+  additions if it saves multiplications.
+- **Nor does it cost more than the kept polynomials, with like terms collected,** either one by one
+  or in a new `plan` (once each, in the whole plan's order). Its `before` counts those collected
+  terms, once for each listed position. They're what `expand` gives, so if you listed x + x, keeping
+  it may take the one multiplication of 2x.
 - **For `Int` and `big.Integer`, each kept output is the same polynomial as in the whole plan,** in
-  the order listed and with the same variables. Where it takes a new plan, this rests on the first
-  check below.
+  the order listed and with the same variables. Where it takes a new plan, this rests on check 1.
+  The steps may differ, so a kept `Int` plan can overflow at a point where the whole plan doesn't.
 - `keep_outputs` fails just when the plan doesn't have a listed position, and then gives the first
   such position and the number of outputs.
 - `plan` fails just when a term has the wrong number of exponents, and the evaluators just when they
@@ -216,8 +219,8 @@ runs the same code as `Int`, but that's only tested unless a line here says othe
 
 ### Checked on every call of `plan`
 The search for a plan isn't proved, and nor is the arranging of its steps for the evaluators. So
-`plan` checks these, for every type, and panics if one is broken. `keep_outputs` checks the last two,
-and the first whenever it takes a new plan.
+`plan` checks these, for every type, and panics if one is broken. `keep_outputs` makes checks 2 and
+3, and check 1 whenever it takes a new plan, against the terms that `expand` gives.
 1. **Expanding the plan gives back exactly the original coefficients,** with like terms collected.
    For `Int` and `big.Integer` the check itself is proved: a plan that passes it equals its
    polynomial at every point, in exact arithmetic, and so has the same coefficients. For other types
@@ -229,16 +232,18 @@ and the first whenever it takes a new plan.
 ### Only tested
 - That `plan` finishes and doesn't panic, which includes passing those checks. The guards and loops
   that `stet add` warns of are nearly all in making a plan. None is known to fail short of the
-  32-bit limits in NOTES.md, or of an `Int` that overflows as it's evaluated or expanded.
+  32-bit limits in NOTES.md, or of an `Int` that overflows as it's evaluated or expanded. Check 1
+  can fail in a type whose arithmetic breaks the usual laws, as a complex infinity's does.
 - That floats and your own types keep their coefficients. The tests work out both sides exactly,
   without the package's expander.
 - That `collect` sorts the terms, and for the four built-in types adds up like terms whenever their
   total is exact.
 - That powers are found, that offering a sum twice is the same as once, that an unused sum leaves no
-  step, and which positions a failure gives.
-- That `keep_outputs` doesn't panic where `expand` wouldn't, and that in any type `expand` lists a
-  kept output's terms exactly as it did in the whole plan. Also that no unneeded step or constant is
-  left, and that repeating or reordering the positions leaves the steps as they are.
+  step, and which term is named when one has the wrong number of exponents.
+- That for floats and your own types, each kept output is the polynomial that you asked for. In every
+  type, the tests check that `expand` lists its terms exactly as it did in the whole plan.
+- That `keep_outputs` doesn't panic where `expand` wouldn't, that it leaves no unneeded step or
+  constant, and that repeating or reordering the positions leaves the steps as they are.
 - That a `listing`, read as formulas, gives the plan's values.
 - How much is saved, and how long planning takes. The planner also has to give the same plans as the
   plain one in tests/plain/, or a cheaper one if a polynomial is a power.
