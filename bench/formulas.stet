@@ -254,3 +254,24 @@ pub fn all_but_one(variable_count: Size) -> Formula {
 
   Formula { name: "all but one of {variable_count}", variable_count, outputs: [terms] }
 }
+
+// Returns each p(k) = m₁p(k - 1) + m₂p(k - 2) + … + the kth input, where the m's are the multipliers.
+pub fn recurrence(multipliers: [Polynomial], inputs: [Polynomial]) -> List<Polynomial> {
+  var steps = List<Polynomial>()
+  for input in inputs {
+    var terms = copy input
+    for back, multiplier in multipliers.first_items(steps.size) {
+      terms += product(multiplier, steps[steps.size - 1 - back])
+    }
+
+    steps.push(horner.collect(terms))
+  }
+
+  steps
+}
+
+// The same, where the multipliers are numbers, and each input is a variable of its own.
+pub fn linear_recurrence(weights: [Int], step_count: Size) -> List<Polynomial> {
+  inputs = List.filled_by(step_count, at => variable(step_count, at))
+  recurrence(weights.map(weight => constant(step_count, weight)), inputs)
+}

@@ -1,0 +1,41 @@
+// Sums that are built from one another, as the steps of a recurrence are.
+
+import horner { Coefficient, Term }
+import ../bench/formulas
+
+// Each of fifty steps is an output, and is offered too.
+fn fifty_steps<T: Coefficient>(weights: [Int], convert: fn(Int) -> T) -> List<List<Term<T>>> {
+  formulas.linear_recurrence(weights, 50).map(terms => {
+    terms.map(term => Term(convert(term.coefficient), term.exponents))
+  })
+}
+
+fn expect_fifty_positions<T: Coefficient + Equal>(convert: fn(Int) -> T) {
+  (positions, ones) = (fifty_steps([2, -1], convert), List.filled(50, convert(1)))
+  plan = horner.plan_with_sums(50, positions, positions)
+  expect plan.before.multiplications == 1225
+  expect plan.after().multiplications <= 49
+  expect plan.evaluate(ones) == List.filled_by(50, at => convert((at + 1) * (at + 2) / 2))
+  expect horner.expand(plan) == positions
+  expect positions.flatten().size == 1275
+
+  last = horner.keep_outputs(plan, [49])
+  expect last.after().multiplications <= 49
+  expect last.evaluate(ones) == [convert(1275)]
+}
+
+test "fifty positions are planned, expanded and kept" {
+  if each(false, true) {
+    expect_fifty_positions(number => F64(number))
+  } else {
+    expect_fifty_positions(number => number)
+  }
+}
+
+test "fifty steps that each add up the two before are planned" {
+  steps = fifty_steps([1, 1], number => number)
+  plan = horner.plan_with_sums(50, steps, steps)
+  expect plan.before.multiplications == 1176
+  expect plan.after().multiplications <= 100
+  expect plan.evaluate(List.filled(50, 1))[49] == 32_951_280_098
+}
