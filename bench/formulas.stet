@@ -255,7 +255,8 @@ pub fn all_but_one(variable_count: Size) -> Formula {
   Formula { name: "all but one of {variable_count}", variable_count, outputs: [terms] }
 }
 
-// Returns each p(k) = m₁p(k - 1) + m₂p(k - 2) + … + the kth input, where the m's are the multipliers.
+// Returns each p(k) = m₁p(k - 1) + m₂p(k - 2) + … + the kth input, where the m's are the
+// multipliers.
 pub fn recurrence(multipliers: [Polynomial], inputs: [Polynomial]) -> List<Polynomial> {
   var steps = List<Polynomial>()
   for input in inputs {
@@ -274,4 +275,21 @@ pub fn recurrence(multipliers: [Polynomial], inputs: [Polynomial]) -> List<Polyn
 pub fn linear_recurrence(weights: [Int], step_count: Size) -> List<Polynomial> {
   inputs = List.filled_by(step_count, at => variable(step_count, at))
   recurrence(weights.map(weight => constant(step_count, weight)), inputs)
+}
+
+// A drawn recurrence, with its steps and multipliers to offer. Each step uses the one before and an
+// earlier one, times a number, a variable or a bracket. Fifty of them fit in an Int.
+pub fn any_recurrence(seed: Int, step_count: Size) -> (Formula, List<Polynomial>) {
+  var rng = random.new(seed)
+  count = step_count + 1
+  (x, one) = (variable(count, step_count), constant(count, 1))
+  choices = [one, scaled(one, -1), x, scaled(one, 2), x + one, x + scaled(one, -1)]
+  skipped = List.filled(rng.below(2), Polynomial())
+  multipliers = [choices[rng.below(6)]] + skipped + [choices[rng.below(3)]]
+  has_own_inputs = rng.below(3) > 0 or not multipliers.any(terms => terms.has(x[0]))
+  inputs = List.filled_by(step_count, at => if has_own_inputs { variable(count, at) } else { one })
+
+  steps = recurrence(multipliers, inputs)
+  outputs = steps.last_items([2, step_count][rng.below(2)])
+  (Formula { name: "recurrence {seed}", variable_count: count, outputs }, steps + multipliers)
 }

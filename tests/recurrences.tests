@@ -2,6 +2,7 @@
 
 import horner { Coefficient, Term }
 import ../bench/formulas
+import ./models { mod7 }
 
 // Each of fifty steps is an output, and is offered too.
 fn fifty_steps<T: Coefficient>(weights: [Int], convert: fn(Int) -> T) -> List<List<Term<T>>> {
@@ -38,4 +39,12 @@ test "fifty steps that each add up the two before are planned" {
   expect plan.before.multiplications == 1176
   expect plan.after().multiplications <= 100
   expect plan.evaluate(List.filled(50, 1))[49] == 32_951_280_098
+}
+
+// With these weights, every coefficient is 1 or -1.
+test "fifty steps are planned in a user's type" {
+  steps = fifty_steps([1, -1], mod7)
+  plan = horner.plan_with_sums(50, steps, steps)
+  expect plan.after() < horner.plan(50, steps).after()
+  expect horner.expand(plan) == steps
 }

@@ -150,3 +150,27 @@ test "a user's type isn't made to overflow by negating or multiplying" {
   sample(each(1, 765_831_485_092_479))
     .expect_rules(n => bounded(n.saturating_mul(1 << 59)), bounded, x => residue(x.value))
 }
+
+fn recurrence(seed: Int) -> Sample {
+  (formula, sums) = formulas.any_recurrence(seed, 9)
+  Sample { variable_count: formula.variable_count, outputs: formula.outputs, sums, seed }
+}
+
+// The scales take the later steps past what the type can hold exactly.
+test "the rules hold for sums that are built from one another" (seed: Int, choice: u8) {
+  drawn = recurrence(seed)
+  match choice % 7 {
+    0 => drawn.expect_rules(n => n, n => n, residue)
+    1 => drawn.expect_rules(n => n.saturating_mul(1 << 59), n => n, residue)
+    2 => drawn.expect_rules(n => F64(n) * 0.1, n => F64(n), exact_residue)
+    3 => drawn.expect_rules(n => F32(n * 1_048_577), n => F32(n), x => exact_residue(F64(x)))
+    4 => drawn.expect_rules(mod7, mod7, number => number)
+    5 => drawn.expect_rules(
+      n => Measured { value: F64(n) * 0.1 },
+      measured,
+      x => exact_residue(x.value),
+    )
+    else =>
+      drawn.expect_rules(n => bounded(n.saturating_mul(1 << 62)), bounded, x => residue(x.value))
+  }
+}
