@@ -1,10 +1,15 @@
-// Multiplies a plan back out into terms. It reads only the steps, and knows nothing of how they
-// were chosen, so it can serve as the check on the planner.
+// Multiplies a plan back out into terms. It works out every value from the steps, and trusts
+// nothing about how they were chosen, so it can serve as the check on the planner.
 //
 // It works down from an output, carrying the terms that everything below is multiplied by. So a
 // term isn't written again for each bracket that it's in. A product of brackets is multiplied by
 // one at a time, and its like terms are added up as they come, so (x + y)⁶⁰ doesn't make 2⁶⁰ of
 // them.
+//
+// Where sums are built from one another, there can be exponentially many ways down to each. So
+// those are multiplied out first, once each. The plan says which they are, since the steps can't
+// tell a sum, whose like terms may be added up, from the user's own terms, which may have to stay
+// apart.
 
 part proofs/expansion
 
@@ -82,15 +87,20 @@ type Expander<T: Coefficient> {
   plan: read Plan<T>,
   monomials: List<Monomial?>,
   has_constants: List<Bool>,
+  inner_sums: Set<Slot>,
 } where monomials.size == plan.steps.size, has_constants.size == plan.steps.size
 
 // Some terms, times a step that's still to be multiplied out.
 data Piece<T: Owned> { carried: List<Term<Wide<T>>>, slot: Slot }
 
-// The terms that are finished. Like terms are only added up inside a product of brackets, since
-// elsewhere they may be the user's own, which have to stay apart unless their whole total is exact.
+// The inner sums that have been multiplied out, by their slots.
+type Known<T: Owned> = Map<Slot, List<Term<T>>>
+
+// The terms that are finished. Like terms are only added up inside a product of brackets or an
+// inner sum, since elsewhere they may be the user's own, which have to stay apart unless their
+// whole total is exact.
 data Total<T: Owned> {
-  is_in_product: Bool,
+  adds_like_terms: Bool,
   finished: List<Term<Wide<T>>> = [],
   positions: Map<List<u32>, Size> = Map(),
 }
@@ -116,7 +126,12 @@ fn Expander.new(plan: read Plan<T>) -> Expander<T> {
     monomials.push(found)
   }
 
-  Expander { plan, monomials, has_constants: find_constants(plan) }
+  Expander {
+    plan,
+    monomials,
+    has_constants: find_constants(plan),
+    inner_sums: Set.of(plan.inner_sums),
+  }
 }
 
 // Returns whether each step is a constant other than 1, or is worked out from one.
@@ -154,6 +169,45 @@ fn Expander.terms_of(self, output: Slot, arithmetic: Arithmetic) -> List<Term<T>
   // A plan with no terms can have more variables than there's room to list exponents for.
   if @plan.steps[output] is :constant(index) and is_zero(@plan.constants[index]) { return [] }
 
+  var known = Known<T>()
+  for slot in @inner_sums_of(output) {
+    invariant if @is_exact() { are_polynomials_of(@plan, known) }
+
+    known[slot] = terms.collect(try @terms_given(known, slot, true, arithmetic))
+  }
+
+  @terms_given(known, output, false, arithmetic)
+}
+
+// Returns the inner sums that a step is worked out from, earliest first.
+fn Expander.inner_sums_of(self, output: Slot) -> List<Slot> {
+  if @inner_sums.is_empty() { return [] }
+
+  var seen = Set.of([output])
+  for next in 0..@plan.steps.size {
+    if next == seen.size { break }
+
+    slot = seen.key_at(next)
+    if not @is_term(slot) {
+      @plan.steps[slot].each_operand(operand => _ = seen.add(operand))
+    }
+  }
+
+  seen.keys().filter(slot => @inner_sums.has(slot)).sorted()
+}
+
+fn Expander.terms_given(
+  self,
+  known: Known<T>,
+  slot: Slot,
+  adds_like_terms: Bool,
+  arithmetic: Arithmetic,
+) -> List<Term<T>>? {
+  require slot < @plan.steps.size
+  claim if result is some(expanded) and @is_exact() and are_polynomials_of(@plan, known) {
+    every point: Point { point.polynomial(expanded) == value_in(@plan, point, slot) }
+  }
+
   one = Term<Wide<T>>(:own(T.one()), List.filled(@plan.variable_count, u32(0)))
   prove if @is_exact() {
     every point: Point { point.monomial(one.exponents) == 1 }
@@ -163,27 +217,29 @@ fn Expander.terms_of(self, output: Slot, arithmetic: Arithmetic) -> List<Term<T>
     }
   }
 
-  narrowed(try @multiply_out(Piece { carried: [one], slot: output }, false, arithmetic), arithmetic)
+  top = Piece { carried: [one], slot }
+  narrowed(try @multiply_out(known, top, adds_like_terms, arithmetic), arithmetic)
 }
 
 // allow(deep-input): n levels make about n² terms, and the planner has had to go through those.
 fn Expander.multiply_out(
   self,
+  known: Known<T>,
   take top: Piece<T>,
-  is_in_product: Bool,
+  adds_like_terms: Bool,
   arithmetic: Arithmetic,
 ) -> List<Term<Wide<T>>>? {
   decreases top.slot
-  claim if result is some(expanded) and @is_exact() {
+  claim if result is some(expanded) and @is_exact() and are_polynomials_of(@plan, known) {
     every point: Point { sum_of(expanded, point) == (old top).value(@plan, point) }
   }
 
   // A list of pieces stands in for most recursion, since the depth can be as great as the degree.
   var pieces: List<Piece<T>> = [top]
-  var total = Total<T> { is_in_product }
+  var total = Total<T> { adds_like_terms }
   while not pieces.is_empty() {
     invariant every piece in pieces { piece.slot <= (old top).slot }
-    invariant if @is_exact() {
+    invariant if @is_exact() and are_polynomials_of(@plan, known) {
       every point: Point {
         sum_of(total.finished, point) + total_of(pieces, @plan, point)
           == (old top).value(@plan, point)
@@ -195,9 +251,11 @@ fn Expander.multiply_out(
     Piece { carried, slot } = pieces.pop() else break
     if @is_term(slot) {
       if not total.add(try @scaled(carried, slot, arithmetic), arithmetic) { return none }
+    } else if known.get(slot) is some(sum) {
+      if not total.add(try times_sum(carried, sum, arithmetic), arithmetic) { return none }
     } else if @brackets_of(slot) is some((first, second)) {
-      half = try @multiply_out(Piece { carried, slot: first }, true, arithmetic)
-      product = try @multiply_out(Piece { carried: half, slot: second }, true, arithmetic)
+      half = try @multiply_out(known, Piece { carried, slot: first }, true, arithmetic)
+      product = try @multiply_out(known, Piece { carried: half, slot: second }, true, arithmetic)
       if not total.add(product, arithmetic) { return none }
     } else {
       pieces.append(try @split(carried, slot, arithmetic))
@@ -269,23 +327,99 @@ fn Expander.scaled(
     }
   }
 
-  var products = take carried
-  for done, edit term in products {
-    invariant identical(products[done..], (old carried)[done..])
-    invariant if @is_exact() {
+  if @monomials[slot] is some(powers) { return times_powers(carried, powers) }
+
+  :constant(index) = @plan.steps[slot] else panic("the step is a term")
+  times_number(carried, @plan.constants[index], arithmetic)
+}
+
+// Multiplies each term by each of a sum's.
+fn times_sum<T: Coefficient>(
+  carried: [Term<Wide<T>>],
+  sum: [Term<T>],
+  arithmetic: Arithmetic,
+) -> List<Term<Wide<T>>>? {
+  claim if result is some(products) and is_whole<T>() {
+    every point: Point {
+      sum_of(products, point) == sum_of(carried, point) * point.polynomial(sum)
+    }
+  }
+
+  var products = List<Term<Wide<T>>>()
+  for done, factor in sum {
+    invariant if is_whole<T>() {
       every point: Point {
-        sum_of(products[..done], point)
-          == sum_of((old carried)[..done], point) * value_in(@plan, point, slot)
+        sum_of(products, point) == sum_of(carried, point) * point.polynomial(sum[..done])
       }
     }
 
-    if @monomials[slot] is some(powers) {
-      if not can_raise(term.exponents, powers) { return none }
-      raise(edit term.exponents, powers)
+    raised = try times_powers(copy carried, monomial.from_exponents(factor.exponents))
+
+    // In a user's type, multiplying the least number by -1 could overflow.
+    multiple = if is_same(factor.coefficient, T.zero().minus(T.one())) {
+      negated(raised)
     } else {
-      :constant(index) = @plan.steps[slot] else panic("the step is a term")
-      term.coefficient = try term.coefficient.times(@plan.constants[index], arithmetic)
+      try times_number(raised, factor.coefficient, arithmetic)
     }
+
+    prove if is_whole<T>() {
+      every point: Point {
+        sum_of(multiple, point)
+          == sum_of(carried, point) * (whole(factor.coefficient) * point.monomial(factor.exponents))
+      }
+    }
+
+    products.append(multiple)
+  }
+
+  products
+}
+
+fn times_powers<T: Coefficient>(
+  take carried: List<Term<Wide<T>>>,
+  powers: [Power],
+) -> List<Term<Wide<T>>>? {
+  claim if result is some(products) {
+    every point: Point {
+      sum_of(products, point) == sum_of(old carried, point) * point.powers(powers)
+    }
+  }
+
+  var products = take carried
+  for done, edit term in products {
+    invariant identical(products[done..], (old carried)[done..])
+    invariant every point: Point {
+      sum_of(products[..done], point) == sum_of((old carried)[..done], point) * point.powers(powers)
+    }
+
+    if not can_raise(term.exponents, powers) { return none }
+    raise(edit term.exponents, powers)
+  }
+
+  products
+}
+
+fn times_number<T: Coefficient>(
+  take carried: List<Term<Wide<T>>>,
+  number: T,
+  arithmetic: Arithmetic,
+) -> List<Term<Wide<T>>>? {
+  claim if result is some(products) and is_whole<T>() {
+    every point: Point {
+      sum_of(products, point) == sum_of(old carried, point) * whole(number)
+    }
+  }
+
+  var products = take carried
+  for done, edit term in products {
+    invariant identical(products[done..], (old carried)[done..])
+    invariant if is_whole<T>() {
+      every point: Point {
+        sum_of(products[..done], point) == sum_of((old carried)[..done], point) * whole(number)
+      }
+    }
+
+    term.coefficient = try term.coefficient.times(number, arithmetic)
   }
 
   products
@@ -342,7 +476,7 @@ fn Total.add<T: Coefficient>(
     if term.coefficient.is_zero() { continue }
 
     end = @finished.size
-    at = if @is_in_product { @positions.get_or_insert(term.exponents, end) } else { end }
+    at = if @adds_like_terms { @positions.get_or_insert(term.exponents, end) } else { end }
     if at == end {
       @finished.push(term)
     } else {

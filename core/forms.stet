@@ -55,18 +55,27 @@ pub fn Forms.plan<T: Coefficient>(self, choice: Choice, outputs: [Size]) -> Draf
   polynomials = (used + outputs).map(row => @rows[row][choice[row]].map(term => {
     var exponents = List.filled(@variable_count + used.size, u32(0))
     for power in term.powers {
-      rank = @row_of(power.variable).map(sum => used.partition_point(other => other < sum))
+      rank = @row_of(power.variable).map(sum => rank_of(sum, used))
       exponents[rank.map(at => @variable_count + at) else power.variable] = power.exponent
     }
 
     Term(term.coefficient, exponents)
   }))
 
-  substitute(nested.plan(polynomials), @variable_count, used.size)
+  inner: List<Size> = @sums_used(choice, used).map(sum => rank_of(sum, used))
+  substitute(nested.plan(polynomials), @variable_count, used.size, inner)
 }
 
+fn rank_of(sum: Size, used: [Size]) -> Size { used.partition_point(other => other < sum) }
+
 // Puts the first few outputs in place of the variables that stand for them, and keeps the others.
-fn substitute<T: Coefficient>(draft: Draft<T>, variable_count: Size, sum_count: Size) -> Draft<T> {
+// `inner` has the positions of those that other sums use.
+fn substitute<T: Coefficient>(
+  draft: Draft<T>,
+  variable_count: Size,
+  sum_count: Size,
+  inner: [Size],
+) -> Draft<T> {
   // A step has to wait for the last of the sums that it uses.
   var sums_needed = List.filled(draft.steps.size, 0)
   for slot, step in draft.steps {
@@ -87,7 +96,7 @@ fn substitute<T: Coefficient>(draft: Draft<T>, variable_count: Size, sum_count: 
     }
   }
 
-  writer.finish(draft.outputs[sum_count..].map(slot => {
-    Signed { slot: written[slot], is_negative: false }
-  }))
+  outputs = draft.outputs.map(slot => written[slot])
+  results = outputs[sum_count..].map(slot => Signed { slot, is_negative: false })
+  Draft { ..writer.finish(results), inner_sums: inner.map(at => outputs[at]) }
 }

@@ -18,8 +18,14 @@ pub fn to_exponents(powers: [Power], variable_count: Size) -> List<u32> {
 }
 
 pub fn from_exponents(exponents: [u32]) -> Monomial {
+  claim every point: Point { point.powers(result) == point.monomial(exponents) }
+
   var powers = Monomial()
   for variable, exponent in exponents {
+    invariant every point: Point {
+      point.powers(powers) == point.monomial(exponents[..variable])
+    }
+
     if exponent > 0 { powers.push(Power { variable: u32(variable), exponent }) }
   }
 

@@ -54,7 +54,9 @@ pub fn prune<T: Ring>(plan: Plan<T>, slots: [Slot]) -> Draft<T> {
     copies_agree(plan, slot, kept, constants, moved_to, is_needed)
   }
 
-  Draft { constants, steps: kept, outputs: slots.map(slot => moved_to[slot]) }
+  inner_sums = plan.inner_sums.filter(slot => is_needed[slot]).map(slot => moved_to[slot])
+  outputs = slots.map(slot => moved_to[slot])
+  Draft { constants, steps: kept, outputs, inner_sums }
 }
 
 fn find_needed<T: Ring>(plan: Plan<T>, slots: [Slot]) -> List<Bool> {

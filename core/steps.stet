@@ -70,6 +70,7 @@ pub type Plan<T: Owned> {
   pub readonly steps: List<Step>,
   pub readonly outputs: List<Slot>,  // There's one for each polynomial, in the order given.
   pub readonly before: Counts,       // This is what evaluating the terms one by one would take.
+  internal inner_sums: List<Slot>,   // These work out the sums that other sums are built from.
   in_lanes: lanes.Program?,
   in_blocks: blocks.Program,
 }
@@ -96,8 +97,8 @@ pub spec fn Plan.is_sound(self) -> Bool {
     and if @in_lanes is some(program) { lane_check.follows(program, outline) }
 }
 
-// The private fields follow from the steps alone, and hold no constants. That's what lets `map`
-// keep them, and lets plans be compared.
+// The evaluators' programs follow from the steps alone, and hold no constants. That's what lets
+// `map` keep them, and lets plans be compared.
 Plan is Equal
 
 // A plan without its constants' values, which is all that's needed to arrange its steps.
@@ -128,17 +129,22 @@ WrongValueCount is Shown {
 }
 
 // A plan's steps, before they're checked and arranged for the evaluators.
-pub data Draft<T: Owned> { constants: List<T>, steps: List<Step>, outputs: List<Slot> }
+pub data Draft<T: Owned> {
+  constants: List<T>,
+  steps: List<Step>,
+  outputs: List<Slot>,
+  inner_sums: List<Slot> = [],
+}
 
 pub fn new_plan<T: Owned>(variable_count: Size, take draft: Draft<T>, before: Counts) -> Plan<T> {
   claim identical(result.steps, (old draft).steps) and result.before == before
   claim result.variable_count == variable_count and result.is_sound()
 
-  Draft { constants, steps, outputs } = take draft
+  Draft { constants, steps, outputs, inner_sums } = take draft
   outline = Outline { variable_count, constant_count: constants.size, steps, outputs }
   in_lanes = lane_schedule.schedule(outline)
   in_blocks = block_schedule.schedule(outline)
-  Plan { variable_count, constants, steps, outputs, before, in_lanes, in_blocks }
+  Plan { variable_count, constants, steps, outputs, before, inner_sums, in_lanes, in_blocks }
 }
 
 pub fn count(steps: [Step]) -> Counts {
@@ -290,6 +296,7 @@ pub fn Plan.map<T: Owned, U: Owned, E>(self, convert: fn(T) -> U fails E) -> Pla
     steps: @steps,
     outputs: @outputs,
     before: @before,
+    inner_sums: @inner_sums,
     in_lanes: @in_lanes,
     in_blocks: @in_blocks,
   }

@@ -12,6 +12,14 @@ spec fn are_monomials_of<T: Coefficient>(plan: Plan<T>, monomials: [Monomial?]) 
   }
 }
 
+spec fn are_polynomials_of<T: Coefficient>(plan: Plan<T>, known: Known<T>) -> Bool {
+  every slot: Slot {
+    if known.get(slot) is some(sum) {
+      every point: Point { point.polynomial(sum) == value_in(plan, point, slot) }
+    }
+  }
+}
+
 spec fn Expander.is_exact(self) -> Bool { is_whole<T>() and are_monomials_of(@plan, @monomials) }
 
 spec fn sum_of<T: Coefficient>(carried: [Term<Wide<T>>], point: Point) -> Int {
