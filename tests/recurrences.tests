@@ -48,3 +48,12 @@ test "fifty steps are planned in a user's type" {
   expect plan.after() < horner.plan(50, steps).after()
   expect horner.expand(plan) == steps
 }
+
+// A search that misses this spends its whole budget on each step, and then has long forms to plan.
+test "a step of hundreds of terms is found to be made of the two before it" {
+  set_time_limit(120s)
+  variables = formulas.sum_of_variables(52).map(term => List.filled(1, term))
+  steps = formulas.recurrence(variables[50..], variables[..50])
+  expect steps[49].size == 650
+  expect horner.plan_with_sums(52, steps, steps).after().multiplications <= 2 * 50
+}
