@@ -11,10 +11,7 @@ import ./sparse { Polynomial, SparseTerm }
 import ./steps { Counts, Draft }
 import ./terms { Term }
 
-// A search with offered sums may handle this many terms for each that a polynomial has, or an equal
-// share of the second number if that's more. A limit on time would give different plans in each
-// run.
-const budget_per_term = 600
+// However short an output is, its search with offered sums gets an equal share of this budget.
 const shared_budget = 300_000
 
 // Returns a plan that uses powers of sums or the offered sums, if it finds one that beats the cost.
@@ -52,7 +49,7 @@ fn add_divided_forms<T: Coefficient>(edit forms: Forms<T>, options: [Option<T>])
       options[..options.partition_point(option => forms.may_use(row, option.divisor.variable))]
     shared = if row < forms.output_count { shared_budget / forms.output_count } else { 0 }
     collected = forms.rows[row][0]
-    found = offered.forms_of(collected, usable, max(shared, budget_per_term * collected.size))
+    found = offered.forms_of(collected, usable, shared)
 
     // Each method's form has the same position in every row, whether or not that's a power.
     for at, form in take found {

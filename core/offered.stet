@@ -5,6 +5,17 @@ import ./division { Divisor, Method }
 import ./monomial
 import ./sparse { Polynomial }
 
+// A search may handle this many terms for each that a polynomial has. A limit on time would give
+// different plans in each run.
+const budget_per_term = 600
+
+// Among more sums than this, a search can run out before it reaches the largest.
+const few_sums = 12
+
+// So those are tried first, on a small budget, for a form that has this many times fewer terms.
+const shortcut_budget_per_term = 50
+const shortcut_gain = 16
+
 // A search is repeated with more care, for as long as its budget lasts. Each pass has a number of
 // forms that it keeps at each level. The first takes the sums in turn, without comparing them.
 table Pass | width: Size | tries_every_lead: Bool {
@@ -58,11 +69,11 @@ fn is_ordinary<T: Coefficient>(collected: Polynomial<T>, at: Size) -> Bool {
 }
 
 // Returns a form for each method, which is the polynomial as it stands if nothing shorter is found.
-// The budget is the number of terms that each method may handle.
+// A budget is the number of terms that each method may handle.
 pub fn forms_of<T: Coefficient>(
   collected: Polynomial<T>,
   all: [Option<T>],
-  budget: Int,
+  least_budget: Int,
 ) -> List<Polynomial<T>> {
   var ordinary = Polynomial<T>(), others = Polynomial<T>()
   for at, term in collected {
@@ -70,13 +81,33 @@ pub fn forms_of<T: Coefficient>(
   }
 
   sum_count = all.count(option => option.is_likeliest)
+  short = if sum_count > few_sums { shortcut(ordinary, all) } else { none }
+  budget = max(least_budget, budget_per_term * (short?.size else collected.size))
   Method.all.map(method => {
     var search = Search { options: all, sum_count, budget: budget - budget / 4 }
-    rough = search.shortest(ordinary, method)
+    var rough = search.shortest(ordinary, method)
+    if short is some(form) and sparse.bulk(form) < sparse.bulk(rough) { rough = form }
+
     search.budget = budget / 4
     found = search.shortest(rough, :where_smaller)
     if sparse.are_same(found, ordinary) { collected } else { found + others }
   })
+}
+
+// A step of a recurrence is made of the steps just before it, which are the largest sums that go
+// in. This returns none unless that leaves so few terms that little more could be saved.
+fn shortcut<T: Coefficient>(start: Polynomial<T>, all: [Option<T>]) -> Polynomial<T>? {
+  var form = copy start, budget = shortcut_budget_per_term * start.size
+  for Option { divisor, is_likeliest } in reverse all {
+    if budget <= 0 { break }
+    if not is_likeliest { continue }
+
+    budget -= 1
+    divided = division.rewrite(form, divisor, :everywhere, edit budget) else break
+    if sparse.in_order(divided) is some(found) and found.size <= form.size { form = found }
+  }
+
+  if shortcut_gain * form.size <= start.size { form } else { none }
 }
 
 // Divides by one sum after another. That goes on even where it makes the form longer, since the
