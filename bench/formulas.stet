@@ -92,7 +92,7 @@ pub fn differences(dimensions: Size) -> List<Polynomial> {
   (count, last) = (dimensions * (dimensions + 2), dimensions * (dimensions + 1))
   List.filled_by(
     last,
-    at => variable(count, at) + scaled(variable(count, last + at % dimensions), -1),
+    at => difference(count, at, last + at % dimensions),
   )
 }
 
@@ -292,4 +292,25 @@ pub fn any_recurrence(seed: Int, step_count: Size) -> (Formula, List<Polynomial>
   steps = recurrence(multipliers, inputs)
   outputs = steps.last_items([2, step_count][rng.below(2)])
   (Formula { name: "recurrence {seed}", variable_count: count, outputs }, steps + multipliers)
+}
+
+// The outputs (a₁ - b₁)⁴ + 1, (a₂ - b₂)⁴ + 1, …, and their differences.
+pub fn fourth_powers(output_count: Size) -> (Formula, List<Polynomial>) {
+  count = 2 * output_count
+  sums = List.filled_by(output_count, at => difference(count, 2 * at, 2 * at + 1))
+  outputs = sums.map(sum => power(sum, 4) + constant(count, 1))
+  (Formula { name: "{output_count} fourth powers", variable_count: count, outputs }, sums)
+}
+
+// The force on each mass in a chain of springs, and how far each spring is stretched.
+pub fn springs(mass_count: Size) -> (Formula, List<Polynomial>) {
+  count = mass_count + 2
+  sums = List.filled_by(mass_count + 1, at => difference(count, at + 1, at))
+  tensions = sums.map(sum => power(sum, 3) + sum)
+  outputs = List.filled_by(mass_count, at => horner.collect(tensions[at + 1] + scaled(tensions[at], -1)))
+  (Formula { name: "{mass_count} masses", variable_count: count, outputs }, sums)
+}
+
+fn difference(variable_count: Size, first: Int, second: Int) -> Polynomial {
+  variable(variable_count, first) + scaled(variable(variable_count, second), -1)
 }
