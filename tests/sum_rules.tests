@@ -174,3 +174,24 @@ test "the rules hold for sums that are built from one another" (seed: Int, choic
       drawn.expect_rules(n => bounded(n.saturating_mul(1 << 62)), bounded, x => residue(x.value))
   }
 }
+
+fn with_two_more_variables(lists: [Polynomial]) -> List<Polynomial> {
+  lists.map(terms => terms.map(term => Term(term.coefficient, term.exponents + [0, 0])))
+}
+
+// The longer the list of outputs, the less budget each has to spare.
+test "sums in other variables never change a plan, however many there are" (seed: Int) {
+  var rng = random.new(seed)
+  drawn = sample(seed)
+  count = drawn.variable_count + 2
+  outputs = with_two_more_variables(drawn.outputs) + List.filled(rng.below(300), Polynomial())
+  own = with_two_more_variables(drawn.sums)
+  others = List.filled_by(rng.below(400), _ => {
+    formulas.random_terms(edit rng, 2, rng.between(2, 3), 9).map(term => {
+      Term(term.coefficient, List.filled(drawn.variable_count, u32(0)) + term.exponents)
+    })
+  })
+
+  expect horner.plan_with_sums(count, outputs, own + others)
+    == horner.plan_with_sums(count, outputs, own)
+}
