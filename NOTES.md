@@ -37,6 +37,7 @@
 ## Sums and powers
 - A plan may work out an offered sum once and use it like a variable. A point still holds just the original variables. The count before is that of the polynomials alone, and the count after includes the sums.
 - An unused sum leaves no step. If the sums give no cheaper plan, the plan is exactly the one without them.
+- A sum is only tried on an output, or on a larger sum, that it has a variable in common with. So no number of other sums can stop an output from using its own.
 - Offering a sum twice is the same as offering it once. A sum that has fewer than two terms, once collected, is ignored.
 - A sum is only used where the plan, multiplied out with no rounding at all, has the original coefficients. Where it would round, overflow or take too long, it's left unused there, and planning doesn't fail.
 - Sums whose coefficients are all 1 or -1 work in a user's type, with nothing more asked of it. Others are left unused unless the type has `exact_product`.

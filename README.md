@@ -111,6 +111,14 @@ The plan works out a sum once and uses it like a variable, in any output. It's a
 its points have just your variables. A wrong guess only costs planning time: unless the sums give a
 cheaper plan, you get the one without them.
 
+**You can offer any number of sums, but too many that share an output's variables crowd one another
+out.** Each output is only tried with the sums that have one of its variables, and they split a
+fixed amount of work: 600 steps of long division for each of its terms, or an equal share of 300,000
+among the outputs if that's more. A sum that needs more than its part is left unused, with no
+warning, so the limit is lower for higher powers. Outputs like (x - aᵢ)⁴ + 1, whose sums all have x,
+can use 75 of them, and eighth powers 40. Past that, plan the outputs in groups, each with its own
+sums. Outputs like (aᵢ - bᵢ)⁴ + 1 have no such limit.
+
 You needn't offer anything for a polynomial that's one term times a power of a sum, such as
 5z(2x - 3y)⁴, if its coefficients are whole numbers in a built-in type.
 

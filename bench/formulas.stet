@@ -90,10 +90,7 @@ fn minor(size: Int, rows: [Int], columns: [Int]) -> Polynomial {
 // Each of some points less the last one, an axis at a time.
 pub fn differences(dimensions: Size) -> List<Polynomial> {
   (count, last) = (dimensions * (dimensions + 2), dimensions * (dimensions + 1))
-  List.filled_by(
-    last,
-    at => difference(count, at, last + at % dimensions),
-  )
+  List.filled_by(last, at => difference(count, at, last + at % dimensions))
 }
 
 // Whether the last point is inside the circle or the sphere through the others. Each row of this
@@ -307,7 +304,8 @@ pub fn springs(mass_count: Size) -> (Formula, List<Polynomial>) {
   count = mass_count + 2
   sums = List.filled_by(mass_count + 1, at => difference(count, at + 1, at))
   tensions = sums.map(sum => power(sum, 3) + sum)
-  outputs = List.filled_by(mass_count, at => horner.collect(tensions[at + 1] + scaled(tensions[at], -1)))
+  outputs =
+    List.filled_by(mass_count, at => horner.collect(tensions[at + 1] + scaled(tensions[at], -1)))
   (Formula { name: "{mass_count} masses", variable_count: count, outputs }, sums)
 }
 

@@ -35,14 +35,17 @@ pub fn Forms.may_use(self, row: Size, variable: u32) -> Bool {
 pub fn Forms.sums_used(self, choice: Choice, outputs: [Size]) -> List<Size> {
   var used = Set<Size>(), waiting = copy outputs
   while waiting.pop() is some(row) {
-    for term in @rows[row][choice[row]] {
-      for power in term.powers {
-        if @row_of(power.variable) is some(sum) and used.add(sum) { waiting.push(sum) }
-      }
+    for sum in @sums_in(@rows[row][choice[row]]) {
+      if used.add(sum) { waiting.push(sum) }
     }
   }
 
   used.keys().sorted()
+}
+
+// Returns the rows of the sums that a form has, once for each term that has them.
+pub fn Forms.sums_in(self, form: Polynomial<T>) -> List<Size> {
+  form.flat_map(term => term.powers.filter_map(power => @row_of(power.variable)))
 }
 
 fn Forms.row_of(self, variable: u32) -> Size? {

@@ -5,7 +5,7 @@ import ./choices
 import ./coefficient { Coefficient }
 import ./forms { Forms }
 import ./monomial { Power }
-import ./offered { Option }
+import ./offered { Options }
 import ./roots { Root }
 import ./sparse { Polynomial, SparseTerm }
 import ./steps { Counts, Draft }
@@ -24,16 +24,16 @@ pub fn plan<T: Coefficient>(
   var forms = Forms<T> { variable_count, output_count: polynomials.size, rows: [] }
   for polynomial in polynomials { forms.rows.push([sparse.collect(polynomial)]) }
   options = add_sums(edit forms, sums)
-  if options.is_empty() and not sums.is_empty() { return none }
+  if forms.offered_count == 0 and not sums.is_empty() { return none }
 
   add_powers(edit forms)
-  if not options.is_empty() { add_divided_forms(edit forms, options) }
+  if forms.offered_count > 0 { add_divided_forms(edit forms, options) }
 
   choices.cheapest(forms, polynomials, cost_to_beat)
 }
 
 // Smaller sums go first, so that larger ones can be written with them.
-fn add_sums<T: Coefficient>(edit forms: Forms<T>, sums: [List<Term<T>>]) -> List<Option<T>> {
+fn add_sums<T: Coefficient>(edit forms: Forms<T>, sums: [List<Term<T>>]) -> Options<T> {
   var usable =
     terms.distinct_sums(sums).map(sum => sparse.collect(sum)).filter(sum => offered.is_usable(sum))
   usable.sort_by(sum => sparse.bulk(sum))
@@ -42,20 +42,37 @@ fn add_sums<T: Coefficient>(edit forms: Forms<T>, sums: [List<Term<T>>]) -> List
   offered.options(usable, forms.variable_count)
 }
 
-// Adds forms that use the offered sums, to the outputs and to the sums themselves.
-fn add_divided_forms<T: Coefficient>(edit forms: Forms<T>, options: [Option<T>]) {
-  for row in 0..forms.rows.size {
-    usable =
-      options[..options.partition_point(option => forms.may_use(row, option.divisor.variable))]
-    shared = if row < forms.output_count { shared_budget / forms.output_count } else { 0 }
-    collected = forms.rows[row][0]
-    found = offered.forms_of(collected, usable, shared)
+// Adds forms that use the offered sums, to the outputs and to the sums that any form then has. A
+// sum only uses earlier ones, so the last goes first.
+fn add_divided_forms<T: Coefficient>(edit forms: Forms<T>, options: Options<T>) {
+  var wanted = Set<Size>()
+  for row in 0..forms.output_count {
+    divide_row(edit forms, row, options, shared_budget / forms.output_count)
+    for form in forms.rows[row] { wanted.extend(forms.sums_in(form)) }
+  }
 
-    // Each method's form has the same position in every row, whether or not that's a power.
-    for at, form in take found {
-      is_allowed = row < forms.output_count or offered.can_be_checked(form)
-      forms.rows[row].insert(1 + at, if is_allowed { form } else { copy collected })
-    }
+  for row in reverse forms.output_count..forms.rows.size {
+    if not wanted.has(row) { continue }
+
+    divide_row(edit forms, row, options, 0)
+    for form in forms.rows[row] { wanted.extend(forms.sums_in(form)) }
+  }
+}
+
+fn divide_row<T: Coefficient>(
+  edit forms: Forms<T>,
+  row: Size,
+  options: Options<T>,
+  least_budget: Int,
+) {
+  collected = forms.rows[row][0]
+  related = options.related_to(collected)
+  usable = related[..related.partition_point(option => forms.may_use(row, option.divisor.variable))]
+
+  // Each method's form has the same position in every row, whether or not that's a power.
+  for at, form in take offered.forms_of(collected, usable, least_budget) {
+    is_allowed = row < forms.output_count or offered.can_be_checked(form)
+    forms.rows[row].insert(1 + at, if is_allowed { form } else { copy collected })
   }
 }
 

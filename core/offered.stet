@@ -28,15 +28,18 @@ table Pass | width: Size | tries_every_lead: Bool {
 // A form, and the variables of the sums that this search has divided it by.
 data Attempt<T: Owned> { form: Polynomial<T>, bulk: Int, used: List<u32> }
 
-type Search<T: Coefficient> { options: [Option<T>], sum_count: Size, budget: Int }
+type Search<T: Coefficient> { options: [read Option<T>], sum_count: Size, budget: Int }
 
 // Each sum has one leading term that's the likeliest to help.
 pub data Option<T: Owned> { divisor: Divisor<T>, is_likeliest: Bool }
 
+// Each sum's options, and the positions of the sums that have each variable.
+pub type Options<T: Owned> { by_sum: List<List<Option<T>>>, positions: Map<u32, List<Size>> }
+
 // Dividing by x - a gets rid of x or of a. It had better be one that the other sums don't have, or
 // they'd no longer be recognized. The sums' variables are numbered from the given one.
-pub fn options<T: Coefficient>(sums: [Polynomial<T>], first_variable: Size) -> List<Option<T>> {
-  var uses = Map<u32, Int>(), found = List<Option<T>>()
+pub fn options<T: Coefficient>(sums: [Polynomial<T>], first_variable: Size) -> Options<T> {
+  var uses = Map<u32, Int>(), found = Options<T> { by_sum: [], positions: Map() }
   for term in sums.flatten() {
     for power in term.powers { uses.increment(power.variable) }
   }
@@ -45,9 +48,33 @@ pub fn options<T: Coefficient>(sums: [Polynomial<T>], first_variable: Size) -> L
     divisors = division.divisors(sum, u32(first_variable + index))
     likeliest =
       divisors.find_min_by(divisor => divisor.lead.powers.sum(power => uses[power.variable]))
+    found.by_sum.push([])
     for at, divisor in take divisors {
-      found.push(Option { divisor, is_likeliest: likeliest == at })
+      found.by_sum[index].push(Option { divisor, is_likeliest: likeliest == at })
     }
+
+    for variable in sparse.variables(sum) {
+      found.positions.get_or_insert(variable, []).push(index)
+    }
+  }
+
+  found
+}
+
+// Returns the options whose sums have a variable in common with a polynomial. The others would only
+// take a share of its budget.
+pub fn Options.related_to(self, polynomial: Polynomial<T>) -> List<read Option<T>> {
+  var related = List<Size>()
+  for variable in sparse.variables(polynomial) {
+    if @positions.get(variable) is some(positions) { related.extend(positions) }
+  }
+
+  related.sort()
+  related.dedup()
+
+  var found = List<read Option<T>>()
+  for index in related {
+    for option in @by_sum[index] { found.push(option) }
   }
 
   found
@@ -72,7 +99,7 @@ fn is_ordinary<T: Coefficient>(collected: Polynomial<T>, at: Size) -> Bool {
 // A budget is the number of terms that each method may handle.
 pub fn forms_of<T: Coefficient>(
   collected: Polynomial<T>,
-  all: [Option<T>],
+  all: [read Option<T>],
   least_budget: Int,
 ) -> List<Polynomial<T>> {
   var ordinary = Polynomial<T>(), others = Polynomial<T>()
@@ -96,7 +123,7 @@ pub fn forms_of<T: Coefficient>(
 
 // A step of a recurrence is made of the steps just before it, which are the largest sums that go
 // in. This returns none unless that leaves so few terms that little more could be saved.
-fn shortcut<T: Coefficient>(start: Polynomial<T>, all: [Option<T>]) -> Polynomial<T>? {
+fn shortcut<T: Coefficient>(start: Polynomial<T>, all: [read Option<T>]) -> Polynomial<T>? {
   var form = copy start, budget = shortcut_budget_per_term * start.size
   for Option { divisor, is_likeliest } in reverse all {
     if budget <= 0 { break }

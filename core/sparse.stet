@@ -15,6 +15,10 @@ pub fn collect<T: Coefficient>(listed: [Term<T>]) -> Polynomial<T> {
   })
 }
 
+pub fn variables<T: Owned>(polynomial: Polynomial<T>) -> Set<u32> {
+  Set.of(polynomial.flat_map(term => term.powers.map(power => power.variable)))
+}
+
 // Whether the term in this position is like another, which it couldn't be added to.
 pub fn has_like_term<T: Owned>(collected: Polynomial<T>, at: Size) -> Bool {
   [at - 1, at + 1].any(

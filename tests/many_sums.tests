@@ -1,6 +1,6 @@
 // Formulas that are offered hundreds of sums.
 
-import horner
+import horner { Term }
 import ../bench/formulas
 
 test "each of many outputs uses its own sum" {
@@ -18,4 +18,15 @@ test "each force in a chain of springs uses its two differences" {
 
   forces = plan.evaluate(List.filled_by(202, at => at * at))
   expect (forces[0], forces[199]) == (28, 960_004)
+}
+
+// README.md gives these limits.
+test "dozens of sums can all have the same variable" {
+  (count, exponent, squarings) = each((75, 4, 2), (40, 8, 3))
+  variables = formulas.sum_of_variables(count + 1)
+  sums = variables[1..].map(term => [variables[0], Term(-1, term.exponents)].list())
+  one = Term(1, List.filled(count + 1, u32(0)))
+  outputs = sums.map(sum => formulas.power(sum, exponent) + [one])
+  expect horner.plan_with_sums(count + 1, outputs, sums).after().multiplications
+    == count * squarings
 }
