@@ -312,3 +312,9 @@ pub fn springs(mass_count: Size) -> (Formula, List<Polynomial>) {
 fn difference(variable_count: Size, first: Int, second: Int) -> Polynomial {
   variable(variable_count, first) + scaled(variable(variable_count, second), -1)
 }
+
+// The outputs (x - 1)², (x - 2)², ….
+pub fn squares(output_count: Size) -> Formula {
+  outputs = List.filled_by(output_count, at => power(variable(1, 0) + constant(1, -at - 1), 2))
+  Formula { name: "{output_count} squares", variable_count: 1, outputs }
+}

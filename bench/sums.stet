@@ -2,7 +2,10 @@
 
 import horner { Term }
 import random
+import unix { Process }
 import ./formulas { Formula, Polynomial, power, sum_of_variables }
+
+const max_megabytes = 500
 
 data Usage {}
 
@@ -33,6 +36,9 @@ fn named(name: Str) -> (Formula, List<Polynomial>) {
       outputs = List.filled_by(1000, at => power([Term(1, [1, 0]), Term(at + 1, [0, 1])], 2))
       (Formula { name, variable_count: 2, outputs }, [])
     }
+    "most-squares" => (formulas.squares(20_000), [])
+    "fourth-powers" => formulas.fourth_powers(300)
+    "springs" => formulas.springs(200)
     "billions" =>
       (single([Term(1, [4_000_000_000, 0]), Term(1, [0, 4_000_000_000])]), [sum_of_variables(2)])
     "in-sphere" => (formulas.in_sphere(3), formulas.differences(3))
@@ -56,5 +62,9 @@ fn main() {
     panic("the plan doesn't expand to its terms")
   }
 
-  Console.print("{name}: {plan.after()}, in {(Clock.monotonic() - start).ms()} ms")
+  time = Clock.monotonic() - start
+  :ok(_, _, peak_bytes) = Process.resource_usage() else panic("the memory can't be measured")
+  megabytes = peak_bytes / 1_000_000
+  Console.print("{name}: {plan.after()}, in {time.ms()} ms and {megabytes} MB")
+  if megabytes > max_megabytes { panic("that's too much memory") }
 }

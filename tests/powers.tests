@@ -56,6 +56,13 @@ test "outputs share a sum and its powers" {
   expect multiplications(["(x + y)^2", "z(x + y)^4", "(x + y)^5", "(z - w)^2", "xy + 1"]) == 6
 }
 
+test "each of 20,000 squares takes one multiplication" {
+  set_time_limit(120s)
+  plan = horner.plan(1, formulas.squares(20_000).outputs)
+  expect plan.after() == Counts { multiplications: 20_000, additions: 20_000 }
+  expect plan.evaluate([3]) == List.filled_by(20_000, at => (2 - at) * (2 - at))
+}
+
 test "each output is only planned as a power if that helps" {
   expect multiplications(["(x + y)^2", "xx + 2xy", "yy", "(z + w)^8"]) == 3 + 3
 
