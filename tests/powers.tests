@@ -3,6 +3,7 @@
 import big
 import horner { Coefficient, Counts, Term }
 import random
+import sim
 import ../bench/formulas
 import ./models { is_tidy, one_by_one_cost, residue, value_at }
 import ./plain/planner
@@ -100,4 +101,28 @@ test "a drawn power takes no more multiplications than it does as it's written" 
 
   rng.shuffle(edit power)
   expect horner.plan(4, [power]) == plan
+}
+
+// Each output is a term times a power, and no two have the same sum.
+fn bytes_to_plan(output_count: Size, seed: Int, are_sums_offered: Bool) -> Int {
+  var rng = random.new(seed)
+  sums = List.filled_by(output_count, at => {
+    formulas.random_terms(edit rng, 3, rng.between(1, 2), 2) + [Term(at + 1, [0, 0, 0])]
+  })
+
+  outputs = sums.map(sum => {
+    factor = formulas.random_terms(edit rng, 3, 1, 3)
+    formulas.product(factor, formulas.power(sum, rng.between(2, 3)))
+  })
+
+  offered = sums.first_items(if are_sums_offered { 1 } else { 0 })
+  sim.bytes_allocated(() => _ = horner.plan_with_sums(3, outputs, offered))
+}
+
+// This counts memory that's freed again too, so it also catches time that grows with the square.
+test "the memory to plan powers grows in step with their number" {
+  set_time_limit(120s)
+  (seed, are_sums_offered) = each((1, false), (2, true))
+  expect bytes_to_plan(2000, seed, are_sums_offered)
+    < 5 * bytes_to_plan(500, seed, are_sums_offered)
 }
