@@ -58,7 +58,7 @@ fn starting_choices<T: Coefficient>(
   var alone = Choice.filled(options.size, 0)
   for row in 0..forms.output_count {
     if forms.output_count == 1 or options[row].all(form => form == 0) { continue }
-    alone[row] = best_alone(forms, row, options[row], polynomials[row..row + 1])
+    choose_alone(forms, edit alone, row, options[row], polynomials[row..row + 1])
   }
 
   List.filled_by(options.map(row => row.size).max() else 0, position => {
@@ -68,20 +68,21 @@ fn starting_choices<T: Coefficient>(
   })
 }
 
-fn best_alone<T: Coefficient>(
+// Gives an output its best form. This doesn't remember choices, since each is as long as the rows.
+fn choose_alone<T: Coefficient>(
   forms: Forms<T>,
+  edit choice: Choice,
   row: Size,
   options: [Size],
   polynomials: [List<Term<T>>],
-) -> Size {
+) {
   var chooser = Chooser { forms, outputs: [row], polynomials, cost_to_beat: none }
-  var choice = Choice.filled(forms.rows.size, 0)
-  costs = options.filter_map(form => {
+  costs = Set.of(options).keys().filter_map(form => {
     choice[row] = form
-    (try chooser.cost_of(choice), form)
+    (try chooser.plan(choice), form)
   })
 
-  costs.min().map(((_, form)) => form) else 0
+  choice[row] = costs.min().map(((_, form)) => form) else 0
 }
 
 // Changes one row at a time, for as long as that helps.
@@ -92,6 +93,7 @@ fn Chooser.improve(edit self, start: Choice, start_cost: Counts, options: [List<
     for row in @rows_used(choice) {
       for form in options[row] {
         if @budget <= 0 { return }
+        if form == choice[row] { continue }
 
         previous = replace(edit choice[row], form)
         if @cost_of(choice) is some(found) and found < cost {
@@ -110,17 +112,22 @@ fn Chooser.rows_used(self, choice: Choice) -> List<Size> {
   @outputs + @forms.sums_used(choice, @outputs)
 }
 
-// Plans a choice, and keeps the plan if it's the best yet. It returns none if that isn't exact.
 fn Chooser.cost_of(edit self, choice: Choice) -> Counts? {
   if @costs.get(choice) is some(known) { return known }
 
+  cost = @plan(choice)
+  @costs[choice] = cost
+  cost
+}
+
+// Plans a choice, and keeps the plan if it's the best yet. It returns none if that isn't exact.
+fn Chooser.plan(edit self, choice: Choice) -> Counts? {
   draft = @forms.plan(choice, @outputs)
   for row in @rows_used(choice) {
     @budget -= @forms.rows[row][choice[row]].sum(term => sparse.effort(term.powers))
   }
 
   cost = steps.count(draft.steps)
-  @costs[choice] = cost
   if @cost_to_beat is some(least) and cost >= least { return cost }
 
   // Offering sums mustn't change the plan unless it uses one.
@@ -133,7 +140,6 @@ fn Chooser.cost_of(edit self, choice: Choice) -> Counts? {
   }
 
   if not expansion.expands_to(steps.new_plan(@forms.variable_count, draft, cost), @polynomials) {
-    @costs[choice] = none
     return none
   }
 

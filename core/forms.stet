@@ -5,7 +5,6 @@ import ./coefficient { Coefficient }
 import ./nested
 import ./sparse { Polynomial }
 import ./steps { Draft, Slot, Step }
-import ./terms { Term }
 import ./writer { Signed, Writer }
 
 // There's a row for each output and then for each sum, and its first form has no sums. The sums'
@@ -55,18 +54,20 @@ fn Forms.row_of(self, variable: u32) -> Size? {
 // The sums are planned as outputs too, so that they share powers and brackets with the rest.
 pub fn Forms.plan<T: Coefficient>(self, choice: Choice, outputs: [Size]) -> Draft<T> {
   used = @sums_used(choice, outputs)
-  polynomials = (used + outputs).map(row => @rows[row][choice[row]].map(term => {
-    var exponents = List.filled(@variable_count + used.size, u32(0))
-    for power in term.powers {
-      rank = @row_of(power.variable).map(sum => rank_of(sum, used))
-      exponents[rank.map(at => @variable_count + at) else power.variable] = power.exponent
+  polynomials = (used + outputs).map(row => {
+    var form = sparse.in_standard_order(@rows[row][choice[row]])
+    for edit term in form {
+      for edit power in term.powers {
+        sum = @row_of(power.variable) else continue
+        power.variable = u32(@variable_count + rank_of(sum, used))
+      }
     }
 
-    Term(term.coefficient, exponents)
-  }))
+    form
+  })
 
   inner: List<Size> = @sums_used(choice, used).map(sum => rank_of(sum, used))
-  substitute(nested.plan(polynomials), @variable_count, used.size, inner)
+  substitute(nested.plan_sparse(polynomials), @variable_count, used.size, inner)
 }
 
 fn rank_of(sum: Size, used: [Size]) -> Size { used.partition_point(other => other < sum) }

@@ -114,6 +114,7 @@ pub type Table {
   digits: List<Digits> = [],  // It has only those that fit.
 }
 
+// A row has an exponent for every variable, which is the quickest to read, or for none.
 data Row { exponents: [u32], powers: Span, hash: u64 }
 
 pub type TermId = u32
@@ -128,15 +129,35 @@ pub fn Table.add(edit self, exponents: [u32]) -> TermId {
     if exponent > 0 { @powers.push(Power { variable: u32(variable), exponent }) }
   }
 
-  if Digits.of(@powers[start..]) is some(packed) { @digits.push(packed) }
   @variable_count = exponents.size
+  @add_row(exponents, start)
+}
+
+// This takes no room for the variables that the term doesn't have.
+pub fn Table.add_sparse(edit self, powers: [Power]) -> TermId {
+  start = @powers.size
+  @powers.extend(powers)
+  if powers.last() is some(last) {
+    @variable_count = max(@variable_count, Int(last.variable) + 1)
+  }
+
+  @add_row([], start)
+}
+
+// The row's powers are those from `start` on.
+fn Table.add_row(edit self, exponents: [u32], start: Size) -> TermId {
+  from exponents
+
+  if Digits.of(@powers[start..]) is some(packed) { @digits.push(packed) }
   @rows.push(Row { exponents, powers: Span(start, @powers.size), hash: hash(@powers[start..]) })
   u32(@rows.size - 1)
 }
 
 pub fn Table.powers_of(self, term: TermId) -> [Power] { @rows[term].powers.of(@powers) }
 
-pub fn Table.exponent(self, term: TermId, variable: u32) -> u32 { @rows[term].exponents[variable] }
+pub fn Table.exponent(self, term: TermId, variable: u32) -> u32 {
+  @rows[term].exponents.get(variable) else exponent_of(@powers_of(term), variable)
+}
 
 pub fn Table.hash_of(self, term: TermId) -> u64 { @rows[term].hash }
 

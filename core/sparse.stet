@@ -58,6 +58,13 @@ pub fn bulk<T: Coefficient>(polynomial: Polynomial<T>) -> Int {
 // What a term takes from a budget of terms. One that has many variables is slower to work with.
 pub fn effort(powers: Monomial) -> Int { 1 + powers.size / 16 }
 
+// Sorts the terms as `terms.in_standard_order` would, if each had an exponent for every variable.
+pub fn in_standard_order<T: Coefficient>(polynomial: Polynomial<T>) -> Polynomial<T> {
+  polynomial.sorted_by(term => {
+    (term.powers.map(power => (~power.variable, power.exponent)), term.coefficient.identity())
+  })
+}
+
 // Sorts the terms and adds up like ones, or returns none if that isn't exact.
 pub fn in_order<T: Coefficient>(take polynomial: Polynomial<T>) -> Polynomial<T>? {
   var sorted = take polynomial
