@@ -36,6 +36,31 @@ test "a factor goes inside the sum if that's cheaper" {
   expect multiplications(["(xx + xy)^2"]) == 2
 }
 
+fn expect_in_each_type(power: Text, most: Int) {
+  expect cost_in([power], number => number).multiplications <= most
+  expect cost_in([power], big.Integer.from_int).multiplications <= most
+  expect cost_in([power], number => F64(number)).multiplications <= most
+  expect cost_in([power], number => F32(number)).multiplications <= most
+}
+
+test "a sum whose terms share a variable needn't have it pulled out" {
+  (power, most, x, value) = each(
+    ("(x^4 + x)^2", 3, 2, 324),
+    ("(x^16 + x)^2", 5, 2, 4_295_229_444),
+    ("(x^16 + x)^3", 6, 2, 281_500_747_300_872),
+    ("(x + 5x^4)^8", 6, 1, 1_679_616),
+  )
+
+  expect_in_each_type(power, most)
+  expect horner.plan(1, [expand("x", power)]).evaluate([x]) == [value]
+}
+
+test "nor need one in two variables" {
+  plan = horner.plan(2, [expand("xy", "(x^64y + x)^2")])
+  expect plan.after().multiplications <= 8
+  expect plan.evaluate([1, 2]) == [9]
+}
+
 test "high powers are found" {
   expect multiplications(["(x + y)^60"]) <= 8
   expect horner.plan(2, [expand_big("xy", "(x - y)^128")]).after().multiplications == 7
