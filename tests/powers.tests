@@ -4,9 +4,10 @@ import big
 import horner { Coefficient, Counts, Term }
 import random
 import sim
-import ../bench/formulas
+import ../bench/formulas { Polynomial }
 import ./models { is_tidy, one_by_one_cost, residue, value_at }
 import ./plain/planner
+import ./plain/powers { is_power }
 import ./written { expand, expand_big, expand_each }
 
 fn cost_in<T: Coefficient + Equal>(outputs: [Text], convert: fn(Int) -> T) -> Counts {
@@ -126,6 +127,43 @@ test "a drawn power takes no more multiplications than it does as it's written" 
 
   rng.shuffle(edit power)
   expect horner.plan(4, [power]) == plan
+}
+
+fn expect_sum_then_squaring<T: Coefficient>(sum: Polynomial, exponent: Int, convert: fn(Int) -> T) {
+  costs = [sum, formulas.power(sum, exponent)].map(terms => {
+    converted = terms.map(term => Term(convert(term.coefficient), term.exponents))
+    horner.plan(3, [converted]).after().multiplications
+  })
+
+  expect costs[1] <= costs[0] + one_by_one_cost(Term(1, [u32(exponent)]))
+}
+
+// Some sums are cheapest as they stand and some factored, with or without their common factor.
+test "a drawn power takes no more than its sum's own plan and repeated squaring" (seed: Int) {
+  var rng = random.new(seed)
+  (degree, variable_count) = ([2, 5, 20, 70][rng.below(4)], rng.between(1, 3))
+  common = Term([1, 1, -1, 2][rng.below(4)], List.filled_by(3, _ => u32(rng.below(3))))
+  sum = formulas.product([common], List.filled_by(rng.between(2, 4), _ => {
+    exponents =
+      List.filled_by(3, at => u32(if at < variable_count { rng.below(degree) } else { 0 }))
+    Term([1, 1, -1, 3, -6][rng.below(5)], exponents)
+  }))
+
+  if sum.size < 2 or is_power(sum) { return }
+
+  exponent = rng.between(2, 8)
+  expect_sum_then_squaring(sum, exponent, number => number)
+  expect_sum_then_squaring(sum, exponent, big.Integer.from_int)
+
+  // A float has to hold the coefficients, and is only promised powers up to 2³².
+  numbers = formulas.power(sum, exponent).map(term => term.coefficient.abs())
+  if numbers.all(number => number <= 1 << 32) {
+    expect_sum_then_squaring(sum, exponent, n => F64(n))
+  }
+
+  if numbers.all(number => number <= 1 << 24) {
+    expect_sum_then_squaring(sum, exponent, n => F32(n))
+  }
 }
 
 // Each output is a term times a power, and no two have the same sum.
