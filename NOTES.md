@@ -46,6 +46,7 @@
 - `expand` is exact for a plan as it was made. After `map`, it rounds or panics as the new type does, if that can't hold the coefficients.
 - A sum's term with the wrong number of exponents is refused, by the positions of the sum and the term as they were listed. A bad term in a polynomial is reported first.
 - A polynomial that's one term times the square or a higher power of a sum is planned that way if that's cheaper, with or without offered sums. That's required for the built-in types with whole coefficients, and for floats only up to 2³².
+- For those types, a power of a sum that's planned by itself takes no more multiplications than the collected sum's own plan and repeated squaring. That leaves out a sum that's itself one term times a power.
 
 ## Keeping outputs
 - A kept plan has the listed outputs in the order listed, and the same variables. It has no step or constant that those outputs don't need, so an empty list gives no steps.

@@ -3,6 +3,7 @@
 
 import ./coefficient { Coefficient }
 import ./nested
+import ./one_by_one
 import ./sparse { Polynomial }
 import ./steps { Draft, Slot, Step }
 import ./writer { Signed, Writer }
@@ -67,7 +68,12 @@ pub fn Forms.plan<T: Coefficient>(self, choice: Choice, outputs: [Size]) -> Draf
   })
 
   inner: List<Size> = @sums_used(choice, used).map(sum => rank_of(sum, used))
-  substitute(nested.plan_sparse(polynomials), @variable_count, used.size, inner)
+
+  // Factoring can lose. For instance, x¹⁶ + x takes 4 multiplications, and x(x¹⁵ + 1) takes 6.
+  steps.cheaper(
+    substitute(nested.plan_sparse(polynomials), @variable_count, used.size, inner),
+    substitute(one_by_one.plan_sparse(polynomials), @variable_count, used.size, inner),
+  )
 }
 
 fn rank_of(sum: Size, used: [Size]) -> Size { used.partition_point(other => other < sum) }

@@ -2,6 +2,7 @@
 
 import ./baseline
 import ./coefficient { Coefficient, is_one, is_zero, split_sign }
+import ./sparse { Polynomial }
 import ./steps { Counts, Draft, Slot, additions_in, multiplications_in }
 import ./terms { Term }
 import ./writer { Signed, Writer }
@@ -155,7 +156,31 @@ fn write_term<T: Coefficient>(edit writer: Writer<T>, term: Term<T>) -> Signed {
     if exponent > 0 { factors.push(writer.power(variable, exponent)) }
   }
 
-  (is_negative, magnitude) = split_sign(term.coefficient)
+  write_product(edit writer, factors, term.coefficient)
+}
+
+fn write_product<T: Coefficient>(
+  edit writer: Writer<T>,
+  take powers: List<Slot>,
+  number: T,
+) -> Signed {
+  var factors = take powers
+  (is_negative, magnitude) = split_sign(number)
   if not is_one(magnitude) { factors.push(writer.constant(magnitude)) }
   Signed { slot: writer.product(factors), is_negative }
+}
+
+// This is `plan` for terms that list only the variables that they have, and that aren't 0.
+pub fn plan_sparse<T: Coefficient>(polynomials: [Polynomial<T>]) -> Draft<T> {
+  var writer = Writer<T>.new()
+  results = polynomials.map(polynomial => {
+    addends = polynomial.map(term => {
+      powers = term.powers.map(power => writer.power(power.variable, power.exponent))
+      write_product(edit writer, powers, term.coefficient)
+    })
+
+    writer.sum(addends)
+  })
+
+  writer.finish(results)
 }

@@ -77,6 +77,10 @@ test "products are found though their terms canceled" {
   expect multiplications("xyz", ["(2x - 3y)^4 + z"], ["2x - 3y"]) == 4
 }
 
+test "an offered sum is left as it stands if factoring it would cost more" {
+  expect multiplications("x", ["(x^16 + x)^2 + 1"], ["x^16 + x"]) == 5
+}
+
 test "a sum can be worked out from others, and so can a power's" {
   distance = "((x - a)^2 + (y - b)^2)"
   expect multiplications("xyab", ["{distance}^4 + 1"], [distance, "x - a", "y - b"]) == 4
