@@ -108,8 +108,13 @@ fn main() {
 ```
 
 The plan works out a sum once and uses it like a variable, in any output. It's an ordinary plan, and
-its points have just your variables. A wrong guess only costs planning time: unless the sums give a
-cheaper plan, you get the one without them.
+its points have just your variables.
+
+**Extra guesses can lose what the right ones saved,** since the search doesn't try every choice of
+sums. 2x²y² - 2x²y + 2xy² takes 3 multiplications with y - x offered, and 4 with x + 1 as well. The
+in-sphere test takes 48 with its 12 differences, and 82 with all 105 differences of its variables.
+The worst outcome is the plan without sums, which you get unless they give a cheaper one. So offer
+the sums that you expect to help, and compare `plan.after()` when you add more.
 
 **You can offer any number of sums, but too many that share an output's variables crowd one another
 out.** Each output is only tried with the sums that have one of its variables, and they split a

@@ -70,6 +70,25 @@ test "the in-sphere test uses its dozen differences" {
   expect plan.after().multiplications <= 48
 }
 
+// README.md warns of these. A better search may lower the counts, but must never raise them.
+test "a wrong guess can lose what the right ones saved, but no more" {
+  (sums, most) = each((["y - x"].list(), 3), (["y - x", "x + 1"].list(), 4))
+  plan = plan_in("xy", ["2xxyy - 2xxy + 2xyy"], sums.map(sum => Text(sum)), number => number)
+  expect plan.after().multiplications <= most
+  expect plan.evaluate([2, 3]) == [84]
+}
+
+test "the in-sphere test is no worse with every difference of its variables than with none" {
+  (outputs, variables) = (formulas.in_sphere(3).outputs, formulas.sum_of_variables(15))
+  var differences = List<List<Term<Int>>>()
+  for at, first in variables {
+    for second in variables[..at] { differences.push([first, Term(-1, second.exponents)]) }
+  }
+
+  expect differences.size == 105
+  expect exact_plan(15, outputs, differences).after().multiplications <= 82
+}
+
 test "products are found though their terms canceled" {
   expect multiplications("xy", ["xx - yy"], ["x + y", "x - y"]) == 1
   expect multiplications("xy", ["x^4 - y^4"], [r]) == 3
