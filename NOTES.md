@@ -1,7 +1,7 @@
 # Notes
 
 ## Open questions
-- **What does rule 7 compare a kept plan with?** It's taken to be a new plan of the kept polynomials, without sums. The other reading is the same outputs kept from a whole plan that was made without sums. The search is greedy, so that one could happen to be cheaper still. Ruling that out would mean storing a second plan inside each plan that uses sums.
+- **How long may fifty steps of a recurrence take, if they expand to tens of thousands of terms?** "A few seconds at most, however the sums build on one another" is taken to mean that the time follows the number of terms, and not how deep the sums go. Fifty steps of (x + y)pₖ₋₁ + 1 have 22,100 terms, and take 6 seconds, of which 2 are for the plan without sums. Rule 7 needs that plan.
 
 ## Rules that must always hold
 1. Expanding my plan gives back exactly my coefficients, even floats, whatever sums I offer.
@@ -10,7 +10,7 @@
 4. The evaluator gives my polynomials' values, as far as my number type is exact.
 5. A step only uses steps that come before it, so I can run or translate them from top to bottom.
 6. The operation counts that I'm shown are the real ones.
-7. Offering sums never gives me a plan with more multiplications than I'd get without them.
+7. Offering sums never gives me a plan with more multiplications than I'd get without them. A kept plan is compared with a new plan of the kept polynomials, made without sums.
 8. Each output that I keep expands to exactly what it did in the whole plan.
 9. Keeping outputs never gives me more multiplications than the plan that I started from.
 
@@ -38,12 +38,14 @@
 - A plan may work out an offered sum once and use it like a variable. A point still holds just the original variables. The count before is that of the polynomials alone, and the count after includes the sums.
 - An unused sum leaves no step. If the sums give no cheaper plan, the plan is exactly the one without them.
 - A sum is only tried on an output, or on a larger sum, that it has a variable in common with. So no number of other sums can stop an output from using its own.
+- Memory grows in step with the number of outputs that are powers.
 - Offering a sum twice is the same as offering it once. A sum that has fewer than two terms, once collected, is ignored.
 - A sum is only used where the plan, multiplied out with no rounding at all, has the original coefficients. Where it would round, overflow or take too long, it's left unused there, and planning doesn't fail.
 - Sums whose coefficients are all 1 or -1 work in a user's type, with nothing more asked of it. Others are left unused unless the type has `exact_product`.
 - A user's type needs only the six required functions. If its own `plus` panics on overflow, and it has no `exact_sum`, then offering sums may cause that panic.
 - A sum is left unused if it has an infinity, a NaN, or like terms that stay apart. Such terms in a polynomial are left as they are, and its other terms can still use sums.
-- `expand` is exact for a plan as it was made. After `map`, it rounds or panics as the new type does, if that can't hold the coefficients.
+- `expand` is exact for a plan as it was made. After `map`, it rounds or panics as the new type does, if that can't hold the coefficients, or those of a sum that other sums are built from.
+- A plan records which of its sums other sums are built from. So two plans with the same steps can be unequal, if they got them from different sums.
 - A sum's term with the wrong number of exponents is refused, by the positions of the sum and the term as they were listed. A bad term in a polynomial is reported first.
 - A polynomial that's one term times the square or a higher power of a sum is planned that way if that's cheaper, with or without offered sums. That's required for the built-in types with whole coefficients, and for floats only up to 2³².
 - For those types, a power of a sum that's planned by itself takes no more multiplications than the collected sum's own plan and repeated squaring. That leaves out a sum that's itself one term times a power.

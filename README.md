@@ -192,7 +192,12 @@ terms that each have 1,000 take four seconds. bench/load.stet times a mix of pla
 The search is greedy, so a plan isn't always the shortest. Apart from a power, it doesn't find a
 product whose terms merged or canceled, such as (x + y)(x - y), unless you offer its sums. Even then
 it can miss them where several products' terms merged with one another, as in (x + y)⁵ + (x - y)⁵.
-Several hundred terms with a dozen sums take 0.1 to 0.5 seconds to plan.
+Several hundred terms with a dozen sums take 0.1 to 0.5 seconds to plan, and 20,000 outputs that are
+squares take half a second and 70 MB.
+
+Sums can be built from one another, as the steps of a recurrence are. With each of fifty steps both
+an output and a sum, planning takes up to half a millisecond for each term: 0.3 seconds for the 1,275
+of a linear recurrence, and 3 to 12 seconds for 22,000. Expanding and keeping are much quicker.
 
 ## What's proved
 The proofs are for `Int`, `big.Integer`, `F64` and `F32`. Your own type runs the same code as `Int`,
@@ -253,14 +258,16 @@ The search for a plan isn't proved, and nor is the arranging of its steps for th
   without the package's expander.
 - That `collect` sorts the terms, and for the four built-in types adds up like terms whenever their
   total is exact.
-- That powers are found, that offering a sum twice is the same as once, that an unused sum leaves no
-  step, and which term is named when one has the wrong number of exponents.
+- That powers are found, and take no more than their sum's own plan and repeated squaring.
+- That offering a sum twice is the same as once, that sums in other variables don't change a plan,
+  that an unused sum leaves no step, and which term is named when one has the wrong number of
+  exponents.
 - That for floats and your own types, each kept output is the polynomial that you asked for. In every
   type, the tests check that `expand` lists its terms exactly as it did in the whole plan.
 - That `keep_outputs` doesn't panic where `expand` wouldn't, that it leaves no unneeded step or
   constant, and that repeating or reordering the positions leaves the steps as they are.
 - That a `listing`, read as formulas, gives the plan's values.
-- How much is saved, and how long planning takes. The planner also has to give the same plans as the
-  plain one in tests/plain/, or a cheaper one if a polynomial is a power.
+- How much is saved, and how much time and memory planning takes. The planner also has to give the
+  same plans as the plain one in tests/plain/, or a cheaper one if a polynomial is a power.
 - The compiled code, which the proofs don't see. test/builds.sh compares plans and values with
   AVX-512, with AVX2 and with no vectors, on one core and on several. That has only run on x86-64.
