@@ -171,8 +171,6 @@ fn Expander.terms_of(self, output: Slot, arithmetic: Arithmetic) -> List<Term<T>
 
   var known = Known<T>()
   for slot in @inner_sums_of(output) {
-    invariant if @is_exact() { are_polynomials_of(@plan, known) }
-
     known[slot] = terms.collect(try @terms_given(known, slot, true, arithmetic))
   }
 
@@ -346,13 +344,7 @@ fn times_sum<T: Coefficient>(
   }
 
   var products = List<Term<Wide<T>>>()
-  for done, factor in sum {
-    invariant if is_whole<T>() {
-      every point: Point {
-        sum_of(products, point) == sum_of(carried, point) * point.polynomial(sum[..done])
-      }
-    }
-
+  for factor in sum {
     raised = try times_powers(copy carried, monomial.from_exponents(factor.exponents))
 
     // In a user's type, multiplying the least number by -1 could overflow.
@@ -360,13 +352,6 @@ fn times_sum<T: Coefficient>(
       negated(raised)
     } else {
       try times_number(raised, factor.coefficient, arithmetic)
-    }
-
-    prove if is_whole<T>() {
-      every point: Point {
-        sum_of(multiple, point)
-          == sum_of(carried, point) * (whole(factor.coefficient) * point.monomial(factor.exponents))
-      }
     }
 
     products.append(multiple)

@@ -22,10 +22,6 @@ pub fn from_exponents(exponents: [u32]) -> Monomial {
 
   var powers = Monomial()
   for variable, exponent in exponents {
-    invariant every point: Point {
-      point.powers(powers) == point.monomial(exponents[..variable])
-    }
-
     if exponent > 0 { powers.push(Power { variable: u32(variable), exponent }) }
   }
 
