@@ -125,9 +125,9 @@ can use 75 of them, and eighth powers 40. Past that, plan the outputs in groups,
 sums. Outputs like (aᵢ - bᵢ)⁴ + 1 have no such limit.
 
 You needn't offer anything for a polynomial that's one term times a power of a sum, such as
-5z(2x - 3y)⁴, if its coefficients are whole numbers in a built-in type. Planned by itself, a power
-such as (x¹⁶ + x)² takes no more multiplications than its sum's own plan and repeated squaring, unless
-that sum is itself one term times a power.
+5z(2x - 3y)⁴, if its coefficients are whole numbers in a built-in type, and for floats at most 2³².
+Planned by itself, such a power, like (x¹⁶ + x)², takes no more multiplications than its sum's own
+plan and repeated squaring, unless that sum is itself one term times a power.
 
 **Coefficients that were rounded when the formula was expanded can hide a sum for good.** A sum is
 only used where it gives back your coefficients with no rounding at all. Expanding 0.1(x + y)³ in
