@@ -136,6 +136,26 @@ test "a kept output only takes more additions than its terms if that saves multi
   expect keep(plan, [1]).after() == Counts { multiplications: 1, additions: 0 }
 }
 
+test "a kept plan counts its terms collected, though that takes a multiplication" {
+  plan = horner.plan(1, [[Term(1, [1]), Term(1, [1])], [Term(2, [2]), Term(2, [1])]])
+  kept = keep(plan, [0])
+  expect kept.before == Counts { multiplications: 1, additions: 0 }
+  expect kept.after() == kept.before
+  expect horner.expand(kept) == [[Term(2, [1])]]
+  expect kept.evaluate([3]) == [6]
+}
+
+test "the kept outputs are planned again even to save just an addition" {
+  outputs = expand_each("xy", ["xy - yy - 2x", "xxy - 2xyy + yyy"], number => number)
+  whole = horner.plan_with_sums(2, outputs, expand_each("xy", ["x - y"], number => number))
+  expect whole.after() == Counts { multiplications: 3, additions: 3 }
+  expect whole.evaluate([5, 3]) == [-4, 12]
+
+  kept = keep(whole, [0])
+  expect kept == horner.plan(2, outputs[..1])
+  expect kept.after() == Counts { multiplications: 2, additions: 2 }
+}
+
 test "after `map`, the terms are those of the new type" {
   kept = keep(plan_of("xy", ["(x + y)^7", "7xy"]).map(mod7), [1, 0])
   expect kept.before == Counts { multiplications: 8, additions: 1 }

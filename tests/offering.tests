@@ -112,6 +112,25 @@ test "sums that don't help leave the plan as it is" {
     == horner.plan(3, expand_each("xyz", outputs, number => number))
 }
 
+test "a sum can be offered in pieces" {
+  pieces: List<Term<Int>> = [Term(1, [1, 0]), Term(1, [0, 1]), Term(0, [2, 2]), Term(1, [1, 0])]
+  plan = exact_plan(2, [expand("xy", "(2x + y)^4 + 1")], [pieces])
+  expect plan == plan_in("xy", ["(2x + y)^4 + 1"], ["2x + y"], number => number)
+  expect plan.after() == Counts { multiplications: 3, additions: 2 }
+  expect plan.evaluate([1, 3]) == [626]
+}
+
+test "a type with only the required functions just uses sums whose coefficients are 1 or -1" {
+  point = [1, 2].map(mod7)
+  used = plan_in("xy", ["(x + y)^4"], ["x + y"], mod7)
+  expect used.after() == Counts { multiplications: 2, additions: 1 }
+  expect used.evaluate(point) == [mod7(4)]
+
+  unused = plan_in("xy", ["(x + 2y)^4"], ["x + 2y"], mod7)
+  expect unused == horner.plan(2, expand_each("xy", ["(x + 2y)^4"], mod7))
+  expect unused.evaluate(point) == [mod7(2)]
+}
+
 fn float_plan(numbers: [F64], sum: [F64] = [1.0, 1.0]) -> Plan<F64> {
   exact_plan(2, [of_one_degree(numbers)], [of_one_degree(sum)])
 }

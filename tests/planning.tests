@@ -20,6 +20,15 @@ test "the count before is of squaring, with 1, -1 and 0 free" {
   expect horner.plan(2, [terms, []]).before == Counts { multiplications: 7 + 3 + 1, additions: 3 }
 }
 
+test "a polynomial that's listed twice is worked out once" {
+  terms: List<Term<Int>> = [Term(3, [2, 1]), Term(1, [0, 1])]
+  plan = horner.plan(2, [terms, terms])
+  expect plan.before == Counts { multiplications: 6, additions: 2 }
+  expect plan.after() == Counts { multiplications: 3, additions: 1 }
+  expect plan.outputs[0] == plan.outputs[1]
+  expect plan.evaluate([2, 5]) == [65, 65]
+}
+
 test "constants and empty polynomials take no work" {
   plan = horner.plan(0, [[], [Term(1, [])], [Term(-4, [])], [Term(0, [])]])
   expect plan.evaluate([]) == [0, 1, -4, 0]
@@ -48,6 +57,27 @@ test "a term or a point of the wrong size is refused" {
   expect plan.evaluate([1, 2, 3]) fails WrongValueCount { expected: 2, given: 3 }
   expect plan.evaluate_many(2, [1, 2, 3]) fails WrongValueCount { expected: 4, given: 3 }
   expect plan.evaluate_many(1, [1, 2, 3]) fails WrongValueCount { expected: 2, given: 3 }
+}
+
+test "a failure says how many values are needed" {
+  plan = horner.plan(2, [[Term(1, [1, 1])]])
+  expect plan.evaluate_many(0, []).is_empty()
+  expect plan.evaluate_many(0, [1]) fails WrongValueCount { expected: 0, given: 1 }
+  expect plan.evaluate_many(3, [1, 2, 3, 4, 5]) fails WrongValueCount { expected: 6, given: 5 }
+
+  expect "{WrongValueCount { expected: 0, given: 1 }}" == "the plan was given 1 value, but needs 0"
+  expect "{WrongValueCount { expected: 6, given: 5 }}" == "the plan was given 5 values, but needs 6"
+}
+
+test "a failure says which term is the wrong size, even if it's 0" {
+  second: List<Term<Int>> = [Term(1, [1, 0]), Term(1, [0, 1]), Term(each(0, 1), [1])]
+  expect horner.plan(2, [[Term(1, [1, 1])], second]) fails WrongExponentCount {
+    polynomial: 1,
+    term: 2,
+  }
+
+  expect "{WrongExponentCount { polynomial: 1, term: 2 }}"
+    == "term 2 of polynomial 1 doesn't have one exponent for each variable"
 }
 
 test "many points can be evaluated in a type that owns memory, or with no variables" {

@@ -1,6 +1,6 @@
 // Sums that are built from one another, as the steps of a recurrence are.
 
-import horner { Coefficient, Term }
+import horner { Coefficient, Counts, Term }
 import ../bench/formulas
 import ./models { mod7 }
 
@@ -39,6 +39,17 @@ test "fifty steps that each add up the two before are planned" {
   expect plan.before.multiplications == 1176
   expect plan.after().multiplications <= 100
   expect plan.evaluate(List.filled(50, 1))[49] == 32_951_280_098
+}
+
+test "some of fifty steps are kept, and then some of those" {
+  steps = fifty_steps([1, 1], number => number)
+  once = horner.keep_outputs(horner.plan_with_sums(50, steps, steps), [49, 39, 4])
+  twice = horner.keep_outputs(once, [1, 2])
+  expect horner.expand(twice) == [steps[39], steps[4]]
+  expect steps[39].size + steps[4].size == 45
+  expect twice.before == Counts { multiplications: 41, additions: 43 }
+  expect twice.after() == Counts { multiplications: 31, additions: 106 }
+  expect twice.evaluate(List.filled(50, 1)) == [267_914_295, 12]
 }
 
 // With these weights, every coefficient is 1 or -1.

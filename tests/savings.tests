@@ -3,6 +3,7 @@
 import horner { Counts, Term }
 import ../bench/formulas
 import ./models { fraction }
+import ./written { expand_each }
 
 // Reads terms such as "3xxy -z 7", in which each letter is a variable.
 fn parse(text: Str) -> List<Term<Int>> {
@@ -88,6 +89,14 @@ test "float brackets are only found where the product is exact" {
 
   hundredths = terms.map(term => Term(F64(term.coefficient) / 100.0, term.exponents))
   expect horner.plan(26, [hundredths]).after() == Counts { multiplications: 6, additions: 3 }
+}
+
+test "a float is only split into factors if it's a multiple of 1/256" {
+  (divisor, multiplications, additions, value) =
+    each((256.0, 5, 2, 1.34375), (512.0, 6, 3, 0.671875))
+  plan = horner.plan(4, expand_each("abxy", ["10ax + 14ay + 15bx + 21by"], n => F64(n) / divisor))
+  expect plan.after() == Counts { multiplications, additions }
+  expect plan.evaluate([1.0, 2.0, 3.0, 4.0]) == [value]
 }
 
 test "long products share their tails" {
