@@ -195,7 +195,8 @@ fn cheapest_plan<T: Coefficient>(variable_count: Size, polynomials: [List<Term<T
 
   // Factoring can lose. For instance, x + x collects to 2x, which takes a multiplication.
   if not clearly_wins { found = steps.cheaper(found, one_by_one.plan(polynomials)) }
-  if hidden.plan(variable_count, polynomials, [], steps.count(found.steps)) is some(with_powers) {
+  if hidden.plan_with_powers(variable_count, polynomials, steps.count(found.steps))
+      is some(with_powers) {
     found = steps.cheaper(found, with_powers)
   }
 
@@ -212,7 +213,8 @@ fn cheapest_with_sums<T: Coefficient>(
 
   without = cheapest_plan(variable_count, polynomials)
   if not sums.is_empty()
-      and hidden.plan(variable_count, polynomials, sums, without.after()) is some(found)
+      and hidden.plan_with_offered_sums(variable_count, polynomials, sums, without.after())
+        is some(found)
       and steps.count(found.steps) < without.after() {
     return steps.new_plan(variable_count, found, without.before)
   }

@@ -4,7 +4,7 @@
 
 import ./coefficient { Coefficient }
 import ./expansion
-import ./forms { Choice, Forms }
+import ./forms { Choice, Forms, as_collected }
 import ./sparse
 import ./steps { Counts, Draft }
 import ./terms { Term }
@@ -12,11 +12,15 @@ import ./terms { Term }
 // Changes to a single row are tried until they've had this many terms planned.
 const term_budget = 3000
 
+// Which plans may be the answer. Any other can still lead the search to one.
+pub type Wanted = any_plan | plan_with_offered_sum
+
 type Chooser<T: Coefficient> {
   forms: read Forms<T>,
   outputs: List<Size>,
-  polynomials: [List<Term<T>>],  // There's one for each of those outputs.
-  cost_to_beat: Counts?,
+  polynomials: [List<Term<T>>],
+  wanted: Wanted,
+  cost_to_beat: Counts,
   best: Draft<T>? = none,
   costs: Map<Choice, Counts?> = Map(),
   budget: Int = term_budget,
@@ -27,71 +31,70 @@ pub fn cheapest<T: Coefficient>(
   forms: Forms<T>,
   polynomials: [List<Term<T>>],
   cost_to_beat: Counts,
+  wanted: Wanted,
 ) -> Draft<T>? {
-  // Equal forms all go by the position of the first, so that none is planned twice.
-  options = forms.rows.map(row => row.map(form => {
-    Size(row.find_where(other => sparse.are_same(form, other)) else panic("a form is in its row"))
-  }))
-
-  if options[..forms.output_count].all(row => row.all(form => form == 0)) { return none }
+  if not forms.rows[..forms.output_count].any(row => row.has_other_forms()) { return none }
 
   outputs = List<Size>.filled_by(forms.output_count, row => row)
-  var chooser = Chooser { forms, outputs, polynomials, cost_to_beat }
+  var chooser = Chooser { forms, outputs, polynomials, wanted, cost_to_beat }
 
   // The polynomials as they stand have already been planned.
-  chooser.costs[Choice.filled(options.size, 0)] = cost_to_beat
-  starts = starting_choices(forms, options, polynomials)
+  chooser.costs[Choice.filled(forms.rows.size, as_collected)] = cost_to_beat
+  starts = starting_choices(forms, polynomials)
     .filter_map(choice => { (try chooser.cost_of(choice), choice) })
 
+  // Every start is planned, so the budget is only for improving them.
   chooser.budget = term_budget
-  for (cost, choice) in starts.sorted() { chooser.improve(choice, cost, options) }
+  for (cost, choice) in starts.sorted() { chooser.improve(choice, cost) }
   chooser.best
 }
 
-// Forms in the same position were made in the same way, and so tend to have work in common. The
-// first start has each output's best form by itself, and the others each favor one position.
-fn starting_choices<T: Coefficient>(
-  forms: Forms<T>,
-  options: [List<Size>],
-  polynomials: [List<Term<T>>],
-) -> List<Choice> {
-  var alone = Choice.filled(options.size, 0)
-  for row in 0..forms.output_count {
-    if forms.output_count == 1 or options[row].all(form => form == 0) { continue }
-    choose_alone(forms, edit alone, row, options[row], polynomials[row..row + 1])
+// The first start has each output's best form by itself. Forms that were found in the same way tend
+// to have work in common, so each of the other starts favors one way.
+fn starting_choices<T: Coefficient>(forms: Forms<T>, polynomials: [List<Term<T>>]) -> List<Choice> {
+  alone = best_forms_alone(forms, polynomials)
+  var starts: List<Choice> = [alone]
+  for way in forms.ways {
+    starts.push_unique(
+      Choice.filled_by(alone.size, row => forms.rows[row].form_found_by(way) else alone[row])
+    )
   }
 
-  List.filled_by(options.map(row => row.size).max() else 0, position => {
-    Choice.filled_by(options.size, row => {
-      if options[row].get(position) is some(form) and form != 0 { form } else { alone[row] }
-    })
-  })
+  starts
 }
 
-// Gives an output its best form. This doesn't remember choices, since each is as long as the rows.
-fn choose_alone<T: Coefficient>(
-  forms: Forms<T>,
-  edit choice: Choice,
-  row: Size,
-  options: [Size],
-  polynomials: [List<Term<T>>],
-) {
-  var chooser = Chooser { forms, outputs: [row], polynomials, cost_to_beat: none }
-  costs = Set.of(options).keys().filter_map(form => {
-    choice[row] = form
-    (try chooser.plan(choice), form)
-  })
+// Gives each output the form that's cheapest if it's planned by itself, with its sums as collected.
+fn best_forms_alone<T: Coefficient>(forms: Forms<T>, polynomials: [List<Term<T>>]) -> Choice {
+  var choice = Choice.filled(forms.rows.size, as_collected)
 
-  choice[row] = costs.min().map(((_, form)) => form) else 0
+  // The other starts try each form of a single output anyway.
+  if forms.output_count == 1 { return choice }
+
+  for row in 0..forms.output_count {
+    if not forms.rows[row].has_other_forms() { continue }
+
+    var best = as_collected, cost_to_beat: Counts? = none
+    for form in 0..forms.rows[row].forms.size {
+      choice[row] = form
+      draft = forms.plan(choice, [row])
+      cost = steps.count(draft.steps)
+      if cost_to_beat is some(least) and cost >= least { continue }
+      if is_exact(forms, draft, polynomials[row..row + 1]) { (best, cost_to_beat) = (form, cost) }
+    }
+
+    choice[row] = best
+  }
+
+  choice
 }
 
 // Changes one row at a time, for as long as that helps.
-fn Chooser.improve(edit self, start: Choice, start_cost: Counts, options: [List<Size>]) {
+fn Chooser.improve(edit self, start: Choice, start_cost: Counts) {
   var choice = copy start, cost = start_cost
   loop {
     cost_before = cost
     for row in @rows_used(choice) {
-      for form in options[row] {
+      for form in 0..@forms.rows[row].forms.size {
         if @budget <= 0 { return }
         if form == choice[row] { continue }
 
@@ -112,38 +115,45 @@ fn Chooser.rows_used(self, choice: Choice) -> List<Size> {
   @outputs + @forms.sums_used(choice, @outputs)
 }
 
+// Plans a choice, unless it has been already. It returns none if the plan is found to be inexact.
 fn Chooser.cost_of(edit self, choice: Choice) -> Counts? {
   if @costs.get(choice) is some(known) { return known }
 
-  cost = @plan(choice)
+  @budget -= @effort_to_plan(choice)
+  cost = @keep_if_best(choice, @forms.plan(choice, @outputs))
   @costs[choice] = cost
   cost
 }
 
-// Plans a choice, and keeps the plan if it's the best yet. It returns none if that isn't exact.
-fn Chooser.plan(edit self, choice: Choice) -> Counts? {
-  draft = @forms.plan(choice, @outputs)
-  for row in @rows_used(choice) {
-    @budget -= @forms.rows[row][choice[row]].sum(term => sparse.effort(term.powers))
-  }
+fn Chooser.effort_to_plan(self, choice: Choice) -> Int {
+  @rows_used(choice).sum(row => {
+    @forms.rows[row].forms[choice[row]].sum(term => sparse.effort(term.powers))
+  })
+}
 
+// Returns the plan's cost, or none if it would be the best but isn't exact. Checking is slow, so no
+// other plan is checked.
+fn Chooser.keep_if_best(edit self, choice: Choice, take draft: Draft<T>) -> Counts? {
   cost = steps.count(draft.steps)
-  if @cost_to_beat is some(least) and cost >= least { return cost }
+  if cost >= @cost_to_beat or not @is_wanted(choice) { return cost }
+  if not is_exact(@forms, draft, @polynomials) { return none }
 
-  // Offering sums mustn't change the plan unless it uses one.
-  offered_end = @forms.output_count + @forms.offered_count
-  is_whole_plan = @outputs.size == @forms.output_count
-  if is_whole_plan
-      and @forms.offered_count > 0
-      and @forms.sums_used(choice, @outputs).all(row => row >= offered_end) {
-    return cost
-  }
-
-  if not expansion.expands_to(steps.new_plan(@forms.variable_count, draft, cost), @polynomials) {
-    return none
-  }
-
-  @best = draft
-  @cost_to_beat = cost
+  (@best, @cost_to_beat) = (draft, cost)
   cost
+}
+
+fn Chooser.is_wanted(self, choice: Choice) -> Bool {
+  match @wanted {
+    :any_plan => true
+    :plan_with_offered_sum => @forms.uses_offered_sum(choice, @outputs)
+  }
+}
+
+fn is_exact<T: Coefficient>(
+  forms: Forms<T>,
+  draft: Draft<T>,
+  polynomials: [List<Term<T>>],
+) -> Bool {
+  plan = steps.new_plan(forms.variable_count, draft, steps.count(draft.steps))
+  expansion.expands_to(plan, polynomials)
 }

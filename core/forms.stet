@@ -2,28 +2,69 @@
 // of forms, as ordinary steps that work out each sum once.
 
 import ./coefficient { Coefficient }
+import ./division { Method }
 import ./nested
 import ./one_by_one
 import ./sparse { Polynomial }
 import ./steps { Draft, Slot, Step }
+import ./terms { Term }
 import ./writer { Signed, Writer }
 
-// There's a row for each output and then for each sum, and its first form has no sums. The sums'
-// variables are numbered after the real ones, and a sum only uses the sums before it.
-pub data Forms<T: Owned> {
-  variable_count: Size,
-  output_count: Size,
-  offered_count: Size = 0,  // These are the first of the sums.
-  rows: List<List<Polynomial<T>>>,
-}
+// How a form was found: by dividing by the offered sums, or as one of the variants of a power.
+pub type Way = divided(Method) | power(Size)
+
+// Which of a row's forms is meant.
+pub type FormId = Size
+
+// Every row has this form, which is its polynomial with no sums.
+pub const as_collected: FormId = 0
 
 // Which form each row takes.
-pub type Choice = List<Size>
+pub type Choice = List<FormId>
+
+pub type Role = output | offered_sum | root_of_power
+
+// The different forms of one polynomial. Several ways can find the same form.
+pub type Row<T: Owned> {
+  role: Role,
+  pub readonly forms: List<Polynomial<T>>,
+  found: List<(Way, FormId)> = [],
+}
+
+pub fn Row.has_other_forms(self) -> Bool { @forms.size > 1 }
+
+// Returns none if this way found nothing but the polynomial as it was.
+pub fn Row.form_found_by(self, way: Way) -> FormId? {
+  @found.first_where(((other, _)) => other == way).map(((_, form)) => form)
+}
+
+// There's a row for each output and then for each sum. The sums' variables are numbered after the
+// real ones, and a sum only uses the sums before it.
+pub type Forms<T: Owned> {
+  pub readonly variable_count: Size,
+  pub readonly output_count: Size,
+  pub readonly rows: List<Row<T>>,
+  pub readonly ways: Set<Way> = Set(),  // These are in the order that they were first tried.
+}
+
+pub fn Forms.new<T: Coefficient>(variable_count: Size, polynomials: [List<Term<T>>]) -> Forms<T> {
+  rows = polynomials.map(terms => Row<T> { role: :output, forms: [sparse.collect(terms)] })
+  Forms { variable_count, output_count: polynomials.size, rows }
+}
 
 // Returns the variable that stands for the sum.
-pub fn Forms.add_sum(edit self, take sum: Polynomial<T>) -> u32 {
-  @rows.push([sum])
+pub fn Forms.add_sum(edit self, role: Role, take sum: Polynomial<T>) -> u32 {
+  @rows.push(Row { role, forms: [sum] })
   u32(@variable_count + @rows.size - 1 - @output_count)
+}
+
+// A row only holds a form once, so that it isn't planned twice.
+pub fn Forms.add_form<T: Coefficient>(edit self, row: Size, way: Way, take form: Polynomial<T>) {
+  @ways.add(way)
+  edit held = @rows[row]
+  id = held.forms.find_where(other => sparse.are_same(form, other)) else held.forms.size
+  if id == held.forms.size { held.forms.push(form) }
+  if id != as_collected { held.found.push((way, id)) }
 }
 
 pub fn Forms.may_use(self, row: Size, variable: u32) -> Bool {
@@ -35,12 +76,16 @@ pub fn Forms.may_use(self, row: Size, variable: u32) -> Bool {
 pub fn Forms.sums_used(self, choice: Choice, outputs: [Size]) -> List<Size> {
   var used = Set<Size>(), waiting = copy outputs
   while waiting.pop() is some(row) {
-    for sum in @sums_in(@rows[row][choice[row]]) {
+    for sum in @sums_in(@rows[row].forms[choice[row]]) {
       if used.add(sum) { waiting.push(sum) }
     }
   }
 
   used.keys().sorted()
+}
+
+pub fn Forms.uses_offered_sum(self, choice: Choice, outputs: [Size]) -> Bool {
+  @sums_used(choice, outputs).any(row => @rows[row].role == :offered_sum)
 }
 
 // Returns the rows of the sums that a form has, once for each term that has them.
@@ -56,7 +101,7 @@ fn Forms.row_of(self, variable: u32) -> Size? {
 pub fn Forms.plan<T: Coefficient>(self, choice: Choice, outputs: [Size]) -> Draft<T> {
   used = @sums_used(choice, outputs)
   polynomials = (used + outputs).map(row => {
-    var form = sparse.in_standard_order(@rows[row][choice[row]])
+    var form = sparse.in_standard_order(@rows[row].forms[choice[row]])
     for edit term in form {
       for edit power in term.powers {
         sum = @row_of(power.variable) else continue

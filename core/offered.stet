@@ -101,7 +101,7 @@ pub fn forms_of<T: Coefficient>(
   collected: Polynomial<T>,
   all: [read Option<T>],
   least_budget: Int,
-) -> List<Polynomial<T>> {
+) -> List<(Method, Polynomial<T>)> {
   var ordinary = Polynomial<T>(), others = Polynomial<T>()
   for at, term in collected {
     if is_ordinary(collected, at) { ordinary.push(term) } else { others.push(term) }
@@ -117,7 +117,7 @@ pub fn forms_of<T: Coefficient>(
 
     search.budget = budget / 4
     found = search.shortest(rough, :where_smaller)
-    if sparse.are_same(found, ordinary) { collected } else { found + others }
+    (method, if sparse.are_same(found, ordinary) { collected } else { found + others })
   })
 }
 
