@@ -8,8 +8,8 @@ import ./core/baseline
 import ./core/coefficient
 import ./core/expansion
 import ./core/hidden
-import ./core/nested
 import ./core/one_by_one
+import ./core/planner
 import ./core/pruning
 import ./core/steps
 import ./core/terms
@@ -188,13 +188,7 @@ fn cheapest_plan<T: Coefficient>(variable_count: Size, polynomials: [List<Term<T
   }
 
   before = one_by_one.count(polynomials)
-  var found = nested.plan(polynomials)
-  multiplications = steps.count(found.steps).multiplications
-  clearly_wins = multiplications < before.multiplications
-    and polynomials.any(each => multiplications < one_by_one.least_multiplications(each))
-
-  // Factoring can lose. For instance, x + x collects to 2x, which takes a multiplication.
-  if not clearly_wins { found = steps.cheaper(found, one_by_one.plan(polynomials)) }
+  var found = planner.plan(polynomials, before)
   if hidden.plan_with_powers(variable_count, polynomials, steps.count(found.steps))
       is some(with_powers) {
     found = steps.cheaper(found, with_powers)

@@ -3,8 +3,7 @@
 
 import ./coefficient { Coefficient }
 import ./division { Method }
-import ./nested
-import ./one_by_one
+import ./planner
 import ./sparse { Polynomial }
 import ./steps { Draft, Slot, Step }
 import ./terms { Term }
@@ -113,12 +112,7 @@ pub fn Forms.plan<T: Coefficient>(self, choice: Choice, outputs: [Size]) -> Draf
   })
 
   inner: List<Size> = @sums_used(choice, used).map(sum => rank_of(sum, used))
-
-  // Factoring can lose. For instance, x¹⁶ + x takes 4 multiplications, and x(x¹⁵ + 1) takes 6.
-  steps.cheaper(
-    substitute(nested.plan_sparse(polynomials), @variable_count, used.size, inner),
-    substitute(one_by_one.plan_sparse(polynomials), @variable_count, used.size, inner),
-  )
+  planner.plan_sparse(polynomials, draft => substitute(draft, @variable_count, used.size, inner))
 }
 
 fn rank_of(sum: Size, used: [Size]) -> Size { used.partition_point(other => other < sum) }

@@ -104,7 +104,7 @@ pub fn quotient(powers: [Power], divisor: [Power]) -> Monomial {
 
 // The monomials of all the terms that are being planned, which the planner refers to by number.
 pub type Table {
-  pub readonly variable_count: Size = 0,
+  pub readonly variable_count: Size = 0,  // This goes up to the last one that any term has.
   rows: List<Row> = [],
   powers: List<Power> = [],
   digits: List<Digits> = [],  // It has only those that fit.
@@ -117,6 +117,7 @@ pub type TermId = u32
 
 pub fn Table.new() -> Table { Table {} }
 
+// The table borrows the exponents, so that `exponent` needn't search for one.
 pub fn Table.add(edit self, exponents: [u32]) -> TermId {
   from exponents
 
@@ -125,7 +126,6 @@ pub fn Table.add(edit self, exponents: [u32]) -> TermId {
     if exponent > 0 { @powers.push(Power { variable: u32(variable), exponent }) }
   }
 
-  @variable_count = exponents.size
   @add_row(exponents, start)
 }
 
@@ -133,16 +133,16 @@ pub fn Table.add(edit self, exponents: [u32]) -> TermId {
 pub fn Table.add_sparse(edit self, powers: [Power]) -> TermId {
   start = @powers.size
   @powers.extend(powers)
-  if powers.last() is some(last) {
-    @variable_count = max(@variable_count, Int(last.variable) + 1)
-  }
-
   @add_row([], start)
 }
 
 // The row's powers are those from `start` on.
 fn Table.add_row(edit self, exponents: [u32], start: Size) -> TermId {
   from exponents
+
+  if @powers[start..].last() is some(last) {
+    @variable_count = max(@variable_count, Int(last.variable) + 1)
+  }
 
   if Digits.of(@powers[start..]) is some(packed) { @digits.push(packed) }
   @rows.push(Row { exponents, powers: Span(start, @powers.size), hash: hash(@powers[start..]) })

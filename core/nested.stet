@@ -2,13 +2,11 @@
 
 import ./chains
 import ./coefficient { Coefficient }
-import ./monomial { Power, Table }
+import ./input { Input }
+import ./monomial { Power }
 import ./nesting { BracketId, Nesting, Product }
 import ./numbers { Numbers }
-import ./sparse { Polynomial }
 import ./steps { Draft, Slot }
-import ./sums { Addend }
-import ./terms { Term }
 import ./writer { Signed, Writer }
 
 type NestedWriter<T: Coefficient> {
@@ -20,42 +18,11 @@ type NestedWriter<T: Coefficient> {
   factors: List<Slot> = [],
 }
 
-pub fn plan<T: Coefficient>(polynomials: [List<Term<T>>]) -> Draft<T> {
-  var pool = Numbers<T>.new(), table = Table(), collected = List<List<Addend>>()
-  for polynomial in polynomials {
-    var addends = List<Addend>()
-    for term in terms.collected(polynomial) {
-      addends.push(Addend {
-        term: table.add(term.exponents),
-        scalar: pool.scalar(term.coefficient),
-      })
-    }
-
-    collected.push(addends)
-  }
-
-  plan_addends(table, collected, edit pool)
-}
-
-// The same for polynomials that are collected and in standard order. Their terms take no room for
-// the variables that they don't have.
-pub fn plan_sparse<T: Coefficient>(polynomials: [Polynomial<T>]) -> Draft<T> {
-  var pool = Numbers<T>.new(), table = Table()
-  collected = polynomials.map(polynomial => polynomial.map(term => {
-    Addend { term: table.add_sparse(term.powers), scalar: pool.scalar(term.coefficient) }
-  }))
-
-  plan_addends(table, collected, edit pool)
-}
-
 // Returns the cheaper of the two methods' plans.
-fn plan_addends<T: Coefficient>(
-  table: Table,
-  collected: [List<Addend>],
-  edit pool: Numbers<T>,
-) -> Draft<T> {
-  searched = nesting.nest(table, collected, :search, edit pool)
-  plain = nesting.nest(table, collected, :plain_horner, edit pool)
+pub fn plan<T: Coefficient>(take input: Input<T>) -> Draft<T> {
+  var pool = take input.pool
+  searched = nesting.nest(input.table, input.polynomials, :search, edit pool)
+  plain = nesting.nest(input.table, input.polynomials, :plain_horner, edit pool)
   if searched == plain { return write(searched, pool) }
   steps.cheaper(write(searched, pool), write(plain, pool))
 }

@@ -131,7 +131,7 @@ fn shortcut<T: Coefficient>(start: Polynomial<T>, all: [read Option<T>]) -> Poly
 
     budget -= 1
     divided = division.rewrite(form, divisor, :everywhere, edit budget) else break
-    if sparse.in_order(divided) is some(found) and found.size <= form.size { form = found }
+    if sparse.add_like_terms(divided) is some(found) and found.size <= form.size { form = found }
   }
 
   if shortcut_gain * form.size <= start.size { form } else { none }
@@ -183,7 +183,7 @@ fn Search.next_level(
       divided = division.rewrite(attempt.form, divisor, method, edit left)
       @budget -= 1 + share - left
 
-      form = sparse.in_order(divided else continue) else continue
+      form = sparse.add_like_terms(divided else continue) else continue
       if uses_of(form, divisor) == uses_of(attempt.form, divisor) { continue }
 
       bulk = sparse.bulk(form)

@@ -170,7 +170,8 @@ fn write_product<T: Coefficient>(
   Signed { slot: writer.product(factors), is_negative }
 }
 
-// This is `plan` for terms that list only the variables that they have, and that aren't 0.
+// This is `plan` for sparse terms, none of which is 0. The proofs need the two apart, since
+// `plan`'s bound is stated in a caller's own terms. Converting those first would copy every one.
 pub fn plan_sparse<T: Coefficient>(polynomials: [Polynomial<T>]) -> Draft<T> {
   var writer = Writer<T>.new()
   results = polynomials.map(polynomial => {

@@ -65,8 +65,9 @@ pub fn in_standard_order<T: Coefficient>(polynomial: Polynomial<T>) -> Polynomia
   })
 }
 
-// Sorts the terms and adds up like ones, or returns none if that isn't exact.
-pub fn in_order<T: Coefficient>(take polynomial: Polynomial<T>) -> Polynomial<T>? {
+// Adds up like terms, or returns none if that isn't exact. It sorts by the lists of powers to find
+// them, which is quicker than standard order and isn't the same.
+pub fn add_like_terms<T: Coefficient>(take polynomial: Polynomial<T>) -> Polynomial<T>? {
   var sorted = take polynomial
   sorted.sort_with((a, b) => a.powers < b.powers)
   for at in 1..sorted.size {
