@@ -6,7 +6,7 @@
 
 import horner { Plan }
 import random
-import ./formulas { Formula, with_derivatives, with_measured_coefficients }
+import /fixtures/formulas { Formula, with_derivatives, with_measured_coefficients }
 
 const batch_size = 4000
 const single_points = 1_000_000

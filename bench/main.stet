@@ -3,7 +3,7 @@
 
 import horner
 import random
-import ./formulas { Formula }
+import /fixtures/formulas { Formula }
 
 const point_count = 100_000
 

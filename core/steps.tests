@@ -1,5 +1,5 @@
 import horner
-import ../bench/formulas
+import /fixtures/formulas
 
 test "a step only fits after the steps that it uses, and with inputs that exist" {
   expect Step.add(0, 2).fits(3, 0, 0) and Step.negate(2).fits(3, 0, 0)

@@ -2,9 +2,9 @@
 # The plans and their values have to be the same with AVX-512, with narrower vectors and with none,
 # and on any number of cores. A machine without AVX-512, or with few cores, tries fewer cases.
 set -e
-stet build bench/agreement.stet -o tmp/agreement-widest
-stet build bench/agreement.stet --no-avx512 -o tmp/agreement-narrower
-stet build bench/agreement.stet --dev -o tmp/agreement-scalar
+stet build tests/programs/agreement.stet -o tmp/agreement-widest
+stet build tests/programs/agreement.stet --no-avx512 -o tmp/agreement-narrower
+stet build tests/programs/agreement.stet --dev -o tmp/agreement-scalar
 for build in widest narrower scalar; do
   for cores in 1 2 3 1024; do
     echo "$build, on at most $cores cores"

@@ -2,7 +2,7 @@
 # Planning a few thousand terms has to take seconds, and not minutes, whatever their shape. The limit
 # is on processor time, over all cores, so a busy machine doesn't affect it.
 set -e
-stet build bench/shapes.stet -o tmp/shapes
+stet build tests/programs/shapes.stet -o tmp/shapes
 ulimit -t 30
 for kind in scattered products; do
   for variables in 1 2 3 30 500 4000; do

@@ -2,7 +2,7 @@
 
 import horner { Coefficient, Plan, Ring, Term }
 import random
-import ../bench/formulas
+import /fixtures/formulas
 import ./models { exact_residue, is_tidy, mod7, residue, stepwise }
 import ./samples
 

@@ -1,7 +1,7 @@
 // Formulas that are offered hundreds of sums.
 
 import horner { Term }
-import ../bench/formulas
+import /fixtures/formulas
 
 test "each of many outputs uses its own sum" {
   count = each(80, 300)

@@ -1,7 +1,7 @@
 // Examples of planning with offered sums.
 
 import horner { Coefficient, Counts, Plan, Term, WrongExponentCount, WrongSumExponentCount }
-import ../bench/formulas
+import /fixtures/formulas
 import ./models { mod7 }
 import ./written { expand, expand_each }
 

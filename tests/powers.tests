@@ -4,7 +4,7 @@ import big
 import horner { Coefficient, Counts, Term }
 import random
 import sim
-import ../bench/formulas { Polynomial }
+import /fixtures/formulas { Polynomial }
 import ./models { is_tidy, one_by_one_cost, residue, value_at }
 import ./plain/planner
 import ./plain/powers { is_power }

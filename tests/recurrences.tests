@@ -1,7 +1,7 @@
 // Sums that are built from one another, as the steps of a recurrence are.
 
 import horner { Coefficient, Counts, Term }
-import ../bench/formulas
+import /fixtures/formulas
 import ./models { mod7 }
 
 // Each of fifty steps is an output, and is offered too.

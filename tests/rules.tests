@@ -3,7 +3,7 @@
 import big
 import horner { Coefficient, Term }
 import random
-import ../bench/formulas
+import /fixtures/formulas
 import ./models { coefficients_of, fraction, is_tidy, one_by_one_cost, residue, value_at }
 
 fn expect_rules(variable_count: Size, polynomials: [List<Term<Int>>], seed: Int) {

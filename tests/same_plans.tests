@@ -5,7 +5,7 @@ import big
 import horner { Coefficient, Term }
 import random
 import /core/steps
-import ../bench/formulas { Formula }
+import /fixtures/formulas { Formula }
 import ./models { fraction, residue }
 import ./plain/monomial
 import ./plain/planner

@@ -2,7 +2,7 @@
 
 import horner { Term }
 import random
-import ../bench/formulas { Formula, Polynomial }
+import /fixtures/formulas { Formula, Polynomial }
 
 pub fn any_formula(seed: Int) -> Formula {
   var rng = random.new(seed)

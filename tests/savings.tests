@@ -1,7 +1,7 @@
 // Polynomials whose best form is known, and how close the planner comes.
 
 import horner { Counts, Term }
-import ../bench/formulas
+import /fixtures/formulas
 import ./models { fraction }
 import ./written { expand_each }
 

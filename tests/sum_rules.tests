@@ -3,7 +3,7 @@
 import big
 import horner { Coefficient, Ring, Term }
 import random
-import ../bench/formulas { Polynomial }
+import /fixtures/formulas { Polynomial }
 import ./keeping_rules { expect_kept }
 import ./models { exact_residue, fraction, is_tidy, mod7, residue, stepwise, value_in }
 

@@ -1,7 +1,7 @@
 // Keeps some outputs of large plans, for test/keeping.sh to time.
 
 import horner { Term }
-import ./formulas { Formula }
+import /fixtures/formulas { Formula }
 
 fn keep(formula: Formula, positions: [Int]) {
   plan = horner.plan(formula.variable_count, formula.outputs)

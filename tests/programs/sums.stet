@@ -3,7 +3,7 @@
 import horner { Term }
 import random
 import unix { Process }
-import ./formulas { Formula, Polynomial, power, sum_of_variables }
+import /fixtures/formulas { Formula, Polynomial, power, sum_of_variables }
 
 const max_megabytes = 500
 
@@ -32,11 +32,11 @@ fn named(name: Str) -> (Formula, List<Polynomial>) {
   match name {
     "sixtieth" => (single(power(sum_of_variables(2), 60)), [])
     "long-square" => (single(power(sum_of_variables(40), 2)), [])
-    "many-squares" => {
+    "1000-squares-in-xy" => {
       outputs = List.filled_by(1000, at => power([Term(1, [1, 0]), Term(at + 1, [0, 1])], 2))
       (Formula { name, variable_count: 2, outputs }, [])
     }
-    "most-squares" => (formulas.squares(20_000), [])
+    "20000-squares-in-x" => (formulas.squares(20_000), [])
     "fourth-powers" => formulas.fourth_powers(300)
     "springs" => formulas.springs(200)
     "billions" =>

@@ -2,7 +2,7 @@
 // argument is the seed that it's drawn from.
 
 import horner { Coefficient, Plan, Term }
-import ./formulas { Formula }
+import /fixtures/formulas { Formula }
 
 data Usage {}
 

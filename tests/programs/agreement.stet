@@ -5,7 +5,7 @@
 import cores
 import horner { Plan, Ring }
 import random
-import ./formulas
+import /fixtures/formulas
 
 const odd_floats = [0.0, -0.0, 1.0, -1.0, 5e-324, 1e-45, -1e308, 1.0 / 0.0, 0.0 / 0.0]
 
