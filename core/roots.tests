@@ -1,27 +1,13 @@
+import /fixtures/arithmetic { converted, product, times_power }
 import ./terms { Term }
 
 type Terms = List<Term<Integer>>
-
-fn product(a: Terms, b: Terms) -> Terms {
-  terms.collect(a.flat_map(left => b.map(right => {
-    exponents = List.filled_by(3, at => left.exponents[at] + right.exponents[at])
-    Term(left.coefficient.mul(right.coefficient), exponents)
-  })))
-}
-
-fn times_power(factor: Terms, sum: Terms, exponent: Int) -> Terms {
-  var power = copy factor
-  for _ in 0..exponent { power = product(power, sum) }
-  power
-}
 
 fn listed(polynomial: Polynomial<Integer>) -> Terms {
   polynomial.map(term => Term(term.coefficient, monomial.to_exponents(term.powers, 3)))
 }
 
-fn widened(small: [Term<Int>]) -> Terms {
-  terms.collect(small.map(term => Term(Integer.from_int(term.coefficient), term.exponents)))
-}
+fn widened(small: [Term<Int>]) -> Terms { terms.collect(converted(small, Integer.from_int)) }
 
 fn expect_found(factor: Term<Int>, sum: Terms, exponent: Int) {
   power = times_power(widened([factor]), sum, exponent)

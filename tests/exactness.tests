@@ -3,6 +3,7 @@
 
 import horner { Coefficient, Ring, Term }
 import random
+import /fixtures/arithmetic { converted, each_converted }
 import ./models { exact_residue, residue, stepwise, value_in }
 import ./samples
 
@@ -17,15 +18,8 @@ fn expect_exact_floats<T: Coefficient>(
   point = List.filled_by(variable_count, _ => residue(rng.below(1 << 30)))
   plan = horner.plan(variable_count, polynomials).map(number => exact_residue(widen(number)))
   expect stepwise(plan, point) == polynomials.map(terms => {
-    value_in(terms.map(term => Term(exact_residue(widen(term.coefficient)), term.exponents)), point)
+    value_in(converted(terms, number => exact_residue(widen(number))), point)
   })
-}
-
-fn converted<T: Coefficient>(
-  outputs: [List<Term<Int>>],
-  convert: fn(Int) -> T,
-) -> List<List<Term<T>>> {
-  outputs.map(terms => terms.map(term => Term(convert(term.coefficient), term.exponents)))
 }
 
 expect exact_residue(0.375).times(residue(-8)) == residue(-3)
@@ -36,10 +30,10 @@ expect exact_residue(5e-324).times(exact_residue(2.0.powi(1000))) == exact_resid
 test "factoring floats never rounds them" (seed: Int, choice: u8) {
   formula = samples.any_formula(seed)
   scale = [1.0, 0.1, 1.0 / 256.0, 3.0 / 512.0, 4097.0, 16_777_215.0, 1e9 + 1.0, 1e-40][choice % 8]
-  doubles = converted(formula.outputs, number => F64(number) * scale)
+  doubles = each_converted(formula.outputs, number => F64(number) * scale)
   expect_exact_floats(formula.variable_count, doubles, seed, number => number)
 
-  singles = converted(formula.outputs, number => F32(F64(number) * scale))
+  singles = each_converted(formula.outputs, number => F32(F64(number) * scale))
   expect_exact_floats(formula.variable_count, singles, seed, number => F64(number))
 }
 
@@ -52,7 +46,7 @@ test "collecting floats never rounds them" (seed: Int) {
   })
 
   expect_exact_floats(2, [terms], seed, number => number)
-  singles = terms.map(term => Term(F32(term.coefficient), term.exponents))
+  singles = converted(terms, number => F32(number))
   expect_exact_floats(2, [singles.filter(term => term.coefficient.is_finite())], seed, x => F64(x))
 }
 
@@ -95,7 +89,7 @@ Modulo<modulus> is Ring, Coefficient {
 
 fn expect_exact_modulo<modulus>(seed: Int) {
   formula = samples.any_formula(seed)
-  polynomials = converted(formula.outputs, modulo<modulus>)
+  polynomials = each_converted(formula.outputs, modulo<modulus>)
   plan = horner.plan(formula.variable_count, polynomials)
   expect plan.after() <= plan.before
 

@@ -2,6 +2,7 @@
 
 import horner { Term }
 import /fixtures/formulas
+import /fixtures/arithmetic
 
 test "each of many outputs uses its own sum" {
   count = each(80, 300)
@@ -26,7 +27,7 @@ test "dozens of sums can all have the same variable" {
   variables = formulas.sum_of_variables(count + 1)
   sums = variables[1..].map(term => [variables[0], Term(-1, term.exponents)].list())
   one = Term(1, List.filled(count + 1, u32(0)))
-  outputs = sums.map(sum => formulas.power(sum, exponent) + [one])
+  outputs = sums.map(sum => arithmetic.power(sum, exponent) + [one])
   expect horner.plan_with_sums(count + 1, outputs, sums).after().multiplications
     == count * squarings
 }

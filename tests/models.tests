@@ -1,6 +1,7 @@
 // Slow and obvious versions of the rules, which share no code with the package.
 
 import horner { Coefficient, Plan, Ring, Step, Term }
+import /fixtures/arithmetic { converted }
 
 // A user's own type: the integers modulo a prime. It gives only the members that it has to.
 pub data Residue { value: Int }
@@ -34,7 +35,7 @@ pub fn exact_residue(number: F64) -> Residue {
 }
 
 pub fn value_at(terms: [Term<Int>], point: [Residue]) -> Residue {
-  value_in(terms.map(term => Term(residue(term.coefficient), term.exponents)), point)
+  value_in(converted(terms, residue), point)
 }
 
 pub fn value_in<T: Ring>(terms: [Term<T>], point: [T]) -> T {

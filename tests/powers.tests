@@ -5,6 +5,7 @@ import horner { Coefficient, Counts, Term }
 import random
 import sim
 import /fixtures/formulas { Polynomial }
+import /fixtures/arithmetic { converted, times_power }
 import ./models { is_tidy, one_by_one_cost, residue, value_at }
 import ./plain/planner
 import ./plain/powers { is_power }
@@ -113,8 +114,7 @@ test "a drawn power takes no more multiplications than it does as it's written" 
   factor = formulas.random_terms(edit rng, 4, 1, 3)
   sum = formulas.random_terms(edit rng, 4, rng.between(2, 4), 2)
   exponent = rng.between(2, 6)
-  var power = copy factor
-  for _ in 0..exponent { power = formulas.product(power, sum) }
+  var power = times_power(factor, sum, exponent)
 
   plan = horner.plan(4, [power])
   outside = Term(factor[0].coefficient, factor[0].exponents + [u32(exponent)])
@@ -130,9 +130,8 @@ test "a drawn power takes no more multiplications than it does as it's written" 
 }
 
 fn expect_sum_then_squaring<T: Coefficient>(sum: Polynomial, exponent: Int, convert: fn(Int) -> T) {
-  costs = [sum, formulas.power(sum, exponent)].map(terms => {
-    converted = terms.map(term => Term(convert(term.coefficient), term.exponents))
-    horner.plan(3, [converted]).after().multiplications
+  costs = [sum, arithmetic.power(sum, exponent)].map(terms => {
+    horner.plan(3, [converted(terms, convert)]).after().multiplications
   })
 
   expect costs[1] <= costs[0] + one_by_one_cost(Term(1, [u32(exponent)]))
@@ -143,7 +142,7 @@ test "a drawn power takes no more than its sum's own plan and repeated squaring"
   var rng = random.new(seed)
   (degree, variable_count) = ([2, 5, 20, 70][rng.below(4)], rng.between(1, 3))
   common = Term([1, 1, -1, 2][rng.below(4)], List.filled_by(3, _ => u32(rng.below(3))))
-  sum = formulas.product([common], List.filled_by(rng.between(2, 4), _ => {
+  sum = arithmetic.product([common], List.filled_by(rng.between(2, 4), _ => {
     exponents =
       List.filled_by(3, at => u32(if at < variable_count { rng.below(degree) } else { 0 }))
     Term([1, 1, -1, 3, -6][rng.below(5)], exponents)
@@ -156,7 +155,7 @@ test "a drawn power takes no more than its sum's own plan and repeated squaring"
   expect_sum_then_squaring(sum, exponent, big.Integer.from_int)
 
   // A float has to hold the coefficients, and is only promised powers up to 2³².
-  numbers = formulas.power(sum, exponent).map(term => term.coefficient.abs())
+  numbers = arithmetic.power(sum, exponent).map(term => term.coefficient.abs())
   if numbers.all(number => number <= 1 << 32) {
     expect_sum_then_squaring(sum, exponent, n => F64(n))
   }
@@ -175,7 +174,7 @@ fn bytes_to_plan(output_count: Size, seed: Int, are_sums_offered: Bool) -> Int {
 
   outputs = sums.map(sum => {
     factor = formulas.random_terms(edit rng, 3, 1, 3)
-    formulas.product(factor, formulas.power(sum, rng.between(2, 3)))
+    arithmetic.product(factor, arithmetic.power(sum, rng.between(2, 3)))
   })
 
   offered = sums.first_items(if are_sums_offered { 1 } else { 0 })

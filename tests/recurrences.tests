@@ -2,13 +2,12 @@
 
 import horner { Coefficient, Counts, Term }
 import /fixtures/formulas
+import /fixtures/arithmetic { each_converted }
 import ./models { mod7 }
 
 // Each of fifty steps is an output, and is offered too.
 fn fifty_steps<T: Coefficient>(weights: [Int], convert: fn(Int) -> T) -> List<List<Term<T>>> {
-  formulas.linear_recurrence(weights, 50).map(terms => {
-    terms.map(term => Term(convert(term.coefficient), term.exponents))
-  })
+  each_converted(formulas.linear_recurrence(weights, 50), convert)
 }
 
 fn expect_fifty_positions<T: Coefficient + Equal>(convert: fn(Int) -> T) {

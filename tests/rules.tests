@@ -4,6 +4,7 @@ import big
 import horner { Coefficient, Term }
 import random
 import /fixtures/formulas
+import /fixtures/arithmetic { converted }
 import ./models { coefficients_of, fraction, is_tidy, one_by_one_cost, residue, value_at }
 
 fn expect_rules(variable_count: Size, polynomials: [List<Term<Int>>], seed: Int) {
@@ -53,11 +54,9 @@ test "the rules hold at the ends of the ranges" {
 
 test "floats come back bit for bit" (drawn: [(F64, [Low; 3])]) {
   terms = drawn.map(((number, exponents)) => Term(number, exponents.map(exponent => u32(exponent))))
-  expect horner.expand(horner.plan(3, [terms]))[0].map(in_bits)
-    == horner.collect(terms).map(in_bits)
+  expect converted(horner.expand(horner.plan(3, [terms]))[0], number => number.bits())
+    == converted(horner.collect(terms), number => number.bits())
 }
-
-fn in_bits(term: Term<F64>) -> Term<u64> { Term(term.coefficient.bits(), term.exponents) }
 
 test "a user's own type comes back exactly" (drawn: [(Small, [Low; 3])]) {
   terms = drawn.map(((number, exponents)) => {
@@ -73,7 +72,8 @@ fn hidden_products(seed: Int) -> List<Term<Int>> {
   for _ in 0..rng.between(1, 3) {
     var product = formulas.random_terms(edit rng, 6, 1, 2)
     for _ in 0..rng.between(1, 3) {
-      product = formulas.product(product, formulas.random_terms(edit rng, 6, rng.between(2, 3), 3))
+      product =
+        arithmetic.product(product, formulas.random_terms(edit rng, 6, rng.between(2, 3), 3))
     }
 
     terms += product
@@ -104,7 +104,7 @@ test "sums of products come back exactly in every type" (seed: Int) {
 }
 
 fn expect_exact<T: Coefficient + Equal>(terms: [Term<Int>], scale: T, convert: fn(Int) -> T) {
-  scaled = terms.map(term => Term(convert(term.coefficient).times(scale), term.exponents))
+  scaled = converted(terms, number => convert(number).times(scale))
   expect horner.expand(horner.plan(6, [scaled])) == [horner.collect(scaled)]
 }
 

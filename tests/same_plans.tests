@@ -6,6 +6,7 @@ import horner { Coefficient, Term }
 import random
 import /core/steps
 import /fixtures/formulas { Formula }
+import /fixtures/arithmetic { each_converted }
 import ./models { fraction, residue }
 import ./plain/monomial
 import ./plain/planner
@@ -14,10 +15,7 @@ import ./samples
 import ./written
 
 fn expect_same_plan<T: Coefficient>(formula: Formula, convert: fn(Int) -> T) {
-  polynomials = formula.outputs.map(terms => {
-    terms.map(term => Term(convert(term.coefficient), term.exponents))
-  })
-
+  polynomials = each_converted(formula.outputs, convert)
   fast = horner.plan(formula.variable_count, polynomials)
   plain = planner.plan(polynomials)
   if fast.after() < steps.count(plain.steps) and polynomials.any(terms => is_power(terms)) {
@@ -114,7 +112,7 @@ test "monomials that have the same hash aren't taken to be equal" (seed: Int) {
   var rng = random.new(seed)
   cofactor = formulas.random_terms(edit rng, 5, 3, 2)
   products =
-    twins.map(twin => formulas.product([Term(1, twin), Term(3, [0, 0, 0, 1, 0])], cofactor))
+    twins.map(twin => arithmetic.product([Term(1, twin), Term(3, [0, 0, 0, 1, 0])], cofactor))
   mixed = products.flatten().filter(_ => rng.below(2) == 0)
   formula = Formula { name: "twins", variable_count: 5, outputs: products + [mixed] }
   expect_same_plan(formula, number => number)

@@ -3,6 +3,7 @@
 import horner { Term }
 import random
 import /fixtures/formulas { Formula, Polynomial }
+import /fixtures/arithmetic
 
 pub fn any_formula(seed: Int) -> Formula {
   var rng = random.new(seed)
@@ -13,7 +14,7 @@ pub fn any_formula(seed: Int) -> Formula {
 
     // Outputs often share brackets.
     if rng.below(3) == 0 and outputs.last() is some(last) {
-      terms += formulas.product(last, formulas.random_terms(edit rng, variable_count, 1, 2))
+      terms += arithmetic.product(last, formulas.random_terms(edit rng, variable_count, 1, 2))
     }
 
     outputs.push(terms)
@@ -26,7 +27,10 @@ fn any_polynomial(edit rng: random.Rng, variable_count: Size) -> Polynomial {
   degree = [2, 4, 9, 40][rng.below(4)]
   var terms = formulas.random_terms(edit rng, variable_count, rng.below(25), degree)
   for _ in 0..rng.below(3) {
-    terms += formulas.product(bracket(edit rng, variable_count), bracket(edit rng, variable_count))
+    terms += arithmetic.product(
+      bracket(edit rng, variable_count),
+      bracket(edit rng, variable_count),
+    )
   }
 
   match rng.below(4) {

@@ -2,6 +2,7 @@
 
 import horner { Counts, Term }
 import /fixtures/formulas
+import /fixtures/arithmetic { converted }
 import ./models { fraction }
 import ./written { expand_each }
 
@@ -84,10 +85,10 @@ test "brackets are found through their multiples" {
 
 test "float brackets are only found where the product is exact" {
   terms = parse("10ax 14ay 15bx 21by")
-  eighths = terms.map(term => Term(F32(term.coefficient) / 8.0, term.exponents))
+  eighths = converted(terms, number => F32(number) / 8.0)
   expect horner.plan(26, [eighths]).after() == Counts { multiplications: 5, additions: 2 }
 
-  hundredths = terms.map(term => Term(F64(term.coefficient) / 100.0, term.exponents))
+  hundredths = converted(terms, number => F64(number) / 100.0)
   expect horner.plan(26, [hundredths]).after() == Counts { multiplications: 6, additions: 3 }
 }
 
@@ -105,7 +106,7 @@ test "long products share their tails" {
 }
 
 test "a user's type that can divide gets its brackets found too" {
-  terms = parse("10ax 14ay 15bx 21by").map(term => Term(fraction(term.coefficient), term.exponents))
+  terms = converted(parse("10ax 14ay 15bx 21by"), fraction)
 
   // Division lets one bracket have a coefficient of 1, which is free.
   expect horner.plan(26, [terms]).after() == Counts { multiplications: 4, additions: 2 }

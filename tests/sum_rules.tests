@@ -4,6 +4,7 @@ import big
 import horner { Coefficient, Ring, Term }
 import random
 import /fixtures/formulas { Polynomial }
+import /fixtures/arithmetic { converted, each_converted }
 import ./keeping_rules { expect_kept }
 import ./models { exact_residue, fraction, is_tidy, mod7, residue, stepwise, value_in }
 
@@ -15,11 +16,7 @@ fn sample(seed: Int) -> Sample {
   sums = List.filled_by(rng.between(1, 3), _ => {
     constant = Term(rng.below(3) / 2, List.filled(count, u32(0)))
     sum = formulas.random_terms(edit rng, count, rng.between(2, 3), 2) + [constant]
-    if rng.below(3) == 0 {
-      sum
-    } else {
-      sum.map(term => Term(term.coefficient.sign(), term.exponents))
-    }
+    if rng.below(3) == 0 { sum } else { converted(sum, number => number.sign()) }
   })
 
   outputs = List.filled_by(rng.between(1, 3), _ => {
@@ -27,7 +24,7 @@ fn sample(seed: Int) -> Sample {
     for _ in 0..rng.between(1, 2) {
       var product = formulas.random_terms(edit rng, count, 1, 2)
       for _ in 0..rng.between(1, 3) {
-        product = formulas.product(product, sums[rng.below(sums.size)])
+        product = arithmetic.product(product, sums[rng.below(sums.size)])
       }
 
       terms += product
@@ -48,9 +45,8 @@ fn Sample.expect_rules<T: Coefficient + Equal, U: Ring + Equal>(
   exact: fn(T) -> U,
 ) {
   var rng = random.new(@seed)
-  var outputs =
-    @outputs.map(terms => terms.map(term => Term(scale(term.coefficient), term.exponents)))
-  var sums = @sums.map(terms => terms.map(term => Term(convert(term.coefficient), term.exponents)))
+  var outputs = each_converted(@outputs, scale)
+  var sums = each_converted(@sums, convert)
   plan = horner.plan_with_sums(@variable_count, outputs, sums)
   without = horner.plan(@variable_count, outputs)
   expect plan.after() < without.after() or plan == without
@@ -59,9 +55,8 @@ fn Sample.expect_rules<T: Coefficient + Equal, U: Ring + Equal>(
   expect horner.expand(plan) == outputs.map(terms => horner.collect(terms))
 
   point = List.filled_by(@variable_count, _ => exact(convert(rng.below(30_000))))
-  expect stepwise(plan.map(exact), point) == outputs.map(terms => {
-    value_in(terms.map(term => Term(exact(term.coefficient), term.exponents)), point)
-  })
+  expect stepwise(plan.map(exact), point)
+    == outputs.map(terms => value_in(converted(terms, exact), point))
 
   expect_kept(plan, point, @seed, exact)
 

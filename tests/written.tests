@@ -2,14 +2,16 @@
 
 import big { Integer }
 import horner { Coefficient, Term }
+import /fixtures/arithmetic { converted, times_power }
 
 type Reader { variables: Str, rest: Str }
 
 // Each letter of `variables` is a variable.
 pub fn expand(variables: Str, formula: Str) -> List<Term<Int>> {
-  expand_big(variables, formula).map(term => {
-    Term(term.coefficient.to_int() else panic("{formula} overflows"), term.exponents)
-  })
+  converted(
+    expand_big(variables, formula),
+    number => number.to_int() else panic("{formula} overflows"),
+  )
 }
 
 pub fn expand_big(variables: Str, formula: Str) -> List<Term<Integer>> {
@@ -23,9 +25,7 @@ pub fn expand_each<T: Coefficient>(
   formulas: [Text],
   convert: fn(Int) -> T,
 ) -> List<List<Term<T>>> {
-  formulas.map(formula => {
-    expand(variables, formula).map(term => Term(convert(term.coefficient), term.exponents))
-  })
+  formulas.map(formula => converted(expand(variables, formula), convert))
 }
 
 // allow(may-not-terminate): it goes one level deeper for each bracket.
@@ -37,7 +37,7 @@ fn Reader.sum(edit self) -> List<Term<Integer>> {
     var addend = @term(sign, none)
     while not @rest.is_empty() and not "+-)".has(@rest[0]) {
       base = @factor()
-      for _ in 0..(if @skip("^") { @number() } else { 1 }) { addend = product(addend, base) }
+      addend = times_power(addend, base, if @skip("^") { @number() } else { 1 })
     }
 
     terms += addend
@@ -72,11 +72,4 @@ fn Reader.number(edit self) -> Int {
 fn Reader.skip(edit self, prefix: Str) -> Bool {
   @rest = @rest.strip_prefix(prefix) else return false
   true
-}
-
-fn product(left: [Term<Integer>], right: [Term<Integer>]) -> List<Term<Integer>> {
-  horner.collect(left.flat_map(a => right.map(b => {
-    exponents = List.filled_by(a.exponents.size, at => a.exponents[at] + b.exponents[at])
-    Term(a.coefficient.mul(b.coefficient), exponents)
-  })))
 }

@@ -3,7 +3,8 @@
 import horner { Term }
 import random
 import unix { Process }
-import /fixtures/formulas { Formula, Polynomial, power, sum_of_variables }
+import /fixtures/formulas { Formula, Polynomial, sum_of_variables }
+import /fixtures/arithmetic { converted, power }
 
 const max_megabytes = 500
 
@@ -22,7 +23,7 @@ fn with_a_dozen_sums(take formula: Formula) -> (Formula, List<Polynomial>) {
   var rng = random.new(1)
   sums = List.filled_by(12, at => {
     terms = formulas.random_terms(edit rng, formula.variable_count, 2 + at % 3, 1 + at % 2)
-    terms.map(term => Term(term.coefficient.sign(), term.exponents))
+    converted(terms, number => number.sign())
   })
 
   (formula, sums)
