@@ -1,9 +1,4 @@
-// This is the float times 2¹⁰⁷⁴, which is a whole number.
-fn in_least_units(number: F64) -> big.Integer {
-  var scaled = number, shift = 1074
-  while scaled != scaled.floor() { (scaled, shift) = (2.0 * scaled, shift - 1) }
-  (big.Integer.from_float(scaled) else panic("it's finite")).shl(shift)
-}
+import /tests/models { in_least_units }
 
 fn expect_exact_product(a: F64, b: F64) {
   is_exact = (a * b).is_finite()

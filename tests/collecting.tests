@@ -4,6 +4,7 @@
 import big
 import horner { Coefficient, Term }
 import random
+import ./models { in_least_units }
 
 // `exact` gives a number's value in some small unit, and `holds` says if the type has a value.
 fn expect_collected<T: Coefficient>(
@@ -40,15 +41,7 @@ test "like Ints are added up just when their total fits" (seed: Int) {
   expect_collected(numbers, seed, big.Integer.from_int, total => total.to_int() is not none)
 }
 
-// Every finite float is a multiple of 2⁻¹⁰⁷⁴.
-fn in_least_units(number: F64) -> big.Integer {
-  (exponent, fraction) = (Int((number.bits() >> 52) % 2048), Int(number.bits() % (1 << 52)))
-  significand = if exponent == 0 { fraction } else { fraction + (1 << 52) }
-  big.Integer.from_int(if number < 0.0 { -significand } else { significand })
-    .shl(max(exponent, 1) - 1)
-}
-
-// Whether a total in those units has few enough significant bits, and is below 2 to a power.
+// Whether a total in least units has few enough significant bits, and is below 2 to a power.
 fn is_float(total: big.Integer, significant_bits: Int, max_exponent: Int) -> Bool {
   length = total.magnitude.bit_length()
   zeros = total.magnitude.trailing_zeros() else return true

@@ -4,7 +4,7 @@
 import horner { Coefficient, Ring, Term }
 import random
 import /fixtures/arithmetic { converted, each_converted }
-import ./models { exact_residue, residue, stepwise, value_in }
+import ./models { divisible, exact_residue, residue, stepwise, value_in }
 import ./samples
 
 // A finite float is a fraction, so it has an exact residue, and any rounding would change that.
@@ -65,37 +65,15 @@ test "infinities and NaNs keep their terms" {
 }
 
 // Modulo 2, 1 is -1. Modulo 4 or 6, two numbers that aren't 0 can multiply to 0.
-data Modulo<modulus> { value: Int }
-
-fn modulo<modulus>(number: Int) -> Modulo<modulus> { Modulo { value: number.floor_mod(modulus) } }
-
-Modulo<modulus> is Ring, Coefficient {
-  fn zero() -> Modulo<modulus> { modulo(0) }
-  fn one() -> Modulo<modulus> { modulo(1) }
-  fn plus(self, other: Modulo<modulus>) -> Modulo<modulus> { modulo(@value + other.value) }
-  fn minus(self, other: Modulo<modulus>) -> Modulo<modulus> { modulo(@value - other.value) }
-  fn times(self, other: Modulo<modulus>) -> Modulo<modulus> { modulo(@value * other.value) }
-  fn identity(self) -> Int { @value }
-
-  fn common_factor(self, other: Modulo<modulus>) -> Modulo<modulus> {
-    modulo(@value.gcd(other.value))
-  }
-
-  // There may be several, and this is the largest.
-  fn exact_quotient(self, divisor: Modulo<modulus>) -> Modulo<modulus>? {
-    List.filled_by(modulus, modulo<modulus>).last_where(each => each.times(divisor) == self)
-  }
-}
-
 fn expect_exact_modulo<modulus>(seed: Int) {
   formula = samples.any_formula(seed)
-  polynomials = each_converted(formula.outputs, modulo<modulus>)
+  polynomials = each_converted(formula.outputs, divisible<modulus>)
   plan = horner.plan(formula.variable_count, polynomials)
   expect plan.after() <= plan.before
 
   var rng = random.new(seed)
   for _ in 0..4 {
-    point = List.filled_by(formula.variable_count, _ => modulo<modulus>(rng.below(modulus)))
+    point = List.filled_by(formula.variable_count, _ => divisible<modulus>(rng.below(modulus)))
     expect plan.evaluate(point) == polynomials.map(terms => value_in(terms, point))
   }
 }

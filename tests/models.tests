@@ -1,32 +1,56 @@
 // Slow and obvious versions of the rules, which share no code with the package.
 
+import big
 import horner { Coefficient, Plan, Ring, Step, Term }
 import /fixtures/arithmetic { converted }
 
-// A user's own type: the integers modulo a prime. It gives only the members that it has to.
-pub data Residue { value: Int }
+// A user's own type: the integers modulo some number. It gives only the members that it has to.
+pub data Modulo<modulus> { value: Int }
 
-const prime = 1_000_000_007
+pub fn modulo<modulus>(number: Int) -> Modulo<modulus> {
+  Modulo { value: number.floor_mod(modulus) }
+}
 
-pub fn residue(number: Int) -> Residue { Residue { value: number.floor_mod(prime) } }
-
-pub Residue is Ring, Coefficient {
-  fn zero() -> Residue { residue(0) }
-  fn one() -> Residue { residue(1) }
-  fn plus(self, other: Residue) -> Residue { residue(@value + other.value) }
-  fn minus(self, other: Residue) -> Residue { residue(@value - other.value) }
-  fn times(self, other: Residue) -> Residue { residue(@value * other.value) }
+pub Modulo<modulus> is Ring, Coefficient {
+  fn zero() -> Modulo<modulus> { modulo(0) }
+  fn one() -> Modulo<modulus> { modulo(1) }
+  fn plus(self, other: Modulo<modulus>) -> Modulo<modulus> { modulo(@value + other.value) }
+  fn minus(self, other: Modulo<modulus>) -> Modulo<modulus> { modulo(@value - other.value) }
+  fn times(self, other: Modulo<modulus>) -> Modulo<modulus> { modulo(@value * other.value) }
   fn identity(self) -> Int { @value }
 }
 
-// A finite float is its significand times a power of 2, and 2 has an inverse.
-pub fn exact_residue(number: F64) -> Residue {
+// The README's type. In it, (x + y)⁷ is x⁷ + y⁷.
+pub type Mod7 = Modulo<7>
+
+pub fn mod7(number: Int) -> Mod7 { modulo(number) }
+
+// This prime is so large that different polynomials almost never agree at a drawn point.
+const prime = 1_000_000_007
+
+pub type Residue = Modulo<prime>
+
+pub fn residue(number: Int) -> Residue { modulo(number) }
+
+// Returns a whole number, and the power of 2 that it's multiplied by to make the float.
+fn float_parts(number: F64) -> (Int, Int) {
   require number.is_finite()
 
   (exponent, fraction_bits) = (Int((number.bits() >> 52) % 2048), Int(number.bits() % (1 << 52)))
   significand = if exponent == 0 { fraction_bits } else { fraction_bits + (1 << 52) }
-  power = max(exponent, 1) - 1075
-  var value = residue(if number < 0.0 { -significand } else { significand })
+  (if number < 0.0 { -significand } else { significand }, max(exponent, 1) - 1075)
+}
+
+// Every finite float is a whole multiple of 2⁻¹⁰⁷⁴.
+pub fn in_least_units(number: F64) -> big.Integer {
+  (significand, power) = float_parts(number)
+  big.Integer.from_int(significand).shl(power + 1074)
+}
+
+// A finite float has an exact residue, since 2 has an inverse.
+pub fn exact_residue(number: F64) -> Residue {
+  (significand, power) = float_parts(number)
+  var value = residue(significand)
   for _ in 0..power.abs() {
     value = value.times(residue(if power > 0 { 2 } else { (prime + 1) / 2 }))
   }
@@ -117,29 +141,33 @@ pub fn is_tidy(plan: Plan<Int>) -> Bool {
   used.size == plan.steps.size and Set.of(plan.steps).size == plan.steps.size
 }
 
-// The same numbers, as a type that tells the planner that every division is exact.
-pub data Fraction { residue: Residue }
+// The same numbers as Modulo, in a type that tells the planner how to divide them.
+pub data Divisible<modulus> { number: Modulo<modulus> }
 
-pub fn fraction(number: Int) -> Fraction { Fraction { residue: residue(number) } }
+pub fn divisible<modulus>(number: Int) -> Divisible<modulus> {
+  Divisible { number: modulo(number) }
+}
 
-pub Fraction is Ring, Coefficient {
-  fn zero() -> Fraction { fraction(0) }
-  fn one() -> Fraction { fraction(1) }
-  fn plus(self, other: Fraction) -> Fraction { Fraction { residue: @residue.plus(other.residue) } }
+pub Divisible<modulus> is Ring, Coefficient {
+  fn zero() -> Self { divisible(0) }
+  fn one() -> Self { divisible(1) }
+  fn plus(self, other: Self) -> Self { Divisible { number: @number.plus(other.number) } }
+  fn minus(self, other: Self) -> Self { Divisible { number: @number.minus(other.number) } }
+  fn times(self, other: Self) -> Self { Divisible { number: @number.times(other.number) } }
+  fn identity(self) -> Int { @number.identity() }
 
-  fn minus(self, other: Fraction) -> Fraction {
-    Fraction { residue: @residue.minus(other.residue) }
+  fn common_factor(self, other: Self) -> Self {
+    if modulus == prime { self } else { divisible(@number.value.gcd(other.number.value)) }
   }
 
-  fn times(self, other: Fraction) -> Fraction {
-    Fraction { residue: @residue.times(other.residue) }
-  }
+  fn exact_quotient(self, divisor: Self) -> Self? {
+    // With a small modulus there may be several, and this is the largest.
+    if modulus != prime {
+      return List.filled_by(modulus, divisible<modulus>)
+        .last_where(each => each.times(divisor) == self)
+    }
 
-  fn identity(self) -> Int { @residue.value }
-  fn common_factor(self, _other: Fraction) -> Fraction { self }
-
-  // By Fermat's little theorem, the inverse of x is x^(prime - 2).
-  fn exact_quotient(self, divisor: Fraction) -> Fraction? {
+    // By Fermat's little theorem, the inverse of x is x^(prime - 2).
     var quotient = self, square = divisor
     for bit in 0..30 {
       if ((prime - 2) >> bit) & 1 == 1 { quotient = quotient.times(square) }
@@ -150,16 +178,5 @@ pub Fraction is Ring, Coefficient {
   }
 }
 
-// The README's type. In it, (x + y)⁷ is x⁷ + y⁷.
-pub data Mod7 { value: Int }
-
-pub fn mod7(number: Int) -> Mod7 { Mod7 { value: number.floor_mod(7) } }
-
-pub Mod7 is Ring, Coefficient {
-  fn zero() -> Mod7 { mod7(0) }
-  fn one() -> Mod7 { mod7(1) }
-  fn plus(self, other: Mod7) -> Mod7 { mod7(@value + other.value) }
-  fn minus(self, other: Mod7) -> Mod7 { mod7(@value - other.value) }
-  fn times(self, other: Mod7) -> Mod7 { mod7(@value * other.value) }
-  fn identity(self) -> Int { @value }
-}
+// Modulo the prime, every division is exact, as it is with fractions.
+pub fn fraction(number: Int) -> Divisible<prime> { divisible(number) }
