@@ -16,12 +16,13 @@ pub fn expect_kept<T: Coefficient + Equal, U: Ring + Equal>(
 ) {
   var rng = random.new(seed)
   positions = List.filled_by(rng.below(5), _ => rng.below(plan.outputs.size))
-  kept = expect_rules(plan, positions)
+  kept = checked_keep(plan, positions)
   values = stepwise(plan.map(exact), point)
   expect kept.map(exact).evaluate(point) == positions.map(position => values[position])
 }
 
-fn expect_rules<T: Coefficient + Equal>(plan: Plan<T>, positions: [Int]) -> Plan<T> {
+// Keeps these outputs, and checks the rules that any kept plan has to follow.
+pub fn checked_keep<T: Coefficient + Equal>(plan: Plan<T>, positions: [Int]) -> Plan<T> {
   kept = horner.keep_outputs(plan, positions)
   whole = horner.expand(plan)
   polynomials = positions.map(position => whole[position])
@@ -71,7 +72,7 @@ test "the rules hold for a plan that `map` has converted" (seed: Int) {
   plan = horner.plan(formula.variable_count, formula.outputs)
   point = List.filled_by(plan.variable_count, _ => mod7(rng.below(7)))
   expect_kept(plan.map(mod7), point, seed, number => number)
-  _ = expect_rules(plan.map(number => F32(number) / 7.0), [rng.below(plan.outputs.size)])
+  _ = checked_keep(plan.map(number => F32(number) / 7.0), [rng.below(plan.outputs.size)])
 }
 
 test "a typical plan's kept outputs follow their steps, one point at a time and in a batch" {

@@ -3,9 +3,10 @@
 import horner { Coefficient, Counts, Plan, Term, WrongExponentCount, WrongSumExponentCount }
 import /fixtures/formulas
 import ./models { mod7 }
+import ./samples { lens_distortion, lens_variables }
 import ./written { expand, expand_each }
 
-const r = "(xx + yy)"
+const r = samples.squared_radius
 
 fn exact_plan<T: Coefficient + Equal>(
   variable_count: Size,
@@ -32,9 +33,7 @@ fn multiplications(variables: Str, outputs: [Text], sums: [Text]) -> Int {
 }
 
 fn expect_lens_distortion<T: Coefficient + Equal>(sums: [Text], convert: fn(Int) -> T) {
-  g = "(1 + a{r} + b{r}^2 + c{r}^3)"
-  plan =
-    plan_in("xyabcpq", ["x{g} + 2pxy + q({r} + 2xx)", "y{g} + 2qxy + p({r} + 2yy)"], sums, convert)
+  plan = exact_plan(7, lens_distortion(convert), expand_each(lens_variables, sums, convert))
   expect plan.after().multiplications <= 16
   expect plan.before == Counts { multiplications: 104, additions: 24 }
   expect plan.evaluate([1, 2, 3, -1, 2, 5, -4].map(convert)) == [233, 531].map(convert)

@@ -1,9 +1,10 @@
 // Generated formulas, which vary in everything that the planner and the evaluators look at.
 
-import horner { Term }
+import horner { Coefficient, Term }
 import random
 import /fixtures/formulas { Formula, Polynomial }
 import /fixtures/arithmetic
+import ./written { expand_each }
 
 pub fn any_formula(seed: Int) -> Formula {
   var rng = random.new(seed)
@@ -62,4 +63,15 @@ pub fn typical(number: Int) -> Formula {
     6 => formulas.scattered(1, 100, 300)
     else => formulas.all_but_one(70)
   }
+}
+
+pub const lens_variables = "xyabcpq"
+pub const squared_radius = "(xx + yy)"
+
+// Where a lens moves the point (x, y) to.
+pub fn lens_distortion<T: Coefficient>(convert: fn(Int) -> T) -> List<List<Term<T>>> {
+  r = squared_radius
+  g = "(1 + a{r} + b{r}^2 + c{r}^3)"
+  outputs: List<Text> = ["x{g} + 2pxy + q({r} + 2xx)", "y{g} + 2qxy + p({r} + 2yy)"]
+  expand_each(lens_variables, outputs, convert)
 }

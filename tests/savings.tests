@@ -1,50 +1,42 @@
 // Polynomials whose best form is known, and how close the planner comes.
 
-import horner { Counts, Term }
+import horner { Counts }
 import /fixtures/formulas
 import /fixtures/arithmetic { converted }
 import ./models { fraction }
-import ./written { expand_each }
+import ./written { expand, expand_each }
 
-// Reads terms such as "3xxy -z 7", in which each letter is a variable.
-fn parse(text: Str) -> List<Term<Int>> {
-  text.words().map(word => {
-    number = word.trim_chars(ascii_set("abcdefghijklmnopqrstuvwxyz"))
-    coefficient = match number {
-      "" => 1
-      "-" => -1
-      else => number.to_int() else panic("not a number: {number}")
-    }
-
-    Term(coefficient, List.filled_by(26, at => u32(word.bytes.count(letter => letter == 'a' + at))))
-  })
-}
+const letters = "abcdefghijklmnopqrstuvwxyz"
 
 // Returns the plan's multiplications and additions.
-fn cost(polynomials: [Str]) -> (Int, Int) {
-  Counts { multiplications, additions } = horner.plan(26, polynomials.map(parse)).after()
-  (multiplications, additions)
+fn cost(outputs: [Text]) -> (Int, Int) {
+  plan = horner.plan(letters.size, expand_each(letters, outputs, number => number))
+  (plan.after().multiplications, plan.after().additions)
 }
 
 test "one variable gets Horner's rule" {
-  expect cost(["2 3x 5xx 7xxx 11xxxx"]) == (4, 4)
-  expect cost(["2 3xx 5xxxx 7xxxxxx"]) == (4, 3)
+  expect cost(["2 + 3x + 5xx + 7xxx + 11xxxx"]) == (4, 4)
+  expect cost(["2 + 3xx + 5xxxx + 7xxxxxx"]) == (4, 3)
 }
 
 test "common factors are pulled out" {
-  expect cost(["abx aby abz"]) == (2, 2)
-  expect cost(["5x -5y 5z 2w"]) == (2, 3)
-  expect cost(["xy xxyy xxxyyy"]) == (3, 2)
+  expect cost(["abx + aby + abz"]) == (2, 2)
+  expect cost(["5x - 5y + 5z + 2w"]) == (2, 3)
+  expect cost(["xy + xxyy + xxxyyy"]) == (3, 2)
 }
 
-test "like terms are collected first" { expect cost(["2xy 3xy ab -ab"]) == (2, 0) }
+// Each term is expanded by itself, or the like ones would be added up before the planner saw them.
+test "like terms are collected first" {
+  terms = ["2xy", "3xy", "ab", "-ab"].flat_map(term => expand(letters, term))
+  expect horner.plan(26, [terms]).after() == Counts { multiplications: 2, additions: 0 }
+}
 
 test "outputs share a bracket, whatever its sign" {
-  expect cost(["xab -xcd", "ycd -yab"]) == (4, 1)
+  expect cost(["xab - xcd", "ycd - yab"]) == (4, 1)
 }
 
 test "a sign is absorbed by a subtraction where there is one" {
-  plan = horner.plan(26, [parse(each("xa -xb", "xb -xa"))])
+  plan = horner.plan(26, [expand(letters, each("xa - xb", "xb - xa"))])
   expect not plan.steps.any(step => step is :negate(_))
 }
 
@@ -53,22 +45,24 @@ test "outputs share a chain of powers" {
 }
 
 test "a coefficient goes before the variables if that saves more" {
-  expect cost(["3ax 3bx 3cy 3dy 5e"]) == (4, 4)
+  expect cost(["3ax + 3bx + 3cy + 3dy + 5e"]) == (4, 4)
 }
 
 test "a variable is preferred if it leaves a bracket that's already needed" {
-  expect cost(["ua ub", "ax bx ay"]) == (3, 2)
-  expect cost(["ux uy", "ax bx ay"]) == (3, 2)
+  expect cost(["ua + ub", "ax + bx + ay"]) == (3, 2)
+  expect cost(["ux + uy", "ax + bx + ay"]) == (3, 2)
 }
 
 test "a bracketed sum is pulled out" {
-  expect cost(["ax ay bx by"]) == (1, 2)
-  expect cost(["ax -ay az -bx by -bz cx -cy cz w"]) == (1, 5)
-  expect cost(["ax ay bx by 3cu 3cv 5du 5dv"]) == (4, 5)
-  expect cost(["1 a b ab c ac bc abc"]) == (2, 3)
+  expect cost(["ax + ay + bx + by"]) == (1, 2)
+  expect cost(["ax - ay + az - bx + by - bz + cx - cy + cz + w"]) == (1, 5)
+  expect cost(["ax + ay + bx + by + 3cu + 3cv + 5du + 5dv"]) == (4, 5)
+  expect cost(["1 + a + b + ab + c + ac + bc + abc"]) == (2, 3)
 }
 
-test "terms that nearly make a product are left alone" { expect cost(["ax ay bx -by"]) == (2, 3) }
+test "terms that nearly make a product are left alone" {
+  expect cost(["ax + ay + bx - by"]) == (2, 3)
+}
 
 // Working out each minor once takes n(2^(n - 1) - 1) multiplications.
 test "a determinant's minors are shared" {
@@ -78,13 +72,13 @@ test "a determinant's minors are shared" {
 
 test "brackets are found through their multiples" {
   // These are (2a + 3b)(5x + 7y), (6a + 10b)(x + y) and (2a + 4b + 3c)(x - 2y).
-  expect cost(["10ax 14ay 15bx 21by"]) == (5, 2)
-  expect cost(["6ax 6ay 10bx 10by"]) == (3, 2)
-  expect cost(["2ax -4ay 4bx -8by 3cx -6cy"]) == (5, 3)
+  expect cost(["10ax + 14ay + 15bx + 21by"]) == (5, 2)
+  expect cost(["6ax + 6ay + 10bx + 10by"]) == (3, 2)
+  expect cost(["2ax - 4ay + 4bx - 8by + 3cx - 6cy"]) == (5, 3)
 }
 
 test "float brackets are only found where the product is exact" {
-  terms = parse("10ax 14ay 15bx 21by")
+  terms = expand(letters, "10ax + 14ay + 15bx + 21by")
   eighths = converted(terms, number => F32(number) / 8.0)
   expect horner.plan(26, [eighths]).after() == Counts { multiplications: 5, additions: 2 }
 
@@ -106,7 +100,7 @@ test "long products share their tails" {
 }
 
 test "a user's type that can divide gets its brackets found too" {
-  terms = converted(parse("10ax 14ay 15bx 21by"), fraction)
+  terms = converted(expand(letters, "10ax + 14ay + 15bx + 21by"), fraction)
 
   // Division lets one bracket have a coefficient of 1, which is free.
   expect horner.plan(26, [terms]).after() == Counts { multiplications: 4, additions: 2 }
