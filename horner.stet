@@ -3,15 +3,15 @@
 
 pub module
 
-import ./core/algebra { Point, is_plan_of, is_whole }
-import ./core/baseline
+import ./core/claims/algebra { Point, is_plan_of, is_whole }
+import ./core/claims/baseline
 import ./core/coefficient
-import ./core/expansion
-import ./core/hidden
-import ./core/one_by_one
-import ./core/planner
+import ./core/expansion/expansion
+import ./core/planner/one_by_one
+import ./core/planner/planner
 import ./core/pruning
 import ./core/steps
+import ./core/sums/hidden
 import ./core/terms
 
 pub trait Ring = coefficient.Ring

@@ -1,9 +1,9 @@
 // The rules that take several calls to state, and the types that they hold for.
 
 import big
-import ./core/algebra { Point, is_plan_of, is_whole, steps_are_exact, whole }
+import ./core/claims/algebra { Point, is_plan_of, is_whole, steps_are_exact, whole }
+import ./core/claims/meaning { nth }
 import ./core/coefficient { has_distinct_identities }
-import ./core/meaning { nth }
 import ./core/terms
 import ./horner { Coefficient, Plan, Ring, Term, plan, plan_with_sums }
 

@@ -2,10 +2,10 @@
 
 import big
 import math
-import ./blocks { Batch }
-import ./lanes
-import ./meaning { Number, inputs_of }
-import ./tiles
+import ./claims/meaning { Number, inputs_of }
+import ./evaluators/blocks { Batch }
+import ./evaluators/lanes
+import ./evaluators/tiles
 
 // The arithmetic that a plan is evaluated in. It should follow the usual laws, including
 // a * b == b * a, since a plan reorders and regroups its operations.

@@ -1,8 +1,8 @@
 // Products of powers, such as x²z. They're sparse, since most terms use few of the variables.
 
-import ./algebra { Point }
-import ./digits { Digits }
-import ./span { Span }
+import ./claims/algebra { Point }
+import ./planner/digits { Digits }
+import ./planner/span { Span }
 
 pub data Power { variable: u32, exponent: u32 }
 

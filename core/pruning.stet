@@ -2,7 +2,7 @@
 
 part proofs/pruning
 
-import ./algebra { Point }
+import ./claims/algebra { Point }
 import ./coefficient { Ring }
 import ./steps { Draft, Plan, Slot, Step, additions_in, multiplications_in }
 

@@ -2,15 +2,15 @@
 
 part proofs/steps
 
-import ./block_check
-import ./block_schedule
-import ./blocks { Batch, block_size }
+import ./claims/meaning { Inputs, inputs_of, nth, value_of }
 import ./coefficient { Ring }
-import ./lane_check
-import ./lane_schedule
-import ./lanes
+import ./evaluators/block_check
+import ./evaluators/block_schedule
+import ./evaluators/blocks { Batch, block_size }
+import ./evaluators/lane_check
+import ./evaluators/lane_schedule
+import ./evaluators/lanes
 import ./listed
-import ./meaning { Inputs, inputs_of, nth, value_of }
 
 // A step's position in its plan, by which later steps and the outputs refer to its value.
 pub type Slot = Size

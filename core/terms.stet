@@ -1,6 +1,6 @@
 // Polynomials as callers write them: lists of terms.
 
-import ./algebra { Point, is_whole, whole }
+import ./claims/algebra { Point, is_whole, whole }
 import ./coefficient { Coefficient, has_distinct_identities, is_zero }
 
 // A coefficient times a power of each variable. With the variables x, y and z, the term 3x²z has
