@@ -11,7 +11,7 @@ import ./core/planner/one_by_one
 import ./core/planner/planner
 import ./core/pruning
 import ./core/steps
-import ./core/sums/hidden
+import ./core/sums/search
 import ./core/terms
 
 pub trait Ring = coefficient.Ring
@@ -189,7 +189,7 @@ fn cheapest_plan<T: Coefficient>(variable_count: Size, polynomials: [List<Term<T
 
   before = one_by_one.count(polynomials)
   var found = planner.plan(polynomials, before)
-  if hidden.plan_with_powers(variable_count, polynomials, steps.count(found.steps))
+  if search.plan_with_powers(variable_count, polynomials, steps.count(found.steps))
       is some(with_powers) {
     found = steps.cheaper(found, with_powers)
   }
@@ -207,7 +207,7 @@ fn cheapest_with_sums<T: Coefficient>(
 
   without = cheapest_plan(variable_count, polynomials)
   if not sums.is_empty()
-      and hidden.plan_with_offered_sums(variable_count, polynomials, sums, without.after())
+      and search.plan_with_offered_sums(variable_count, polynomials, sums, without.after())
         is some(found)
       and steps.count(found.steps) < without.after() {
     return steps.new_plan(variable_count, found, without.before)

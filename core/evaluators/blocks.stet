@@ -9,7 +9,10 @@ import ../claims/meaning { Inputs, Number, inputs_of, nth }
 import ../coefficient { Ring }
 import ../steps { Outline }
 
+// Points that don't fill a block are evaluated one at a time, so this is smaller than tiles.stet's.
+// With 64, large batches of Ints are no faster, and 48 points take twice as long.
 pub const block_size = 32
+
 pub const tile_size = 8
 
 // Constants are given by their position in the plan, and everything else by its row.

@@ -7,7 +7,8 @@ import cpu/simd512
 import ../coefficient { Ring }
 import ./blocks { Batch, is_value, tile_size }
 
-// Any more, and the running values wouldn't stay in registers.
+// This is twice blocks.stet's, since a short block of floats is padded. Any more, and the running
+// values wouldn't stay in registers.
 const block_size = 64
 
 // Waking other threads only pays for at least about this many instructions' work.

@@ -7,8 +7,9 @@
 // Each term of a product has to be a term of the sum, so x² - y² isn't seen as (x + y)(x - y).
 
 import ../coefficient { Coefficient }
-import ../monomial { Power, Table }
+import ../monomial { Power }
 import ./numbers { NumberId, Numbers, Scalar }
+import ./table { Table }
 import ./workspace { Addend, Sum, Workspace }
 
 // How many of the commonest ratios are followed up.
@@ -21,7 +22,7 @@ const min_neighbors = 8
 
 // The sum is divisor * quotient, plus its addends that aren't used. The divisor and the quotient
 // each have several addends, and the divisor's have nothing in common.
-pub data Division { divisor: Sum, quotient: Sum, is_used: List<Bool> }
+pub data BracketPair { divisor: Sum, quotient: Sum, is_used: List<Bool> }
 
 // A sum, with an index of its monomials' hashes. If several addends share a hash, as like terms
 // that couldn't be added do, only the first is listed, and the others stay out of any bracket.
@@ -35,8 +36,8 @@ pub fn find<T: Coefficient>(
   sum: Sum,
   magnitudes: Map<NumberId, Int>,
   edit pool: Numbers<T>,
-) -> List<Division> {
-  var found = List<Division>(), tried = List<u64>()
+) -> List<BracketPair> {
+  var found = List<BracketPair>(), tried = List<u64>()
   if sum.size() < 4 { return found }
 
   // Numbers that are all different and have no factors, as measurements are, are never in the same
@@ -58,9 +59,9 @@ pub fn find<T: Coefficient>(
       if tried.has(hash) { break }
 
       tried.push(hash)
-      division = dividend.divide(edit work, divisor, edit pool) else break
-      guess = copy work.addends_of(division.quotient)
-      found.push(division)
+      pair = dividend.divide(edit work, divisor, edit pool) else break
+      guess = copy work.addends_of(pair.quotient)
+      found.push(pair)
     }
   }
 
@@ -151,7 +152,7 @@ fn Dividend.divide<T: Coefficient>(
   edit work: Workspace,
   divisor: Sum,
   edit pool: Numbers<T>,
-) -> Division? {
+) -> BracketPair? {
   table = work.table
   parts = with_divided_scalars(work, divisor)
   offsets = parts.map(part => table.hash_of(part.term) -% table.hash_of(parts[0].term))
@@ -183,7 +184,7 @@ fn Dividend.divide<T: Coefficient>(
   }
 
   if quotient.size < 2 { return none }
-  Division { divisor, quotient: work.add(quotient, powers), is_used }
+  BracketPair { divisor, quotient: work.add(quotient, powers), is_used }
 }
 
 // Returns the number that the divisor has to be multiplied by, along with one monomial, to give

@@ -2,6 +2,7 @@
 
 import ../monomial
 import ../steps { Counts }
+import ./hashes
 import ./numbers
 import ./splits { Split }
 import ./workspace { Sum, Workspace }
@@ -61,12 +62,12 @@ fn Estimate.charge_product(edit self, edit work: Workspace, group: Sum, planned:
 
 // A power is taken to be one multiplication away from the others in its chain.
 fn Estimate.charge_monomial(edit self, powers: [monomial.Power]) {
-  if powers.size > 1 and @monomials.add(monomial.hash(powers)) {
+  if powers.size > 1 and @monomials.add(hashes.of_monomial(powers)) {
     @cost.multiplications += powers.size - 1
   }
 
   for power in powers {
-    if power.exponent > 1 and @monomials.add(power.hash()) { @cost.multiplications += 1 }
+    if power.exponent > 1 and @monomials.add(hashes.of_power(power)) { @cost.multiplications += 1 }
   }
 }
 

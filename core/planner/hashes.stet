@@ -1,10 +1,20 @@
-// Hashes of sums. Like a monomial's hash, these only guide the search. A sum is given by its size,
-// and a function that returns an addend's monomial's hash and its number.
+// Hashes of monomials and sums. They only guide the search, so a collision can't make a plan wrong.
 
-import ../monomial { scramble }
+import ../mixer { scramble }
+import ../monomial { Power }
 import ./numbers { Scalar }
 
-// `shape` is the whole sum's `of_shape`, if that's known.
+pub fn of_power(power: Power) -> u64 { u64(power.exponent) *% scramble(u64(power.variable) + 1) }
+
+// A product's hash is the sum of its factors' hashes.
+pub fn of_monomial(powers: [Power]) -> u64 {
+  var total: u64 = 0
+  for power in powers { total = total +% of_power(power) }
+  total
+}
+
+// A sum is given by its size, and a function that returns an addend's monomial's hash and its
+// number. `shape` is the whole sum's `of_shape`, if that's known.
 pub inline fn of_sum(size: Size, shape: u64?, addend: fn(Size) -> (u64, Scalar)) -> u64 {
   // Any constants, and the addend after them, are chained as in tests/plain/sums.tests. Some sums
   // collide that way, such as 1 + x + y and x + y, so hashing them otherwise would change plans.

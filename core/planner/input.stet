@@ -2,10 +2,10 @@
 // there are two.
 
 import ../coefficient { Coefficient }
-import ../monomial { Table }
 import ../sparse { Polynomial }
 import ../terms { Term }
 import ./numbers { Numbers }
+import ./table { Table }
 import ./workspace { Addend }
 
 // Collected polynomials, whose addends refer to the table's monomials and the pool's numbers.

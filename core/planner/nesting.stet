@@ -1,10 +1,11 @@
 // Factors sums into nested brackets. A bracket that turns up twice is only factored once.
 
 import ../coefficient { Coefficient }
-import ../monomial { Power, Table }
+import ../monomial { Power }
 import ./numbers { Numbers, Scalar }
 import ./span { Span }
 import ./splits { Searcher, Split }
+import ./table { Table }
 import ./workspace { Addend, Sum, Workspace }
 
 // In a sum that has more addends than this, only so many brackets in a row are judged.

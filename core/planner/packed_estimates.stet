@@ -166,7 +166,7 @@ inline fn Estimate.charge_product(edit self, group: Part, planned: Set<u64>) {
     common.multiply(shared)
     each_variable(
       shared,
-      variable => hash = hash +% Power { variable: u32(variable), exponent: 1 }.hash(),
+      variable => hash = hash +% hashes.of_power(Power { variable: u32(variable), exponent: 1 }),
     )
     divisor = Digits { words: [shared, 0, 0, 0] }
     for edit addend in addends {

@@ -4,12 +4,12 @@
 
 import parallel
 import ../coefficient { Coefficient }
-import ../monomial { Table }
 import ../steps { Counts }
-import ./brackets { Division }
+import ./brackets { BracketPair }
 import ./estimates
 import ./numbers { NumberId, Numbers }
 import ./packed_estimates
+import ./table { Table }
 import ./workspace { Sum, Workspace }
 
 // How many candidates of each kind are judged. More than this seldom finds a better plan.
@@ -19,7 +19,7 @@ const coefficient_candidates = 2
 // Candidates are judged on several cores if they have this many addends in all.
 const min_shared_addends = 200
 
-type Candidate = variable(u32) | magnitude(NumberId) | division(Division)
+type Candidate = variable(u32) | magnitude(NumberId) | brackets(BracketPair)
 
 // What's been taken out of a sum, which is bracket * group. With no bracket, the group's addends
 // have a common factor.
@@ -52,8 +52,8 @@ pub fn Searcher.take_best<T: Coefficient>(
     candidates.push(:magnitude(magnitude))
   }
 
-  for division in take brackets.find(edit @work, whole, @magnitudes, edit pool) {
-    candidates.push(:division(division))
+  for pair in take brackets.find(edit @work, whole, @magnitudes, edit pool) {
+    candidates.push(:brackets(pair))
   }
 
   best = if candidates.size == 1 { 0 } else { @find_cheapest(whole, candidates, planned) }
@@ -68,9 +68,9 @@ pub fn Searcher.take_largest_product<T: Coefficient>(
   edit pool: Numbers<T>,
 ) -> Split? {
   whole = @start(work, sum)
-  divisions = brackets.find(edit @work, whole, @magnitudes, edit pool)
-  largest = try divisions.max_by(division => division.divisor.size() * division.quotient.size())
-  Candidate.division(largest).take_from(edit work, edit sum, @work)
+  pairs = brackets.find(edit @work, whole, @magnitudes, edit pool)
+  largest = try pairs.max_by(pair => pair.divisor.size() * pair.quotient.size())
+  Candidate.brackets(largest).take_from(edit work, edit sum, @work)
 }
 
 // Returns the searcher's own copy of the sum, and counts its magnitudes.
@@ -110,7 +110,7 @@ fn Candidate.take_from(self, edit work: Workspace, edit sum: Sum, searched: Work
   match self {
     :variable(variable) => Split { group: work.take_variable(edit sum, variable) }
     :magnitude(magnitude) => Split { group: work.take_magnitude(edit sum, magnitude) }
-    :division(Division { divisor, quotient, is_used }) => {
+    :brackets(BracketPair { divisor, quotient, is_used }) => {
       _ = work.take_where(edit sum, (at, _) => is_used[at])
       Split { group: work.add_copy(searched, quotient), bracket: work.add_copy(searched, divisor) }
     }

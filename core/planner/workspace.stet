@@ -3,10 +3,11 @@
 // A sum is a run of addends in a Workspace. Splitting it only reorders that run, and dividing it
 // only changes what the Sum says about it, so neither allocates.
 
-import ../monomial { Power, Table, TermId }
+import ../monomial { Power }
 import ./hashes
 import ./numbers { NumberId, Scalar }
 import ./span { Span }
+import ./table { Table, TermId }
 
 // Up to this many addends are grouped by insertion, and more by sorting.
 const max_inserted = 32
@@ -87,7 +88,7 @@ pub fn Workspace.add(edit self, addends: [Addend], divisor: [Power]) -> Sum {
   Sum {
     addends: Span(@addends.size - addends.size, @addends.size),
     divisor: Span(@divisors.size - divisor.size, @divisors.size),
-    divisor_hash: monomial.hash(divisor),
+    divisor_hash: hashes.of_monomial(divisor),
   }
 }
 
@@ -138,7 +139,7 @@ pub fn Workspace.pull_common_factor(edit self, edit sum: Sum) -> Scalar {
   if addends.size == 1 { return scalar }
 
   sum.divisor = Span(start, @divisors.size)
-  sum.divisor_hash = sum.divisor_hash +% monomial.hash(@common)
+  sum.divisor_hash = sum.divisor_hash +% hashes.of_monomial(@common)
   sum.is_negated = addends[0].scalar.is_negative
   if scalar.magnitude == numbers.one { return scalar }
 

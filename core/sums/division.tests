@@ -1,5 +1,6 @@
 import /tests/written { expand }
 import ../terms { Term }
+import ./helpers { listed }
 
 // The sum is called s, and is led by its term in x.
 fn rewritten(formula: Str, sum: Str, method: Method, limit: Int = 10_000) -> List<Term<Int>>? {
@@ -7,7 +8,7 @@ fn rewritten(formula: Str, sum: Str, method: Method, limit: Int = 10_000) -> Lis
   var budget = limit
   found =
     try rewrite(sparse.collect(expand("xyzs", formula)), leads[leads.size - 1], method, edit budget)
-  terms.collect(found.map(term => Term(term.coefficient, monomial.to_exponents(term.powers, 4))))
+  terms.collect(listed(found, 4))
 }
 
 test "each method divides more of a polynomial than the one before" {

@@ -28,18 +28,24 @@ table Pass | width: Size | tries_every_lead: Bool {
 // A form, and the variables of the sums that this search has divided it by.
 data Attempt<T: Owned> { form: Polynomial<T>, bulk: Int, used: List<u32> }
 
-type Search<T: Coefficient> { options: [read Option<T>], sum_count: Size, budget: Int }
+type Search<T: Coefficient> { divisors: [read RankedDivisor<T>], sum_count: Size, budget: Int }
 
 // Each sum has one leading term that's the likeliest to help.
-pub data Option<T: Owned> { divisor: Divisor<T>, is_likeliest: Bool }
+pub data RankedDivisor<T: Owned> { divisor: Divisor<T>, is_likeliest: Bool }
 
-// Each sum's options, and the positions of the sums that have each variable.
-pub type Options<T: Owned> { by_sum: List<List<Option<T>>>, positions: Map<u32, List<Size>> }
+// Each sum's divisors, and the positions of the sums that have each variable.
+pub type DivisorIndex<T: Owned> {
+  by_sum: List<List<RankedDivisor<T>>>,
+  positions: Map<u32, List<Size>>,
+}
 
 // Dividing by x - a gets rid of x or of a. It had better be one that the other sums don't have, or
 // they'd no longer be recognized. The sums' variables are numbered from the given one.
-pub fn options<T: Coefficient>(sums: [Polynomial<T>], first_variable: Size) -> Options<T> {
-  var uses = Map<u32, Int>(), found = Options<T> { by_sum: [], positions: Map() }
+pub fn index_divisors<T: Coefficient>(
+  sums: [Polynomial<T>],
+  first_variable: Size,
+) -> DivisorIndex<T> {
+  var uses = Map<u32, Int>(), found = DivisorIndex<T> { by_sum: [], positions: Map() }
   for term in sums.flatten() {
     for power in term.powers { uses.increment(power.variable) }
   }
@@ -50,7 +56,7 @@ pub fn options<T: Coefficient>(sums: [Polynomial<T>], first_variable: Size) -> O
       divisors.find_min_by(divisor => divisor.lead.powers.sum(power => uses[power.variable]))
     found.by_sum.push([])
     for at, divisor in take divisors {
-      found.by_sum[index].push(Option { divisor, is_likeliest: likeliest == at })
+      found.by_sum[index].push(RankedDivisor { divisor, is_likeliest: likeliest == at })
     }
 
     for variable in sparse.variables(sum) {
@@ -61,9 +67,9 @@ pub fn options<T: Coefficient>(sums: [Polynomial<T>], first_variable: Size) -> O
   found
 }
 
-// Returns the options whose sums have a variable in common with a polynomial. The others would only
-// take a share of its budget.
-pub fn Options.related_to(self, polynomial: Polynomial<T>) -> List<read Option<T>> {
+// Returns the divisors whose sums have a variable in common with a polynomial. The others would
+// only take a share of its budget.
+pub fn DivisorIndex.related_to(self, polynomial: Polynomial<T>) -> List<read RankedDivisor<T>> {
   var related = List<Size>()
   for variable in sparse.variables(polynomial) {
     if @positions.get(variable) is some(positions) { related.extend(positions) }
@@ -72,9 +78,9 @@ pub fn Options.related_to(self, polynomial: Polynomial<T>) -> List<read Option<T
   related.sort()
   related.dedup()
 
-  var found = List<read Option<T>>()
+  var found = List<read RankedDivisor<T>>()
   for index in related {
-    for option in @by_sum[index] { found.push(option) }
+    for each in @by_sum[index] { found.push(each) }
   }
 
   found
@@ -99,7 +105,7 @@ fn is_ordinary<T: Coefficient>(collected: Polynomial<T>, at: Size) -> Bool {
 // A budget is the number of terms that each method may handle.
 pub fn forms_of<T: Coefficient>(
   collected: Polynomial<T>,
-  all: [read Option<T>],
+  all: [read RankedDivisor<T>],
   least_budget: Int,
 ) -> List<(Method, Polynomial<T>)> {
   var ordinary = Polynomial<T>(), others = Polynomial<T>()
@@ -107,11 +113,11 @@ pub fn forms_of<T: Coefficient>(
     if is_ordinary(collected, at) { ordinary.push(term) } else { others.push(term) }
   }
 
-  sum_count = all.count(option => option.is_likeliest)
+  sum_count = all.count(each => each.is_likeliest)
   short = if sum_count > few_sums { shortcut(ordinary, all) } else { none }
   budget = max(least_budget, budget_per_term * (short?.size else collected.size))
   Method.all.map(method => {
-    var search = Search { options: all, sum_count, budget: budget - budget / 4 }
+    var search = Search { divisors: all, sum_count, budget: budget - budget / 4 }
     var rough = search.shortest(ordinary, method)
     if short is some(form) and sparse.bulk(form) < sparse.bulk(rough) { rough = form }
 
@@ -123,9 +129,9 @@ pub fn forms_of<T: Coefficient>(
 
 // A step of a recurrence is made of the steps just before it, which are the largest sums that go
 // in. This returns none unless that leaves so few terms that little more could be saved.
-fn shortcut<T: Coefficient>(start: Polynomial<T>, all: [read Option<T>]) -> Polynomial<T>? {
+fn shortcut<T: Coefficient>(start: Polynomial<T>, all: [read RankedDivisor<T>]) -> Polynomial<T>? {
   var form = copy start, budget = shortcut_budget_per_term * start.size
-  for Option { divisor, is_likeliest } in reverse all {
+  for RankedDivisor { divisor, is_likeliest } in reverse all {
     if budget <= 0 { break }
     if not is_likeliest { continue }
 
@@ -160,7 +166,7 @@ fn Search.shortest(edit self, start: Polynomial<T>, method: Method) -> Polynomia
 
 // A form with sums wins a tie, since the polynomial as it stands is planned anyway.
 fn Search.rank(self, attempt: Attempt<T>) -> (Int, Bool) {
-  (attempt.bulk, @options.all(option => uses_of(attempt.form, option.divisor) == 0))
+  (attempt.bulk, @divisors.all(each => uses_of(attempt.form, each.divisor) == 0))
 }
 
 // Returns the different forms that one more sum gives, shortest first.
@@ -172,7 +178,7 @@ fn Search.next_level(
 ) -> List<Attempt<T>> {
   var found = List<Attempt<T>>()
   for attempt in level {
-    for Option { divisor, is_likeliest } in @options {
+    for RankedDivisor { divisor, is_likeliest } in @divisors {
       if @budget <= 0 or pass == :in_turn and not found.is_empty() { break }
       if not is_likeliest and not pass.tries_every_lead { continue }
       if attempt.used.has(divisor.variable) { continue }

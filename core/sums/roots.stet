@@ -3,6 +3,7 @@
 import big { Integer, Nat }
 import random
 import ../coefficient { Coefficient }
+import ../mixer
 import ../monomial { Monomial, Power, divides, height }
 import ../sparse { Polynomial, SparseTerm }
 
@@ -93,7 +94,7 @@ fn has_values_of_power(polynomial: Polynomial<Integer>, exponent: Int) -> Bool {
     for at, term in polynomial {
       var product = residues[at]
       for power in term.powers {
-        base = Int(monomial.scramble(seed + u64(power.variable)) % u64(prime))
+        base = Int(mixer.scramble(seed + u64(power.variable)) % u64(prime))
         product = product * power_modulo(base, power.exponent, prime) % prime
       }
 

@@ -1,11 +1,8 @@
 import /fixtures/arithmetic { converted, product, times_power }
 import ../terms { Term }
+import ./helpers { listed }
 
 type Terms = List<Term<Integer>>
-
-fn listed(polynomial: Polynomial<Integer>) -> Terms {
-  polynomial.map(term => Term(term.coefficient, monomial.to_exponents(term.powers, 3)))
-}
 
 fn widened(small: [Term<Int>]) -> Terms { terms.collect(converted(small, Integer.from_int)) }
 
@@ -14,7 +11,8 @@ fn expect_found(factor: Term<Int>, sum: Terms, exponent: Int) {
   root = find(sparse.collect(power)) else panic("the power was missed")
   expect Int(root.exponent) % exponent == 0
   for variant in root.variants() {
-    expect times_power(listed([variant.factor]), listed(variant.sum), variant.exponent) == power
+    expect times_power(listed([variant.factor], 3), listed(variant.sum, 3), variant.exponent)
+      == power
   }
 }
 

@@ -10,7 +10,7 @@ import ../terms { Term }
 import ./choices
 import ./division { Method }
 import ./forms { Forms, as_collected }
-import ./offered { Options }
+import ./offered { DivisorIndex }
 import ./roots { Root }
 
 // However short an output is, its search with offered sums gets an equal share of this budget.
@@ -36,10 +36,10 @@ pub fn plan_with_offered_sums<T: Coefficient>(
   cost_to_beat: Counts,
 ) -> Draft<T>? {
   var forms = Forms(variable_count, polynomials)
-  options = try add_offered_sums(edit forms, sums)
-  divide_outputs(edit forms, options)
+  divisors = try add_offered_sums(edit forms, sums)
+  divide_outputs(edit forms, divisors)
   add_powers(edit forms)
-  divide_sums(edit forms, options)
+  divide_sums(edit forms, divisors)
 
   // Offering sums mustn't change the plan unless it uses one.
   choices.cheapest(forms, polynomials, cost_to_beat, :plan_with_offered_sum)
@@ -47,19 +47,22 @@ pub fn plan_with_offered_sums<T: Coefficient>(
 
 // Smaller sums go first, so that larger ones can be written with them. This returns none if no sum
 // is usable.
-fn add_offered_sums<T: Coefficient>(edit forms: Forms<T>, sums: [List<Term<T>>]) -> Options<T>? {
+fn add_offered_sums<T: Coefficient>(
+  edit forms: Forms<T>,
+  sums: [List<Term<T>>],
+) -> DivisorIndex<T>? {
   var usable =
     terms.distinct_sums(sums).map(sum => sparse.collect(sum)).filter(sum => offered.is_usable(sum))
   if usable.is_empty() { return none }
 
   usable.sort_by(sum => sparse.bulk(sum))
   for sum in usable { _ = forms.add_sum(:offered_sum, sum) }
-  offered.options(usable, forms.variable_count)
+  offered.index_divisors(usable, forms.variable_count)
 }
 
-fn divide_outputs<T: Coefficient>(edit forms: Forms<T>, options: Options<T>) {
+fn divide_outputs<T: Coefficient>(edit forms: Forms<T>, divisors: DivisorIndex<T>) {
   for row in 0..forms.output_count {
-    for (method, form) in take divided(forms, row, options, shared_budget / forms.output_count) {
+    for (method, form) in take divided(forms, row, divisors, shared_budget / forms.output_count) {
       forms.add_form(row, :divided(method), form)
     }
   }
@@ -67,7 +70,7 @@ fn divide_outputs<T: Coefficient>(edit forms: Forms<T>, options: Options<T>) {
 
 // Only the sums that some form has are worth dividing. A sum only uses earlier ones, so the last
 // goes first.
-fn divide_sums<T: Coefficient>(edit forms: Forms<T>, options: Options<T>) {
+fn divide_sums<T: Coefficient>(edit forms: Forms<T>, divisors: DivisorIndex<T>) {
   var wanted = Set<Size>()
   for output in forms.rows[..forms.output_count] {
     for form in output.forms { wanted.extend(forms.sums_in(form)) }
@@ -76,7 +79,7 @@ fn divide_sums<T: Coefficient>(edit forms: Forms<T>, options: Options<T>) {
   for row in reverse forms.output_count..forms.rows.size {
     if not wanted.has(row) { continue }
 
-    for (method, form) in take divided(forms, row, options, 0) {
+    for (method, form) in take divided(forms, row, divisors, 0) {
       if not offered.can_be_checked(form) { continue }
 
       wanted.extend(forms.sums_in(form))
@@ -89,12 +92,12 @@ fn divide_sums<T: Coefficient>(edit forms: Forms<T>, options: Options<T>) {
 fn divided<T: Coefficient>(
   forms: Forms<T>,
   row: Size,
-  options: Options<T>,
+  divisors: DivisorIndex<T>,
   least_budget: Int,
 ) -> List<(Method, Polynomial<T>)> {
   collected = forms.rows[row].forms[as_collected]
-  related = options.related_to(collected)
-  usable = related[..related.partition_point(option => forms.may_use(row, option.divisor.variable))]
+  related = divisors.related_to(collected)
+  usable = related[..related.partition_point(each => forms.may_use(row, each.divisor.variable))]
   offered.forms_of(collected, usable, least_budget)
 }
 
