@@ -6,6 +6,7 @@ pub module
 import ./core/claims/algebra { Point, is_plan_of, is_whole }
 import ./core/claims/baseline
 import ./core/coefficient
+import ./core/expansion/comparison
 import ./core/expansion/expansion
 import ./core/planner/one_by_one
 import ./core/planner/planner
@@ -57,7 +58,7 @@ pub fn plan<T: Coefficient>(variable_count: Size, polynomials: [List<Term<T>>]) 
     result.variable_count == variable_count and result.is_sound()
   }
 
-  claim if succeeds { expansion.expands_to(result, polynomials) }
+  claim if succeeds { comparison.expands_to(result, polynomials) }
   claim if succeeds and is_whole<T>() { is_plan_of(result, polynomials) }
   claim if succeeds {
     identical(result, cheapest_plan(variable_count, each_in_standard_order(polynomials)))
@@ -102,7 +103,7 @@ pub fn plan_with_sums<T: Coefficient>(
     result.variable_count == variable_count and result.is_sound()
   }
 
-  claim if succeeds { expansion.expands_to(result, polynomials) }
+  claim if succeeds { comparison.expands_to(result, polynomials) }
   claim if succeeds and is_whole<T>() { is_plan_of(result, polynomials) }
   claim if succeeds {
     identical(
@@ -159,7 +160,7 @@ fn first_bad_term<T: Coefficient>(variable_count: Size, lists: [List<Term<T>>]) 
 }
 
 fn checked<T: Coefficient>(take found: Plan<T>, polynomials: [List<Term<T>>]) -> Plan<T> {
-  if not expansion.expands_to(found, polynomials) {
+  if not comparison.expands_to(found, polynomials) {
     panic("the plan doesn't expand to its terms: is the coefficient type's arithmetic exact?")
   }
 

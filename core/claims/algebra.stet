@@ -71,6 +71,10 @@ pub spec fn Point.step<T: Ring>(self, steps: [Step], constants: [T], slot: Int) 
   }
 }
 
+pub spec fn value_in<T: Ring>(plan: Plan<T>, point: Point, slot: Int) -> Int {
+  point.step(plan.steps, plan.constants, slot)
+}
+
 // Whether each output is the same polynomial as the one in its place in the list.
 pub spec fn is_plan_of<T: Ring>(plan: Plan<T>, polynomials: [List<Term<T>>]) -> Bool {
   plan.outputs.size == polynomials.size and every at, slot in plan.outputs {

@@ -1,4 +1,5 @@
-import ../steps { Counts, Draft, new_plan }
+import ../steps { Counts, Draft, Step, new_plan }
+import ./comparison { expands_to }
 
 // This is -(x - 3)(x + 3), written by hand.
 fn difference_of_squares() -> Plan<Int> {

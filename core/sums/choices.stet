@@ -3,7 +3,7 @@
 // polynomials.
 
 import ../coefficient { Coefficient }
-import ../expansion/expansion
+import ../expansion/comparison
 import ../sparse
 import ../steps { Counts, Draft }
 import ../terms { Term }
@@ -155,5 +155,5 @@ fn is_exact<T: Coefficient>(
   polynomials: [List<Term<T>>],
 ) -> Bool {
   plan = steps.new_plan(forms.variable_count, draft, steps.count(draft.steps))
-  expansion.expands_to(plan, polynomials)
+  comparison.expands_to(plan, polynomials)
 }
