@@ -97,8 +97,9 @@ pub spec fn Plan.is_sound(self) -> Bool {
     and if @in_lanes is some(program) { lane_check.follows(program, outline) }
 }
 
-// The evaluators' programs follow from the steps alone, and hold no constants. That's what lets
-// `map` keep them, and lets plans be compared.
+// Every field is compared, so two plans with the same steps differ if their `inner_sums` or their
+// counts before do. The evaluators' programs add no difference of their own, since they're arranged
+// from the Outline alone. That's also what lets `map` keep them.
 Plan is Equal
 
 // A plan without its constants' values, which is all that's needed to arrange its steps.

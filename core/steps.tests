@@ -21,3 +21,10 @@ test "a typical plan is arranged in lanes" {
   formula = formulas.robot_arm_and_jacobian(6)
   expect horner.plan(formula.variable_count, formula.outputs).in_lanes is not none
 }
+
+test "plans with the same steps are unequal if only one has an inner sum" {
+  draft = Draft<Int> { constants: [], steps: [:variable(0), :add(0, 0), :add(0, 1)], outputs: [2] }
+  before = count(draft.steps)
+  expect new_plan(1, draft, before) == new_plan(1, draft, before)
+  expect new_plan(1, draft, before) != new_plan(1, Draft { ..draft, inner_sums: [1] }, before)
+}

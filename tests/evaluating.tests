@@ -121,7 +121,7 @@ test "both evaluators do just the work that's counted" (seed: Int) with Log = Fa
   expect Log.lines.count(line => line == "adding") == 34 * (plan.after().additions + negations)
 }
 
-test "plans are equal if their steps and constants are, however they were made" {
+test "a converted plan equals the one made in that type, and other constants make it unequal" {
   formula = samples.typical(1)
   plan = horner.plan(formula.variable_count, formula.outputs)
   expect plan.map(number => F64(number))
